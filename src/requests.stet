@@ -1,0 +1,104 @@
+// What a recruiter asks for, and how that's read from JSON.
+import json { Json }
+import time { Date }
+import unicode
+import ./bookings { Bookings }
+import ./times { Entry, Length, Period }
+
+pub type Name = Text where is_name(it), "must not be blank or have control characters"
+pub type PanelSize = Int where it >= 1
+pub type WeeklyLimit = Int where it >= 0
+pub type Skills = List<Name> where it.size > 0, "must not be empty"
+
+fn is_name(text: Str) -> Bool {
+  not text.is_blank() and not text.chars.any(char => Int(char) is 0..=31 | 127..=159)
+}
+
+pub data Interview { minutes: Length, panel_size: PanelSize = 1 }
+
+pub data Interviewer {
+  name: Name,
+  skills: List<Name>,
+  weekly_limit: WeeklyLimit,
+  hours: List<Entry>,
+  busy: List<Entry> = [],
+}
+
+pub data Candidate { name: Name, needs: Skills, available: List<Period> }
+
+pub data Request {
+  interviews: Map<Text, Interview>,  // Each is named for the skill that it takes to lead it.
+  interviewers: List<Interviewer>,
+  candidates: List<Candidate>,  // These are in order of arrival.
+  bookings: Bookings = Map(),
+  start_every_minutes: Length = 15,
+}
+
+pub Request is Json
+
+pub type Mistake =
+  | malformed(detail: Text)
+  | repeated(kind: Text, name: Text)
+  | unknown_skill(person: Text, skill: Text)
+  | unknown_candidate(name: Text)
+
+pub fn Mistake.message(self) -> Text {
+  match self {
+    :malformed(detail) => detail
+    :repeated(kind, name) => "{name} is listed twice among {kind}"
+    :unknown_skill(person, skill) => "{person} lists {skill}, which isn't among the interviews"
+    :unknown_candidate(name) => "there's a booking for {name}, who isn't among the candidates"
+  }
+}
+
+pub fn read(source: [u8]) -> Request {
+  var request = json.decode_strict<Request>(source) catch e { fail Mistake.malformed("{e}") }
+  request.check_names()
+
+  for edit candidate in request.candidates {
+    candidate.available = times.merged(candidate.available)
+  }
+
+  for _, edit booking in request.bookings {
+    booking.sessions.sort_by(session => session.time.start)
+  }
+
+  request
+}
+
+fn Request.check_names(self) {
+  check_distinct("the interviewers", @interviewers.map(each => each.name))
+  check_distinct("the candidates", @candidates.map(each => each.name))
+  for interviewer in @interviewers { @check_skills(interviewer.name, interviewer.skills) }
+  for candidate in @candidates { @check_skills(candidate.name, candidate.needs) }
+
+  for name, _ in @bookings {
+    if not @candidates.any(each => each.name == name) { fail Mistake.unknown_candidate(name) }
+  }
+}
+
+fn Request.check_skills(self, person: Str, skills: [Name]) {
+  check_distinct("the interviews of {person}", skills)
+  for skill in skills {
+    if not @interviews.has(skill) { fail Mistake.unknown_skill(person, skill) }
+  }
+}
+
+// "Ada" and "ada " are probably one person, who could be double-booked if they counted as two.
+fn check_distinct(kind: Str, names: [Name]) {
+  var seen = Set<Text>()
+  for name in names {
+    if not seen.add(unicode.name_key(name)) { fail Mistake.repeated(kind, name) }
+  }
+}
+
+pub fn Request.interview(self, skill: Str) -> Interview {
+  @interviews.get(skill) else panic("a request's skills are checked as it's read")
+}
+
+// Returns the dates on which any candidate is available, in order.
+pub fn Request.dates(self) -> List<Date> {
+  var dates = @candidates.flat_map(each => each.available.map(period => period.date)).sorted()
+  dates.dedup()
+  dates
+}

@@ -1,0 +1,44 @@
+const week: [u8] = embed "../examples/week.json"
+
+test "the example is read, with its defaults" {
+  request = read(week)
+  expect request.interview("coding") == Interview { minutes: 60, panel_size: 1 }
+  expect request.start_every_minutes == 15
+  expect request.bookings.keys() == ["Jo", "Kim"]
+  expect request.dates().map(date => date.day) == [11, 12, 14]
+}
+
+test "a candidate's periods are joined where they touch" {
+  halves = `"2027-01-12 10:00-11:00", "2027-01-12 09:00-10:00"`
+  expect read(week.replace(`"2027-01-12 09:00-11:00"`, halves)) == read(week)
+}
+
+fn mistake_after(from: Str, to: Str) -> Text {
+  _ = read(week.replace(from, to)) catch mistake { return mistake.message() }
+  "no mistake"
+}
+
+test "each name has to mean one thing" {
+  expect mistake_after(`"Bo"`, `"ada"`) == "ada is listed twice among the interviewers"
+  expect mistake_after(`"Max"`, `"Lee"`) == "Lee is listed twice among the candidates"
+  expect mistake_after(`"design", "security"`, `"design", "design"`)
+    == "design is listed twice among the interviews of Max"
+  expect mistake_after(`["security"]`, `["secrecy"]`)
+    == "Cy lists secrecy, which isn't among the interviews"
+  expect mistake_after(`"Jo": `, `"Joe": `)
+    == "there's a booking for Joe, who isn't among the candidates"
+}
+
+test "a bad value is reported with its place" {
+  expect mistake_after(`"minutes": 45`, `"minutes": 0`).contains("minutes")
+  expect mistake_after(`"weekly_limit": 1`, `"weekly_limit": -1`).contains("interviewers[2]")
+  expect mistake_after("Tue 10:00", "Tues 10:00").contains("interviewers[0].busy[0]")
+  expect mistake_after(`"Noor"`, `"No\u001bor"`).contains("candidates[4].name")
+}
+
+// Any of these would otherwise drop a meeting or a promise without a word.
+test "a misspelled field, a second booking or a missing status is refused" {
+  expect mistake_after(`"busy"`, `"bussy"`).contains("bussy")
+  expect mistake_after(`"Kim": `, `"Jo": `).contains("bookings")
+  expect mistake_after(`"confirmed": true,`, "").contains("confirmed")
+}
