@@ -1,7 +1,6 @@
 // A candidate's day, as requests and reports give it. It may or may not keep the rules.
 import json { Json }
-import time { Date }
-import ./times { Span }
+import ./times { Date, Span }
 
 pub data Session { skill: Text, time: Span, panel: List<Text> }
 

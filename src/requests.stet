@@ -1,9 +1,8 @@
 // What a recruiter asks for, and how that's read from JSON.
 import json { Json }
-import time { Date }
 import unicode
 import ./bookings { Bookings }
-import ./times { Entry, Length, Period }
+import ./times { Date, Entry, Length, Period }
 
 pub type Name = Text where is_name(it), "must not be blank or have control characters"
 pub type PanelSize = Int where it >= 1

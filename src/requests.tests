@@ -42,3 +42,9 @@ test "a misspelled field, a second booking or a missing status is refused" {
   expect mistake_after(`"Kim": `, `"Jo": `).contains("bookings")
   expect mistake_after(`"confirmed": true,`, "").contains("confirmed")
 }
+
+test "the year 0, which Python can't take, is refused wherever a date goes" {
+  expect mistake_after("2027-01-14..", "0000-01-14..").contains("busy[0]")
+  expect mistake_after("2027-01-12", "0000-01-12").contains("available[0]")
+  expect mistake_after(`"2027-01-11"`, `"0000-01-11"`).contains("year 0")
+}

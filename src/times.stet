@@ -1,11 +1,19 @@
 // Times of day, periods and calendar entries, as a request writes them. All are on one local clock.
-import time { Date }
+import time
 
 pub const minutes_per_day = 1440
 
 // Minutes since midnight. The last value is 24:00.
 pub type Minute = Int where 0 <= it <= minutes_per_day
 pub type Length = Int where 1 <= it <= minutes_per_day
+
+// Python's dates begin with the year 1.
+pub type Date = time.Date where it.year >= 1, "must not be in the year 0"
+
+fn read_date(text: Str) -> Date? {
+  date = try time.Date.parse(text)
+  if date.year >= 1 { date } else { none }
+}
 
 // Part of a day, such as 09:00-10:30. It leaves out its end.
 pub data Span { start: Minute, end: Minute } where start < end
@@ -52,7 +60,7 @@ pub Period is FromText {
 
   fn read(text: Str) -> Period? {
     (date, span) = text.cut(' ')
-    Period { date: try Date.parse(date), time: try span_or_whole_day(span) }
+    Period { date: try read_date(date), time: try span_or_whole_day(span) }
   }
 }
 
@@ -109,8 +117,8 @@ pub Entry is FromText {
 
 fn read_dates(text: Str) -> Days? {
   (from, to) = text.cut_text("..")
-  first = try Date.parse(from)
-  last = try Date.parse(to else from)
+  first = try read_date(from)
+  last = try read_date(to else from)
   if first <= last { :dated(first, last) } else { none }
 }
 

@@ -19,7 +19,7 @@ test "a period reads back as it's written" (period: Period) {
 
 test "merging keeps the same minutes, in periods that don't touch" (spans: List<(Bool, Span)>) {
   periods = spans.map(((is_later, span)) => Period {
-    date: Date.from_day_number(Int(is_later)),
+    date: time.Date.from_day_number(Int(is_later)),
     time: span,
   })
 

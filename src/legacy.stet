@@ -1,0 +1,24 @@
+// Calls the old Python scheduler, legacy/old_scheduler.py. legacy.py answers the port.
+import glue
+import ./bookings { Bookings }
+import ./requests { Interviewer, Request }
+import ./times { Date, Period }
+
+// The keys are interviewers' names.
+pub type FreePeriods = Map<Text, List<Period>>
+
+pub port OldScheduler {
+  free_periods(interviewers: [Interviewer], dates: [Date]) readonly -> FreePeriods
+    fails glue.LibraryError
+
+  book(request: Request, free: FreePeriods) readonly -> Bookings fails glue.LibraryError
+}
+
+// A request, with what the old scheduler makes of it. Every schedule is judged against this.
+pub data Baseline { request: Request, free: FreePeriods, first_come: Bookings }
+
+pub fn baseline(take request: Request) -> Baseline {
+  free = OldScheduler.free_periods(request.interviewers, request.dates())
+  first_come = OldScheduler.book(request, free)
+  Baseline { request, free, first_come }
+}
