@@ -7,7 +7,7 @@ import ./times { Date, Entry, Length, Period }
 pub type Name = Text where is_name(it), "must not be blank or have control characters"
 pub type PanelSize = Int where it >= 1
 pub type WeeklyLimit = Int where it >= 0
-pub type Skills = List<Name> where it.size > 0, "must not be empty"
+pub type Skills = List<Text> where it.size > 0, "must not be empty"
 
 fn is_name(text: Str) -> Bool {
   not text.is_blank() and not text.chars.any(char => Int(char) is 0..=31 | 127..=159)
@@ -17,7 +17,7 @@ pub data Interview { minutes: Length, panel_size: PanelSize = 1 }
 
 pub data Interviewer {
   name: Name,
-  skills: List<Name>,
+  skills: List<Text>,
   weekly_limit: WeeklyLimit,
   hours: List<Entry>,
   busy: List<Entry> = [],
@@ -37,6 +37,7 @@ pub Request is Json
 
 pub type Mistake =
   | malformed(detail: Text)
+  | bad_skill_name
   | repeated(kind: Text, name: Text)
   | unknown_skill(person: Text, skill: Text)
   | unknown_candidate(name: Text)
@@ -44,6 +45,7 @@ pub type Mistake =
 pub fn Mistake.message(self) -> Text {
   match self {
     :malformed(detail) => detail
+    :bad_skill_name => "an interview's name is blank or has control characters"
     :repeated(kind, name) => "{name} is listed twice among {kind}"
     :unknown_skill(person, skill) => "{person} lists {skill}, which isn't among the interviews"
     :unknown_candidate(name) => "there's a booking for {name}, who isn't among the candidates"
@@ -66,6 +68,7 @@ pub fn read(source: [u8]) -> Request {
 }
 
 fn Request.check_names(self) {
+  if not @interviews.all((skill, _) => is_name(skill)) { fail Mistake.bad_skill_name }
   check_distinct("the interviewers", @interviewers.map(each => each.name))
   check_distinct("the candidates", @candidates.map(each => each.name))
   for interviewer in @interviewers { @check_skills(interviewer.name, interviewer.skills) }
@@ -76,7 +79,7 @@ fn Request.check_names(self) {
   }
 }
 
-fn Request.check_skills(self, person: Str, skills: [Name]) {
+fn Request.check_skills(self, person: Str, skills: [Text]) {
   check_distinct("the interviews of {person}", skills)
   for skill in skills {
     if not @interviews.has(skill) { fail Mistake.unknown_skill(person, skill) }
@@ -84,7 +87,7 @@ fn Request.check_skills(self, person: Str, skills: [Name]) {
 }
 
 // "Ada" and "ada " are probably one person, who could be double-booked if they counted as two.
-fn check_distinct(kind: Str, names: [Name]) {
+fn check_distinct(kind: Str, names: [Text]) {
   var seen = Set<Text>()
   for name in names {
     if not seen.add(unicode.name_key(name)) { fail Mistake.repeated(kind, name) }

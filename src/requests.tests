@@ -19,6 +19,7 @@ fn mistake_after(from: Str, to: Str) -> Text {
 }
 
 test "each name has to mean one thing" {
+  expect mistake_after("design", " ") == "an interview's name is blank or has control characters"
   expect mistake_after(`"Bo"`, `"ada"`) == "ada is listed twice among the interviewers"
   expect mistake_after(`"Max"`, `"Lee"`) == "Lee is listed twice among the candidates"
   expect mistake_after(`"design", "security"`, `"design", "design"`)

@@ -1,0 +1,126 @@
+// The rules of NOTES.md, stated for the prover. None of this runs: schedules.stet has the check
+// that does, and is proved to agree with it.
+import time
+import ./bookings { Booking, Bookings, Session }
+import ./legacy { Baseline, FreePeriods }
+import ./requests { Candidate, Interviewer, Request }
+import ./times { Date, Period, Span }
+
+pub spec fn keeps_every_rule(baseline: Baseline, booked: Bookings) -> Bool {
+  days_are_complete(baseline.request, booked)
+    and nobody_is_met_twice(booked)
+    and nobody_is_double_booked(booked)
+    and everyone_is_free(baseline, booked)
+    and confirmed_never_move(baseline.request, booked)
+    and weekly_limits_hold(baseline.request, booked)
+    and nobody_loses_out(baseline, booked)
+}
+
+pub spec fn days_are_complete(request: Request, booked: Bookings) -> Bool {
+  every name, booking in booked {
+    any candidate in request.candidates {
+      candidate.name == name and is_day_for(request, candidate, booking.sessions)
+    }
+  }
+}
+
+pub spec fn is_day_for(request: Request, candidate: Candidate, sessions: [Session]) -> Bool {
+  sessions.size == candidate.needs.size
+    and (every skill in candidate.needs {
+      any session in sessions { session.skill == skill }
+    })
+    and (every at in 1..sessions.size { sessions[at - 1].time.end == sessions[at].time.start })
+    and every session in sessions { is_full_interview(request, session) }
+}
+
+pub spec fn is_full_interview(request: Request, session: Session) -> Bool {
+  request.interviews.get(session.skill) is some(interview)
+    and session.time.end - session.time.start == interview.minutes
+    and session.panel.size == interview.panel_size
+    and every member in session.panel {
+      any each in request.interviewers { each.name == member and each.skills.has(session.skill) }
+    }
+}
+
+pub spec fn nobody_is_met_twice(booked: Bookings) -> Bool {
+  every _, booking in booked { has_no_repeat(booking.sessions) }
+}
+
+pub spec fn has_no_repeat(sessions: [Session]) -> Bool {
+  every at, session in sessions {
+    every seat, member in session.panel {
+      not session.panel[..seat].has(member)
+        and every earlier in sessions[..at] { not earlier.panel.has(member) }
+    }
+  }
+}
+
+pub spec fn nobody_is_double_booked(booked: Bookings) -> Bool {
+  every name, booking in booked {
+    every other_name, other in booked { name == other_name or are_apart(booking, other) }
+  }
+}
+
+pub spec fn are_apart(first: Booking, second: Booking) -> Bool {
+  every a in first.sessions {
+    every b in second.sessions {
+      if first.date == second.date and (any member in a.panel { b.panel.has(member) }) {
+        a.time.end <= b.time.start or b.time.end <= a.time.start
+      }
+    }
+  }
+}
+
+pub spec fn everyone_is_free(baseline: Baseline, booked: Bookings) -> Bool {
+  every candidate in baseline.request.candidates {
+    if booked.get(candidate.name) is some(booking) and not booking.confirmed {
+      is_in_free_time(baseline.free, candidate, booking)
+    }
+  }
+}
+
+pub spec fn is_in_free_time(free: FreePeriods, candidate: Candidate, booking: Booking) -> Bool {
+  every session in booking.sessions {
+    is_inside(candidate.available, booking.date, session.time) and every member in session.panel {
+      free.get(member) is some(periods) and is_inside(periods, booking.date, session.time)
+    }
+  }
+}
+
+pub spec fn is_inside(periods: [Period], date: Date, span: Span) -> Bool {
+  any period in periods {
+    period.date == date and period.time.start <= span.start and span.end <= period.time.end
+  }
+}
+
+// Nor does a booking become confirmed unless a recruiter says so.
+pub spec fn confirmed_never_move(request: Request, booked: Bookings) -> Bool {
+  (every name, booking in request.bookings {
+    if booking.confirmed { booked.get(name) == booking }
+  })
+    and every name, booking in booked {
+      if booking.confirmed { request.bookings.get(name) == booking }
+    }
+}
+
+pub spec fn weekly_limits_hold(request: Request, booked: Bookings) -> Bool {
+  every interviewer in request.interviewers { is_never_over_limit(interviewer, booked.values()) }
+}
+
+pub spec fn is_never_over_limit(interviewer: Interviewer, days: [Booking]) -> Bool {
+  every day in days {
+    interviews_in_week(days, interviewer.name, day.date.monday()) <= interviewer.weekly_limit
+  }
+}
+
+pub spec fn interviews_in_week(days: [Booking], name: Str, monday: time.Date) -> Int {
+  days.sum(day => if day.date.monday() == monday {
+    day.sessions.count(each => each.panel.has(name))
+  } else {
+    0
+  })
+}
+
+pub spec fn nobody_loses_out(baseline: Baseline, booked: Bookings) -> Bool {
+  every name, _ in baseline.first_come { booked.has(name) }
+}

@@ -1,0 +1,195 @@
+// Neither Python nor the search is trusted to keep the rules. Bookings only become a Schedule, and
+// so can only be reported, by passing the check here.
+import time
+import ./bookings { Booking, Bookings, Session }
+import ./guarantees
+import ./legacy { Baseline, FreePeriods }
+import ./requests { Candidate, Interviewer, Request }
+import ./times { Date, Period, Span }
+
+pub type Schedule { pub readonly baseline: Baseline, pub readonly bookings: Bookings }
+  claim guarantees.keeps_every_rule(@baseline, @bookings)
+
+pub table Rule    | complaint: Str {
+  complete_day    | "needs each interview once, in full, back to back and with a qualified panel"
+  no_repeat       | "meets the same interviewer twice"
+  no_clash        | "has an interviewer who is with another candidate at that time"
+  free_time       | "is booked at a time when someone isn't free"
+  confirmed_stays | "has had a confirmed booking changed"
+  weekly_limit    | "is over their weekly limit"
+  still_booked    | "has lost the booking that the old scheduler gave them"
+}
+
+pub data Violation { rule: Rule, person: Text }
+
+pub fn Violation.message(self) -> Text { "{@person} {@rule.complaint}" }
+
+pub fn Schedule.checked(take baseline: Baseline, take booked: Bookings) -> Schedule {
+  claim succeeds == old guarantees.keeps_every_rule(baseline, booked)
+  claim if succeeds {
+    identical(result.baseline, old baseline) and identical(result.bookings, old booked)
+  }
+
+  check_days(baseline.request, booked)
+  check_repeats(booked)
+  check_clashes(booked)
+  check_free_time(baseline, booked)
+  check_confirmed(baseline.request, booked)
+  check_weekly_limits(baseline.request, booked)
+  check_still_booked(baseline, booked)
+  Schedule { baseline, bookings: booked }
+}
+
+fn check_days(request: Request, booked: Bookings) {
+  claim succeeds == guarantees.days_are_complete(request, booked)
+
+  for name, booking in booked {
+    is_complete = request.candidates.any(candidate => {
+      candidate.name == name and meets_needs(request, candidate, booking.sessions)
+    })
+
+    if not is_complete { fail Violation { rule: :complete_day, person: name } }
+  }
+}
+
+fn meets_needs(request: Request, candidate: Candidate, sessions: [Session]) -> Bool {
+  claim result == guarantees.is_day_for(request, candidate, sessions)
+
+  for at in 1..sessions.size {
+    if sessions[at - 1].time.end != sessions[at].time.start { return false }
+  }
+
+  sessions.size == candidate.needs.size
+    and candidate.needs.all(skill => sessions.any(session => session.skill == skill))
+    and sessions.all(session => is_staffed(request, session))
+}
+
+fn is_staffed(request: Request, session: Session) -> Bool {
+  claim result == guarantees.is_full_interview(request, session)
+
+  interview = request.interviews.get(session.skill) else return false
+  session.time.minutes() == interview.minutes
+    and session.panel.size == interview.panel_size
+    and session.panel.all(member => {
+      request.interviewers.any(each => each.name == member and each.skills.has(session.skill))
+    })
+}
+
+fn check_repeats(booked: Bookings) {
+  claim succeeds == guarantees.nobody_is_met_twice(booked)
+
+  for name, booking in booked {
+    if has_repeat(booking.sessions) { fail Violation { rule: :no_repeat, person: name } }
+  }
+}
+
+fn has_repeat(sessions: [Session]) -> Bool {
+  claim result == not guarantees.has_no_repeat(sessions)
+
+  for at, session in sessions {
+    for seat, member in session.panel {
+      if session.panel[..seat].has(member) { return true }
+      if sessions[..at].any(earlier => earlier.panel.has(member)) { return true }
+    }
+  }
+
+  false
+}
+
+fn check_clashes(booked: Bookings) {
+  claim succeeds == guarantees.nobody_is_double_booked(booked)
+
+  for name, booking in booked {
+    if booked.any((other_name, other) => clashes(booking, other) and other_name != name) {
+      fail Violation { rule: :no_clash, person: name }
+    }
+  }
+}
+
+fn clashes(first: Booking, second: Booking) -> Bool {
+  claim result == not guarantees.are_apart(first, second)
+
+  first.date == second.date and first.sessions.any(a => {
+    second.sessions.any(b => a.time.overlaps(b.time) and a.panel.any(name => b.panel.has(name)))
+  })
+}
+
+fn check_free_time(baseline: Baseline, booked: Bookings) {
+  claim succeeds == guarantees.everyone_is_free(baseline, booked)
+
+  for candidate in baseline.request.candidates {
+    booking = booked.get(candidate.name) else continue
+    if not booking.confirmed and not suits_everyone(baseline.free, candidate, booking) {
+      fail Violation { rule: :free_time, person: candidate.name }
+    }
+  }
+}
+
+fn suits_everyone(free: FreePeriods, candidate: Candidate, booking: Booking) -> Bool {
+  claim result == guarantees.is_in_free_time(free, candidate, booking)
+
+  booking.sessions.all(session => {
+    is_covered(candidate.available, booking.date, session.time) and session.panel.all(member => {
+      free.get(member) is some(periods) and is_covered(periods, booking.date, session.time)
+    })
+  })
+}
+
+fn is_covered(periods: [Period], date: Date, span: Span) -> Bool {
+  claim result == guarantees.is_inside(periods, date, span)
+
+  periods.any(period => period.date == date and period.time.covers(span))
+}
+
+fn check_confirmed(request: Request, booked: Bookings) {
+  claim succeeds == guarantees.confirmed_never_move(request, booked)
+
+  check_confirmed_are_in(request.bookings, booked)
+  check_confirmed_are_in(booked, request.bookings)
+}
+
+fn check_confirmed_are_in(these: Bookings, those: Bookings) {
+  for name, booking in these {
+    if booking.confirmed and those.get(name) != booking {
+      fail Violation { rule: :confirmed_stays, person: name }
+    }
+  }
+}
+
+fn check_weekly_limits(request: Request, booked: Bookings) {
+  claim succeeds == guarantees.weekly_limits_hold(request, booked)
+
+  days = booked.values()
+  for interviewer in request.interviewers {
+    if not is_within_limit(interviewer, days) {
+      fail Violation { rule: :weekly_limit, person: interviewer.name }
+    }
+  }
+}
+
+fn is_within_limit(interviewer: Interviewer, days: [Booking]) -> Bool {
+  claim result == guarantees.is_never_over_limit(interviewer, days)
+
+  mondays = Set.of(days.map(day => day.date.monday()))
+  mondays.all(monday => load(days, interviewer.name, monday) <= interviewer.weekly_limit)
+}
+
+// Returns how many interviews someone has in the week that begins on this Monday.
+pub fn load(days: [Booking], name: Str, monday: time.Date) -> Int {
+  claim result == guarantees.interviews_in_week(days, name, monday)
+
+  var total = 0
+  for day in days {
+    if day.date.monday() == monday { total += day.sessions.count(each => each.panel.has(name)) }
+  }
+
+  total
+}
+
+fn check_still_booked(baseline: Baseline, booked: Bookings) {
+  claim succeeds == guarantees.nobody_loses_out(baseline, booked)
+
+  for name, _ in baseline.first_come {
+    if not booked.has(name) { fail Violation { rule: :still_booked, person: name } }
+  }
+}

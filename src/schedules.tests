@@ -1,0 +1,87 @@
+const week: [u8] = embed "../examples/week.json"
+
+// Makes an unconfirmed day in January 2027, from sessions such as "values 09:00-09:30 Bo Di".
+fn day_on(day: Int, lines: [Str]) -> Booking {
+  sessions = lines.map(line => {
+    words: List<Text> = line.words().map(word => Text(word))
+    span = Span.read(words[1]) else panic("that's a span")
+    Session { skill: words[0], time: span, panel: copy words[2..] }
+  })
+
+  Booking {
+    confirmed: false,
+    date: time.Date.of(2027, 1, day) else panic("that's a date"),
+    sessions,
+  }
+}
+
+// Checks the example's bookings, after a change to them.
+fn violation_after(change: fn(edit Bookings)) -> Violation? {
+  baseline = legacy.baseline(requests.read(week))
+  var booked = copy baseline.first_come
+  change(edit booked)
+  _ = Schedule.checked(baseline, booked) catch violation { return violation }
+  none
+}
+
+fn broken_by(name: Str, booking: Booking) -> Rule? {
+  violation_after((edit booked) => booked[name] = booking)?.rule
+}
+
+test "an unconfirmed booking may move, and one interview may start as another ends" {
+  expect broken_by("Kim", day_on(11, ["values 13:00-13:30 Di Bo", "coding 13:30-14:30 Ada"]))
+    is none
+  expect broken_by("Lee", day_on(12, ["design 09:00-10:00 Ada", "coding 10:00-11:00 Bo"])) is none
+  expect not clashes(day_on(11, ["coding 09:00-10:00 Bo"]), day_on(11, ["coding 10:00-11:00 Bo"]))
+}
+
+test "a day that isn't whole is refused" {
+  coding = "coding 13:00-14:00 Ada"
+  second = each(
+    "values 14:15-14:45 Bo Di",
+    "values 14:00-14:15 Bo Di",
+    "values 14:00-14:30 Bo",
+    "values 14:00-14:30 Bo Cy",
+    "values 14:00-14:30 Bo Zed",
+    "coding 14:00-15:00 Bo",
+  )
+
+  expect broken_by("Kim", day_on(11, [coding, second])) == :complete_day
+  expect broken_by("Kim", day_on(11, [coding])) == :complete_day
+  expect broken_by("Zed", day_on(11, [coding])) == :complete_day
+}
+
+test "meeting someone twice is refused" {
+  expect broken_by("Kim", day_on(11, ["coding 13:00-14:00 Bo", "values 14:00-14:30 Bo Di"]))
+    == :no_repeat
+  expect broken_by("Kim", day_on(11, ["coding 13:00-14:00 Ada", "values 14:00-14:30 Di Di"]))
+    == :no_repeat
+}
+
+test "a time that someone can't make is refused" {
+  expect broken_by("Max", day_on(11, ["security 13:00-13:45 Di", "design 13:45-14:45 Ada"]))
+    == :no_clash
+  expect broken_by("Lee", day_on(12, ["coding 09:00-10:00 Bo", "design 10:00-11:00 Ada"]))
+    == :free_time
+  expect broken_by("Lee", day_on(12, ["coding 11:00-12:00 Bo", "design 12:00-13:00 Ada"]))
+    == :free_time
+}
+
+test "going over a weekly limit is refused" {
+  noor = day_on(14, ["coding 09:00-10:00 Bo", "security 10:00-10:45 Cy"])
+  expect violation_after((edit booked) => booked["Noor"] = noor)
+    == Violation { rule: :weekly_limit, person: "Cy" }
+}
+
+test "a confirmed booking can't be moved, dropped or made up" {
+  moved = day_on(11, ["security 10:00-10:45 Cy", "values 10:45-11:15 Bo Di"])
+  expect broken_by("Jo", Booking { ..moved, confirmed: each(false, true) }) == :confirmed_stays
+  expect violation_after((edit booked) => { _ = booked.swap_remove("Jo") })?.rule
+    == :confirmed_stays
+  expect violation_after((edit booked) => booked["Kim"].confirmed = true)?.rule == :confirmed_stays
+}
+
+test "dropping someone whom the old scheduler booked is refused" {
+  expect violation_after((edit booked) => { _ = booked.swap_remove("Kim") })
+    == Violation { rule: :still_booked, person: "Kim" }
+}
