@@ -135,7 +135,7 @@ fn suits_everyone(free: FreePeriods, candidate: Candidate, booking: Booking) -> 
   })
 }
 
-fn is_covered(periods: [Period], date: Date, span: Span) -> Bool {
+pub fn is_covered(periods: [Period], date: Date, span: Span) -> Bool {
   claim result == guarantees.is_inside(periods, date, span)
 
   periods.any(period => period.date == date and period.time.covers(span))

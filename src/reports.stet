@@ -1,0 +1,138 @@
+// What the command prints, as text or as JSON. Both are made from one Report.
+import json { Json }
+import time
+import unicode
+import ./bookings { Booking, Bookings }
+import ./legacy { FreePeriods }
+import ./schedules { Schedule }
+import ./times
+
+pub type Report {
+  summary: Summary,
+  pub readonly bookings: Bookings,  // These can go straight into the next request.
+  statuses: Map<Text, Status>,
+  loads: List<Load>,
+  calendar_clashes: List<CalendarClash>,
+}
+
+Report is Json
+
+data Summary { candidates: Int, booked: Int, booked_by_old_scheduler: Int }
+data Load { week: time.Date, interviewer: Text, interviews: Int, limit: Int }
+
+// A confirmed interview that isn't in one of its interviewer's free periods.
+data CalendarClash { candidate: Text, skill: Text, interviewer: Text }
+
+// What became of a candidate's booking, compared with the request.
+type Status = confirmed | unchanged | revised | new | withdrawn | unbooked
+
+fn status(was: read Booking?, now: read Booking?) -> Status {
+  match (was, now) {
+    (none, none) => :unbooked
+    (none, some(_)) => :new
+    (some(_), none) => :withdrawn
+    (some(before), some(after)) if before != after => :revised
+    (some(_), some(after)) => if after.confirmed { :confirmed } else { :unchanged }
+  }
+}
+
+pub fn Report.new(schedule: Schedule) -> Report {
+  claim identical(result.bookings, schedule.bookings)
+
+  request = schedule.baseline.request
+  Report {
+    summary: Summary {
+      candidates: request.candidates.size,
+      booked: schedule.bookings.size,
+      booked_by_old_scheduler: schedule.baseline.first_come.size,
+    },
+    bookings: schedule.bookings,
+    statuses: Map.of(request.candidates, each => {
+      (Text(each.name), status(request.bookings.get(each.name), schedule.bookings.get(each.name)))
+    }),
+    loads: loads(schedule),
+    calendar_clashes: calendar_clashes(schedule.bookings, schedule.baseline.free),
+  }
+}
+
+// Lists every interviewer, for each week in which a candidate is available or booked.
+fn loads(schedule: Schedule) -> List<Load> {
+  request = schedule.baseline.request
+  days = schedule.bookings.values()
+  mondays = Set.of(request.dates().map(date => date.monday()) + days.map(day => day.date.monday()))
+  mondays.keys().sorted().flat_map(week => request.interviewers.map(each => Load {
+    week,
+    interviewer: each.name,
+    interviews: schedules.load(days, each.name, week),
+    limit: each.weekly_limit,
+  }))
+}
+
+fn calendar_clashes(booked: Bookings, free: FreePeriods) -> List<CalendarClash> {
+  var clashes = List<CalendarClash>()
+  for candidate, booking in booked {
+    for session in booking.sessions {
+      for interviewer in session.panel {
+        if not schedules.is_covered(free[interviewer], booking.date, session.time) {
+          clashes.push(CalendarClash { candidate, skill: session.skill, interviewer })
+        }
+      }
+    }
+  }
+
+  clashes
+}
+
+pub fn Report.as_json(self) -> Text { json.pretty(json.encode(self)) + "\n" }
+
+pub fn Report.as_text(self) -> Text {
+  "Booked {@summary.booked.with_commas()} of {@summary.candidates.with_noun("candidate")}. "
+    + "The old scheduler books {@summary.booked_by_old_scheduler.with_commas()}.\n"
+    + section("Schedules", @days_text())
+    + section("Interviewer loads", @loads_text())
+    + section("Confirmed, but not free in the calendar", @clashes_text())
+}
+
+fn section(title: Str, body: Str) -> Text {
+  if body.is_empty() { "" } else { "\n{title}\n{indented(body)}" }
+}
+
+fn indented(text: Str) -> Text { text.lines().map(line => "  {line}\n").join("") }
+
+fn Report.days_text(self) -> Text {
+  var text = ""
+  for name, status in @statuses {
+    booking = @bookings.get(name) else continue
+    var rows = List<List<Text>>()
+    for each in booking.sessions {
+      rows.push(["{each.time}", each.skill, each.panel.join(", ")])
+    }
+
+    text.add(
+      "{name}: {times.weekday_name(booking.date.weekday())} {booking.date} ({status.name})\n"
+    )
+    text.add(indented(unicode.format_table(rows, [])))
+  }
+
+  text
+}
+
+fn Report.loads_text(self) -> Text {
+  var text = ""
+  for week in @loads.chunks_by(load => load.week) {
+    var rows = List<List<Text>>()
+    for load in week {
+      rows.push([load.interviewer, "{load.interviews} of {load.limit}"])
+    }
+
+    text.add("Week of {week[0].week}\n{indented(unicode.format_table(rows, []))}")
+  }
+
+  text
+}
+
+fn Report.clashes_text(self) -> Text {
+  @calendar_clashes
+    .map(each => "{each.interviewer}, for {each.skill} with {each.candidate}\n")
+    .join("")
+}
