@@ -22,6 +22,26 @@ pub fn Span.minutes(self) -> Int { @end - @start }
 pub fn Span.covers(self, other: Span) -> Bool { @start <= other.start and other.end <= @end }
 pub fn Span.overlaps(self, other: Span) -> Bool { @start < other.end and other.start < @end }
 
+// Returns what's left before and after the other span.
+pub fn Span.without(self, other: Span) -> List<Span> {
+  claim every minute in 0..minutes_per_day {
+    (any part in result { part.has(minute) }) == (@has(minute) and not other.has(minute))
+  }
+
+  var parts = List<Span>()
+  if @start < other.start {
+    parts.push(Span { start: @start, end: min(@end, other.start) })
+  }
+
+  if other.end < @end {
+    parts.push(Span { start: max(@start, other.end), end: @end })
+  }
+
+  parts
+}
+
+spec fn Span.has(self, minute: Int) -> Bool { @start <= minute < @end }
+
 pub Span is Shown {
   fn text(self) -> Text { "{minute_text(@start)}-{minute_text(@end)}" }
 }

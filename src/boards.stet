@@ -1,0 +1,283 @@
+// The search's working copy of the unconfirmed bookings, on which every change can be undone.
+//
+// Confirmed bookings aren't on the board, so nothing here can move one. They only show as less free
+// time and less room in a week.
+import ./bookings { Booking, Session }
+import ./requests { Candidate, Request }
+import ./schedules { Schedule }
+import ./times { Date, Length, Span }
+
+pub type DayId = index of Board.days
+pub type StaffId = index of Board.staff
+pub type SkillId = index of Board.skills
+pub type VisitId = index of Board.visits
+pub type SlotId = index of Board.slots
+
+pub data Day { date: Date, week: Size }
+pub data Skill { name: Text, minutes: Length, qualified: List<StaffId> }
+pub data When { day: DayId, time: Span }
+
+// An interviewer.
+pub data Staff { name: Text, free: SideTable<DayId, List<Span>>, weeks: List<Week> }
+pub data Week { limit: Int, duties: List<Duty> = [] }
+
+// A place on a panel. It's pinned if the search has just chosen it, and so mustn't displace it.
+pub data Duty { visit: VisitId, slot: SlotId, when: When, is_pinned: Bool }
+
+// A candidate's day, and one interview in it. If a visit is pinned, its times mustn't change.
+pub data Visit {
+  name: Text,
+  minutes: Int,
+  windows: List<When>,
+  slots: List<SlotId>,
+  is_pinned: Bool = false,
+}
+
+pub data Slot {
+  visit: VisitId,
+  skill: SkillId,
+  seats: Int,
+  when: When? = none,
+  panel: List<StaffId> = [],
+}
+
+// What a change replaced.
+type Undo =
+  | time(SlotId, When?)
+  | pinned(VisitId)
+  | seated(SlotId, StaffId)
+  | unseated(SlotId, StaffId)
+
+pub type Board {
+  pub readonly start_every: Length,
+  pub readonly days: List<Day> = [],
+  pub readonly staff: List<Staff> = [],
+  pub readonly skills: List<Skill> = [],
+  pub readonly visits: List<Visit> = [],  // These are in order of arrival.
+  pub readonly slots: List<Slot> = [],
+  day_ids: Map<Date, DayId> = Map(),
+  staff_ids: Map<Text, StaffId> = Map(),
+  trail: List<Undo> = [],
+}
+
+pub fn Board.new(schedule: Schedule) -> Board {
+  request = schedule.baseline.request
+  var board = Board { start_every: request.start_every_minutes }
+  board.add_days_and_staff(schedule)
+  board.add_skills(request)
+
+  for candidate in request.candidates {
+    booking = schedule.bookings.get(candidate.name)
+    if booking is some(fixed) and fixed.confirmed {
+      board.set_aside(fixed)
+    } else {
+      visit = board.add_visit(request, candidate)
+      if booking is some(movable) { board.put(visit, movable) }
+    }
+  }
+
+  board.commit()
+  board
+}
+
+fn Board.add_days_and_staff(edit self, schedule: Schedule) {
+  weeks = schedule.baseline.request.dates().group_by(date => date.monday()).values()
+  for week, dates in weeks {
+    for date in dates {
+      @days.push(Day { date, week })
+      @day_ids[date] = DayId.at(@days, @days.size - 1)
+    }
+  }
+
+  for interviewer in schedule.baseline.request.interviewers {
+    var free = SideTable<DayId, List<Span>>.filled(@days, [])
+    for period in schedule.baseline.free[interviewer.name] {
+      free[@day_ids[period.date]].push(period.time)
+    }
+
+    empty_weeks = List.filled(weeks.size, Week { limit: interviewer.weekly_limit })
+    @staff.push(Staff { name: interviewer.name, free, weeks: empty_weeks })
+    @staff_ids[interviewer.name] = StaffId.at(@staff, @staff.size - 1)
+  }
+}
+
+fn Board.add_skills(edit self, request: Request) {
+  for name, interview in request.interviews {
+    var qualified = List<StaffId>()
+    for each in request.interviewers {
+      if each.skills.has(name) { qualified.push(@staff_ids[each.name]) }
+    }
+
+    @skills.push(Skill { name, minutes: interview.minutes, qualified })
+  }
+}
+
+fn Board.set_aside(edit self, confirmed: Booking) {
+  week = @days.first_where(day => day.date.monday() == confirmed.date.monday())?.week
+  for session in confirmed.sessions {
+    for name in session.panel {
+      edit staff = @staff[@staff_ids[name]]
+      if week is some(at) { staff.weeks[at].limit -= 1 }
+      if @day_ids.get(confirmed.date) is some(day) {
+        staff.free[day] = staff.free[day].flat_map(span => span.without(session.time))
+      }
+    }
+  }
+}
+
+fn Board.add_visit(edit self, request: Request, candidate: Candidate) -> VisitId {
+  minutes = candidate.needs.sum(skill => Int(request.interview(skill).minutes))
+  windows = candidate.available
+    .filter(period => period.time.minutes() >= minutes)
+    .map(period => When { day: @day_ids[period.date], time: period.time })
+
+  @visits.push(Visit { name: candidate.name, minutes, windows, slots: [] })
+  visit = VisitId.at(@visits, @visits.size - 1)
+  for name in candidate.needs {
+    skill =
+      @skills.find_where(each => each.name == name) else panic("a request's skills are checked")
+    @slots.push(Slot {
+      visit,
+      skill: SkillId.at(@skills, skill),
+      seats: request.interview(name).panel_size,
+    })
+
+    @visits[visit].slots.push(SlotId.at(@slots, @slots.size - 1))
+  }
+
+  visit
+}
+
+pub fn Board.skill_of(self, slot: SlotId) -> read Skill { @skills[@slots[slot].skill] }
+
+pub fn Board.week_of(self, staff: StaffId, day: DayId) -> read Week {
+  @staff[staff].weeks[@days[day].week]
+}
+
+pub fn Board.when(self, slot: SlotId) -> When {
+  @slots[slot].when else panic("the slot has a time")
+}
+
+pub fn Board.vacancies(self, slot: SlotId) -> Int { @slots[slot].seats - @slots[slot].panel.size }
+
+pub fn Board.is_booked(self, visit: VisitId) -> Bool {
+  @visits[visit].slots.all(slot => @slots[slot].when is not none)
+}
+
+// One interviewer can't have both this duty and another at the same time, or with the same
+// candidate.
+pub fn Duty.is_in_the_way(self, visit: VisitId, when: When) -> Bool {
+  @visit == visit or (@when.day == when.day and @when.time.overlaps(when.time))
+}
+
+// Returns how many duties an interviewer would have to give up to meet a candidate at this time, or
+// none if their calendar, their limit or their pinned duties rule it out.
+pub fn Board.price(self, staff: StaffId, visit: VisitId, when: When) -> Int? {
+  if not @staff[staff].free[when.day].any(span => span.covers(when.time)) { return none }
+
+  week = @week_of(staff, when.day)
+  var pinned = 0, in_the_way = 0
+  for duty in week.duties {
+    pinned += Int(duty.is_pinned)
+    if duty.is_in_the_way(visit, when) {
+      if duty.is_pinned { return none }
+      in_the_way += 1
+    }
+  }
+
+  if pinned >= week.limit { return none }
+  if week.duties.size >= week.limit { max(in_the_way, 1) } else { in_the_way }
+}
+
+pub fn Board.booking(self, visit: VisitId) -> Booking? {
+  if not @is_booked(visit) { return none }
+  slots = @visits[visit].slots.sorted_by(slot => @when(slot).time.start)
+  sessions = slots.map(slot => Session {
+    skill: @skill_of(slot).name,
+    time: @when(slot).time,
+    panel: @slots[slot].panel.map(staff => @staff[staff].name),
+  })
+
+  Booking { confirmed: false, date: @days[@when(slots[0]).day].date, sessions }
+}
+
+// Gives an empty visit this booking, without asking whether it fits.
+fn Board.put(edit self, visit: VisitId, booking: Booking) {
+  for slot in copy @visits[visit].slots {
+    session = booking.sessions.first_where(each => each.skill == @skill_of(slot).name)
+      else panic("a checked booking has every interview")
+    @set_time(slot, When { day: @day_ids[booking.date], time: session.time })
+    for name in session.panel { @seat(slot, @staff_ids[name]) }
+  }
+}
+
+pub fn Board.clear(edit self, visit: VisitId) {
+  for slot in copy @visits[visit].slots {
+    while @slots[slot].panel.last() is some(staff) { @unseat(slot, staff) }
+    @set_time(slot, none)
+  }
+}
+
+pub fn Board.set_time(edit self, slot: SlotId, when: When?) {
+  require @slots[slot].panel.is_empty()
+
+  @trail.push(:time(slot, replace(edit @slots[slot].when, when)))
+}
+
+pub fn Board.pin_times(edit self, visit: VisitId) {
+  if not replace(edit @visits[visit].is_pinned, true) { @trail.push(:pinned(visit)) }
+}
+
+// The new duty is pinned until it's undone or committed.
+pub fn Board.seat(edit self, slot: SlotId, staff: StaffId) {
+  @add_duty(slot, staff, is_pinned: true)
+  @trail.push(:seated(slot, staff))
+}
+
+pub fn Board.unseat(edit self, slot: SlotId, staff: StaffId) {
+  @remove_duty(slot, staff)
+  @trail.push(:unseated(slot, staff))
+}
+
+fn Board.add_duty(edit self, slot: SlotId, staff: StaffId, is_pinned: Bool) {
+  duty = Duty { visit: @slots[slot].visit, slot, when: @when(slot), is_pinned }
+  @staff[staff].weeks[@days[duty.when.day].week].duties.push(duty)
+  @slots[slot].panel.push(staff)
+}
+
+fn Board.remove_duty(edit self, slot: SlotId, staff: StaffId) {
+  week = @days[@when(slot).day].week
+  @staff[staff].weeks[week].duties.retain(duty => duty.slot != slot)
+  @slots[slot].panel.retain(member => member != staff)
+}
+
+// A point that the board can go back to, until the next commit.
+pub type Mark = distinct Int
+
+pub fn Board.mark(self) -> Mark { Mark(@trail.size) }
+
+// The members of a panel may come back in another order.
+pub fn Board.undo_to(edit self, mark: Mark) {
+  while @trail.size > Int(mark) and @trail.pop() is some(undo) {
+    match undo {
+      :time(slot, when) => @slots[slot].when = when
+      :pinned(visit) => @visits[visit].is_pinned = false
+      :seated(slot, staff) => @remove_duty(slot, staff)
+      :unseated(slot, staff) => @add_duty(slot, staff, is_pinned: false)
+    }
+  }
+}
+
+// Keeps the changes, and takes out their pins so that a later search may revise them.
+pub fn Board.commit(edit self) {
+  while @trail.pop() is some(undo) {
+    match undo {
+      :pinned(visit) => @visits[visit].is_pinned = false
+      :seated(slot, staff) => {
+        week = @days[@when(slot).day].week
+        for edit duty in @staff[staff].weeks[week].duties { duty.is_pinned = false }
+      }
+      :time(_, _) | :unseated(_, _) => {}
+    }
+  }
+}
