@@ -21,6 +21,8 @@ pub data When { day: DayId, time: Span }
 pub data Staff { name: Text, free: SideTable<DayId, List<Span>>, weeks: List<Week> }
 pub data Week { limit: Int, duties: List<Duty> = [] }
 
+pub fn Week.room(self) -> Int { @limit - @duties.size }
+
 // A place on a panel. It's pinned if the search has just chosen it, and so mustn't displace it.
 pub data Duty { visit: VisitId, slot: SlotId, when: When, is_pinned: Bool }
 
@@ -186,7 +188,7 @@ pub fn Board.price(self, staff: StaffId, visit: VisitId, when: When) -> Int? {
   }
 
   if pinned >= week.limit { return none }
-  if week.duties.size >= week.limit { max(in_the_way, 1) } else { in_the_way }
+  if week.room() == 0 { max(in_the_way, 1) } else { in_the_way }
 }
 
 pub fn Board.booking(self, visit: VisitId) -> Booking? {

@@ -1,0 +1,35 @@
+// Builds small requests for tests. Every interview takes an hour.
+import ./boards { Board, VisitId }
+import ./planner
+import ./requests { Candidate, Interview, Interviewer, Request }
+import ./times { Entry, Period }
+
+fn words(text: Str) -> List<Text> { text.words().map(word => Text(word)) }
+
+pub fn interviewer(name: Str, skills: Str, weekly_limit: Int, hours: [Str]) -> Interviewer {
+  entries = hours.map(line => Entry.read(line) else panic("that's an entry"))
+  Interviewer { name, skills: words(skills), weekly_limit, hours: entries }
+}
+
+// Each period begins with a day of January 2027, in which the 11th is a Monday.
+pub fn candidate(name: Str, needs: Str, periods: [Str]) -> Candidate {
+  available = periods.map(line => Period.read("2027-01-{line}") else panic("that's a period"))
+  Candidate { name, needs: words(needs), available }
+}
+
+pub fn request(interviewers: List<Interviewer>, candidates: List<Candidate>) -> Request {
+  skills = interviewers.flat_map(each => each.skills) + candidates.flat_map(each => each.needs)
+  Request {
+    interviews: Map.of(skills, skill => (skill, Interview { minutes: 60 })),
+    interviewers,
+    candidates,
+  }
+}
+
+// Returns a board with the old scheduler's bookings, and the visit of the last candidate to arrive.
+pub fn board_and_latecomer(asked: Request) -> (Board, VisitId) {
+  board = Board.new(planner.first_come_schedule(asked))
+  latecomer = VisitId.at(board.visits, board.visits.size - 1)
+  expect not board.is_booked(latecomer)
+  (board, latecomer)
+}

@@ -1,0 +1,299 @@
+// Finds a day for one more candidate, while everyone who's booked stays booked.
+//
+// The search picks times for the candidate's interviews, in any order, and then fills their seats.
+// It may take an interviewer from another booking. That leaves a vacancy, to be filled in the same
+// way or else by moving that whole day. Each choice is pinned until it's undone, so a chain of
+// moves can't go round in circles, and a try that runs out of choices shows that there's no way at
+// all.
+//
+// One long try can spend all its time below a bad first choice. So there are many short tries,
+// which break ties differently and may each displace one more duty than the last, and a few long
+// ones.
+import random
+import ./boards { Board, SlotId, StaffId, VisitId, When }
+import ./times { Span }
+
+pub type Verdict = booked | impossible | undecided
+
+const shortest_try = 5000
+const max_depth = 1000  // This keeps the recursion well within the stack.
+
+// Takes about `steps` steps at most. The board is left changed only if the candidate is booked, and
+// the caller then commits that or undoes it.
+pub fn book(edit board: Board, visit: VisitId, steps: Int) -> Verdict {
+  var steps_left = steps, tries = 0
+  while steps_left > 0 {
+    // The first try moves nobody. It's a long one, so that a day which simply fits isn't missed.
+    share = if tries == 0 { steps.ceil_div(4) } else { min(shortest_try * luby(tries), steps_left) }
+    var search = Search {
+      rng: if tries > 0 { random.stream(Int(visit), tries) } else { none },
+      steps_left: share,
+      moves_left: tries,
+      touched: [visit],
+    }
+
+    if search.reschedule(edit board, visit, lowest_price: 0) { return :booked }
+    if not search.was_cut_short { return :impossible }
+
+    steps_left -= share - search.steps_left
+    tries += 1
+  }
+
+  :undecided
+}
+
+// Luby's sequence, 1, 1, 2, 1, 1, 2, 4 and so on, gives equal time to tries of every length.
+fn luby(position: Int) -> Int {
+  var power = 1
+  while 2 * power - 1 < position { power *= 2 }
+  if position == 2 * power - 1 { power } else { luby(position - power + 1) }
+}
+
+// One try. Each method that returns a Bool goes on to finish the whole schedule, and either returns
+// true or leaves the board as it found it.
+type Search {
+  rng: random.Rng?,
+  steps_left: Int,
+  moves_left: Int,
+  touched: List<VisitId>,  // Only these can have vacancies.
+  depth: Int = 0,
+  was_cut_short: Bool = false,
+}
+
+fn Search.must_stop(edit self) -> Bool {
+  @steps_left -= 1
+  if @steps_left >= 0 and @depth < max_depth { return false }
+  @was_cut_short = true
+  true
+}
+
+fn Search.can_afford(edit self, price: Int) -> Bool {
+  if price > @moves_left { @was_cut_short = true }
+  price <= @moves_left
+}
+
+fn Search.shuffle<T>(edit self, edit choices: [T]) {
+  if edit @rng is some(rng) { rng.shuffle(edit choices) }
+}
+
+// Choosing times
+
+// The interviews that have times so far, which run back to back inside a window. The rest have to
+// cost exactly `price_left`, so that no timetable is tried twice as the price goes up.
+data Block { visit: VisitId, window: When, time: Span, price_left: Int, can_grow_earlier: Bool }
+
+// Tries each timetable for a visit, cheapest first.
+fn Search.reschedule(edit self, edit board: Board, visit: VisitId, lowest_price: Int) -> Bool {
+  for price in lowest_price..=board.visits[visit].slots.size {
+    if not @can_afford(price) { break }
+    if @reschedule_at(edit board, visit, price) { return true }
+  }
+
+  false
+}
+
+// A timetable's price is how many of its interviews need someone to be displaced. The scarcest
+// interview gets its time first, since it rules out the most, and the day grows around it.
+fn Search.reschedule_at(edit self, edit board: Board, visit: VisitId, price: Int) -> Bool {
+  mark = board.mark()
+  board.clear(visit)
+  board.pin_times(visit)
+
+  anchor = board.visits[visit].slots.min_by(slot => board.skill_of(slot).qualified.size)
+    else panic("a candidate needs an interview")
+  var choices = anchor_times(board, anchor)
+  @steps_left -= choices.size
+  @shuffle(edit choices)
+
+  for (window, time) in choices {
+    block = Block { visit, window, time, price_left: price, can_grow_earlier: true }
+    if @place(edit board, anchor, time, block) { return true }
+  }
+
+  board.undo_to(mark)
+  false
+}
+
+// Lists every time that an interview could have, each with its window.
+fn anchor_times(board: Board, anchor: SlotId) -> List<(When, Span)> {
+  visit = board.visits[board.slots[anchor].visit]
+  minutes = board.skill_of(anchor).minutes
+  var step = Int(board.start_every)
+  for slot in visit.slots {
+    if slot != anchor { step = step.gcd(board.skill_of(slot).minutes) }
+  }
+
+  var choices = List<(When, Span)>()
+  for window in visit.windows {
+    for start in window.time.start.round_up(step)..=window.time.end - minutes by step {
+      choices.push((window, Span { start, end: start + minutes }))
+    }
+  }
+
+  choices
+}
+
+// Gives an interview a time, which the block already includes.
+fn Search.place(edit self, edit board: Board, slot: SlotId, time: Span, block: Block) -> Bool {
+  if @must_stop() { return false }
+  when = When { day: block.window.day, time }
+  price = @price_of_time(board, slot, when) else return false
+  if price > block.price_left { return false }
+
+  mark = board.mark()
+  board.set_time(slot, when)
+  @depth += 1
+  if @grow(edit board, Block { ..block, price_left: block.price_left - price }) { return true }
+  @depth -= 1
+  board.undo_to(mark)
+  false
+}
+
+// Returns 0 if a whole panel is idle then, 1 if one could be freed, and otherwise none.
+fn Search.price_of_time(edit self, board: Board, slot: SlotId, when: When) -> Int? {
+  seats = board.slots[slot].seats
+  var idle = 0, possible = 0
+  for staff in board.skill_of(slot).qualified {
+    if idle == seats { break }
+    @steps_left -= 1
+    price = board.price(staff, board.slots[slot].visit, when) else continue
+    possible += 1
+    idle += Int(price == 0)
+  }
+
+  if idle == seats { 0 } else if possible >= seats { 1 } else { none }
+}
+
+// A day grows earlier until its start is chosen, and from then on only later.
+fn Search.grow(edit self, edit board: Board, block: Block) -> Bool {
+  may_start_here = block.time.start % board.start_every == 0
+  var waiting = board.visits[block.visit].slots.filter(slot => board.slots[slot].when is none)
+  if block.price_left > waiting.size { return false }
+  if waiting.is_empty() { return may_start_here and @fill_vacancies(edit board) }
+
+  @shuffle(edit waiting)
+  minutes_left = waiting.sum(slot => Int(board.skill_of(slot).minutes))
+  can_grow_later = may_start_here and block.time.end + minutes_left <= block.window.time.end
+  for slot in waiting {
+    minutes = board.skill_of(slot).minutes
+    if can_grow_later {
+      time = Span { start: block.time.end, end: block.time.end + minutes }
+      grown = Block { ..block, time: Span { ..block.time, end: time.end }, can_grow_earlier: false }
+      if @place(edit board, slot, time, grown) { return true }
+    }
+
+    if block.can_grow_earlier and block.time.start - minutes >= block.window.time.start {
+      time = Span { start: block.time.start - minutes, end: block.time.start }
+      grown = Block { ..block, time: Span { ..block.time, start: time.start } }
+      if @place(edit board, slot, time, grown) { return true }
+    }
+  }
+
+  false
+}
+
+// Choosing panels
+
+// An interviewer who could fill a vacancy, by giving up `price` duties.
+data Offer { staff: StaffId, price: Int, room: Int }
+
+fn Search.fill_vacancies(edit self, edit board: Board) -> Bool {
+  slot = @scarcest_vacancy(board) else return true
+  visit = board.slots[slot].visit
+  offers = @offers(board, slot)
+  idle = offers.count(offer => offer.price == 0)
+  if board.visits[visit].is_pinned { return @take_any(edit board, slot, offers) }
+
+  // This booking has lost an interviewer. First try the repairs that disturb nobody else.
+  if @take_any(edit board, slot, offers[..idle]) or @reschedule_at(edit board, visit, 0) {
+    return true
+  }
+
+  if edit @rng is some(rng) and rng.chance(0.5) {
+    @take_any(edit board, slot, offers[idle..]) or @reschedule(edit board, visit, lowest_price: 1)
+  } else {
+    @reschedule(edit board, visit, lowest_price: 1) or @take_any(edit board, slot, offers[idle..])
+  }
+}
+
+fn Search.scarcest_vacancy(edit self, board: Board) -> SlotId? {
+  @steps_left -= @touched.size
+  var scarcest: SlotId? = none, fewest = Int.max_value()
+  for visit in @touched {
+    for slot in board.visits[visit].slots {
+      qualified = board.skill_of(slot).qualified.size
+      if board.vacancies(slot) > 0 and qualified < fewest { (scarcest, fewest) = (slot, qualified) }
+    }
+  }
+
+  scarcest
+}
+
+// The cheapest come first, and among the idle, those with the most room left in their week.
+fn Search.offers(edit self, board: Board, slot: SlotId) -> List<Offer> {
+  when = board.when(slot)
+  var offers = List<Offer>()
+  for staff in board.skill_of(slot).qualified {
+    @steps_left -= 1
+    if board.slots[slot].panel.has(staff) { continue }
+    price = board.price(staff, board.slots[slot].visit, when) else continue
+    offers.push(Offer { staff, price, room: board.week_of(staff, when.day).room() })
+  }
+
+  @shuffle(edit offers)
+  offers.sort_by(offer => (offer.price, if offer.price == 0 { -offer.room } else { 0 }))
+  offers
+}
+
+fn Search.take_any(edit self, edit board: Board, slot: SlotId, offers: [Offer]) -> Bool {
+  for offer in offers {
+    if not @can_afford(offer.price) { break }
+    if @recruit(edit board, slot, offer.staff) { return true }
+  }
+
+  false
+}
+
+// Frees an interviewer for an interview, a duty at a time, and seats them.
+fn Search.recruit(edit self, edit board: Board, slot: SlotId, staff: StaffId) -> Bool {
+  if @must_stop() { return false }
+  visit = board.slots[slot].visit
+  when = board.when(slot)
+  week = board.week_of(staff, when.day)
+  if week.duties.first_where(duty => duty.is_in_the_way(visit, when))?.slot is some(blocker) {
+    return @displace(edit board, staff, from: blocker, to: slot)
+  }
+
+  if week.room() > 0 { return @seat(edit board, slot, staff) }
+
+  var duties = week.duties.filter(duty => not duty.is_pinned)
+  @shuffle(edit duties)
+  for duty in duties {
+    if @displace(edit board, staff, from: duty.slot, to: slot) { return true }
+  }
+
+  false
+}
+
+fn Search.displace(edit self, edit board: Board, staff: StaffId, from: SlotId, to: SlotId) -> Bool {
+  mark = board.mark()
+  board.unseat(from, staff)
+  @touched.push(board.slots[from].visit)
+  @moves_left -= 1
+  if @recruit(edit board, to, staff) { return true }
+  @moves_left += 1
+  _ = @touched.pop()
+  board.undo_to(mark)
+  false
+}
+
+fn Search.seat(edit self, edit board: Board, slot: SlotId, staff: StaffId) -> Bool {
+  mark = board.mark()
+  board.pin_times(board.slots[slot].visit)
+  board.seat(slot, staff)
+  @depth += 1
+  if @fill_vacancies(edit board) { return true }
+  @depth -= 1
+  board.undo_to(mark)
+  false
+}
