@@ -166,6 +166,11 @@ pub fn Board.is_booked(self, visit: VisitId) -> Bool {
   @visits[visit].slots.all(slot => @slots[slot].when is not none)
 }
 
+// These are in order of arrival.
+pub fn Board.unbooked(self) -> List<VisitId> {
+  List.filled_by(@visits.size, at => VisitId.at(@visits, at)).filter(visit => not @is_booked(visit))
+}
+
 // One interviewer can't have both this duty and another at the same time, or with the same
 // candidate.
 pub fn Duty.is_in_the_way(self, visit: VisitId, when: When) -> Bool {

@@ -1,4 +1,4 @@
-// interview-days [--json] [REQUEST]
+// interview-days [--json] [--effort N] [REQUEST]
 import cli
 import io
 import system
@@ -10,7 +10,8 @@ import ./requests
 // named.
 data Options {
   request: cli.FileOrDash?,
-  json: Bool,  // print the report as JSON
+  json: Bool,                  // print the report as JSON
+  effort: planner.Effort = 2,  // let each search take N million steps
 }
 
 Options is cli.Cli { request as "REQUEST" }
@@ -28,6 +29,10 @@ fn failure_of(problem: PlanError) -> Failure {
     :confirmed_break_rule(violation) => Failure {
       cause: :bad_input,
       message: "in the confirmed bookings, {violation.message()}",
+    }
+    :search_broke_rule(violation) => Failure {
+      cause: :bug,
+      message: "the search broke a rule: {violation.message()}",
     }
     :old_scheduler_failed(message) => Failure {
       cause: :bug,
@@ -49,7 +54,7 @@ fn run(options: Options) {
     fail Failure { cause: :bad_input, message: mistake.message() }
   }
 
-  report = planner.plan(request) catch problem { fail failure_of(problem) }
+  report = planner.plan(request, options.effort) catch problem { fail failure_of(problem) }
   print_report(report, options.json) catch e {
     fail Failure { cause: :output_lost, message: "the output is incomplete: {e}" }
   }

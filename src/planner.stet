@@ -1,15 +1,49 @@
 // Takes a request through each stage, and checks what every stage hands on.
+import ./boards { Board, VisitId }
+import ./bookings { Bookings }
 import ./legacy { Baseline }
 import ./reports { Report }
 import ./requests { Request }
 import ./schedules { Schedule, Violation }
+import ./search
 
 pub type PlanError =
   | confirmed_break_rule(Violation)
   | old_scheduler_failed(message: Text)
   | old_scheduler_broke_rule(Violation)
+  | search_broke_rule(Violation)
 
-pub fn plan(request: Request) -> Report { Report.new(first_come_schedule(request)) }
+// How many million steps each search may take.
+pub type Effort = Int where 1 <= it <= 1_000_000
+
+const steps_per_effort = 1_000_000
+
+pub fn plan(request: Request, effort: Effort) -> Report {
+  first_come = first_come_schedule(request)
+  var board = Board.new(first_come)
+  book_the_rest(edit board, effort * steps_per_effort)
+
+  schedule = Schedule.checked(first_come.baseline, all_bookings(request, board)) catch violation {
+    fail PlanError.search_broke_rule(violation)
+  }
+
+  Report.new(schedule)
+}
+
+fn book_the_rest(edit board: Board, steps: Int) {
+  for visit in board.unbooked() {
+    if search.book(edit board, visit, steps) is :booked { board.commit() }
+  }
+}
+
+fn all_bookings(request: Request, board: Board) -> Bookings {
+  var booked = request.confirmed()
+  for visit: VisitId, each in board.visits {
+    if board.booking(visit) is some(booking) { booked[each.name] = booking }
+  }
+
+  booked
+}
 
 pub fn first_come_schedule(request: Request) -> Schedule {
   baseline = legacy.baseline(request) catch e { fail PlanError.old_scheduler_failed("{e}") }
@@ -22,8 +56,7 @@ pub fn first_come_schedule(request: Request) -> Schedule {
 // If the confirmed bookings break a rule by themselves, the request is at fault and no scheduler
 // is.
 fn check_confirmed_alone(baseline: Baseline) {
-  var confirmed = copy baseline.request.bookings
-  confirmed.retain((_, booking) => booking.confirmed)
+  confirmed = baseline.request.confirmed()
   _ = Schedule.checked(Baseline { ..baseline, first_come: Map() }, confirmed) catch violation {
     fail PlanError.confirmed_break_rule(violation)
   }

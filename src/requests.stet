@@ -104,3 +104,9 @@ pub fn Request.dates(self) -> List<Date> {
   dates.dedup()
   dates
 }
+
+pub fn Request.confirmed(self) -> Bookings {
+  var confirmed = copy @bookings
+  confirmed.retain((_, booking) => booking.confirmed)
+  confirmed
+}

@@ -1,0 +1,141 @@
+// A slow and obvious scheduler, which tries every combination of days, and small requests for it.
+import random
+import ./bookings { Booking, Session }
+import ./legacy { Baseline }
+import ./requests { Candidate, Interview, Request }
+import ./samples
+import ./times { Span }
+
+// Returns who should be booked: those that the old scheduler books, and then in order of arrival
+// each candidate who can join them.
+pub fn who_is_booked(baseline: Baseline) -> Set<Text> {
+  confirmed = baseline.request.bookings.values().filter(booking => booking.confirmed)
+  var booked = Set.of(baseline.first_come.keys()), choices = List<List<Booking>>()
+  for candidate in baseline.request.candidates {
+    if baseline.first_come.get(candidate.name)?.confirmed == false {
+      choices.push(possible_days(baseline, candidate))
+    }
+  }
+
+  for candidate in baseline.request.candidates {
+    if booked.has(candidate.name) { continue }
+    more = choices + [possible_days(baseline, candidate)]
+    if can_combine(baseline.request, confirmed, more) {
+      booked.add(candidate.name)
+      choices = more
+    }
+  }
+
+  booked
+}
+
+fn can_combine(request: Request, chosen: [Booking], choices: [List<Booking>]) -> Bool {
+  left =
+    choices.map(days => days.filter(day => fits(request, chosen, day))).sorted_by(days => days.size)
+  fewest = left.first() else return true
+  fewest.any(day => can_combine(request, chosen + [day], left[1..]))
+}
+
+fn fits(request: Request, chosen: [Booking], day: Booking) -> Bool {
+  request.interviewers.all(interviewer => {
+    mine = day.sessions.first_where(each => each.panel.has(interviewer.name)) else return true
+    var load = 1
+    for other in chosen {
+      theirs = other.sessions.first_where(each => each.panel.has(interviewer.name)) else continue
+      is_same_time = max(mine.time.start, theirs.time.start) < min(mine.time.end, theirs.time.end)
+      if other.date == day.date and is_same_time { return false }
+      if other.date.iso_week() == day.date.iso_week() { load += 1 }
+    }
+
+    load <= interviewer.weekly_limit
+  })
+}
+
+fn possible_days(baseline: Baseline, candidate: Candidate) -> List<Booking> {
+  var days = List<Booking>()
+  for period in candidate.available {
+    for start in period.time.start..period.time.end {
+      if start % baseline.request.start_every_minutes != 0 { continue }
+      empty = Booking { confirmed: false, date: period.date, sessions: [] }
+      days.append(completions(baseline, empty, candidate.needs, start, period.time.end))
+    }
+  }
+
+  days
+}
+
+fn completions(
+  baseline: Baseline,
+  day: Booking,
+  needs: [Text],
+  start: Int,
+  close: Int,
+) -> List<Booking> {
+  if needs.is_empty() { return [day] }
+  var days = List<Booking>()
+  for skill in needs {
+    interview = baseline.request.interviews[skill]
+    end = start + interview.minutes
+    if end > close { continue }
+    able = baseline.request.interviewers.filter(each => {
+      each.skills.has(skill)
+        and not day.sessions.any(session => session.panel.has(each.name))
+        and baseline.free[each.name].any(
+          free => free.date == day.date and free.time.start <= start and end <= free.time.end
+        )
+    })
+
+    for panel in subsets(able.map(each => Text(each.name)), interview.panel_size) {
+      session = Session { skill, time: Span { start, end }, panel }
+      longer = Booking { ..day, sessions: day.sessions + [session] }
+      days.append(completions(baseline, longer, needs.filter(each => each != skill), end, close))
+    }
+  }
+
+  days
+}
+
+fn subsets(names: [Text], size: Int) -> List<List<Text>> {
+  if size == 0 { return [[]] }
+  first = names.first() else return []
+  subsets(names[1..], size - 1).map(rest => rest + [first]) + subsets(names[1..], size)
+}
+
+// Makes a crowded request, over a Monday, the Sunday of its week and the next Monday. Some of its
+// candidates have bookings already.
+pub fn small_request(seed: Int) -> Request {
+  var rng = random.new(seed), request = samples.request([], [])
+  skills: List<Text> = ["a", "b", "c"]
+  request.start_every_minutes = [20, 30, 60][rng.below(3)]
+  for skill in skills {
+    minutes = [30, 45, 60][rng.below(3)]
+    request.interviews[skill] = Interview { minutes, panel_size: 1 + Int(rng.chance(0.15)) }
+  }
+
+  for number in 0..rng.between(3, 5) {
+    known = rng.sample(skills, rng.between(1, 3)).join(" ")
+    hours = ["Mon {morning(edit rng)}", "Sun {morning(edit rng)}"]
+    request.interviewers.push(samples.interviewer("i{number}", known, rng.below(5), [
+      hours[0],
+      hours[1],
+    ]))
+  }
+
+  for number in 0..rng.between(3, 6) {
+    needs = rng.sample(skills, rng.between(1, 3)).join(" ")
+    periods = List.filled_by(2, _ => "{[11, 11, 11, 17, 18][rng.below(5)]} {morning(edit rng)}")
+    request.candidates.push(samples.candidate("c{number}", needs, [periods[0], periods[1]]))
+    request.candidates[number].available = times.merged(request.candidates[number].available)
+  }
+
+  request.bookings = legacy.baseline(request).first_come
+  request.bookings.retain((_, _) => rng.chance(0.4))
+  for _, edit booking in request.bookings { booking.confirmed = rng.chance(0.4) }
+  rng.shuffle(edit request.candidates)
+  request
+}
+
+fn morning(edit rng: random.Rng) -> Text {
+  start = ["09:00", "09:00", "09:10", "09:30", "10:00"][rng.below(5)]
+  "{start}-{["10:30", "11:00", "11:30"][rng.below(3)]}"
+}
