@@ -171,6 +171,13 @@ pub fn Board.unbooked(self) -> List<VisitId> {
   List.filled_by(@visits.size, at => VisitId.at(@visits, at)).filter(visit => not @is_booked(visit))
 }
 
+// Says whether an interviewer's calendar has room for an interview anywhere in a window.
+pub fn Board.has_time_for(self, staff: StaffId, slot: SlotId, window: When) -> Bool {
+  @staff[staff].free[window.day].any(span => {
+    min(span.end, window.time.end) - max(span.start, window.time.start) >= @skill_of(slot).minutes
+  })
+}
+
 // One interviewer can't have both this duty and another at the same time, or with the same
 // candidate.
 pub fn Duty.is_in_the_way(self, visit: VisitId, when: When) -> Bool {

@@ -11,6 +11,7 @@
 // ones.
 import random
 import ./boards { Board, SlotId, StaffId, VisitId, When }
+import ./capacity
 import ./times { Span }
 
 pub type Verdict = booked | impossible | undecided
@@ -21,6 +22,8 @@ const max_depth = 1000  // This keeps the recursion well within the stack.
 // Takes about `steps` steps at most. The board is left changed only if the candidate is booked, and
 // the caller then commits that or undoes it.
 pub fn book(edit board: Board, visit: VisitId, steps: Int) -> Verdict {
+  if capacity.is_used_up(board, visit) { return :impossible }
+
   var steps_left = steps, tries = 0
   while steps_left > 0 {
     // The first try moves nobody. It's a long one, so that a day which simply fits isn't missed.

@@ -90,3 +90,16 @@ test "a search that runs out of choices does" {
   var (board, latecomer) = samples.board_and_latecomer(queue_of(2, weekly_limit: 2))
   expect book(edit board, latecomer, 1_000_000) == :impossible
 }
+
+test "so does one where there's room, but the times don't line up" {
+  asked = request(
+    [
+      interviewer("Ada", "coding", 5, ["Mon 09:00-10:00"]),
+      interviewer("Bo", "design", 5, ["Mon 10:15-12:00"]),
+    ],
+    [candidate("Kim", "coding design", ["11"])],
+  )
+
+  var (board, latecomer) = samples.board_and_latecomer(asked)
+  expect book(edit board, latecomer, 1_000_000) == :impossible
+}

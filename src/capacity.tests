@@ -1,0 +1,28 @@
+import ./requests { Interviewer }
+import ./samples { candidate, interviewer, request }
+
+// Eight candidates need the first skill, and then a ninth needs design.
+fn is_ninth_ruled_out(first_skill: Str, interviewers: List<Interviewer>) -> Bool {
+  crowd = List.filled_by(8, number => candidate("c{number}", first_skill, ["11"]))
+  asked = request(interviewers, crowd + [candidate("Lee", "design", ["11"])])
+  (board, latecomer) = samples.board_and_latecomer(asked)
+  is_used_up(board, latecomer)
+}
+
+test "weekly limits use a skill up" {
+  ada = interviewer("Ada", "design", 5, ["Mon"])
+  expect is_ninth_ruled_out("design", [ada, interviewer("Bo", "design", 3, ["Mon"])])
+}
+
+test "so do the hours in a day" {
+  expect is_ninth_ruled_out("design", [interviewer("Ada", "design", 99, ["Mon 09:00-17:45"])])
+}
+
+test "a skill isn't used up while a colleague could take over other work" {
+  ada = interviewer("Ada", "coding design", 8, ["Mon"])
+  expect not is_ninth_ruled_out("coding", [
+    ada,
+    interviewer("Bo", "coding", 1, ["Mon 20:00-21:00"]),
+  ])
+  expect is_ninth_ruled_out("coding", [ada, interviewer("Bo", "coding", 1, ["Tue"])])
+}
