@@ -74,11 +74,12 @@ pub fn Board.new(schedule: Schedule) -> Board {
       board.set_aside(fixed)
     } else {
       visit = board.add_visit(request, candidate)
-      if booking is some(movable) { board.put(visit, movable) }
+      if booking is some(movable) and not board.put(visit, movable) {
+        panic("checked bookings fit together")
+      }
     }
   }
 
-  board.commit()
   board
 }
 
@@ -166,9 +167,8 @@ pub fn Board.is_booked(self, visit: VisitId) -> Bool {
   @visits[visit].slots.all(slot => @slots[slot].when is not none)
 }
 
-// These are in order of arrival.
-pub fn Board.unbooked(self) -> List<VisitId> {
-  List.filled_by(@visits.size, at => VisitId.at(@visits, at)).filter(visit => not @is_booked(visit))
+pub fn Board.visit_ids(self) -> List<VisitId> {
+  List.filled_by(@visits.size, at => VisitId.at(@visits, at))
 }
 
 // Says whether an interviewer's calendar has room for an interview anywhere in a window.
@@ -215,14 +215,27 @@ pub fn Board.booking(self, visit: VisitId) -> Booking? {
   Booking { confirmed: false, date: @days[@when(slots[0]).day].date, sessions }
 }
 
-// Gives an empty visit this booking, without asking whether it fits.
-fn Board.put(edit self, visit: VisitId, booking: Booking) {
+// Gives a visit a checked booking, if that displaces nobody, and says whether it did.
+pub fn Board.put(edit self, visit: VisitId, booking: Booking) -> Bool {
+  mark = @mark()
+  @clear(visit)
   for slot in copy @visits[visit].slots {
     session = booking.sessions.first_where(each => each.skill == @skill_of(slot).name)
       else panic("a checked booking has every interview")
     @set_time(slot, When { day: @day_ids[booking.date], time: session.time })
-    for name in session.panel { @seat(slot, @staff_ids[name]) }
+
+    for name in session.panel {
+      if @price(@staff_ids[name], visit, @when(slot)) != 0 {
+        @undo_to(mark)
+        return false
+      }
+
+      @seat(slot, @staff_ids[name])
+    }
   }
+
+  @commit()
+  true
 }
 
 pub fn Board.clear(edit self, visit: VisitId) {

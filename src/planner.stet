@@ -22,6 +22,7 @@ pub fn plan(request: Request, effort: Effort) -> Report {
   first_come = first_come_schedule(request)
   var board = Board.new(first_come)
   book_the_rest(edit board, effort * steps_per_effort)
+  undo_needless_moves(edit board, first_come)
 
   schedule = Schedule.checked(first_come.baseline, all_bookings(request, board)) catch violation {
     fail PlanError.search_broke_rule(violation)
@@ -31,8 +32,22 @@ pub fn plan(request: Request, effort: Effort) -> Report {
 }
 
 fn book_the_rest(edit board: Board, steps: Int) {
-  for visit in board.unbooked() {
+  for visit in board.visit_ids() {
+    if board.is_booked(visit) { continue }
     if search.book(edit board, visit, steps) is :booked { board.commit() }
+  }
+}
+
+// People may have been told of the request's bookings, so each goes back if it still can.
+fn undo_needless_moves(edit board: Board, first_come: Schedule) {
+  var has_changed = true
+  while replace(edit has_changed, false) {
+    for visit in board.visit_ids() {
+      name = board.visits[visit].name
+      original = first_come.baseline.request.bookings.get(name) else continue
+      was_moved = first_come.bookings.get(name) == original and board.booking(visit) != original
+      if was_moved and board.put(visit, original) { has_changed = true }
+    }
   }
 }
 

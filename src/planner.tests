@@ -1,3 +1,4 @@
+import random
 import ./model
 
 test "it books just the candidates that trying everything does" {
@@ -12,4 +13,33 @@ test "it books just the candidates that trying everything does" {
   }
 
   expect gained > 400  // Otherwise these requests would be too easy to test the search.
+}
+
+test "a revised booking can't simply be put back" {
+  set_time_limit(120s)
+  var revised = 0
+  for seed in 0..3000 {
+    var request = model.small_request(seed)
+    request.bookings = legacy.baseline(request).first_come
+    booked = plan(request, effort: 2).bookings
+    for name, original in request.bookings {
+      if booked[name] == original { continue }
+      var put_back = copy booked
+      put_back[name] = original
+      expect Schedule.checked(legacy.baseline(request), put_back) fails Violation { .. }
+      revised += 1
+    }
+  }
+
+  expect revised > 100
+}
+
+test "a run on its own bookings changes nothing, whichever have been confirmed" (seed: u32) {
+  var request = model.small_request(seed), rng = random.new(seed)
+  request.bookings = plan(request, effort: 2).bookings
+  for _, edit booking in request.bookings {
+    booking.confirmed = booking.confirmed or rng.chance(0.5)
+  }
+
+  expect plan(request, effort: 2).bookings == request.bookings
 }
