@@ -20,3 +20,8 @@ Interviewer loads
     Bo   3 of 5
     Cy   1 of 1
     Di   3 of 4
+
+Not booked
+  Noor: short of interviewers for security
+    security, not free when the candidate is: Di
+    security, at the weekly limit: Cy

@@ -46,6 +46,7 @@ pub data Slot {
 // What a change replaced.
 type Undo =
   | time(SlotId, When?)
+  | seats(SlotId, Int)
   | pinned(VisitId)
   | seated(SlotId, StaffId)
   | unseated(SlotId, StaffId)
@@ -171,11 +172,16 @@ pub fn Board.visit_ids(self) -> List<VisitId> {
   List.filled_by(@visits.size, at => VisitId.at(@visits, at))
 }
 
+pub fn Board.has_long_enough_window(self, visit: VisitId) -> Bool {
+  @visits[visit].windows.any(window => {
+    window.time.start.round_up(@start_every) + @visits[visit].minutes <= window.time.end
+  })
+}
+
 // Says whether an interviewer's calendar has room for an interview anywhere in a window.
 pub fn Board.has_time_for(self, staff: StaffId, slot: SlotId, window: When) -> Bool {
-  @staff[staff].free[window.day].any(span => {
-    min(span.end, window.time.end) - max(span.start, window.time.start) >= @skill_of(slot).minutes
-  })
+  minutes = @skill_of(slot).minutes
+  @staff[staff].free[window.day].any(span => span.shared_minutes(window.time) >= minutes)
 }
 
 // One interviewer can't have both this duty and another at the same time, or with the same
@@ -251,6 +257,11 @@ pub fn Board.set_time(edit self, slot: SlotId, when: When?) {
   @trail.push(:time(slot, replace(edit @slots[slot].when, when)))
 }
 
+// Has an interview take up its time with no panel. This is only for asking "what if?", so undo it.
+pub fn Board.waive(edit self, slot: SlotId) {
+  @trail.push(:seats(slot, replace(edit @slots[slot].seats, 0)))
+}
+
 pub fn Board.pin_times(edit self, visit: VisitId) {
   if not replace(edit @visits[visit].is_pinned, true) { @trail.push(:pinned(visit)) }
 }
@@ -288,6 +299,7 @@ pub fn Board.undo_to(edit self, mark: Mark) {
   while @trail.size > Int(mark) and @trail.pop() is some(undo) {
     match undo {
       :time(slot, when) => @slots[slot].when = when
+      :seats(slot, seats) => @slots[slot].seats = seats
       :pinned(visit) => @visits[visit].is_pinned = false
       :seated(slot, staff) => @remove_duty(slot, staff)
       :unseated(slot, staff) => @add_duty(slot, staff, is_pinned: false)
@@ -304,7 +316,7 @@ pub fn Board.commit(edit self) {
         week = @days[@when(slot).day].week
         for edit duty in @staff[staff].weeks[week].duties { duty.is_pinned = false }
       }
-      :time(_, _) | :unseated(_, _) => {}
+      :time(_, _) | :seats(_, _) | :unseated(_, _) => {}
     }
   }
 }

@@ -1,12 +1,18 @@
 // Shows by counting that a skill is used up, which a search could only do by trying every way of
 // sharing it out.
-//
-// Forget that days are back to back, and ask only whether duties could be passed from one
+import ./boards { Board, DayId, Duty, SlotId, StaffId, VisitId }
+
+// Every seat in a day needs a different interviewer.
+pub fn has_too_few_qualified(board: Board, visit: VisitId) -> Bool {
+  staffed = board.visits[visit].slots.filter(slot => board.slots[slot].seats > 0)
+  people = Set.of(staffed.flat_map(slot => board.skill_of(slot).qualified))
+  people.size < staffed.sum(slot => i128(board.slots[slot].seats))
+}
+
+// Forgets that days are back to back, and asks only whether duties could be passed from one
 // interviewer to another until someone has room. If not even that frees a place, no schedule can.
 // This is the search for an augmenting path in a flow from interviews, through an interviewer's
 // day, to their week.
-import ./boards { Board, DayId, Duty, SlotId, StaffId, VisitId }
-
 pub fn is_used_up(board: Board, visit: VisitId) -> Bool {
   board.visits[visit].slots.any(
     slot => board.vacancies(slot) > 0 and not can_find_room(board, slot)

@@ -36,6 +36,7 @@ test "the report as JSON" {
   expect report.at("bookings").at("Jo").at("sessions").item(1).at("time").text() == "09:45-10:15"
   expect report.at("statuses").at("Jo").text() == "confirmed"
   expect report.at("loads").item(2).at("interviews").int() == 1
+  expect report.at("unbooked").item(0).at("scarce_skills").item(0).at("skill").text() == "security"
 }
 
 test "an empty request has an empty schedule" {
@@ -52,6 +53,12 @@ test "a confirmed booking stays when a calendar changes, and is pointed out" {
 test "an unconfirmed booking with someone who has left is revised" {
   expect run_on(week.replace(`["Ada"]`, `["Zed"]`)) == 0
   expect Stdout.out.contains("Kim: Mon 2027-01-11 (revised)")
+}
+
+test "an unconfirmed booking that can't be mended is withdrawn" {
+  expect run_on(week.replace("2027-01-14..2027-01-15", "2027-01-11 12:00-17:00")) == 0
+  expect Stdout.out.contains("Kim: short of interviewers for values\n")
+  expect Stdout.out.contains("no longer works, and is withdrawn")
 }
 
 test "confirmed bookings that break a rule are refused" {

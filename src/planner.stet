@@ -5,7 +5,8 @@ import ./legacy { Baseline }
 import ./reports { Report }
 import ./requests { Request }
 import ./schedules { Schedule, Violation }
-import ./search
+import ./search { Verdict }
+import ./shortages
 
 pub type PlanError =
   | confirmed_break_rule(Violation)
@@ -21,21 +22,28 @@ const steps_per_effort = 1_000_000
 pub fn plan(request: Request, effort: Effort) -> Report {
   first_come = first_come_schedule(request)
   var board = Board.new(first_come)
-  book_the_rest(edit board, effort * steps_per_effort)
+  steps = effort * steps_per_effort
+  left_out = book_the_rest(edit board, steps)
   undo_needless_moves(edit board, first_come)
 
   schedule = Schedule.checked(first_come.baseline, all_bookings(request, board)) catch violation {
     fail PlanError.search_broke_rule(violation)
   }
 
-  Report.new(schedule)
+  unbooked = left_out.map((visit, verdict) => shortages.explain(edit board, visit, verdict, steps))
+  Report.new(schedule, unbooked)
 }
 
-fn book_the_rest(edit board: Board, steps: Int) {
+// Returns those who are still left out.
+fn book_the_rest(edit board: Board, steps: Int) -> Map<VisitId, Verdict> {
+  var left_out = Map<VisitId, Verdict>()
   for visit in board.visit_ids() {
     if board.is_booked(visit) { continue }
-    if search.book(edit board, visit, steps) is :booked { board.commit() }
+    verdict = search.book(edit board, visit, steps)
+    if verdict is :booked { board.commit() } else { left_out[visit] = verdict }
   }
+
+  left_out
 }
 
 // People may have been told of the request's bookings, so each goes back if it still can.

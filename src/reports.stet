@@ -5,6 +5,7 @@ import unicode
 import ./bookings { Booking, Bookings }
 import ./legacy { FreePeriods }
 import ./schedules { Schedule }
+import ./shortages { Obstacle, ScarceSkill, Shortage }
 import ./times
 
 pub type Report {
@@ -12,6 +13,7 @@ pub type Report {
   pub readonly bookings: Bookings,  // These can go straight into the next request.
   statuses: Map<Text, Status>,
   loads: List<Load>,
+  pub readonly unbooked: List<Shortage>,
   calendar_clashes: List<CalendarClash>,
 }
 
@@ -36,7 +38,7 @@ fn status(was: read Booking?, now: read Booking?) -> Status {
   }
 }
 
-pub fn Report.new(schedule: Schedule) -> Report {
+pub fn Report.new(schedule: Schedule, take unbooked: List<Shortage>) -> Report {
   claim identical(result.bookings, schedule.bookings)
 
   request = schedule.baseline.request
@@ -51,6 +53,7 @@ pub fn Report.new(schedule: Schedule) -> Report {
       (Text(each.name), status(request.bookings.get(each.name), schedule.bookings.get(each.name)))
     }),
     loads: loads(schedule),
+    unbooked,
     calendar_clashes: calendar_clashes(schedule.bookings, schedule.baseline.free),
   }
 }
@@ -90,6 +93,7 @@ pub fn Report.as_text(self) -> Text {
     + "The old scheduler books {@summary.booked_by_old_scheduler.with_commas()}.\n"
     + section("Schedules", @days_text())
     + section("Interviewer loads", @loads_text())
+    + section("Not booked", @unbooked_text())
     + section("Confirmed, but not free in the calendar", @clashes_text())
 }
 
@@ -126,6 +130,44 @@ fn Report.loads_text(self) -> Text {
     }
 
     text.add("Week of {week[0].week}\n{indented(unicode.format_table(rows, []))}")
+  }
+
+  text
+}
+
+fn Report.unbooked_text(self) -> Text {
+  var text = ""
+  for shortage in @unbooked {
+    text.add("{shortage.candidate}: {headline(shortage)}\n")
+    for scarce in shortage.scarce_skills { text.add(indented(obstacles_text(scarce))) }
+    if @statuses[shortage.candidate] is :withdrawn {
+      text.add("  Their unconfirmed booking no longer works, and is withdrawn.\n")
+    }
+
+    if not shortage.is_certain {
+      text.add("  The search stopped early, so a higher --effort may find a day.\n")
+    }
+  }
+
+  text
+}
+
+fn headline(shortage: Shortage) -> Text {
+  skills = shortage.scarce_skills.map(each => each.skill).join(" with ")
+  match shortage.reason {
+    :availability_too_short => "never available for long enough"
+    :too_few_qualified => "too few people are qualified for {skills}"
+    :no_panel_free => "short of interviewers for {skills}"
+  }
+}
+
+fn obstacles_text(scarce: ScarceSkill) -> Text {
+  var text = ""
+  for obstacle in Obstacle.all {
+    names = scarce.interviewers.keys().filter(name => scarce.interviewers[name] == obstacle)
+    if not names.is_empty() {
+      text.add("{scarce.skill}, {obstacle.description}: {names.join(", ")}\n")
+    }
   }
 
   text

@@ -22,7 +22,11 @@ const max_depth = 1000  // This keeps the recursion well within the stack.
 // Takes about `steps` steps at most. The board is left changed only if the candidate is booked, and
 // the caller then commits that or undoes it.
 pub fn book(edit board: Board, visit: VisitId, steps: Int) -> Verdict {
-  if capacity.is_used_up(board, visit) { return :impossible }
+  if not board.has_long_enough_window(visit)
+      or capacity.has_too_few_qualified(board, visit)
+      or capacity.is_used_up(board, visit) {
+    return :impossible
+  }
 
   var steps_left = steps, tries = 0
   while steps_left > 0 {
@@ -102,8 +106,9 @@ fn Search.reschedule_at(edit self, edit board: Board, visit: VisitId, price: Int
   board.clear(visit)
   board.pin_times(visit)
 
-  anchor = board.visits[visit].slots.min_by(slot => board.skill_of(slot).qualified.size)
-    else panic("a candidate needs an interview")
+  anchor = board.visits[visit].slots.min_by(
+    slot => (board.slots[slot].seats == 0, board.skill_of(slot).qualified.size)
+  ) else panic("a candidate needs an interview")
   var choices = anchor_times(board, anchor)
   @steps_left -= choices.size
   @shuffle(edit choices)

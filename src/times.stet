@@ -22,6 +22,10 @@ pub fn Span.minutes(self) -> Int { @end - @start }
 pub fn Span.covers(self, other: Span) -> Bool { @start <= other.start and other.end <= @end }
 pub fn Span.overlaps(self, other: Span) -> Bool { @start < other.end and other.start < @end }
 
+pub fn Span.shared_minutes(self, other: Span) -> Int {
+  max(min(@end, other.end) - max(@start, other.start), 0)
+}
+
 // Returns what's left before and after the other span.
 pub fn Span.without(self, other: Span) -> List<Span> {
   claim every minute in 0..minutes_per_day {

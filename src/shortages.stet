@@ -1,0 +1,98 @@
+// Explains why a candidate has no booking.
+import ./boards { Board, SlotId, StaffId, VisitId, When }
+import ./capacity
+import ./search { Verdict }
+
+pub data Shortage {
+  candidate: Text,
+  reason: Reason,
+  scarce_skills: List<ScarceSkill>,
+  is_certain: Bool,  // This is false if the search ran out of steps.
+}
+
+pub type Reason = availability_too_short | too_few_qualified | no_panel_free
+pub data ScarceSkill { skill: Text, interviewers: Map<Text, Obstacle> }
+
+// What keeps a qualified interviewer from the candidate, in the schedule as it stands.
+pub table Obstacle | description: Str {
+  not_free         | "not free when the candidate is"
+  weekly_limit     | "at the weekly limit"
+  other_candidates | "with other candidates"
+  rest_of_day      | "free, but not enough to make up the whole day"
+}
+
+// Asks what would happen if an interview needed no interviewers, for each in turn, starting with
+// the most common skill. If the candidate still couldn't be booked, that skill isn't to blame, and
+// it stays waived. The skills that are left can't be staffed together, even by moving other
+// bookings.
+pub fn explain(edit board: Board, visit: VisitId, verdict: Verdict, steps: Int) -> Shortage {
+  require verdict is not :booked
+
+  candidate = board.visits[visit].name
+  if not board.has_long_enough_window(visit) {
+    return Shortage {
+      candidate,
+      reason: :availability_too_short,
+      scarce_skills: [],
+      is_certain: true,
+    }
+  }
+
+  start = board.mark()
+  var scarce = board.visits[visit].slots.sorted_by(slot => board.skill_of(slot).qualified.size)
+  var is_certain = verdict is :impossible
+  for slot in scarce.reversed() {
+    if scarce.size == 1 { break }
+    mark = board.mark()
+    board.waive(slot)
+    without = search.book(edit board, visit, steps)
+    if without is :booked or (without is :undecided and is_certain) {
+      board.undo_to(mark)
+    } else {
+      scarce.retain(each => each != slot)
+      is_certain = without is :impossible
+    }
+  }
+
+  reason: Reason = if capacity.has_too_few_qualified(board, visit) {
+    :too_few_qualified
+  } else {
+    :no_panel_free
+  }
+
+  board.undo_to(start)
+  Shortage {
+    candidate,
+    reason,
+    scarce_skills: scarce.map(slot => scarce_skill(board, slot)),
+    is_certain,
+  }
+}
+
+fn scarce_skill(board: Board, slot: SlotId) -> ScarceSkill {
+  skill = board.skill_of(slot)
+  interviewers =
+    Map.of(skill.qualified, staff => (board.staff[staff].name, obstacle(board, staff, slot)))
+  ScarceSkill { skill: skill.name, interviewers }
+}
+
+fn obstacle(board: Board, staff: StaffId, slot: SlotId) -> Obstacle {
+  var windows = copy board.visits[board.slots[slot].visit].windows
+  windows.retain(window => board.has_time_for(staff, slot, window))
+  if windows.is_empty() { return :not_free }
+
+  windows.retain(window => board.week_of(staff, window.day).room() > 0)
+  if windows.is_empty() { return :weekly_limit }
+
+  windows.retain(window => has_gap(board, staff, window, board.skill_of(slot).minutes))
+  if windows.is_empty() { :other_candidates } else { :rest_of_day }
+}
+
+fn has_gap(board: Board, staff: StaffId, window: When, minutes: Int) -> Bool {
+  var gaps = copy board.staff[staff].free[window.day]
+  for duty in board.week_of(staff, window.day).duties {
+    if duty.when.day == window.day { gaps = gaps.flat_map(gap => gap.without(duty.when.time)) }
+  }
+
+  gaps.any(gap => gap.shared_minutes(window.time) >= minutes)
+}
