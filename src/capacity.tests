@@ -26,3 +26,16 @@ test "a skill isn't used up while a colleague could take over other work" {
   ])
   expect is_ninth_ruled_out("coding", [ada, interviewer("Bo", "coding", 1, ["Tue"])])
 }
+
+test "two interviews can't both count on the last place" {
+  asked = request(
+    [
+      interviewer("Ada", "coding design", 1, ["Mon"]),
+      interviewer("Bo", "coding design", 1, ["Mon"]),
+    ],
+    [candidate("Kim", "coding", ["11"]), candidate("Lee", "coding design", ["11"])],
+  )
+
+  (board, latecomer) = samples.board_and_latecomer(asked)
+  expect is_used_up(board, latecomer)
+}
