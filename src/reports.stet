@@ -153,12 +153,17 @@ fn Report.unbooked_text(self) -> Text {
 }
 
 fn headline(shortage: Shortage) -> Text {
-  skills = shortage.scarce_skills.map(each => each.skill).join(" with ")
+  skills = skills_text(shortage.scarce_skills.map(each => each.skill))
   match shortage.reason {
     :availability_too_short => "never available for long enough"
     :too_few_qualified => "too few people are qualified for {skills}"
     :no_panel_free => "short of interviewers for {skills}"
   }
+}
+
+fn skills_text(skills: [Text]) -> Text {
+  if skills.size < 2 { return skills.join("") }
+  "{skills[..skills.size - 1].join(", ")} and {skills[skills.size - 1]} together"
 }
 
 fn obstacles_text(scarce: ScarceSkill) -> Text {

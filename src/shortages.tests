@@ -1,3 +1,6 @@
+import ./legacy { Baseline }
+import ./model
+import ./planner
 import ./requests { Candidate, Interviewer }
 import ./samples { candidate, interviewer, request }
 
@@ -85,4 +88,39 @@ test "a search that stopped early isn't certain" {
   )
 
   expect shortage.summary() == "no_panel_free? design(Ada other_candidates)"
+}
+
+// Asks the model whether a candidate could join those who are booked, if someone were hired just to
+// give them each of their interviews apart from these.
+fn could_join(booked: Baseline, name: Str, not_hired: [Text]) -> Bool {
+  var helped = copy booked
+  helped.request.candidates.retain(each => each.name == name or booked.first_come.has(each.name))
+  edit latecomer =
+    helped.request.candidates.first_where(each => each.name == name) else panic("no such candidate")
+  for edit skill in latecomer.needs {
+    if not_hired.has(skill) { continue }
+    minutes = helped.request.interviews[skill].minutes
+    skill = "hired_{skill}"
+    helped.request.interviews[skill] = requests.Interview { minutes }
+    helped.request.interviewers.push(interviewer(skill, skill, 1, []))
+    helped.free[skill] = latecomer.available
+  }
+
+  model.who_is_booked(helped).has(name)
+}
+
+test "the skills that are named block the day, and no fewer of them would" {
+  set_time_limit(120s)
+  for seed in 0..500 {
+    asked = model.small_request(seed)
+    report = planner.plan(asked, effort: 2)
+    booked = Baseline { ..legacy.baseline(asked), first_come: report.bookings }
+    for shortage in report.unbooked {
+      named = shortage.scarce_skills.map(each => each.skill)
+      expect not could_join(booked, shortage.candidate, named)
+      for skill in named {
+        expect could_join(booked, shortage.candidate, named.filter(each => each != skill))
+      }
+    }
+  }
 }
