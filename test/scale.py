@@ -1,0 +1,89 @@
+#!/usr/bin/env python3
+"""Runs the built program, $PROGRAM, on requests as large as a big company's, and on odd shapes."""
+
+import json
+import os
+import subprocess
+import sys
+import unittest
+from collections import Counter
+from datetime import date, timedelta
+
+sys.dont_write_bytecode = True
+
+import make_request
+
+
+def plan(request):
+    command = [os.environ["PROGRAM"], "--json"]
+    return json.loads(subprocess.check_output(command, input=json.dumps(request), text=True))
+
+
+def one_candidate(interviews, staff):
+    """Makes a request for all of these interviews, from each interviewer's skills and hours."""
+    return {
+        "interviews": interviews,
+        "interviewers": [
+            {"name": f"i{number}", "skills": skills, "weekly_limit": 2**63 - 1, "hours": [hours]}
+            for number, (skills, hours) in enumerate(staff)
+        ],
+        "candidates": [{"name": "Kim", "needs": list(interviews), "available": ["2027-01-11"]}],
+    }
+
+
+class LargeRequests(unittest.TestCase):
+    def test_a_hidden_schedule_for_400_is_matched(self):
+        summary = plan(make_request.planted(400, 80, weeks=2))["summary"]
+        self.assertEqual(summary, {"candidates": 400, "booked": 400, "booked_by_old_scheduler": 310})
+
+    def test_a_hidden_schedule_for_2000_is_nearly_matched(self):
+        summary = plan(make_request.planted(2000, 400, weeks=4))["summary"]
+        self.assertEqual(summary["booked_by_old_scheduler"], 1801)
+        self.assertGreaterEqual(summary["booked"], 1960)
+
+    def test_every_failure_in_a_crowded_fortnight_is_settled(self):
+        report = plan(make_request.crowded(200, 80, weeks=2))
+        self.assertEqual((len(report["bookings"]), len(report["unbooked"])), (191, 9))
+        for shortage in report["unbooked"]:
+            self.assertTrue(shortage["is_certain"] and shortage["scarce_skills"], shortage)
+
+    def test_a_report_feeds_the_next_request_and_its_loads_add_up(self):
+        request = make_request.crowded(200, 80, weeks=2)
+        earlier = plan({**request, "candidates": request["candidates"][:120]})["bookings"]
+        confirmed = {name: {**earlier[name], "confirmed": True} for name in list(earlier)[::2]}
+        report = plan({**request, "bookings": earlier | confirmed})
+        booked = report["bookings"]
+        self.assertGreater(booked.keys(), earlier.keys())
+        self.assertEqual({name: day for name, day in booked.items() if day["confirmed"]}, confirmed)
+
+        counts = Counter()
+        for booking in booked.values():
+            day = date.fromisoformat(booking["date"])
+            week = str(day - timedelta(day.weekday()))
+            counts.update((week, name) for each in booking["sessions"] for name in each["panel"])
+        for load in report["loads"]:
+            self.assertEqual(load["interviews"], counts.pop((load["week"], load["interviewer"]), 0))
+            self.assertLessEqual(load["interviews"], load["limit"])
+        self.assertFalse(counts)
+
+
+class OddShapes(unittest.TestCase):
+    def test_twelve_interviews_that_only_fit_backward(self):
+        interviews = {f"s{number}": {"minutes": 60} for number in range(12)}
+        staff = [([f"s{at}"], f"Mon {21 - at}:00-{22 - at}:00") for at in range(12)]
+        sessions = plan(one_candidate(interviews, staff))["bookings"]["Kim"]["sessions"]
+        self.assertEqual([each["skill"] for each in sessions], list(reversed(interviews)))
+
+    def test_the_largest_panel_size(self):
+        interviews = {skill: {"minutes": 60, "panel_size": 2**63 - 1} for skill in "ab"}
+        [shortage] = plan(one_candidate(interviews, [(["a", "b"], "Mon")]))["unbooked"]
+        self.assertEqual(shortage["reason"], "too_few_qualified")
+
+    def test_the_deepest_search_fits_on_the_stack(self):
+        interviews = {f"s{number}": {"minutes": 60, "panel_size": 98} for number in range(10)}
+        staff = [([skill], "Mon 23:00-24:00" if skill == "s0" else "Mon") for skill in interviews]
+        summary = plan(one_candidate(interviews, staff * 98))["summary"]
+        self.assertEqual(summary, {"candidates": 1, "booked": 1, "booked_by_old_scheduler": 0})
+
+
+unittest.main()
