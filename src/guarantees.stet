@@ -124,3 +124,40 @@ pub spec fn interviews_in_week(days: [Booking], name: Str, monday: time.Date) ->
 pub spec fn nobody_loses_out(baseline: Baseline, booked: Bookings) -> Bool {
   every name, _ in baseline.first_come { booked.has(name) }
 }
+
+// The harm, from an interviewer's side: at any one minute, they're expected in one room at most.
+pub proof fn nobody_is_expected_in_two_rooms(
+  baseline: Baseline,
+  booked: Bookings,
+  interviewer: Text,
+  minute: Int,
+) {
+  require keeps_every_rule(baseline, booked)
+  claim every name, day in booked {
+    every other_name, other_day in booked {
+      every at, session in day.sessions {
+        every other_at, other in other_day.sessions {
+          if day.date == other_day.date
+              and is_expected(session, interviewer, minute)
+              and is_expected(other, interviewer, minute) {
+            name == other_name and at == other_at
+          }
+        }
+      }
+    }
+  }
+}
+
+spec fn is_expected(session: Session, interviewer: Text, minute: Int) -> Bool {
+  session.panel.has(interviewer) and session.time.start <= minute < session.time.end
+}
+
+// And from a candidate's: whoever the old scheduler would see never gets an empty day or room.
+pub proof fn nobody_is_booked_in_name_only(baseline: Baseline, booked: Bookings) {
+  require keeps_every_rule(baseline, booked)
+  claim every name, _ in baseline.first_come {
+    booked.get(name) is some(day)
+      and day.sessions.size > 0
+      and every session in day.sessions { session.panel.size > 0 }
+  }
+}

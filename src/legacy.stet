@@ -18,6 +18,12 @@ pub port OldScheduler {
 pub data Baseline { request: Request, free: FreePeriods, first_come: Bookings }
 
 pub fn baseline(take request: Request) -> Baseline {
+  claim if succeeds {
+    identical(result.request, old request)
+      and (any OldScheduler.free_periods(_, _) returned free { identical(result.free, free) })
+      and (any OldScheduler.book(_, _) returned booked { identical(result.first_come, booked) })
+  }
+
   free = OldScheduler.free_periods(request.interviewers, request.dates())
   first_come = OldScheduler.book(request, free)
   Baseline { request, free, first_come }

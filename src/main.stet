@@ -6,6 +6,13 @@ import ./planner { PlanError }
 import ./reports { Report }
 import ./requests
 
+// No report is printed but one that the planner has checked.
+claim before print_report(report, _) {
+  any planner.plan(_, _) returned planned { identical(report, planned) }
+}
+
+claim never uses Stdout except [print_report, cli.read, cli.report]
+
 // Builds candidates' interview days from a request in JSON, or from standard input if none is
 // named.
 data Options {

@@ -1,6 +1,7 @@
 // Takes a request through each stage, and checks what every stage hands on.
 import ./boards { Board, VisitId }
 import ./bookings { Bookings }
+import ./guarantees
 import ./legacy { Baseline }
 import ./reports { Report }
 import ./requests { Request }
@@ -20,6 +21,14 @@ pub type Effort = Int where 1 <= it <= 1_000_000
 const steps_per_effort = 1_000_000
 
 pub fn plan(request: Request, effort: Effort) -> Report {
+  // The report keeps the rules for this very request, and for what Python said about it.
+  claim if succeeds {
+    any legacy.baseline(_) returned baseline {
+      identical(baseline.request, request)
+        and guarantees.keeps_every_rule(baseline, result.bookings)
+    }
+  }
+
   first_come = first_come_schedule(request)
   var board = Board.new(first_come)
   steps = effort * steps_per_effort
