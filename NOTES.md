@@ -13,3 +13,14 @@
 4. A confirmed booking never moves.
 5. Nobody exceeds their weekly limit.
 6. Everyone the old scheduler could book is still booked.
+
+## Other rules
+- All times are on one local clock, with no time zones, and no day runs past midnight. Back to back means no breaks.
+- The program doesn't know today's date. Take past availability out of a request, and leave this week's finished days in as confirmed bookings, so that they count toward the limits.
+- The old scheduler keeps each unconfirmed booking that still works, in arrival order, before it books anyone else. So those candidates may be moved, but are never dropped.
+- An unconfirmed booking that no longer works, even one that names an unknown interviewer, is booked afresh, or else reported as withdrawn.
+- A booking from the request that the search moved is put back if it still fits at the end. The number of moves isn't always the fewest possible.
+- Among idle interviewers, the search prefers the one with the most room left that week. It doesn't even out the old scheduler's loads for their own sake.
+- A failure names several skills if it takes them together to block the day, and none if the candidate is never available for long enough after an allowed start time. Where either of two would block it alone, it names the one that fewer people have.
+- A request is refused if it has an unknown field or skill, a booking for an unknown candidate, an interview that someone lists twice, or two names that differ only in case or outer spaces.
+- The same request and effort always give the same report.
