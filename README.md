@@ -24,7 +24,7 @@ The [report](examples/week.txt) has the schedules, each interviewer's weekly loa
         security, not free when the candidate is: Di
         security, at the weekly limit: Cy
 
-Each search stops after about `--effort` million steps, 2 by default. If that leaves a failure in doubt, the report says so. Otherwise, no rearranging could fit that candidate in beside those who are booked. 200 candidates take under a second, and 2,000 take 5 to 30 seconds. The time goes on those who don't fit, at about 0.1 to 0.2 seconds each.
+Each search stops after about `--effort` million steps, 2 by default. If that leaves a failure in doubt, the report says so. Otherwise, no rearranging could fit that candidate in beside those who are booked. On crowded requests, 200 candidates take under a second, 2,000 up to half a minute and 5,000 about a minute. Most of that goes on those who don't fit.
 
 It exits with 0 if it printed a report, even one with failures, 1 if Python or the search went wrong, 2 for a bad request or option, and 3 if output was lost.
 
