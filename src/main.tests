@@ -2,8 +2,11 @@
 import glue
 import json
 import system { FakeDisk, FakeEnv, FakeLog, FakeStdout }
+import time
 import ./bookings { Bookings }
 import ./legacy { FreePeriods, OldScheduler }
+import ./requests { Request }
+import ./samples
 import ./times { Date }
 
 const week: [u8] = embed "../examples/week.json"
@@ -48,6 +51,167 @@ test "a confirmed booking stays when a calendar changes, and is pointed out" {
   expect run_on(week.replace("2027-01-14..2027-01-15", "2027-01-11 10:00-11:00")) == 0
   expect Stdout.out.contains("Jo: Mon 2027-01-11 (confirmed)")
   expect Stdout.out.contains("not free in the calendar\n  Di, for values with Jo\n")
+}
+
+// Jo has a confirmed day on Monday 2027-01-11, when no candidate is available.
+const finished_day: [u8] = embed "../examples/finished_day.json"
+
+const finished_day_report = """
+  Booked 2 of 2 candidates. The old scheduler books 2.
+
+  Schedules
+    Jo: Mon 2027-01-11 (confirmed)
+      09:00-09:45  security  Cy
+      09:45-10:15  values    Bo, Di
+    Kim: Thu 2027-01-14 (new)
+      09:00-09:45  security  Cy
+
+  Interviewer loads
+    Week of 2027-01-11
+      Bo  1 of 5
+      Cy  2 of 2
+      Di  1 of 4
+
+  """
+
+const clashes_title = "\nConfirmed, but not free in the calendar\n"
+
+fn report_after(options: List<Text>, change: fn(edit Request)) -> Text {
+  var request = requests.read(finished_day)
+  change(edit request)
+  expect run_on(json.encode(request), options) == 0
+  Stdout.out.utf8_lossy()
+}
+
+fn Request.set_calendar(
+  edit self,
+  name: Str,
+  hours: [Str] = ["Mon-Fri 09:00-17:00"],
+  busy: [Str] = [],
+) {
+  edit interviewer =
+    @interviewers.first_where(each => each.name == name) else panic("they're listed")
+  interviewer.hours = samples.entries(hours)
+  interviewer.busy = samples.entries(busy)
+}
+
+fn january(day: Int) -> Date { time.Date.of(2027, 1, day) else panic("that's a date") }
+
+test "free interviewers aren't pointed out for a finished day" {
+  expect run_on(finished_day) == 0
+  expect Stdout.out == finished_day_report
+}
+
+test "one busy minute in a finished day is pointed out" {
+  report =
+    report_after([], (edit request) => request.set_calendar("Bo", busy: ["2027-01-11 10:14-11:00"]))
+  expect report == finished_day_report + clashes_title + "  Bo, for values with Jo\n"
+}
+
+test "busy times that only touch an interview, and hours that join up in it, are no clash" {
+  report = report_after([], (edit request) => {
+    request.set_calendar("Bo", busy: ["Mon 09:00-09:45", "2027-01-11 10:15-11:00"])
+    request.set_calendar("Cy", hours: ["Mon-Fri 09:00-09:30", "Mon-Fri 09:30-17:00"])
+    request.set_calendar("Di", busy: ["2027-01-12..2027-01-15"])
+  })
+
+  expect report == finished_day_report
+}
+
+test "a confirmed day that was moved is judged by the hours of its new date" {
+  report = report_after([], (edit request) => {
+    request.candidates[0] = samples.candidate("Jo", "security values", ["11 09:00-12:00"])
+    request.bookings["Jo"].date = january(16)
+    request.set_calendar("Bo", hours: ["Mon-Fri 09:00-17:00", "Sat 09:00-12:00"])
+    request.set_calendar("Di", hours: ["Mon-Fri 09:00-17:00", "2027-01-16 09:00-10:00"])
+  })
+
+  expect report
+    == finished_day_report.replace("Mon 2027-01-11", "Sat 2027-01-16")
+      + clashes_title
+      + "  Cy, for security with Jo\n  Di, for values with Jo\n"
+}
+
+test "a finished day counts toward its week's limits" {
+  expect report_after([], (edit request) => request.interviewers[1].weekly_limit = 1) == """
+    Booked 1 of 2 candidates. The old scheduler books 1.
+
+    Schedules
+      Jo: Mon 2027-01-11 (confirmed)
+        09:00-09:45  security  Cy
+        09:45-10:15  values    Bo, Di
+
+    Interviewer loads
+      Week of 2027-01-11
+        Bo  1 of 5
+        Cy  1 of 1
+        Di  1 of 4
+
+    Not booked
+      Kim: short of interviewers for security
+        security, at the weekly limit: Cy
+
+    """
+}
+
+test "a day in an earlier week has that week's limits and calendars" {
+  report = report_after([], (edit request) => {
+    request.bookings["Jo"].date = january(8)
+    request.interviewers[1].weekly_limit = 1
+    request.set_calendar("Di", busy: ["2027-01-04..2027-01-08"])
+  })
+
+  expect report == """
+    Booked 2 of 2 candidates. The old scheduler books 2.
+
+    Schedules
+      Jo: Fri 2027-01-08 (confirmed)
+        09:00-09:45  security  Cy
+        09:45-10:15  values    Bo, Di
+      Kim: Thu 2027-01-14 (new)
+        09:00-09:45  security  Cy
+
+    Interviewer loads
+      Week of 2027-01-04
+        Bo  1 of 5
+        Cy  1 of 1
+        Di  1 of 4
+      Week of 2027-01-11
+        Bo  0 of 5
+        Cy  1 of 1
+        Di  0 of 4
+
+    Confirmed, but not free in the calendar
+      Di, for values with Jo
+
+    """
+}
+
+test "the JSON report has only the real clashes, even if no candidate is available at all" {
+  report = report_after(["--json"], (edit request) => {
+    _ = request.candidates.pop()
+    request.set_calendar("Cy", busy: ["Mon 09:30-09:40"])
+  })
+
+  expected = """
+    \{
+      "summary": \{"candidates": 1, "booked": 1, "booked_by_old_scheduler": 1},
+      "bookings": \{"Jo": \{"confirmed": true, "date": "2027-01-11", "sessions": [
+        \{"skill": "security", "time": "09:00-09:45", "panel": ["Cy"]},
+        \{"skill": "values", "time": "09:45-10:15", "panel": ["Bo", "Di"]}
+      ]}},
+      "statuses": \{"Jo": "confirmed"},
+      "loads": [
+        \{"week": "2027-01-11", "interviewer": "Bo", "interviews": 1, "limit": 5},
+        \{"week": "2027-01-11", "interviewer": "Cy", "interviews": 1, "limit": 2},
+        \{"week": "2027-01-11", "interviewer": "Di", "interviews": 1, "limit": 4}
+      ],
+      "unbooked": [],
+      "calendar_clashes": [\{"candidate": "Jo", "skill": "security", "interviewer": "Cy"}]
+    }
+    """
+
+  expect report == json.pretty(expected) + "\n"
 }
 
 test "an unconfirmed booking with someone who has left is revised" {

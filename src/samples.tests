@@ -6,9 +6,12 @@ import ./times { Entry, Period }
 
 fn words(text: Str) -> List<Text> { text.words().map(word => Text(word)) }
 
+pub fn entries(lines: [Str]) -> List<Entry> {
+  lines.map(line => Entry.read(line) else panic("that's an entry"))
+}
+
 pub fn interviewer(name: Str, skills: Str, weekly_limit: Int, hours: [Str]) -> Interviewer {
-  entries = hours.map(line => Entry.read(line) else panic("that's an entry"))
-  Interviewer { name, skills: words(skills), weekly_limit, hours: entries }
+  Interviewer { name, skills: words(skills), weekly_limit, hours: entries(hours) }
 }
 
 // Each period begins with a day of January 2027, in which the 11th is a Monday.
