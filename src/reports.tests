@@ -1,0 +1,133 @@
+import random
+import ./model
+import ./planner
+import ./requests { Request }
+import ./times { Date, Entry, Span }
+
+// Confirms most of a small request's days. Some move to a week of their own, earlier or later, and
+// then availability is taken out and calendars change, with no regard for who is booked.
+fn request_with_confirmed_days(seed: Int) -> Request {
+  var request = model.small_request(seed), rng = random.new(seed), weeks_away = 1
+  request.bookings = planner.plan(request, effort: 2).bookings
+  for _, edit booking in request.bookings {
+    booking.confirmed = rng.chance(0.7)
+    if rng.chance(0.5) { continue }
+    weeks_away += rng.between(1, 30)
+    days = 7 * weeks_away * [-1, 1][rng.below(2)] + rng.below(7)
+    booking.date = days_after(booking.date.monday(), days)
+  }
+
+  for edit candidate in request.candidates { candidate.available.retain(_ => rng.chance(0.5)) }
+
+  days = request.bookings.values()
+  for edit interviewer in request.interviewers {
+    if rng.chance(0.5) {
+      interviewer.hours = [Entry.read("Mon-Sun") else panic("that's an entry")]
+    }
+
+    for day in days {
+      for session in day.sessions {
+        if rng.chance(0.5) {
+          interviewer.hours.push(entry_near(edit rng, day.date, session.time))
+        }
+
+        if rng.chance(0.2) {
+          interviewer.busy.push(entry_near(edit rng, day.date, session.time))
+        }
+      }
+    }
+  }
+
+  request
+}
+
+fn days_after(date: Date, days: Int) -> Date { date.plus_days(days) else panic("that's a date") }
+
+// Its times often just touch the span, or overlap it by a minute, and its days may just miss.
+fn entry_near(edit rng: random.Rng, date: Date, span: Span) -> Entry {
+  edges = [
+    0,
+    span.start - 1,
+    span.start,
+    span.start + 1,
+    span.end - 1,
+    span.end,
+    times.minutes_per_day,
+  ]
+  ends = rng.sample(edges, 2).sorted()
+  first = days_after(date, rng.between(-1, 1))
+  last = days_after(first, rng.below(2))
+  Entry {
+    days: if rng.chance(0.5) { :dated(first, last) } else { :weekly([last.weekday()]) },
+    time: Span { start: ends[0], end: ends[1] },
+  }
+}
+
+fn has_minute(entries: [Entry], date: Date, minute: Int) -> Bool {
+  entries.any(
+    entry => entry.time.start <= minute < entry.time.end and match entry.days {
+      :weekly(weekdays) => weekdays.has(date.weekday())
+      :dated(first, last) => first <= date <= last
+    }
+  )
+}
+
+// Reads the request's own calendars a minute at a time, and takes nothing from Python.
+fn is_free(request: Request, name: Str, date: Date, span: Span) -> Bool {
+  interviewer =
+    request.interviewers.first_where(each => each.name == name) else panic("they're listed")
+  for minute in span.start..span.end {
+    if not has_minute(interviewer.hours, date, minute)
+        or has_minute(interviewer.busy, date, minute) {
+      return false
+    }
+  }
+
+  true
+}
+
+test "just those who aren't free for a confirmed interview are pointed out, whatever its date" {
+  set_time_limit(120s)
+  var free = 0, not_free = 0
+  for seed in 0..1000 {
+    request = request_with_confirmed_days(seed)
+    var expected = List<CalendarClash>()
+    for candidate, booking in request.bookings {
+      if not booking.confirmed { continue }
+      for session in booking.sessions {
+        for interviewer in session.panel {
+          if is_free(request, interviewer, booking.date, session.time) {
+            free += 1
+          } else {
+            expected.push(CalendarClash { candidate, skill: session.skill, interviewer })
+          }
+        }
+      }
+    }
+
+    expect (seed, planner.plan(request, effort: 2).calendar_clashes) == (seed, expected)
+    not_free += expected.size
+  }
+
+  expect free > 500 and not_free > 500  // Otherwise these requests would only test one side.
+}
+
+test "confirmed days stay and use up their own week, and bring in no other week" {
+  set_time_limit(120s)
+  for seed in 0..1000 {
+    request = request_with_confirmed_days(seed)
+    report = planner.plan(request, effort: 2)
+    expect (seed, Set.of(report.bookings.keys()))
+      == (seed, model.who_is_booked(legacy.baseline(request)))
+
+    var dates = request.candidates.flat_map(each => each.available.map(period => period.date))
+    for name, booking in request.bookings {
+      if not booking.confirmed { continue }
+      expect (seed, report.bookings.get(name)) == (seed, booking)
+      dates.push(booking.date)
+    }
+
+    expect (seed, Set.of(report.loads.map(load => load.week)))
+      == (seed, Set.of(dates.map(date => date.monday())))
+  }
+}
