@@ -96,7 +96,8 @@ fn Board.add_days_and_staff(edit self, schedule: Schedule) {
   for interviewer in schedule.baseline.request.interviewers {
     var free = SideTable<DayId, List<Span>>.filled(@days, [])
     for period in schedule.baseline.free[interviewer.name] {
-      free[@day_ids[period.date]].push(period.time)
+      // The board leaves out a confirmed interview's date if no candidate is available then.
+      if @day_ids.get(period.date) is some(day) { free[day].push(period.time) }
     }
 
     empty_weeks = List.filled(weeks.size, Week { limit: interviewer.weekly_limit })

@@ -7,7 +7,8 @@ from stet import Booking, Days, Period, Session, Span
 def free_periods(interviewers, dates):
     free = {}
     for each in interviewers:
-        periods = old.free_periods(_old_entries(each.hours), _old_entries(each.busy), dates)
+        hours, busy = _old_entries(each.hours), _old_entries(each.busy)
+        periods = old.free_periods(hours, busy, dates[each.name])
         free[each.name] = [Period(date, Span(start, end)) for date, start, end in periods]
     return free
 

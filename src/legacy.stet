@@ -1,14 +1,14 @@
 // Calls the old Python scheduler, legacy/old_scheduler.py. legacy.py answers the port.
 import glue
 import ./bookings { Bookings }
-import ./requests { Interviewer, Request }
-import ./times { Date, Period }
+import ./requests { CalendarDates, Interviewer, Request }
+import ./times { Period }
 
-// The keys are interviewers' names.
+// The keys are interviewers' names. It says nothing of a date that wasn't asked about for them.
 pub type FreePeriods = Map<Text, List<Period>>
 
 pub port OldScheduler {
-  free_periods(interviewers: [Interviewer], dates: [Date]) readonly -> FreePeriods
+  free_periods(interviewers: [Interviewer], dates: CalendarDates) readonly -> FreePeriods
     fails glue.LibraryError
 
   book(request: Request, free: FreePeriods) readonly -> Bookings fails glue.LibraryError
@@ -24,7 +24,7 @@ pub fn baseline(take request: Request) -> Baseline {
       and (any OldScheduler.book(_, _) returned booked { identical(result.first_come, booked) })
   }
 
-  free = OldScheduler.free_periods(request.interviewers, request.dates())
+  free = OldScheduler.free_periods(request.interviewers, request.calendar_dates())
   first_come = OldScheduler.book(request, free)
   Baseline { request, free, first_come }
 }

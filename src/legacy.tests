@@ -1,6 +1,6 @@
 // These tests call the real Python.
 import time
-import ./times { Entry, Span }
+import ./times { Date, Entry, Span }
 
 const week: [u8] = embed "../examples/week.json"
 
@@ -55,7 +55,7 @@ test "a minute is free just if it's in working hours and not busy" (
     busy: entries(busy),
   }
 
-  free = OldScheduler.free_periods([ada], dates)["Ada"]
+  free = OldScheduler.free_periods([ada], Map.of_pairs([("Ada", dates)]))["Ada"]
   for date in dates {
     for minute in 0..times.minutes_per_day {
       is_free = free.any(each => each.date == date and each.time.start <= minute < each.time.end)

@@ -5,7 +5,7 @@ import system { FakeDisk, FakeEnv, FakeLog, FakeStdout }
 import time
 import ./bookings { Bookings }
 import ./legacy { FreePeriods, OldScheduler }
-import ./requests { Request }
+import ./requests { CalendarDates, Request }
 import ./samples
 import ./times { Date }
 
@@ -239,7 +239,7 @@ test "a wrong answer from Python isn't printed" {
 type Raising {}
 
 Raising is OldScheduler {
-  fn free_periods(self, _interviewers: [requests.Interviewer], _dates: [Date]) -> FreePeriods
+  fn free_periods(self, _interviewers: [requests.Interviewer], _dates: CalendarDates) -> FreePeriods
       fails glue.LibraryError {
     fail glue.LibraryError { message: "KeyError" }
   }

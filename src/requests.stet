@@ -105,6 +105,20 @@ pub fn Request.dates(self) -> List<Date> {
   dates
 }
 
+// The keys are interviewers' names.
+pub type CalendarDates = Map<Text, List<Date>>
+
+// Returns the dates on which each interviewer's calendar matters: those on which they could be
+// booked, and those of their confirmed interviews, when nobody need be available.
+pub fn Request.calendar_dates(self) -> CalendarDates {
+  bookable = @dates()
+  confirmed = @confirmed().values()
+  Map.of(@interviewers, each => {
+    theirs = confirmed.filter(day => day.sessions.any(session => session.panel.has(each.name)))
+    (Text(each.name), bookable + theirs.map(day => day.date))
+  })
+}
+
 pub fn Request.confirmed(self) -> Bookings {
   var confirmed = copy @bookings
   confirmed.retain((_, booking) => booking.confirmed)

@@ -66,6 +66,23 @@ class LargeRequests(unittest.TestCase):
             self.assertLessEqual(load["interviews"], load["limit"])
         self.assertFalse(counts)
 
+    def test_a_finished_fortnight_has_only_its_real_clashes(self):
+        request = make_request.planted(400, 80, weeks=2)
+        finished = {name: {**day, "confirmed": True} for name, day in plan(request)["bookings"].items()}
+        for candidate in request["candidates"]:
+            candidate["available"] = []
+        day = finished["c0"]
+        session = day["sessions"][0]
+        [absent] = [each for each in request["interviewers"] if each["name"] == session["panel"][0]]
+        absent["busy"].append(f"{day['date']} {session['time']}")
+
+        report = plan({**request, "bookings": finished})
+        self.assertEqual(report["bookings"], finished)
+        self.assertEqual(
+            report["calendar_clashes"],
+            [{"candidate": "c0", "skill": session["skill"], "interviewer": absent["name"]}],
+        )
+
 
 class OddShapes(unittest.TestCase):
     def test_twelve_interviews_that_only_fit_backward(self):
