@@ -1,20 +1,20 @@
 # Notes
 
-## Open questions
-- **What if confirmed bookings break a rule themselves,** say by putting someone over a weekly limit? They can't move and the rule can't bend, so the request is refused with the reason. Calendars are the exception: a confirmed interview is often in the calendar already, so the booking stays.
-- **Is a panel one interview's staff, or the whole day's?** Both work. An interview needs one interviewer unless it asks for more, and everyone on it must have its skill.
-- **What does a weekly limit count?** Interviews, not hours, from Monday to Sunday. Confirmed ones count.
-- **Who wins when not everyone fits?** Those whom the old scheduler books, and then the rest in arrival order, even where leaving out one would make room for two who came later.
-
 ## Rules that must always hold
 1. A candidate gets every interview they need, back to back on one day and with qualified interviewers, or no booking at all.
 2. A candidate never meets the same interviewer twice.
 3. Nobody is in two interviews at once, or is given a time when they aren't free.
-4. A confirmed booking never moves.
+4. A confirmed booking never moves, and counts toward its week's limits.
 5. Nobody exceeds their weekly limit.
 6. Everyone the old scheduler could book is still booked.
+7. Every interviewer who isn't free for a confirmed interview is pointed out, and nobody who is free.
 
 ## Other rules
+- If confirmed bookings themselves break a rule, say by putting someone over a weekly limit, the request is refused with the reason. Calendars are the exception: a confirmed interview is often in the calendar already, so the booking stays.
+- An interviewer isn't free for a confirmed interview exactly when some minute of it is outside their working hours, or inside one of their busy times, on that date. A busy time that only touches its start or end is no clash, and candidates' availability plays no part.
+- A panel is one interview's staff. An interview needs one interviewer unless it asks for more, and everyone on it must have its skill.
+- A weekly limit counts interviews, not hours, from Monday to Sunday.
+- When not everyone fits, those whom the old scheduler books come first, and then the rest in arrival order, even where leaving out one would make room for two who came later.
 - All times are on one local clock, with no time zones, and no day runs past midnight. Back to back means no breaks.
 - The program doesn't know today's date. Take past availability out of a request, and leave this week's finished days in as confirmed bookings, so that they count toward the limits.
 - The old scheduler keeps each unconfirmed booking that still works, in arrival order, before it books anyone else. So those candidates may be moved, but are never dropped.

@@ -24,6 +24,8 @@ The [report](examples/week.txt) has the schedules, each interviewer's weekly loa
         security, not free when the candidate is: Di
         security, at the weekly limit: Cy
 
+A confirmed booking stays whatever the calendars say. The report ends by listing any interviewer who isn't free for one, under "Confirmed, but not free in the calendar", or `calendar_clashes` in JSON. That includes finished days, like the one in [examples/finished_day.json](examples/finished_day.json).
+
 Each search stops after about `--effort` million steps, 2 by default. If that leaves a failure in doubt, the report says so. Otherwise, no rearranging could fit that candidate in beside those who are booked. On crowded requests, 200 candidates take under a second, 2,000 up to half a minute and 5,000 about a minute. Most of that goes on those who don't fit.
 
 It exits with 0 if it printed a report, even one with failures, 1 if Python or the search went wrong, 2 for a bad request or option, and 3 if output was lost.
@@ -52,4 +54,4 @@ A line of `hours` or `busy` has days (`Mon-Fri`, `Mon,Wed`, `2027-01-11` or `202
 
 **Proved.** That check accepts exactly the bookings that keep the rules, as [src/guarantees.stet](src/guarantees.stet) states them, and no report is printed unless its bookings have passed.
 
-**Only tested.** Reading the request, and the rest of the report and its layout. The free periods, against a minute-by-minute model. That the search finds a day whenever there is one, and names the right skills when there isn't, against a scheduler that tries everything on small requests. On a very tight request where all 2,000 candidates could be booked, the default effort books 1,972 and the old scheduler 1,801.
+**Only tested.** Reading the request, and the rest of the report and its layout. The free periods, and who is listed as not free for a confirmed interview, against minute-by-minute models. That the search finds a day whenever there is one, and names the right skills when there isn't, against a scheduler that tries everything on small requests. On a very tight request where all 2,000 candidates could be booked, the default effort books 1,972 and the old scheduler 1,801.
