@@ -14,6 +14,7 @@ pub spec fn keeps_every_rule(baseline: Baseline, booked: Bookings) -> Bool {
     and confirmed_never_move(baseline.request, booked)
     and weekly_limits_hold(baseline.request, booked)
     and nobody_loses_out(baseline, booked)
+    and new_days_start_on_the_grid(baseline.request, booked)
 }
 
 pub spec fn days_are_complete(request: Request, booked: Bookings) -> Bool {
@@ -123,6 +124,23 @@ pub spec fn interviews_in_week(days: [Booking], name: Str, monday: time.Date) ->
 
 pub spec fn nobody_loses_out(baseline: Baseline, booked: Bookings) -> Bool {
   every name, _ in baseline.first_come { booked.has(name) }
+}
+
+// A day isn't new if it has the times that the request gave it, even with other interviewers.
+pub spec fn new_days_start_on_the_grid(request: Request, booked: Bookings) -> Bool {
+  every name, booking in booked {
+    (request.bookings.get(name) is some(requested) and have_same_times(requested, booking))
+      or (booking.sessions.first() is some(first)
+        and first.time.start % request.start_every_minutes == 0)
+  }
+}
+
+pub spec fn have_same_times(first: Booking, second: Booking) -> Bool {
+  first.date == second.date
+    and first.sessions.size == second.sessions.size
+    and every at, session in first.sessions {
+      session.skill == second.sessions[at].skill and session.time == second.sessions[at].time
+    }
 }
 
 // The harm, from an interviewer's side: at any one minute, they're expected in one room at most.

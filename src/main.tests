@@ -236,6 +236,15 @@ test "a wrong answer from Python isn't printed" {
   expect only_complained("the old scheduler broke a rule: Jo has had a confirmed booking changed")
 }
 
+test "nor is a day that Python starts at an odd minute" {
+  late = week.replace("13:00-14:00", "13:05-14:05").replace("14:00-14:30", "14:05-14:35")
+  OldScheduler.book.answer_next(requests.read(late).bookings)
+  expect run_on(week) == 1
+  expect only_complained(
+    "Kim has a new day that doesn't start on a multiple of start_every_minutes"
+  )
+}
+
 type Raising {}
 
 Raising is OldScheduler {

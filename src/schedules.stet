@@ -18,6 +18,7 @@ pub table Rule    | complaint: Str {
   confirmed_stays | "has had a confirmed booking changed"
   weekly_limit    | "is over their weekly limit"
   still_booked    | "has lost the booking that the old scheduler gave them"
+  allowed_start   | "has a new day that doesn't start on a multiple of start_every_minutes"
 }
 
 pub data Violation { rule: Rule, person: Text }
@@ -37,6 +38,7 @@ pub fn Schedule.checked(take baseline: Baseline, take booked: Bookings) -> Sched
   check_confirmed(baseline.request, booked)
   check_weekly_limits(baseline.request, booked)
   check_still_booked(baseline, booked)
+  check_starts(baseline.request, booked)
   Schedule { baseline, bookings: booked }
 }
 
@@ -192,4 +194,33 @@ fn check_still_booked(baseline: Baseline, booked: Bookings) {
   for name, _ in baseline.first_come {
     if not booked.has(name) { fail Violation { rule: :still_booked, person: name } }
   }
+}
+
+fn check_starts(request: Request, booked: Bookings) {
+  claim succeeds == guarantees.new_days_start_on_the_grid(request, booked)
+
+  for name, booking in booked {
+    if request.bookings.get(name) is some(requested) and keeps_times(requested, booking) {
+      continue
+    }
+
+    is_allowed = booking.sessions.first() is some(first)
+      and first.time.start % request.start_every_minutes == 0
+    if not is_allowed { fail Violation { rule: :allowed_start, person: name } }
+  }
+}
+
+fn keeps_times(requested: Booking, booking: Booking) -> Bool {
+  claim result == guarantees.have_same_times(requested, booking)
+
+  if requested.date != booking.date or requested.sessions.size != booking.sessions.size {
+    return false
+  }
+
+  for at, session in requested.sessions {
+    now = booking.sessions[at]
+    if now.skill != session.skill or now.time != session.time { return false }
+  }
+
+  true
 }

@@ -1,3 +1,5 @@
+import ./samples
+
 const week: [u8] = embed "../examples/week.json"
 
 // Makes an unconfirmed day in January 2027, from sessions such as "values 09:00-09:30 Bo Di".
@@ -44,6 +46,7 @@ test "a day that isn't whole is refused" {
     "values 14:00-14:30 Bo Cy",
     "values 14:00-14:30 Bo Zed",
     "coding 14:00-15:00 Bo",
+    "secrecy 14:00-14:30 Bo Di",
   )
 
   expect broken_by("Kim", day_on(11, [coding, second])) == :complete_day
@@ -84,4 +87,41 @@ test "a confirmed booking can't be moved, dropped or made up" {
 test "dropping someone whom the old scheduler booked is refused" {
   expect violation_after((edit booked) => { _ = booked.swap_remove("Kim") })
     == Violation { rule: :still_booked, person: "Kim" }
+}
+
+test "a new or moved day has to start on a multiple of start_every_minutes" {
+  expect broken_by("Kim", day_on(11, ["coding 13:15-14:15 Ada", "values 14:15-14:45 Bo Di"]))
+    is none
+  late = day_on(11, ["coding 13:05-14:05 Ada", "values 14:05-14:35 Bo Di"])
+  expect broken_by("Kim", late) == :allowed_start
+
+  var request = requests.read(week)
+  _ = request.bookings.swap_remove("Kim")
+  expect check_with(request, "Kim", late) fails Violation { rule: :allowed_start, .. }
+  request.start_every_minutes = 5
+  expect check_with(request, "Kim", late) succeeds
+}
+
+test "a day from the request may keep an odd start, but only with all of its times" {
+  var request = requests.read(week)
+  request.interviewers.push(samples.interviewer("Ed", "coding", 1, ["Mon"]))
+  request.candidates[1] = samples.candidate("Kim", "coding values", ["11", "12"])
+  requested = ["coding 13:05-14:05 Ada", "values 14:05-14:35 Bo Di"]
+  request.bookings["Kim"] = day_on(11, requested)
+
+  expect check_with(request, "Kim", day_on(11, requested)) succeeds
+  expect check_with(request, "Kim", day_on(11, ["coding 13:05-14:05 Ed", requested[1]])) succeeds
+
+  reordered = day_on(11, ["values 13:05-13:35 Bo Di", "coding 13:35-14:35 Ada"])
+  for moved in [day_on(12, requested), reordered] {
+    expect check_with(request, "Kim", moved) fails Violation { rule: :allowed_start, .. }
+  }
+}
+
+// Checks the old scheduler's bookings, with this one in place of the candidate's own.
+fn check_with(request: Request, name: Str, booking: Booking) {
+  baseline = legacy.baseline(request)
+  var booked = copy baseline.first_come
+  booked[name] = booking
+  _ = Schedule.checked(baseline, booked)
 }
