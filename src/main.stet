@@ -45,6 +45,10 @@ fn failure_of(problem: PlanError) -> Failure {
       cause: :bug,
       message: "the old scheduler failed: {message}",
     }
+    :wrong_free_periods(interviewer) => Failure {
+      cause: :bug,
+      message: "the old scheduler's free periods for {interviewer} don't match the calendar",
+    }
     :old_scheduler_broke_rule(violation) => Failure {
       cause: :bug,
       message: "the old scheduler broke a rule: {violation.message()}",

@@ -245,6 +245,13 @@ test "nor is a day that Python starts at an odd minute" {
   )
 }
 
+test "nor is a day in a busy time that Python overlooked" {
+  without_leave = requests.read(week.replace(`"2027-01-14..2027-01-15"`, ""))
+  OldScheduler.free_periods.answer_next(legacy.baseline(without_leave).free)
+  expect run_on(week) == 1
+  expect only_complained("the old scheduler's free periods for Di don't match the calendar")
+}
+
 type Raising {}
 
 Raising is OldScheduler {

@@ -1,6 +1,7 @@
 // Takes a request through each stage, and checks what every stage hands on.
 import ./boards { Board, VisitId }
 import ./bookings { Bookings }
+import ./calendars
 import ./guarantees
 import ./legacy { Baseline }
 import ./reports { Report }
@@ -12,6 +13,7 @@ import ./shortages
 pub type PlanError =
   | confirmed_break_rule(Violation)
   | old_scheduler_failed(message: Text)
+  | wrong_free_periods(interviewer: Text)
   | old_scheduler_broke_rule(Violation)
   | search_broke_rule(Violation)
 
@@ -29,6 +31,8 @@ pub fn plan(request: Request, effort: Effort) -> Report {
     }
   }
 
+  claim if succeeds { guarantees.calendars_are_respected(request, result.bookings) }
+
   first_come = first_come_schedule(request)
   var board = Board.new(first_come)
   steps = effort * steps_per_effort
@@ -39,6 +43,7 @@ pub fn plan(request: Request, effort: Effort) -> Report {
     fail PlanError.search_broke_rule(violation)
   }
 
+  proof guarantees.checked_bookings_respect_calendars(schedule.baseline, schedule.bookings)
   unbooked = left_out.map((visit, verdict) => shortages.explain(edit board, visit, verdict, steps))
   Report.new(schedule, unbooked)
 }
@@ -79,6 +84,10 @@ fn all_bookings(request: Request, board: Board) -> Bookings {
 
 pub fn first_come_schedule(request: Request) -> Schedule {
   baseline = legacy.baseline(request) catch e { fail PlanError.old_scheduler_failed("{e}") }
+  calendars.check(request, baseline.free) catch wrong {
+    fail PlanError.wrong_free_periods(wrong.interviewer)
+  }
+
   check_confirmed_alone(baseline)
   Schedule.checked(baseline, baseline.first_come) catch violation {
     fail PlanError.old_scheduler_broke_rule(violation)

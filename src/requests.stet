@@ -1,7 +1,8 @@
 // What a recruiter asks for, and how that's read from JSON.
 import json { Json }
 import unicode
-import ./bookings { Bookings }
+import ./bookings { Booking, Bookings }
+import ./guarantees
 import ./times { Date, Entry, Length, Period }
 
 pub type Name = Text where is_name(it), "must not be blank or have control characters"
@@ -100,6 +101,10 @@ pub fn Request.interview(self, skill: Str) -> Interview {
 
 // Returns the dates on which any candidate is available, in order.
 pub fn Request.dates(self) -> List<Date> {
+  claim every date: Date {
+    result.has(date) == guarantees.is_anyone_available(self, date)
+  }
+
   var dates = @candidates.flat_map(each => each.available.map(period => period.date)).sorted()
   dates.dedup()
   dates
@@ -111,12 +116,31 @@ pub type CalendarDates = Map<Text, List<Date>>
 // Returns the dates on which each interviewer's calendar matters: those on which they could be
 // booked, and those of their confirmed interviews, when nobody need be available.
 pub fn Request.calendar_dates(self) -> CalendarDates {
+  claim every interviewer in @interviewers {
+    result.get(interviewer.name) is some(dates) and every date: Date {
+      dates.has(date) == guarantees.calendar_matters(self, interviewer.name, date)
+    }
+  }
+
   bookable = @dates()
   confirmed = @confirmed().values()
-  Map.of(@interviewers, each => {
-    theirs = confirmed.filter(day => day.sessions.any(session => session.panel.has(each.name)))
-    (Text(each.name), bookable + theirs.map(day => day.date))
-  })
+  prove every name: Text, date: Date {
+    (any day in confirmed { day.date == date and guarantees.takes_part(name, day) })
+      == guarantees.has_confirmed_interview(self, name, date)
+  }
+
+  Map.of(@interviewers, each => (Text(each.name), with_own_dates(bookable, confirmed, each.name)))
+}
+
+fn with_own_dates(dates: [Date], days: [Booking], name: Text) -> List<Date> {
+  claim every date: Date {
+    result.has(date)
+      == (dates.has(date)
+        or any day in days { day.date == date and guarantees.takes_part(name, day) })
+  }
+
+  theirs = days.filter(day => day.sessions.any(session => session.panel.has(name)))
+  dates + theirs.map(day => day.date)
 }
 
 pub fn Request.confirmed(self) -> Bookings {

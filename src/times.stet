@@ -44,7 +44,7 @@ pub fn Span.without(self, other: Span) -> List<Span> {
   parts
 }
 
-spec fn Span.has(self, minute: Int) -> Bool { @start <= minute < @end }
+pub spec fn Span.has(self, minute: Int) -> Bool { @start <= minute < @end }
 
 pub Span is Shown {
   fn text(self) -> Text { "{minute_text(@start)}-{minute_text(@end)}" }
