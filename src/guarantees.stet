@@ -3,7 +3,7 @@
 import time
 import ./bookings { Booking, Bookings, Session }
 import ./legacy { Baseline, FreePeriods }
-import ./requests { Candidate, Interviewer, Request }
+import ./requests { CalendarDates, Candidate, Interviewer, Request }
 import ./times { Date, Entry, Period, Span }
 
 pub spec fn keeps_every_rule(baseline: Baseline, booked: Bookings) -> Bool {
@@ -149,6 +149,14 @@ pub spec fn free_periods_are_right(request: Request, free: FreePeriods) -> Bool 
       if calendar_matters(request, interviewer.name, date) {
         match_calendar(periods, interviewer, date)
       }
+    }
+  }
+}
+
+pub spec fn are_dates_that_matter(request: Request, asked: CalendarDates) -> Bool {
+  every interviewer in request.interviewers {
+    asked.get(interviewer.name) is some(dates) and every date: Date {
+      dates.has(date) == calendar_matters(request, interviewer.name, date)
     }
   }
 }

@@ -116,11 +116,7 @@ pub type CalendarDates = Map<Text, List<Date>>
 // Returns the dates on which each interviewer's calendar matters: those on which they could be
 // booked, and those of their confirmed interviews, when nobody need be available.
 pub fn Request.calendar_dates(self) -> CalendarDates {
-  claim every interviewer in @interviewers {
-    result.get(interviewer.name) is some(dates) and every date: Date {
-      dates.has(date) == guarantees.calendar_matters(self, interviewer.name, date)
-    }
-  }
+  claim guarantees.are_dates_that_matter(self, result)
 
   bookable = @dates()
   confirmed = @confirmed().values()
