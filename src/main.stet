@@ -11,6 +11,25 @@ claim before print_report(report, _) {
   any planner.plan(_, _) returned planned { identical(report, planned) }
 }
 
+// The planner gets the request that was read, and the effort that the command line gave.
+claim before planner.plan(request, effort) {
+  (any requests.read(_) returned parsed { identical(request, parsed) })
+    and any cli.read<Options>(_, _, _, _, _) returned options { effort == options.effort }
+}
+
+// That request is read from all of the input that the command line named.
+claim before requests.read(source) {
+  any io.Reader.read_all(_, _) returned input { source == input }
+}
+
+claim before io.Reader.read_all(reader, _) {
+  any io.reader_or_stdin(_) returned opened { identical(reader, opened) }
+}
+
+claim before io.reader_or_stdin(path) {
+  any cli.read<Options>(_, _, _, _, _) returned options { path == options.request?.path() }
+}
+
 claim never uses Stdout except [print_report, cli.read, cli.report]
 
 // Builds candidates' interview days from a request in JSON, or from standard input if none is
@@ -72,10 +91,16 @@ fn run(options: Options) {
 }
 
 fn print_report(report: Report, as_json: Bool) {
+  claim if succeeds {
+    io.printed() == (if as_json { report.as_json() } else { report.as_text() }).bytes
+  }
+
   io.write_stdout(if as_json { report.as_json() } else { report.as_text() })
 }
 
 fn main() -> u8 {
+  claim if run called { (result == 0) == (print_report returned _) }
+
   options = cli.read<Options>("interview-days") catch e { return cli.report(e) }
   run(options) catch failure {
     message = system.unquoted_line(failure.message)
