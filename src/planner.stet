@@ -28,6 +28,7 @@ pub fn plan(request: Request, effort: Effort) -> Report {
     any legacy.baseline(_) returned baseline {
       identical(baseline.request, request)
         and guarantees.keeps_every_rule(baseline, result.bookings)
+        and result.describes_its_bookings(baseline)
     }
   }
 

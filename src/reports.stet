@@ -3,7 +3,9 @@ import json { Json }
 import time
 import unicode
 import ./bookings { Booking, Bookings }
-import ./legacy { FreePeriods }
+import ./guarantees
+import ./legacy { Baseline, FreePeriods }
+import ./requests { Request }
 import ./schedules { Schedule }
 import ./shortages { Obstacle, ScarceSkill, Shortage }
 import ./times
@@ -38,8 +40,53 @@ fn status(was: read Booking?, now: read Booking?) -> Status {
   }
 }
 
+// Says that the summary, the statuses and the loads are true of the report's own bookings.
+pub spec fn Report.describes_its_bookings(self, baseline: Baseline) -> Bool {
+  @summary.candidates == baseline.request.candidates.size
+    and @summary.booked == @bookings.size
+    and @summary.booked_by_old_scheduler == baseline.first_come.size
+    and statuses_are_true(@statuses, baseline.request, @bookings)
+    and loads_are_true(@loads, baseline.request, @bookings.values())
+    and every day in @bookings.values() {
+      lists_everyone(@loads, baseline.request, day.date.monday())
+    }
+}
+
+spec fn statuses_are_true(statuses: Map<Text, Status>, request: Request, booked: Bookings) -> Bool {
+  every each in request.candidates {
+    statuses.get(each.name) is some(given) and given.is_true_of(each.name, request.bookings, booked)
+  }
+}
+
+spec fn Status.is_true_of(self, name: Text, was: Bookings, now: Bookings) -> Bool {
+  match self {
+    :confirmed => was.get(name) is some(day) and day.confirmed and now.get(name) == day
+    :unchanged => was.get(name) is some(day) and not day.confirmed and now.get(name) == day
+    :revised => was.has(name) and now.has(name) and now.get(name) != was.get(name)
+    :new => not was.has(name) and now.has(name)
+    :withdrawn => was.has(name) and not now.has(name)
+    :unbooked => not was.has(name) and not now.has(name)
+  }
+}
+
+spec fn loads_are_true(rows: [Load], request: Request, days: [Booking]) -> Bool {
+  every row in rows {
+    row.interviews == guarantees.interviews_in_week(days, row.interviewer, row.week)
+      and any each in request.interviewers {
+        each.name == row.interviewer and each.weekly_limit == row.limit
+      }
+  }
+}
+
+spec fn lists_everyone(rows: [Load], request: Request, week: time.Date) -> Bool {
+  every each in request.interviewers {
+    any row in rows { row.week == week and row.interviewer == each.name }
+  }
+}
+
 pub fn Report.new(schedule: Schedule, take unbooked: List<Shortage>) -> Report {
   claim identical(result.bookings, schedule.bookings)
+  claim result.describes_its_bookings(schedule.baseline)
 
   request = schedule.baseline.request
   Report {
@@ -52,23 +99,41 @@ pub fn Report.new(schedule: Schedule, take unbooked: List<Shortage>) -> Report {
     statuses: Map.of(request.candidates, each => {
       (Text(each.name), status(request.bookings.get(each.name), schedule.bookings.get(each.name)))
     }),
-    loads: loads(schedule),
+    loads: loads(request, schedule.bookings.values()),
     unbooked,
     calendar_clashes: calendar_clashes(schedule.bookings, schedule.baseline.free),
   }
 }
 
 // Lists every interviewer, for each week in which a candidate is available or booked.
-fn loads(schedule: Schedule) -> List<Load> {
-  request = schedule.baseline.request
-  days = schedule.bookings.values()
+fn loads(request: Request, days: [Booking]) -> List<Load> {
+  claim loads_are_true(result, request, days)
+  claim every day in days { lists_everyone(result, request, day.date.monday()) }
+
   mondays = Set.of(request.dates().map(date => date.monday()) + days.map(day => day.date.monday()))
-  mondays.keys().sorted().flat_map(week => request.interviewers.map(each => Load {
+  weeks = mondays.keys().sorted()
+  prove every day in days { weeks.has(day.date.monday()) }
+
+  var rows = List<Load>()
+  for at, week in weeks {
+    invariant loads_are_true(rows, request, days)
+    invariant every done in weeks[..at] { lists_everyone(rows, request, done) }
+
+    rows.append(loads_in_week(request, days, week))
+  }
+
+  rows
+}
+
+fn loads_in_week(request: Request, days: [Booking], week: time.Date) -> List<Load> {
+  claim loads_are_true(result, request, days) and lists_everyone(result, request, week)
+
+  request.interviewers.map(each => Load {
     week,
     interviewer: each.name,
     interviews: schedules.load(days, each.name, week),
     limit: each.weekly_limit,
-  }))
+  })
 }
 
 fn calendar_clashes(booked: Bookings, free: FreePeriods) -> List<CalendarClash> {
