@@ -268,6 +268,79 @@ pub proof fn checked_bookings_respect_calendars(baseline: Baseline, booked: Book
   }
 }
 
+pub spec fn cannot_attend(request: Request, name: Text, date: Date, span: Span) -> Bool {
+  any each in request.interviewers { each.name == name and not is_free_for(each, date, span) }
+}
+
+pub spec fn has_period_for(free: FreePeriods, name: Text, date: Date, span: Span) -> Bool {
+  free.get(name) is some(periods) and is_inside(periods, date, span)
+}
+
+pub proof fn periods_show_who_can_attend(baseline: Baseline, booked: Bookings) {
+  require days_are_complete(baseline.request, booked), everyone_is_free(baseline, booked)
+  require confirmed_never_move(baseline.request, booked)
+  require free_periods_are_right(baseline.request, baseline.free)
+  claim every _, day in booked {
+    every session in day.sessions {
+      every name in session.panel {
+        has_period_for(baseline.free, name, day.date, session.time)
+          != cannot_attend(baseline.request, name, day.date, session.time)
+      }
+    }
+  }
+
+  prove every _, day in booked {
+    every session in day.sessions {
+      every name in session.panel {
+        calendar_matters(baseline.request, name, day.date)
+          and any each in baseline.request.interviewers { each.name == name }
+      }
+    }
+  }
+
+  prove every name: Text, date: Date, span: Span {
+    if calendar_matters(baseline.request, name, date)
+        and (any each in baseline.request.interviewers { each.name == name }) {
+      has_period_for(baseline.free, name, date, span)
+        != cannot_attend(baseline.request, name, date, span)
+    }
+  } by {
+    period_shows_it(baseline.request, baseline.free, name, date, span)
+  }
+}
+
+proof fn period_shows_it(request: Request, free: FreePeriods, name: Text, date: Date, span: Span) {
+  require free_periods_are_right(request, free)
+  claim if calendar_matters(request, name, date)
+      and (any each in request.interviewers { each.name == name }) {
+    has_period_for(free, name, date, span) != cannot_attend(request, name, date, span)
+  }
+
+  periods = free.get(name) else return
+  prove every each in request.interviewers {
+    if match_calendar(periods, each, date) {
+      is_inside(periods, date, span) == is_free_for(each, date, span)
+    }
+  } by {
+    free_span_is_in_one_period(periods, each, date, span)
+  }
+}
+
+proof fn free_span_is_in_one_period(
+  periods: [Period],
+  interviewer: Interviewer,
+  date: Date,
+  span: Span,
+) {
+  claim if match_calendar(periods, interviewer, date) {
+    is_inside(periods, date, span) == is_free_for(interviewer, date, span)
+  }
+
+  if match_calendar(periods, interviewer, date) and is_free_for(interviewer, date, span) {
+    prove periods_cover(periods, date, span.start)
+  }
+}
+
 // And from a candidate's: whoever the old scheduler would see never gets an empty day or room.
 pub proof fn nobody_is_booked_in_name_only(baseline: Baseline, booked: Bookings) {
   require keeps_every_rule(baseline, booked)

@@ -33,6 +33,7 @@ pub fn plan(request: Request, effort: Effort) -> Report {
   }
 
   claim if succeeds { guarantees.calendars_are_respected(request, result.bookings) }
+  claim if succeeds { result.has_just_the_real_clashes(request) }
 
   first_come = first_come_schedule(request)
   var board = Board.new(first_come)

@@ -2,7 +2,7 @@
 import json { Json }
 import time
 import unicode
-import ./bookings { Booking, Bookings }
+import ./bookings { Booking, Bookings, Session }
 import ./guarantees
 import ./legacy { Baseline, FreePeriods }
 import ./requests { Request }
@@ -84,10 +84,35 @@ spec fn lists_everyone(rows: [Load], request: Request, week: time.Date) -> Bool 
   }
 }
 
+// Everyone who isn't free for an interview is pointed out, and nobody else. This goes by the
+// request's own calendars.
+pub spec fn Report.has_just_the_real_clashes(self, request: Request) -> Bool {
+  are_the_real_clashes(@calendar_clashes, request, @bookings)
+}
+
+spec fn are_the_real_clashes(clashes: [CalendarClash], request: Request, booked: Bookings) -> Bool {
+  every clash: CalendarClash {
+    clashes.has(clash)
+      == (booked.get(clash.candidate) is some(day) and any session in day.sessions {
+        clash.is_about(session)
+          and guarantees.cannot_attend(request, clash.interviewer, day.date, session.time)
+      })
+  }
+}
+
+spec fn CalendarClash.is_about(self, session: Session) -> Bool {
+  session.skill == @skill and session.panel.has(@interviewer)
+}
+
 pub fn Report.new(schedule: Schedule, take unbooked: List<Shortage>) -> Report {
+  proved require guarantees.free_periods_are_right(
+    schedule.baseline.request, schedule.baseline.free,
+  )
   claim identical(result.bookings, schedule.bookings)
   claim result.describes_its_bookings(schedule.baseline)
+  claim result.has_just_the_real_clashes(schedule.baseline.request)
 
+  proof guarantees.periods_show_who_can_attend(schedule.baseline, schedule.bookings)
   request = schedule.baseline.request
   Report {
     summary: Summary {
@@ -137,18 +162,53 @@ fn loads_in_week(request: Request, days: [Booking], week: time.Date) -> List<Loa
 }
 
 fn calendar_clashes(booked: Bookings, free: FreePeriods) -> List<CalendarClash> {
+  claim every clash: CalendarClash {
+    result.has(clash)
+      == (booked.get(clash.candidate) is some(day)
+        and any session in day.sessions { clash.shows_in(free, day.date, session) })
+  }
+
   var clashes = List<CalendarClash>()
   for candidate, booking in booked {
-    for session in booking.sessions {
-      for interviewer in session.panel {
-        if not schedules.is_covered(free[interviewer], booking.date, session.time) {
-          clashes.push(CalendarClash { candidate, skill: session.skill, interviewer })
-        }
+    invariant every clash: CalendarClash {
+      clashes.has(clash)
+        == (not _rest.has(clash.candidate)
+          and booked.get(clash.candidate) is some(day)
+          and any session in day.sessions { clash.shows_in(free, day.date, session) })
+    }
+
+    clashes.append(clashes_in_day(candidate, booking, free))
+  }
+
+  clashes
+}
+
+fn clashes_in_day(candidate: Text, day: Booking, free: FreePeriods) -> List<CalendarClash> {
+  claim every clash: CalendarClash {
+    result.has(clash)
+      == (clash.candidate == candidate
+        and any session in day.sessions { clash.shows_in(free, day.date, session) })
+  }
+
+  var clashes = List<CalendarClash>()
+  for session in day.sessions {
+    for interviewer in session.panel {
+      if not schedules.is_covered(free[interviewer], day.date, session.time) {
+        clashes.push(CalendarClash { candidate, skill: session.skill, interviewer })
       }
     }
   }
 
   clashes
+}
+
+spec fn CalendarClash.shows_in(
+  self,
+  free: FreePeriods,
+  date: times.Date,
+  session: Session,
+) -> Bool {
+  @is_about(session) and not guarantees.has_period_for(free, @interviewer, date, session.time)
 }
 
 pub fn Report.as_json(self) -> Text { json.pretty(json.encode(self)) + "\n" }
