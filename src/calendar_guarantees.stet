@@ -96,6 +96,12 @@ pub spec fn periods_cover(periods: [Period], date: Date, minute: Int) -> Bool {
   any period in periods { period.date == date and period.time.has(minute) }
 }
 
+pub spec fn have_same_minutes(these: [Period], those: [Period]) -> Bool {
+  every date: Date, minute: Int {
+    periods_cover(these, date, minute) == periods_cover(those, date, minute)
+  }
+}
+
 pub spec fn has_period_for(free: FreePeriods, name: Text, date: Date, span: Span) -> Bool {
   free.get(name) is some(periods) and is_inside(periods, date, span)
 }

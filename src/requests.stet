@@ -54,6 +54,12 @@ pub fn Mistake.message(self) -> Text {
 }
 
 pub fn read(source: [u8]) -> Request {
+  claim if succeeds {
+    any json.decode_strict<Request>(text, _, _) returned written {
+      text == source and result.says_the_same_as(written)
+    }
+  }
+
   var request = json.decode_strict<Request>(source) catch e { fail Mistake.malformed("{e}") }
   request.check_names()
 
@@ -66,6 +72,30 @@ pub fn read(source: [u8]) -> Request {
   }
 
   request
+}
+
+// Reading only joins up a candidate's periods, and puts a booking's sessions in order.
+spec fn Request.says_the_same_as(self, written: Request) -> Bool {
+  identical(self, Request { ..written, candidates: @candidates, bookings: @bookings })
+    and are_same_candidates(@candidates, written.candidates)
+    and are_same_bookings(@bookings, written.bookings)
+}
+
+spec fn are_same_candidates(these: [Candidate], those: [Candidate]) -> Bool {
+  these.size == those.size and every at, each in these {
+    each.name == those[at].name
+      and each.needs == those[at].needs
+      and guarantees.have_same_minutes(each.available, those[at].available)
+  }
+}
+
+spec fn are_same_bookings(these: Bookings, those: Bookings) -> Bool {
+  (every name, _ in those { these.has(name) }) and every name, day in these {
+    those.get(name) is some(other)
+      and day.confirmed == other.confirmed
+      and day.date == other.date
+      and is_permutation(day.sessions, other.sessions)
+  }
 }
 
 fn Request.check_names(self) {

@@ -13,6 +13,12 @@ test "a candidate's periods are joined where they touch" {
   expect read(week.replace(`"2027-01-12 09:00-11:00"`, halves)) == read(week)
 }
 
+test "a booking's sessions may be written in any order" {
+  var request = read(week)
+  request.bookings["Jo"].sessions.reverse()
+  expect read(json.encode(request)) == read(week)
+}
+
 fn mistake_after(from: Str, to: Str) -> Text {
   _ = read(week.replace(from, to)) catch mistake { return mistake.message() }
   "no mistake"
@@ -21,6 +27,7 @@ fn mistake_after(from: Str, to: Str) -> Text {
 test "each name has to mean one thing" {
   expect mistake_after("design", " ") == "an interview's name is blank or has control characters"
   expect mistake_after(`"Bo"`, `"ada"`) == "ada is listed twice among the interviewers"
+  expect mistake_after(`"Bo"`, `" Ada"`) == " Ada is listed twice among the interviewers"
   expect mistake_after(`"Max"`, `"Lee"`) == "Lee is listed twice among the candidates"
   expect mistake_after(`"design", "security"`, `"design", "design"`)
     == "design is listed twice among the interviews of Max"

@@ -1,5 +1,6 @@
 // Times of day, periods and calendar entries, as a request writes them. All are on one local clock.
 import time
+import ./guarantees
 
 pub const minutes_per_day = 1440
 
@@ -94,8 +95,18 @@ fn span_or_whole_day(text: Str?) -> Span? {
 
 // Puts periods in order, and joins those that touch or overlap.
 pub fn merged(periods: [Period]) -> List<Period> {
+  claim guarantees.have_same_minutes(result, periods)
+
+  sorted = periods.sorted_by(each => (each.date, each.time.start))
   var joined = List<Period>()
-  for period in periods.sorted_by(each => (each.date, each.time.start)) {
+  for at, period in sorted {
+    invariant guarantees.have_same_minutes(joined, sorted[..at])
+    invariant if joined.last() is some(last) {
+      any earlier in sorted[..at] {
+        earlier.date == last.date and earlier.time.start == last.time.start
+      }
+    }
+
     if edit joined.last() is some(last) {
       if last.date == period.date and period.time.start <= last.time.end {
         last.time = Span { start: last.time.start, end: max(last.time.end, period.time.end) }
