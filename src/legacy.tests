@@ -1,7 +1,9 @@
 // These tests call the real Python.
 import random
 import time
+import ./model
 import ./samples
+import ./stale_bookings
 import ./times { Date, Entry, Span }
 
 const week: [u8] = embed "../examples/week.json"
@@ -22,6 +24,22 @@ test "the first and last years cross to Python and back" {
   var booked = baseline(request).first_come
   expect booked.swap_remove("Noor") is not none  // Jo no longer uses up Cy's week.
   expect booked == request.bookings
+}
+
+// These bookings decide who is sure of a day, and no check on a run would notice one too few.
+test "Python keeps the bookings that still work, and books the rest first come, first served" {
+  set_time_limit(120s)
+  var kept = 0, dropped = 0
+  for seed in 0..2000 {
+    answer = baseline(stale_bookings.request(seed))
+    expect (seed, answer.first_come) == (seed, model.first_come(answer))
+    for name, day in answer.request.bookings {
+      if day.confirmed { continue }
+      if answer.first_come.get(name) == day { kept += 1 } else { dropped += 1 }
+    }
+  }
+
+  expect kept > 1000 and dropped > 1000  // Otherwise these requests would only test one side.
 }
 
 // Each row says whether the days include Sunday 10 January 2027, and the Monday after it.

@@ -1,6 +1,6 @@
 // A slow and obvious scheduler, which tries every combination of days, and small requests for it.
 import random
-import ./bookings { Booking, Session }
+import ./bookings { Booking, Bookings, Session }
 import ./legacy { Baseline }
 import ./requests { Candidate, Interview, Request }
 import ./samples
@@ -98,7 +98,74 @@ fn completions(
 fn subsets(names: [Text], size: Int) -> List<List<Text>> {
   if size == 0 { return [[]] }
   first = names.first() else return []
-  subsets(names[1..], size - 1).map(rest => rest + [first]) + subsets(names[1..], size)
+  subsets(names[1..], size - 1).map(rest => [first] + rest) + subsets(names[1..], size)
+}
+
+// Returns the request's bookings that still work: the confirmed ones, and then in order of arrival
+// each that's a possible day and fits beside those before it.
+pub fn kept_bookings(baseline: Baseline) -> Bookings {
+  var kept = copy baseline.request.bookings
+  kept.retain((_, day) => day.confirmed)
+  for candidate in baseline.request.candidates {
+    requested = baseline.request.bookings.get(candidate.name) else continue
+    is_possible =
+      days_at_requested_times(baseline, candidate).any(day => panels(day) == panels(requested))
+    if is_possible and fits(baseline.request, kept.values(), requested) {
+      kept[candidate.name] = requested
+    }
+  }
+
+  kept
+}
+
+// Lists each way to staff the times that the request has for a candidate, whenever they start.
+fn days_at_requested_times(baseline: Baseline, candidate: Candidate) -> List<Booking> {
+  requested = baseline.request.bookings.get(candidate.name) else return []
+  start = requested.sessions.first()?.time.start else return []
+  empty = Booking { confirmed: false, date: requested.date, sessions: [] }
+  candidate.available
+    .filter(period => period.date == requested.date and period.time.start <= start)
+    .flat_map(period => completions(baseline, empty, candidate.needs, start, period.time.end))
+    .filter(day => timetable(day) == timetable(requested))
+}
+
+fn timetable(day: Booking) -> List<(Text, Span)> {
+  day.sessions.map(each => (each.skill, each.time))
+}
+
+fn panels(day: Booking) -> List<List<Text>> { day.sessions.map(each => each.panel.sorted()) }
+
+// Returns what the old scheduler should book. After those that it keeps, each candidate gets the
+// earliest start at which the first idle interviewers can see them in the order listed.
+pub fn first_come(baseline: Baseline) -> Bookings {
+  var booked = kept_bookings(baseline)
+  for candidate in baseline.request.candidates {
+    if booked.has(candidate.name) { continue }
+    days = possible_days(baseline, candidate)
+    if days.first_where(day => is_first_choice(baseline, booked.values(), candidate, day))
+        is some(day) {
+      booked[candidate.name] = day
+    }
+  }
+
+  booked
+}
+
+fn is_first_choice(
+  baseline: Baseline,
+  chosen: [Booking],
+  candidate: Candidate,
+  day: Booking,
+) -> Bool {
+  var so_far = Booking { ..day, sessions: [] }
+  for at, session in day.sessions {
+    choices =
+      completions(baseline, so_far, [candidate.needs[at]], session.time.start, session.time.end)
+    so_far.sessions.push(session)
+    if choices.first_where(each => fits(baseline.request, chosen, each)) != so_far { return false }
+  }
+
+  true
 }
 
 // Makes a crowded request, over a Monday, the Sunday of its week and the next Monday. Some of its

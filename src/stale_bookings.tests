@@ -1,0 +1,80 @@
+// Draws small requests whose unconfirmed bookings have been edited by hand, or overtaken by events.
+import random
+import ./bookings { Booking, Session }
+import ./model
+import ./planner
+import ./requests { Request }
+import ./times { Entry, Span }
+
+// Most of these stop a booking from working, but any may leave it as good as it was.
+type Mishap =
+  | shifted
+  | other_date
+  | other_interviewer
+  | unknown_interviewer
+  | extra_interviewer
+  | other_skill
+  | session_missing
+  | session_short
+  | break_added
+  | day_of_another
+  | meeting_added
+  | limit_lowered
+  | availability_lost
+
+pub fn request(seed: Int) -> Request {
+  var asked = model.small_request(seed), rng = random.stream(seed, 1)
+  asked.bookings = planner.plan(asked, effort: 2).bookings
+  for name in asked.bookings.keys() {
+    if asked.bookings[name].confirmed or rng.chance(0.2) { continue }
+    mishap = if rng.chance(0.3) { Mishap.shifted } else { Mishap.all[rng.below(Mishap.all.size)] }
+    apply(edit asked, name, mishap, edit rng)
+  }
+
+  rng.shuffle(edit asked.candidates)
+  asked
+}
+
+fn apply(edit asked: Request, name: Str, mishap: Mishap, edit rng: random.Rng) {
+  var day = copy asked.bookings[name]
+  edit last = day.sessions[day.sessions.size - 1]
+  someone = asked.interviewers[rng.below(asked.interviewers.size)].name
+  leader =
+    asked.interviewers.find_where(each => each.name == last.panel[0]) else panic("they're listed")
+  match mishap {
+    :shifted => {
+      minutes = [-5, 5, 10, 15][rng.below(4)]
+      for edit session in day.sessions { shift(edit session, minutes) }
+    }
+    :other_date => day.date = day.date.with_day([11, 12, 17, 18, 25][rng.below(5)])
+    :other_interviewer => last.panel[0] = someone
+    :unknown_interviewer => last.panel[0] = "Zed"
+    :extra_interviewer => last.panel.push(someone)
+    :other_skill => last.skill = ["a", "b", "unknown"][rng.below(3)]
+    :session_missing => _ = day.sessions.pop()
+    :session_short => last.time = Span { ..last.time, end: last.time.end - 1 }
+    :break_added => shift(edit last, 1)
+    :day_of_another => {
+      day = Booking { ..asked.bookings.values()[rng.below(asked.bookings.size)], confirmed: false }
+    }
+    :meeting_added => asked.interviewers[leader].busy.push(Entry {
+      days: :dated(day.date, day.date),
+      time: Span { ..last.time, start: last.time.end - 1 },
+    })
+    :limit_lowered => {
+      // A limit below their confirmed interviews would have the request refused.
+      sessions = asked.confirmed().values().flat_map(each => each.sessions)
+      asked.interviewers[leader].weekly_limit =
+        sessions.count(each => each.panel.has(last.panel[0])) + rng.below(2)
+    }
+    :availability_lost => for edit each in asked.candidates {
+      if each.name == name { each.available.retain(period => period.date != day.date) }
+    }
+  }
+
+  asked.bookings[name] = day
+}
+
+fn shift(edit session: Session, minutes: Int) {
+  session.time = Span { start: session.time.start + minutes, end: session.time.end + minutes }
+}
