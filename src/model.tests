@@ -7,13 +7,20 @@ import ./samples
 import ./times { Span }
 
 // Returns who should be booked: those that the old scheduler books, and then in order of arrival
-// each candidate who can join them.
+// each candidate who can join them. A booking that still works may keep its times, whenever it
+// starts.
 pub fn who_is_booked(baseline: Baseline) -> Set<Text> {
   confirmed = baseline.request.bookings.values().filter(booking => booking.confirmed)
+  kept = kept_bookings(baseline)
   var booked = Set.of(baseline.first_come.keys()), choices = List<List<Booking>>()
   for candidate in baseline.request.candidates {
     if baseline.first_come.get(candidate.name)?.confirmed == false {
-      choices.push(possible_days(baseline, candidate))
+      var days = possible_days(baseline, candidate)
+      if kept.has(candidate.name) {
+        days.append(days_at_requested_times(baseline, candidate).filter(day => not days.has(day)))
+      }
+
+      choices.push(days)
     }
   }
 

@@ -1,5 +1,6 @@
 import random
 import ./model
+import ./stale_bookings
 
 test "it books just the candidates that trying everything does" {
   set_time_limit(120s)
@@ -13,6 +14,22 @@ test "it books just the candidates that trying everything does" {
   }
 
   expect gained > 400  // Otherwise these requests would be too easy to test the search.
+}
+
+test "so it does where bookings no longer work, or start at odd minutes" {
+  set_time_limit(120s)
+  var odd_with_stand_ins = 0
+  for seed in 0..2000 {
+    request = stale_bookings.request(seed)
+    booked = plan(request, effort: 2).bookings
+    expect (seed, Set.of(booked.keys())) == (seed, model.who_is_booked(legacy.baseline(request)))
+    odd_with_stand_ins += booked.count((name, day) => {
+      day.sessions[0].time.start % request.start_every_minutes != 0
+        and request.bookings.get(name) != day
+    })
+  }
+
+  expect odd_with_stand_ins > 0  // The check of starts has to let these through.
 }
 
 test "a revised booking can't simply be put back" {
