@@ -33,6 +33,9 @@ pub data Visit {
   windows: List<When>,
   slots: List<SlotId>,
   is_pinned: Bool = false,
+
+  // The times of a booking from the request, if it still works but no new day could start then.
+  odd_times: List<(SlotId, When)> = [],
 }
 
 pub data Slot {
@@ -75,9 +78,7 @@ pub fn Board.new(schedule: Schedule) -> Board {
       board.set_aside(fixed)
     } else {
       visit = board.add_visit(request, candidate)
-      if booking is some(movable) and not board.put(visit, movable) {
-        panic("checked bookings fit together")
-      }
+      if booking is some(movable) { board.start_with(visit, movable) }
     }
   }
 
@@ -151,6 +152,13 @@ fn Board.add_visit(edit self, request: Request, candidate: Candidate) -> VisitId
   }
 
   visit
+}
+
+fn Board.start_with(edit self, visit: VisitId, booking: Booking) {
+  if not @put(visit, booking) { panic("checked bookings fit together") }
+  if booking.sessions[0].time.start % @start_every != 0 {
+    @visits[visit].odd_times = @visits[visit].slots.map(slot => (slot, @when(slot)))
+  }
 }
 
 pub fn Board.skill_of(self, slot: SlotId) -> read Skill { @skills[@slots[slot].skill] }

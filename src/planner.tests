@@ -1,5 +1,7 @@
 import random
+import ./bookings { Booking, Session }
 import ./model
+import ./samples { candidate, interviewer }
 import ./stale_bookings
 
 test "it books just the candidates that trying everything does" {
@@ -30,6 +32,29 @@ test "so it does where bookings no longer work, or start at odd minutes" {
   }
 
   expect odd_with_stand_ins > 0  // The check of starts has to let these through.
+}
+
+// Ada can see one candidate a week. Kim is quickest to book by moving Jo to the week that Lee
+// needs.
+test "a day that was moved from an odd start can go back to it, to make room" {
+  var request = samples.request(
+    [interviewer("Ada", "coding", 1, ["Fri"]), interviewer("Bo", "design", 1, ["Fri 08:00-09:00"])],
+    [
+      candidate("Jo", "coding", ["01 09:05-10:05", "08 09:00-10:00"]),
+      candidate("Max", "coding", ["15 09:00-10:00", "22 09:00-10:00"]),
+      candidate("Noor", "coding", ["22 09:00-10:00", "29 09:00-10:00"]),
+      candidate("Kim", "coding", ["01 09:00-10:00", "15 09:00-10:00"]),
+      candidate("Lee", "coding design", ["08 08:00-10:00"]),
+    ],
+  )
+
+  odd = request.candidates[0].available[0]
+  session = Session { skill: "coding", time: odd.time, panel: ["Ada"] }
+  request.bookings["Jo"] = Booking { confirmed: false, date: odd.date, sessions: [session] }
+
+  booked = plan(request, effort: 2).bookings
+  expect booked.size == 5
+  expect booked["Jo"] == request.bookings["Jo"]
 }
 
 test "a revised booking can't simply be put back" {

@@ -102,6 +102,7 @@ fn Search.reschedule(edit self, edit board: Board, visit: VisitId, lowest_price:
 // A timetable's price is how many of its interviews need someone to be displaced. The scarcest
 // interview gets its time first, since it rules out the most, and the day grows around it.
 fn Search.reschedule_at(edit self, edit board: Board, visit: VisitId, price: Int) -> Bool {
+  has_left_odd_times = board.visits[visit].odd_times.any(((slot, when)) => board.when(slot) != when)
   mark = board.mark()
   board.clear(visit)
   board.pin_times(visit)
@@ -118,6 +119,21 @@ fn Search.reschedule_at(edit self, edit board: Board, visit: VisitId, price: Int
     if @place(edit board, anchor, time, block) { return true }
   }
 
+  if has_left_odd_times and @restore_odd_times(edit board, visit, price) { return true }
+  board.undo_to(mark)
+  false
+}
+
+// An earlier search may have moved a day from times that no new timetable would have.
+fn Search.restore_odd_times(edit self, edit board: Board, visit: VisitId, price: Int) -> Bool {
+  timetable = copy board.visits[visit].odd_times
+  var total = 0
+  for (slot, when) in timetable { total += @price_of_time(board, slot, when) else return false }
+  if total != price { return false }
+
+  mark = board.mark()
+  for (slot, when) in timetable { board.set_time(slot, when) }
+  if @fill_vacancies(edit board) { return true }
   board.undo_to(mark)
   false
 }
