@@ -1,5 +1,6 @@
 // A slow and obvious scheduler, which tries every combination of days, and small requests for it.
 import random
+import time
 import ./bookings { Booking, Bookings, Session }
 import ./legacy { Baseline }
 import ./requests { Candidate, Interview, Request }
@@ -115,14 +116,18 @@ pub fn kept_bookings(baseline: Baseline) -> Bookings {
   kept.retain((_, day) => day.confirmed)
   for candidate in baseline.request.candidates {
     requested = baseline.request.bookings.get(candidate.name) else continue
-    is_possible =
-      days_at_requested_times(baseline, candidate).any(day => panels(day) == panels(requested))
-    if is_possible and fits(baseline.request, kept.values(), requested) {
+    if could_work(baseline, candidate) and fits(baseline.request, kept.values(), requested) {
       kept[candidate.name] = requested
     }
   }
 
   kept
+}
+
+// Says whether the request's booking for a candidate is a possible day, limits and others aside.
+pub fn could_work(baseline: Baseline, candidate: Candidate) -> Bool {
+  requested = baseline.request.bookings.get(candidate.name) else return false
+  days_at_requested_times(baseline, candidate).any(day => panels(day) == panels(requested))
 }
 
 // Lists each way to staff the times that the request has for a candidate, whenever they start.
@@ -173,6 +178,12 @@ fn is_first_choice(
   }
 
   true
+}
+
+// Counts someone's interviews in the week of a date.
+pub fn load(booked: Bookings, name: Str, date: time.Date) -> Int {
+  days = booked.values().filter(day => day.date.iso_week() == date.iso_week())
+  days.flat_map(day => day.sessions).flat_map(each => each.panel).count(member => member == name)
 }
 
 // Makes a crowded request, over a Monday, the Sunday of its week and the next Monday. Some of its

@@ -2,6 +2,7 @@ import random
 import ./model
 import ./planner
 import ./requests { Request }
+import ./stale_bookings
 import ./times { Date, Entry, Span }
 
 // Confirms most of a small request's days. Some move to a week of their own, earlier or later, and
@@ -129,5 +130,61 @@ test "confirmed days stay and use up their own week, and bring in no other week"
 
     expect (seed, Set.of(report.loads.map(load => load.week)))
       == (seed, Set.of(dates.map(date => date.monday())))
+  }
+}
+
+test "a booking that no longer works is revised or withdrawn, and one that does is never withdrawn" {
+  set_time_limit(120s)
+  var seen = Map<Status, Int>()
+  for seed in 0..2000 {
+    request = if seed % 4 == 0 { model.small_request(seed) } else { stale_bookings.request(seed) }
+    report = planner.plan(request, effort: 2)
+    baseline = legacy.baseline(request)
+    kept = model.kept_bookings(baseline)
+    expect report.statuses.keys() == request.candidates.map(each => Text(each.name))
+
+    for candidate in request.candidates {
+      now = report.bookings.get(candidate.name)
+      expected: Status = match request.bookings.get(candidate.name) {
+        none => if now is none { :unbooked } else { :new }
+        some(was) if was.confirmed => :confirmed
+        some(was) if now == was and model.could_work(baseline, candidate) => :unchanged
+        some(_) => if now is none and not kept.has(candidate.name) { :withdrawn } else { :revised }
+      }
+
+      expect (seed, report.statuses[candidate.name]) == (seed, expected)
+      seen.increment(expected)
+    }
+
+    left_out = report.statuses.keys().filter(name => not report.bookings.has(name))
+    expect (seed, report.unbooked.map(each => each.candidate)) == (seed, left_out)
+  }
+
+  for status in Status.all { expect seen[status] > 200 }
+}
+
+test "the loads have each week and interviewer once, in order, with their count and limit" {
+  set_time_limit(120s)
+  for seed in 0..1000 {
+    request = if seed % 2 == 0 {
+      stale_bookings.request(seed)
+    } else {
+      request_with_confirmed_days(seed)
+    }
+
+    report = planner.plan(request, effort: 2)
+    var dates = request.candidates.flat_map(each => each.available.map(period => period.date))
+    dates.append(report.bookings.values().map(day => day.date))
+    dates.sort()
+    dates.dedup_by(date => date.iso_week())
+
+    expected = dates.flat_map(date => request.interviewers.map(each => Load {
+      week: days_after(date, 1 - date.weekday()),
+      interviewer: each.name,
+      interviews: model.load(report.bookings, each.name, date),
+      limit: each.weekly_limit,
+    }))
+
+    expect (seed, report.loads) == (seed, expected)
   }
 }

@@ -1,8 +1,11 @@
+import ./bookings { Booking }
 import ./legacy { Baseline }
 import ./model
 import ./planner
-import ./requests { Candidate, Interviewer }
+import ./requests { Candidate, Interviewer, Request }
 import ./samples { candidate, interviewer, request }
+import ./stale_bookings
+import ./times { Period, Span }
 
 // Explains why the last candidate can't be booked.
 fn explained(
@@ -123,4 +126,108 @@ test "the skills that are named block the day, and no fewer of them would" {
       }
     }
   }
+}
+
+test "someone with a confirmed interview isn't free, where an unconfirmed one is with a candidate" {
+  var asked = request(
+    [interviewer("Ada", "coding", 5, ["Mon 09:00-10:00"])],
+    [candidate("Kim", "coding", ["11"]), candidate("Lee", "coding", ["11"])],
+  )
+
+  asked.bookings = legacy.baseline(asked).first_come
+  expect planner.plan(asked, effort: 2).unbooked[0].summary()
+    == "no_panel_free coding(Ada other_candidates)"
+  asked.bookings["Kim"].confirmed = true
+  expect planner.plan(asked, effort: 2).unbooked[0].summary()
+    == "no_panel_free coding(Ada not_free)"
+}
+
+fn day_minutes(asked: Request, person: Candidate) -> Int {
+  person.needs.sum(skill => Int(asked.interviews[skill].minutes))
+}
+
+// Lists every time for one interview, to the minute, in the periods that could hold the whole day.
+fn times_for(asked: Request, person: Candidate, skill: Str) -> List<Period> {
+  minutes = asked.interviews[skill].minutes
+  var all = List<Period>()
+  for period in person.available {
+    if period.time.end - period.time.start < day_minutes(asked, person) { continue }
+    for start in period.time.start..=period.time.end - minutes {
+      all.push(Period { ..period, time: Span { start, end: start + minutes } })
+    }
+  }
+
+  all
+}
+
+fn is_interviewing(days: [Booking], name: Str, at: Period) -> Bool {
+  days.any(
+    day => day.date == at.date and day.sessions.any(each => {
+      each.panel.has(name) and max(each.time.start, at.time.start) < min(each.time.end, at.time.end)
+    })
+  )
+}
+
+// Crosses out the times that each obstacle rules out in turn, and blames the one that takes the
+// last.
+fn expected_obstacle(booked: Baseline, staff: Interviewer, take choices: List<Period>) -> Obstacle {
+  days = booked.first_come.values()
+  confirmed = days.filter(day => day.confirmed)
+  choices.retain(at => not is_interviewing(confirmed, staff.name, at))
+  choices.retain(at => booked.free[staff.name].any(free => {
+    free.date == at.date and free.time.start <= at.time.start and at.time.end <= free.time.end
+  }))
+
+  if choices.is_empty() { return :not_free }
+
+  choices.retain(at => model.load(booked.first_come, staff.name, at.date) < staff.weekly_limit)
+  if choices.is_empty() { return :weekly_limit }
+
+  if choices.all(at => is_interviewing(days, staff.name, at)) {
+    :other_candidates
+  } else {
+    :rest_of_day
+  }
+}
+
+fn expected_reason(asked: Request, person: Candidate, named: [Text]) -> Reason {
+  has_time = person.available.any(period => {
+    last_start = period.time.end - day_minutes(asked, person)
+    last_start - last_start.floor_mod(asked.start_every_minutes) >= period.time.start
+  })
+
+  if not has_time { return :availability_too_short }
+  qualified = asked.interviewers.count(each => each.skills.any(skill => named.has(skill)))
+  seats = named.sum(skill => Int(asked.interviews[skill].panel_size))
+  if qualified < seats { :too_few_qualified } else { :no_panel_free }
+}
+
+test "each failure has the right reason, and the right obstacle for everyone with a scarce skill" {
+  set_time_limit(120s)
+  var reasons = Map<Reason, Int>(), obstacles = Map<Obstacle, Int>()
+  for seed in 0..2000 {
+    asked = if seed % 2 == 0 { model.small_request(seed) } else { stale_bookings.request(seed) }
+    report = planner.plan(asked, effort: 50)  // The default leaves one of these in doubt.
+    booked = Baseline { ..legacy.baseline(asked), first_come: report.bookings }
+    for shortage in report.unbooked {
+      person = asked.candidates.first_where(each => each.name == shortage.candidate)
+        else panic("no such candidate")
+      named = shortage.scarce_skills.map(each => each.skill)
+      expect (seed, shortage.reason, shortage.is_certain)
+        == (seed, expected_reason(asked, person, named), true)
+      reasons.increment(shortage.reason)
+
+      for scarce in shortage.scarce_skills {
+        choices = times_for(asked, person, scarce.skill)
+        qualified = asked.interviewers.filter(each => each.skills.has(scarce.skill))
+        expected =
+          Map.of(qualified, each => (Text(each.name), expected_obstacle(booked, each, choices)))
+        expect (seed, scarce.interviewers) == (seed, expected)
+        for _, each in expected { obstacles.increment(each) }
+      }
+    }
+  }
+
+  for each in Reason.all { expect reasons[each] > 50 }
+  for each in Obstacle.all { expect obstacles[each] > 50 }
 }
