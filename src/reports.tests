@@ -2,6 +2,7 @@ import random
 import ./model
 import ./planner
 import ./requests { Request }
+import ./samples
 import ./stale_bookings
 import ./times { Date, Entry, Span }
 
@@ -187,4 +188,76 @@ test "the loads have each week and interviewer once, in order, with their count 
 
     expect (seed, report.loads) == (seed, expected)
   }
+}
+
+// Columns are padded to line up, so this compares lines by their words.
+fn words_by_line(text: Str) -> List<Text> {
+  text.lines().map(line => line.words().map(word => Text(word)).join(" "))
+}
+
+test "the text has every day and load, and the JSON reads back as the same report" {
+  set_time_limit(120s)
+  for seed in 0..300 {
+    request = if seed % 2 == 0 {
+      stale_bookings.request(seed)
+    } else {
+      request_with_confirmed_days(seed)
+    }
+
+    report = planner.plan(request, effort: 2)
+    expect json.decode_strict<Report>(report.as_json()) == report
+
+    var expected = List<Text>()
+    if not report.bookings.is_empty() { expected.append(["", "Schedules"]) }
+    for each in request.candidates {
+      day = report.bookings.get(each.name) else continue
+      weekday = ["Thu", "Fri", "Sat", "Sun", "Mon", "Tue", "Wed"][day.date.day_number() % 7]
+      expected.push("{each.name}: {weekday} {day.date} ({report.statuses[each.name].name})")
+      for one in day.sessions {
+        expected.push("{one.time} {one.skill} {one.panel.join(", ")}")
+      }
+    }
+
+    if not report.loads.is_empty() { expected.append(["", "Interviewer loads"]) }
+    for at, load in report.loads {
+      if at % request.interviewers.size == 0 { expected.push("Week of {load.week}") }
+      expected.push("{load.interviewer} {load.interviews} of {load.limit}")
+    }
+
+    expect words_by_line(report.as_text())[1..].first_items(expected.size) == expected
+  }
+}
+
+test "each kind of failure is put in words" {
+  request = samples.request(
+    [
+      samples.interviewer("Ada", "coding", 5, ["Mon 09:00-10:00"]),
+      samples.interviewer("Bo", "coding", 0, ["Mon"]),
+      samples.interviewer("Cy", "coding", 5, ["Tue"]),
+      samples.interviewer("Di", "design security values", 5, ["Mon"]),
+      samples.interviewer("Ed", "design security values", 5, ["Mon"]),
+    ],
+    [
+      samples.candidate("Jo", "coding", ["11"]),
+      samples.candidate("Kim", "coding", ["11"]),
+      samples.candidate("Lee", "design", ["11 09:00-09:59"]),
+      samples.candidate("Max", "design security values", ["11"]),
+    ],
+  )
+
+  var report = planner.plan(request, effort: 2)
+  report.unbooked[0].is_certain = false
+  expect report.unbooked_text() == """
+    Kim: short of interviewers for coding
+      coding, not free when the candidate is: Cy
+      coding, at the weekly limit: Bo
+      coding, with other candidates: Ada
+      The search stopped early, so a higher --effort may find a day.
+    Lee: never available for long enough
+    Max: too few people are qualified for design, security and values together
+      design, free, but not enough to make up the whole day: Di, Ed
+      security, free, but not enough to make up the whole day: Di, Ed
+      values, free, but not enough to make up the whole day: Di, Ed
+
+    """
 }
