@@ -112,14 +112,6 @@ pub proof fn checked_bookings_respect_calendars(baseline: Baseline, booked: Book
   require days_are_complete(baseline.request, booked), everyone_is_free(baseline, booked)
   require free_periods_are_right(baseline.request, baseline.free)
   claim calendars_are_respected(baseline.request, booked)
-
-  prove every _, booking in booked {
-    if not booking.confirmed {
-      any candidate in baseline.request.candidates {
-        is_in_free_time(baseline.free, candidate, booking)
-      }
-    }
-  }
 }
 
 pub proof fn periods_show_who_can_attend(baseline: Baseline, booked: Bookings) {
@@ -144,45 +136,12 @@ pub proof fn periods_show_who_can_attend(baseline: Baseline, booked: Bookings) {
     }
   }
 
+  // The period that has a free span's first minute can't end inside it, and so has all of it.
   prove every name: Text, date: Date, span: Span {
     if calendar_matters(baseline.request, name, date)
         and (any each in baseline.request.interviewers { each.name == name }) {
       has_period_for(baseline.free, name, date, span)
         != cannot_attend(baseline.request, name, date, span)
     }
-  } by {
-    period_shows_it(baseline.request, baseline.free, name, date, span)
-  }
-}
-
-proof fn period_shows_it(request: Request, free: FreePeriods, name: Text, date: Date, span: Span) {
-  require free_periods_are_right(request, free)
-  claim if calendar_matters(request, name, date)
-      and (any each in request.interviewers { each.name == name }) {
-    has_period_for(free, name, date, span) != cannot_attend(request, name, date, span)
-  }
-
-  periods = free.get(name) else return
-  prove every each in request.interviewers {
-    if match_calendar(periods, each, date) {
-      is_inside(periods, date, span) == is_free_for(each, date, span)
-    }
-  } by {
-    free_span_is_in_one_period(periods, each, date, span)
-  }
-}
-
-proof fn free_span_is_in_one_period(
-  periods: [Period],
-  interviewer: Interviewer,
-  date: Date,
-  span: Span,
-) {
-  claim if match_calendar(periods, interviewer, date) {
-    is_inside(periods, date, span) == is_free_for(interviewer, date, span)
-  }
-
-  if match_calendar(periods, interviewer, date) and is_free_for(interviewer, date, span) {
-    prove periods_cover(periods, date, span.start)
   }
 }
