@@ -8,6 +8,7 @@
 5. Nobody exceeds their weekly limit.
 6. Everyone the old scheduler could book is still booked.
 7. Every interviewer who isn't free for a confirmed interview is pointed out, and nobody who is free.
+8. A day starts on a multiple of `start_every_minutes`, unless it keeps the date and all the times of its booking in the request.
 
 ## Other rules
 - If confirmed bookings themselves break a rule, say by putting someone over a weekly limit, the request is refused with the reason. Calendars are the exception: a confirmed interview is often in the calendar already, so the booking stays.
@@ -18,9 +19,11 @@
 - All times are on one local clock, with no time zones, and no day runs past midnight. Back to back means no breaks.
 - The program doesn't know today's date. Take past availability out of a request, and leave this week's finished days in as confirmed bookings, so that they count toward the limits.
 - The old scheduler keeps each unconfirmed booking that still works, in arrival order, before it books anyone else. So those candidates may be moved, but are never dropped.
+- An unconfirmed booking that still works may start at any minute. It may keep those times with other interviewers, or go back to them after a move.
 - An unconfirmed booking that no longer works, even one that names an unknown interviewer, is booked afresh, or else reported as withdrawn.
 - A booking from the request that the search moved is put back if it still fits at the end. The number of moves isn't always the fewest possible.
 - Among idle interviewers, the search prefers the one with the most room left that week. It doesn't even out the old scheduler's loads for their own sake.
 - A failure names several skills if it takes them together to block the day, and none if the candidate is never available for long enough after an allowed start time. Where either of two would block it alone, it names the one that fewer people have.
+- Under a failure, each qualified interviewer gets the first obstacle that leaves them no time for the interview: their calendar, then their weekly limit, then other candidates. Their confirmed interviews count as part of the calendar, and only periods long enough for the candidate's whole day are considered.
 - A request is refused if it has an unknown field or skill, a booking for an unknown candidate, an interview that someone lists twice, or two names that differ only in case or outer spaces.
 - The same request and effort always give the same report.

@@ -44,14 +44,29 @@ It's one JSON object, like [examples/week.json](examples/week.json).
 A line of `hours` or `busy` has days (`Mon-Fri`, `Mon,Wed`, `2027-01-11` or `2027-01-11..2027-01-15`) and then a time such as `09:00-17:00`. With no time, it covers the whole day.
 
 ## How far to trust it
-**Checked on every run.** Neither the Python nor the search is proved right. Their bookings are checked against these rules, and the run stops if one is broken:
+**Checked on every run.** Neither the Python nor the search is proved right. Their answers are checked against these rules, and the run stops if one is broken:
+- An interviewer's free periods are exactly their working minutes that aren't busy, on each date when a candidate is available or they have a confirmed interview.
 - A candidate gets every interview they need, back to back and with full, qualified panels, or no booking.
 - No candidate meets an interviewer twice, and no interviewer is in two rooms at once.
-- Unconfirmed interviews are within the candidate's availability and the free periods that Python gave.
+- Unconfirmed interviews are within the candidate's availability and their interviewers' free periods.
+- A day starts on a multiple of `start_every_minutes`, unless it keeps the date and times of its booking in the request.
 - Confirmed bookings are just as the request has them, and no others are marked confirmed.
 - Nobody exceeds a weekly limit.
 - Everyone the old scheduler booked is still booked.
 
-**Proved.** That check accepts exactly the bookings that keep the rules, as [src/guarantees.stet](src/guarantees.stet) states them, and no report is printed unless its bookings have passed.
+**Proved.**
+- Those checks accept exactly the answers that keep the rules, as [src/guarantees.stet](src/guarantees.stet) and [src/calendar_guarantees.stet](src/calendar_guarantees.stet) state them, and no report is printed unless they've passed.
+- The report is for the request that was read from the named input. Once the JSON is decoded, nothing in the request is lost or added.
+- Python is asked for every interviewer's free periods on just those dates, and then to book the whole request with them.
+- No minute of an unconfirmed interview is outside an interviewer's working hours or inside a busy time. For confirmed ones, the report lists exactly the interviewers who have such a minute.
+- The summary's numbers, each candidate's status, and each load's count and limit are true of the bookings. Every interviewer has a load for each week that has a booking.
 
-**Only tested.** Reading the request, and the rest of the report and its layout. The free periods, and who is listed as not free for a confirmed interview, against minute-by-minute models. That the search finds a day whenever there is one, and names the right skills when there isn't, against a scheduler that tries everything on small requests. On a very tight request where all 2,000 candidates could be booked, the default effort books 1,972 and the old scheduler 1,801.
+The proofs begin after the JSON is decoded, and end before the report is laid out. They don't say that a run ends with a report, or that the search books anyone more.
+
+**Only tested.**
+- Decoding the request, including what a calendar line's text means, and refusing a bad one.
+- That Python's bookings really are first come, first served, against a model on 2,000 small requests. If it booked too few, no check on a run would notice.
+- That the search finds a day whenever there is one, and names the right skills when there isn't, against a scheduler that tries everything on small requests. On a very tight request where all 2,000 candidates could be booked, the default effort books 1,972 and the old scheduler 1,801.
+- Who is listed under "Not booked", with the reason and each interviewer's obstacle, and the order and the other weeks of the loads, against models on drawn requests. Many of those have bookings that no longer work.
+- That a moved booking is put back if it still fits.
+- The layout of the text and the JSON.
