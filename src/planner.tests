@@ -3,6 +3,7 @@ import ./bookings { Booking, Session }
 import ./model
 import ./samples { candidate, interviewer }
 import ./stale_bookings
+import ./times { Period }
 
 test "it books just the candidates that trying everything does" {
   set_time_limit(120s)
@@ -48,13 +49,39 @@ test "a day that was moved from an odd start can go back to it, to make room" {
     ],
   )
 
-  odd = request.candidates[0].available[0]
-  session = Session { skill: "coding", time: odd.time, panel: ["Ada"] }
-  request.bookings["Jo"] = Booking { confirmed: false, date: odd.date, sessions: [session] }
+  request.bookings["Jo"] = coding_with("Ada", "01 09:05-10:05")
 
   booked = plan(request, effort: 2).bookings
   expect booked.size == 5
   expect booked["Jo"] == request.bookings["Jo"]
+}
+
+// The period begins with a day of January 2027.
+fn coding_with(name: Text, period: Str) -> Booking {
+  when = Period.read("2027-01-{period}") else panic("that's a period")
+  session = Session { skill: "coding", time: when.time, panel: [name] }
+  Booking { confirmed: false, date: when.date, sessions: [session] }
+}
+
+test "a day at an odd start gets a stand-in, when its interviewer is off" {
+  var request = samples.request(
+    [interviewer("Ada", "coding", 5, ["Tue"]), interviewer("Bo", "coding", 5, ["Mon"])],
+    [candidate("Kim", "coding", ["11 09:10-10:10"])],
+  )
+
+  request.bookings["Kim"] = coding_with("Ada", "11 09:10-10:10")
+  expect plan(request, effort: 2).bookings.get("Kim") == coding_with("Bo", "11 09:10-10:10")
+}
+
+test "it stays as it is, when its interviewer's other candidate can move" {
+  var request = samples.request(
+    [interviewer("Ada", "coding", 1, ["Mon"]), interviewer("Bo", "coding", 1, ["Mon 14:00-15:00"])],
+    [candidate("Jo", "coding", ["11"]), candidate("Kim", "coding", ["11 09:10-10:10"])],
+  )
+
+  request.bookings["Jo"] = coding_with("Ada", "11 14:00-15:00")
+  request.bookings["Kim"] = coding_with("Ada", "11 09:10-10:10")
+  expect plan(request, effort: 2).bookings.get("Kim") == request.bookings["Kim"]
 }
 
 test "a revised booking can't simply be put back" {
