@@ -8,26 +8,19 @@ import ./samples
 import ./times { Span }
 
 // Returns who should be booked: those that the old scheduler books, and then in order of arrival
-// each candidate who can join them. A booking that still works may keep its times, whenever it
-// starts.
+// each candidate who can join them.
 pub fn who_is_booked(baseline: Baseline) -> Set<Text> {
   confirmed = baseline.request.bookings.values().filter(booking => booking.confirmed)
-  kept = kept_bookings(baseline)
   var booked = Set.of(baseline.first_come.keys()), choices = List<List<Booking>>()
   for candidate in baseline.request.candidates {
     if baseline.first_come.get(candidate.name)?.confirmed == false {
-      var days = possible_days(baseline, candidate)
-      if kept.has(candidate.name) {
-        days.append(days_at_requested_times(baseline, candidate).filter(day => not days.has(day)))
-      }
-
-      choices.push(days)
+      choices.push(allowed_days(baseline, candidate))
     }
   }
 
   for candidate in baseline.request.candidates {
     if booked.has(candidate.name) { continue }
-    more = choices + [possible_days(baseline, candidate)]
+    more = choices + [allowed_days(baseline, candidate)]
     if can_combine(baseline.request, confirmed, more) {
       booked.add(candidate.name)
       choices = more
@@ -59,7 +52,13 @@ fn fits(request: Request, chosen: [Booking], day: Booking) -> Bool {
   })
 }
 
-fn possible_days(baseline: Baseline, candidate: Candidate) -> List<Booking> {
+// The rules allow any new day, and the times of the request's booking, whenever they start.
+fn allowed_days(baseline: Baseline, candidate: Candidate) -> List<Booking> {
+  days = new_days(baseline, candidate)
+  days + days_at_requested_times(baseline, candidate).filter(day => not days.has(day))
+}
+
+fn new_days(baseline: Baseline, candidate: Candidate) -> List<Booking> {
   var days = List<Booking>()
   for period in candidate.available {
     for start in period.time.start..period.time.end {
@@ -153,7 +152,7 @@ pub fn first_come(baseline: Baseline) -> Bookings {
   var booked = kept_bookings(baseline)
   for candidate in baseline.request.candidates {
     if booked.has(candidate.name) { continue }
-    days = possible_days(baseline, candidate)
+    days = new_days(baseline, candidate)
     if days.first_where(day => is_first_choice(baseline, booked.values(), candidate, day))
         is some(day) {
       booked[candidate.name] = day

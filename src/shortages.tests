@@ -103,6 +103,12 @@ fn could_join(booked: Baseline, name: Str, not_hired: [Text]) -> Bool {
   for edit skill in latecomer.needs {
     if not_hired.has(skill) { continue }
     minutes = helped.request.interviews[skill].minutes
+    if edit helped.request.bookings.get(name) is some(requested) {
+      for edit session in requested.sessions {
+        if session.skill == skill { session.skill = "hired_{skill}" }
+      }
+    }
+
     skill = "hired_{skill}"
     helped.request.interviews[skill] = requests.Interview { minutes }
     helped.request.interviewers.push(interviewer(skill, skill, 1, []))
@@ -114,13 +120,13 @@ fn could_join(booked: Baseline, name: Str, not_hired: [Text]) -> Bool {
 
 test "the skills that are named block the day, and no fewer of them would" {
   set_time_limit(120s)
-  for seed in 0..500 {
-    asked = model.small_request(seed)
+  for seed in 0..1000 {
+    asked = if seed < 500 { model.small_request(seed) } else { stale_bookings.request(seed) }
     report = planner.plan(asked, effort: 2)
     booked = Baseline { ..legacy.baseline(asked), first_come: report.bookings }
     for shortage in report.unbooked {
       named = shortage.scarce_skills.map(each => each.skill)
-      expect not could_join(booked, shortage.candidate, named)
+      expect (seed, could_join(booked, shortage.candidate, named)) == (seed, false)
       for skill in named {
         expect could_join(booked, shortage.candidate, named.filter(each => each != skill))
       }
@@ -190,13 +196,9 @@ fn expected_obstacle(booked: Baseline, staff: Interviewer, take choices: List<Pe
   }
 }
 
-fn expected_reason(asked: Request, person: Candidate, named: [Text]) -> Reason {
-  has_time = person.available.any(period => {
-    last_start = period.time.end - day_minutes(asked, person)
-    last_start - last_start.floor_mod(asked.start_every_minutes) >= period.time.start
-  })
-
-  if not has_time { return :availability_too_short }
+fn expected_reason(booked: Baseline, person: Candidate, named: [Text]) -> Reason {
+  if not could_join(booked, person.name, not_hired: []) { return :availability_too_short }
+  asked = booked.request
   qualified = asked.interviewers.count(each => each.skills.any(skill => named.has(skill)))
   seats = named.sum(skill => Int(asked.interviews[skill].panel_size))
   if qualified < seats { :too_few_qualified } else { :no_panel_free }
@@ -214,7 +216,7 @@ test "each failure has the right reason, and the right obstacle for everyone wit
         else panic("no such candidate")
       named = shortage.scarce_skills.map(each => each.skill)
       expect (seed, shortage.reason, shortage.is_certain)
-        == (seed, expected_reason(asked, person, named), true)
+        == (seed, expected_reason(booked, person, named), true)
       reasons.increment(shortage.reason)
 
       for scarce in shortage.scarce_skills {

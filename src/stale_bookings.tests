@@ -32,6 +32,9 @@ pub fn request(seed: Int) -> Request {
   }
 
   rng.shuffle(edit asked.candidates)
+
+  // A change to this setting leaves most of the bookings at odd starts.
+  if rng.chance(0.3) { asked.start_every_minutes = [50, 120][rng.below(2)] }
   asked
 }
 
