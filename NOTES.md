@@ -19,8 +19,8 @@
 - All times are on one local clock, with no time zones, and no day runs past midnight. Back to back means no breaks.
 - The program doesn't know today's date. Take past availability out of a request, and leave this week's finished days in as confirmed bookings, so that they count toward the limits.
 - The old scheduler keeps each unconfirmed booking that still works, in arrival order, before it books anyone else. So those candidates may be moved, but are never dropped.
-- An unconfirmed booking that still works may start at any minute. It may keep those times with other interviewers, or go back to them after a move.
-- An unconfirmed booking that no longer works, even one that names an unknown interviewer, is booked afresh, or else reported as withdrawn.
+- An unconfirmed booking may start at any minute. While those times suit the candidate, the search may give them those times, with the same interviewers or others.
+- An unconfirmed booking that no longer works, even one that names an unknown interviewer, is booked again, perhaps on another day, or else reported as withdrawn.
 - A booking from the request that the search moved is put back if it still fits at the end. The number of moves isn't always the fewest possible.
 - Among idle interviewers, the search prefers the one with the most room left that week. It doesn't even out the old scheduler's loads for their own sake.
 - A failure names several skills if it takes them together to block the day, and none if the candidate is never available for long enough after an allowed start time. Where either of two would block it alone, it names the one that fewer people have.

@@ -34,9 +34,12 @@ pub data Visit {
   slots: List<SlotId>,
   is_pinned: Bool = false,
 
-  // The times of a booking from the request, if it still works but no new day could start then.
-  odd_times: List<(SlotId, When)> = [],
+  // The times of a booking from the request, if they suit the candidate but no new day could start
+  // then. Its interviewers may or may not still be able to come.
+  odd_times: Timetable? = none,
 }
+
+pub type Timetable = List<(SlotId, When)>
 
 pub data Slot {
   visit: VisitId,
@@ -78,7 +81,13 @@ pub fn Board.new(schedule: Schedule) -> Board {
       board.set_aside(fixed)
     } else {
       visit = board.add_visit(request, candidate)
-      if booking is some(movable) { board.start_with(visit, movable) }
+      if request.bookings.get(candidate.name) is some(requested) {
+        board.allow_times(visit, requested)
+      }
+
+      if booking is some(movable) and not board.put(visit, movable) {
+        panic("checked bookings fit together")
+      }
     }
   }
 
@@ -154,11 +163,36 @@ fn Board.add_visit(edit self, request: Request, candidate: Candidate) -> VisitId
   visit
 }
 
-fn Board.start_with(edit self, visit: VisitId, booking: Booking) {
-  if not @put(visit, booking) { panic("checked bookings fit together") }
-  if booking.sessions[0].time.start % @start_every != 0 {
-    @visits[visit].odd_times = @visits[visit].slots.map(slot => (slot, @when(slot)))
+fn Board.allow_times(edit self, visit: VisitId, requested: Booking) {
+  if requested.sessions.first() is some(first) and first.time.start % @start_every != 0 {
+    @visits[visit].odd_times = @timetable(visit, requested)
   }
+}
+
+// Returns a booking's times, if they make a whole day for which the candidate is available.
+fn Board.timetable(self, visit: VisitId, booking: Booking) -> Timetable? {
+  sessions = booking.sessions
+  if sessions.size != @visits[visit].slots.size { return none }
+  for at in 1..sessions.size {
+    if sessions[at - 1].time.end != sessions[at].time.start { return none }
+  }
+
+  day = try @day_ids.get(booking.date)
+  is_available = @visits[visit].windows.any(window => {
+    window.day == day and sessions.all(session => window.time.covers(session.time))
+  })
+
+  if not is_available { return none }
+
+  var timetable: Timetable = []
+  for slot in @visits[visit].slots {
+    skill = @skill_of(slot)
+    session = try sessions.first_where(each => each.skill == skill.name)
+    if session.time.minutes() != skill.minutes { return none }
+    timetable.push((slot, When { day, time: session.time }))
+  }
+
+  timetable
 }
 
 pub fn Board.skill_of(self, slot: SlotId) -> read Skill { @skills[@slots[slot].skill] }
@@ -182,7 +216,7 @@ pub fn Board.visit_ids(self) -> List<VisitId> {
 }
 
 pub fn Board.has_long_enough_window(self, visit: VisitId) -> Bool {
-  @visits[visit].windows.any(window => {
+  @visits[visit].odd_times is not none or @visits[visit].windows.any(window => {
     window.time.start.round_up(@start_every) + @visits[visit].minutes <= window.time.end
   })
 }

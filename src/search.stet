@@ -10,7 +10,7 @@
 // which break ties differently and may each displace one more duty than the last, and a few long
 // ones.
 import random
-import ./boards { Board, SlotId, StaffId, VisitId, When }
+import ./boards { Board, SlotId, StaffId, Timetable, VisitId, When }
 import ./capacity
 import ./times { Span }
 
@@ -102,7 +102,7 @@ fn Search.reschedule(edit self, edit board: Board, visit: VisitId, lowest_price:
 // A timetable's price is how many of its interviews need someone to be displaced. The scarcest
 // interview gets its time first, since it rules out the most, and the day grows around it.
 fn Search.reschedule_at(edit self, edit board: Board, visit: VisitId, price: Int) -> Bool {
-  has_left_odd_times = board.visits[visit].odd_times.any(((slot, when)) => board.when(slot) != when)
+  odd_times = other_odd_times(board, visit)
   mark = board.mark()
   board.clear(visit)
   board.pin_times(visit)
@@ -119,14 +119,19 @@ fn Search.reschedule_at(edit self, edit board: Board, visit: VisitId, price: Int
     if @place(edit board, anchor, time, block) { return true }
   }
 
-  if has_left_odd_times and @restore_odd_times(edit board, visit, price) { return true }
+  if odd_times is some(timetable) and @adopt(edit board, timetable, price) { return true }
   board.undo_to(mark)
   false
 }
 
-// An earlier search may have moved a day from times that no new timetable would have.
-fn Search.restore_odd_times(edit self, edit board: Board, visit: VisitId, price: Int) -> Bool {
-  timetable = copy board.visits[visit].odd_times
+// No new timetable has these times, so they need a try of their own, unless the day is at them now.
+fn other_odd_times(board: Board, visit: VisitId) -> Timetable? {
+  timetable = try board.visits[visit].odd_times
+  if timetable.all(((slot, when)) => board.slots[slot].when == when) { none } else { timetable }
+}
+
+// Gives a visit a whole timetable, if it has this price.
+fn Search.adopt(edit self, edit board: Board, timetable: Timetable, price: Int) -> Bool {
   var total = 0
   for (slot, when) in timetable { total += @price_of_time(board, slot, when) else return false }
   if total != price { return false }
