@@ -1,3 +1,4 @@
+import ./planner
 import ./requests { Request }
 import ./samples { candidate, interviewer, request }
 
@@ -59,6 +60,25 @@ test "an earlier candidate moves to another week" {
   )
 
   expect days_after_search(asked) == ["Kim on 18: 9 design Ada", "Lee on 11: 9 design Ada"]
+}
+
+// Each designer's one interview of the week has gone to coding, which Bo could take over. Kim needs
+// a designer, and also each of these other skills, whose interviewers are idle.
+fn one_stand_in_short(designers: Int, other_skills: [Text], periods: [Str]) -> Request {
+  hours: List<Str> = ["Mon-Fri 09:00-17:00"]
+  request(
+    List.filled_by(designers, at => interviewer("d{at}", "design coding", 1, hours))
+      + other_skills.map(skill => interviewer("{skill} expert", skill, 1, hours))
+      + [interviewer("Bo", "coding", 1, hours)],
+    List.filled_by(designers, at => candidate("c{at}", "coding", ["11"]))
+      + [candidate("Kim", "{other_skills.join(" ")} design", periods)],
+  )
+}
+
+test "a candidate who can be booked on Monday alone can be when they're free all week" {
+  week: List<Str> = ["11", "12", "13", "14", "15"]
+  asked = one_stand_in_short(40, ["a", "b", "c", "d"], week[..each(1, 5)])
+  expect planner.plan(asked, effort: 2).unbooked.map(each => each.candidate) == []
 }
 
 // Each candidate can go an hour later, and the last to arrive needs the very first hour.
