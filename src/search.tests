@@ -81,6 +81,18 @@ test "a candidate who can be booked on Monday alone can be when they're free all
   expect planner.plan(asked, effort: 2).unbooked.map(each => each.candidate) == []
 }
 
+test "a day that takes one stand-in is found, however many ways there are to look for it" {
+  set_time_limit(120s)
+  for seed in 0..60 {
+    var rng = random.new(seed)
+    other_skills = List.filled_by(rng.between(1, 6), at => "s{at}")
+    days = rng.sample(["11", "12", "13", "14", "15"], rng.between(1, 5))
+    var asked = one_stand_in_short(rng.between(1, 80), other_skills, days)
+    asked.start_every_minutes = [5, 15, 30][rng.below(3)]
+    expect (seed, planner.plan(asked, effort: 2).unbooked.size) == (seed, 0)
+  }
+}
+
 // Each candidate can go an hour later, and the last to arrive needs the very first hour.
 fn queue_of(count: Int, weekly_limit: Int) -> Request {
   queue = List.filled_by(count, hour => {

@@ -36,6 +36,13 @@ class LargeRequests(unittest.TestCase):
         summary = plan(make_request.planted(400, 80, weeks=2))["summary"]
         self.assertEqual(summary, {"candidates": 400, "booked": 400, "booked_by_old_scheduler": 310})
 
+    def test_so_it_is_when_they_are_free_for_the_whole_fortnight(self):
+        request = make_request.planted(400, 80, weeks=2)
+        dates = {period[:10] for each in request["candidates"] for period in each["available"]}
+        for candidate in request["candidates"]:
+            candidate["available"] += [f"{day} 09:00-17:00" for day in sorted(dates)]
+        self.assertEqual(plan(request)["summary"]["booked"], 400)
+
     def test_a_hidden_schedule_for_2000_is_nearly_matched(self):
         summary = plan(make_request.planted(2000, 400, weeks=4))["summary"]
         self.assertEqual(summary["booked_by_old_scheduler"], 1801)
