@@ -28,6 +28,7 @@ pub fn book(edit board: Board, visit: VisitId, steps: Int) -> Verdict {
     return :impossible
   }
 
+  var prices = List.filled_by(board.visits[visit].slots.size + 1, price => Int(price))
   var steps_left = steps, tries = 0
   while steps_left > 0 {
     // The first try moves nobody. It's a long one, so that a day which simply fits isn't missed.
@@ -39,7 +40,7 @@ pub fn book(edit board: Board, visit: VisitId, steps: Int) -> Verdict {
       touched: [visit],
     }
 
-    if search.reschedule(edit board, visit, lowest_price: 0) { return :booked }
+    if search.try_prices(edit board, visit, edit prices) { return :booked }
     if not search.was_cut_short { return :impossible }
 
     steps_left -= share - search.steps_left
@@ -89,9 +90,31 @@ fn Search.shuffle<T>(edit self, edit choices: [T]) {
 // cost exactly `price_left`, so that no timetable is tried twice as the price goes up.
 data Block { visit: VisitId, window: When, time: Span, price_left: Int, can_grow_earlier: Bool }
 
-// Tries each timetable for a visit, cheapest first.
-fn Search.reschedule(edit self, edit board: Board, visit: VisitId, lowest_price: Int) -> Bool {
-  for price in lowest_price..=board.visits[visit].slots.size {
+// A timetable's price is how many of its interviews need someone to be displaced.
+//
+// This tries the new candidate's timetables, a price at a time. Just finding that there's no cheap
+// one can take a whole try. So if the steps run out, later tries skip the prices that this one
+// ruled out, and leave until last the one that it was on.
+fn Search.try_prices(edit self, edit board: Board, visit: VisitId, edit prices: List<Int>) -> Bool {
+  var in_doubt = copy prices
+  for price in prices.filter(each => each <= @moves_left) {
+    @was_cut_short = false
+    if @reschedule_at(edit board, visit, price) { return true }
+    if not @was_cut_short {
+      in_doubt.retain(each => each != price)
+    } else if @steps_left < 0 {
+      prices = in_doubt.filter(each => each != price) + [price]
+      break
+    }
+  }
+
+  @was_cut_short = not in_doubt.is_empty()
+  false
+}
+
+// Tries each timetable that displaces someone, cheapest first.
+fn Search.reschedule(edit self, edit board: Board, visit: VisitId) -> Bool {
+  for price in 1..=board.visits[visit].slots.size {
     if not @can_afford(price) { break }
     if @reschedule_at(edit board, visit, price) { return true }
   }
@@ -99,8 +122,8 @@ fn Search.reschedule(edit self, edit board: Board, visit: VisitId, lowest_price:
   false
 }
 
-// A timetable's price is how many of its interviews need someone to be displaced. The scarcest
-// interview gets its time first, since it rules out the most, and the day grows around it.
+// The scarcest interview gets its time first, since it rules out the most, and the day grows around
+// it.
 fn Search.reschedule_at(edit self, edit board: Board, visit: VisitId, price: Int) -> Bool {
   odd_times = other_odd_times(board, visit)
   mark = board.mark()
@@ -239,9 +262,9 @@ fn Search.fill_vacancies(edit self, edit board: Board) -> Bool {
   }
 
   if edit @rng is some(rng) and rng.chance(0.5) {
-    @take_any(edit board, slot, offers[idle..]) or @reschedule(edit board, visit, lowest_price: 1)
+    @take_any(edit board, slot, offers[idle..]) or @reschedule(edit board, visit)
   } else {
-    @reschedule(edit board, visit, lowest_price: 1) or @take_any(edit board, slot, offers[idle..])
+    @reschedule(edit board, visit) or @take_any(edit board, slot, offers[idle..])
   }
 }
 

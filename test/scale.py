@@ -14,8 +14,8 @@ sys.dont_write_bytecode = True
 import make_request
 
 
-def plan(request):
-    command = [os.environ["PROGRAM"], "--json"]
+def plan(request, *options):
+    command = [os.environ["PROGRAM"], "--json", *options]
     return json.loads(subprocess.check_output(command, input=json.dumps(request), text=True))
 
 
@@ -41,12 +41,15 @@ class LargeRequests(unittest.TestCase):
         dates = {period[:10] for each in request["candidates"] for period in each["available"]}
         for candidate in request["candidates"]:
             candidate["available"] += [f"{day} 09:00-17:00" for day in sorted(dates)]
-        self.assertEqual(plan(request)["summary"]["booked"], 400)
 
-    def test_a_hidden_schedule_for_2000_is_nearly_matched(self):
+        # The limits only just allow everyone, and one candidate takes more than the default effort.
+        self.assertEqual([each["is_certain"] for each in plan(request)["unbooked"]], [False])
+        self.assertEqual(plan(request, "--effort", "4")["unbooked"], [])
+
+    def test_a_hidden_schedule_for_2000_is_matched(self):
         summary = plan(make_request.planted(2000, 400, weeks=4))["summary"]
         self.assertEqual(summary["booked_by_old_scheduler"], 1801)
-        self.assertGreaterEqual(summary["booked"], 1960)
+        self.assertEqual(summary["booked"], 2000)
 
     def test_every_failure_in_a_crowded_fortnight_is_settled(self):
         report = plan(make_request.crowded(200, 80, weeks=2))
