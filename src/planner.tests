@@ -84,6 +84,31 @@ test "it stays as it is, when its interviewer's other candidate can move" {
   expect plan(request, effort: 2).bookings.get("Kim") == request.bookings["Kim"]
 }
 
+// Ada's limit has been lowered, so the old scheduler keeps Jo's day and not Kim's.
+test "a booking that the old scheduler dropped is unchanged, if it fits once another has moved" {
+  var request = samples.request(
+    [interviewer("Ada", "coding", 1, ["Mon"]), interviewer("Bo", "coding", 1, ["Tue"])],
+    [candidate("Jo", "coding", ["11", "12"]), candidate("Kim", "coding", ["11"])],
+  )
+
+  request.bookings["Jo"] = coding_with("Ada", "11 09:00-10:00")
+  request.bookings["Kim"] = coding_with("Ada", "11 14:00-15:00")
+  expect plan(request, effort: 2).bookings["Kim"] == request.bookings["Kim"]
+}
+
+test "nor is it revised just to list its panel in another order" {
+  var request = samples.request(
+    [interviewer("Ada", "coding", 5, ["Mon"]), interviewer("Bo", "coding", 5, ["Mon"])],
+    [candidate("Jo", "coding", ["11"]), candidate("Kim", "coding", ["11 09:00-10:00"])],
+  )
+
+  request.interviews["coding"].panel_size = 2
+  var day = coding_with("Ada", "11 09:00-10:00")
+  day.sessions[0].panel.insert(each(0, 1), "Bo")
+  request.bookings = Map.of_pairs([("Jo", day), ("Kim", day)])
+  expect plan(request, effort: 2).bookings["Kim"] == day
+}
+
 test "a revised booking can't simply be put back" {
   set_time_limit(120s)
   var revised = 0
