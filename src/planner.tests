@@ -109,23 +109,39 @@ test "nor is it revised just to list its panel in another order" {
   expect plan(request, effort: 2).bookings["Kim"] == day
 }
 
+// Returns how many of the request's bookings were revised or withdrawn.
+fn expect_no_needless_change(request: Request) -> Int {
+  booked = plan(request, effort: 2).bookings
+  changed = request.bookings.keys().filter(name => booked.get(name) != request.bookings[name])
+  for name in changed {
+    var put_back = copy booked
+    put_back[name] = request.bookings[name]
+    expect Schedule.checked(legacy.baseline(request), put_back) fails Violation { .. }
+  }
+
+  changed.size
+}
+
 test "a revised booking can't simply be put back" {
   set_time_limit(120s)
   var revised = 0
   for seed in 0..3000 {
     var request = model.small_request(seed)
     request.bookings = legacy.baseline(request).first_come
-    booked = plan(request, effort: 2).bookings
-    for name, original in request.bookings {
-      if booked[name] == original { continue }
-      var put_back = copy booked
-      put_back[name] = original
-      expect Schedule.checked(legacy.baseline(request), put_back) fails Violation { .. }
-      revised += 1
-    }
+    revised += expect_no_needless_change(request)
   }
 
   expect revised > 100
+}
+
+test "nor can one that's revised or withdrawn after a mishap" {
+  set_time_limit(120s)
+  var changed = 0
+  for seed in 0..2000 {
+    changed += expect_no_needless_change(stale_bookings.request(seed))
+  }
+
+  expect changed > 1000
 }
 
 test "a run on its own bookings changes nothing, whichever have been confirmed" (seed: u32) {
