@@ -21,7 +21,7 @@
 - The old scheduler keeps each unconfirmed booking that still works, in arrival order, before it books anyone else. So those candidates may be moved, but are never dropped.
 - An unconfirmed booking may start at any minute. While those times suit the candidate, the search may give them those times, with the same interviewers or others.
 - An unconfirmed booking that no longer works, even one that names an unknown interviewer, is booked again, perhaps on another day, or else reported as withdrawn.
-- A booking from the request that the search moved is put back if it still fits at the end. The number of moves isn't always the fewest possible.
+- A booking from the request is only revised or withdrawn if it doesn't fit beside everyone else's final days. The number of moves isn't always the fewest possible.
 - Among idle interviewers, the search prefers the one with the most room left that week. It doesn't even out the old scheduler's loads for their own sake.
 - A failure names several skills if it takes them together to block the day, and none if the candidate is never available for long enough after an allowed start time. Where either of two would block it alone, it names the one that fewer people have.
 - Under a failure, each qualified interviewer gets the first obstacle that leaves them no time for the interview: their calendar, then their weekly limit, then other candidates. Their confirmed interviews count as part of the calendar, and only periods long enough for the candidate's whole day are considered.

@@ -68,5 +68,5 @@ The proofs begin after the JSON is decoded, and end before the report is laid ou
 - That Python's bookings really are first come, first served, against a model on 2,000 small requests. If it booked too few, no check on a run would notice.
 - That the search finds a day whenever there is one, and names the right skills when there isn't, against a scheduler that tries everything on small requests. On a very tight request where all 2,000 candidates could be booked, the default effort books them all and the old scheduler 1,801.
 - Who is listed under "Not booked", with the reason and each interviewer's obstacle, and the order and the other weeks of the loads, against models on drawn requests. Many of those have bookings that no longer work.
-- That a moved booking is put back if it still fits.
+- That a booking from the request is left as it was if it fits beside everyone else's final days.
 - The layout of the text and the JSON.

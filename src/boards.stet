@@ -264,27 +264,35 @@ pub fn Board.booking(self, visit: VisitId) -> Booking? {
   Booking { confirmed: false, date: @days[@when(slots[0]).day].date, sessions }
 }
 
-// Gives a visit a checked booking, if that displaces nobody, and says whether it did.
+// Gives a visit this booking, if it works and displaces nobody, and says whether it did.
 pub fn Board.put(edit self, visit: VisitId, booking: Booking) -> Bool {
+  timetable = @timetable(visit, booking) else return false
   mark = @mark()
   @clear(visit)
-  for slot in copy @visits[visit].slots {
-    session = booking.sessions.first_where(each => each.skill == @skill_of(slot).name)
-      else panic("a checked booking has every interview")
-    @set_time(slot, When { day: @day_ids[booking.date], time: session.time })
-
-    for name in session.panel {
-      if @price(@staff_ids[name], visit, @when(slot)) != 0 {
-        @undo_to(mark)
-        return false
-      }
-
-      @seat(slot, @staff_ids[name])
+  for (slot, when) in timetable {
+    session = booking.sessions.first_where(each => each.time == when.time)
+      else panic("the timetable has the booking's times")
+    @set_time(slot, when)
+    if not @seat_idle_panel(slot, session.panel) {
+      @undo_to(mark)
+      return false
     }
   }
 
   @commit()
   true
+}
+
+// Stops and returns false if they aren't a full panel of qualified interviewers who are idle.
+fn Board.seat_idle_panel(edit self, slot: SlotId, names: [Text]) -> Bool {
+  for name in names {
+    staff = @staff_ids.get(name) else return false
+    is_qualified = @skill_of(slot).qualified.has(staff)
+    if not is_qualified or @price(staff, @slots[slot].visit, @when(slot)) != 0 { return false }
+    @seat(slot, staff)
+  }
+
+  @vacancies(slot) == 0
 }
 
 pub fn Board.clear(edit self, visit: VisitId) {

@@ -38,8 +38,9 @@ pub fn plan(request: Request, effort: Effort) -> Report {
   first_come = first_come_schedule(request)
   var board = Board.new(first_come)
   steps = effort * steps_per_effort
-  left_out = book_the_rest(edit board, steps)
-  undo_needless_moves(edit board, first_come)
+  var left_out = book_the_rest(edit board, steps)
+  undo_needless_changes(edit board, request.bookings)
+  left_out.retain((visit, _) => not board.is_booked(visit))  // An old booking may fit again.
 
   schedule = Schedule.checked(first_come.baseline, all_bookings(request, board)) catch violation {
     fail PlanError.search_broke_rule(violation)
@@ -63,14 +64,12 @@ fn book_the_rest(edit board: Board, steps: Int) -> Map<VisitId, Verdict> {
 }
 
 // People may have been told of the request's bookings, so each goes back if it still can.
-fn undo_needless_moves(edit board: Board, first_come: Schedule) {
+fn undo_needless_changes(edit board: Board, requested: Bookings) {
   var has_changed = true
   while replace(edit has_changed, false) {
     for visit in board.visit_ids() {
-      name = board.visits[visit].name
-      original = first_come.baseline.request.bookings.get(name) else continue
-      was_moved = first_come.bookings.get(name) == original and board.booking(visit) != original
-      if was_moved and board.put(visit, original) { has_changed = true }
+      original = requested.get(board.visits[visit].name) else continue
+      if board.booking(visit) != original and board.put(visit, original) { has_changed = true }
     }
   }
 }
