@@ -37,6 +37,12 @@ test "each name has to mean one thing" {
     == "there's a booking for Joe, who isn't among the candidates"
 }
 
+test "so does each interview's" {
+  twin = each("Coding", "coding ")
+  expect mistake_after(`"design": `, "\"{twin}\": \{\"minutes\": 60}, \"design\": ")
+    == "{twin} is listed twice among the interviews"
+}
+
 test "a bad value is reported with its place" {
   expect mistake_after(`"minutes": 45`, `"minutes": 0`).contains("minutes")
   expect mistake_after(`"weekly_limit": 1`, `"weekly_limit": -1`).contains("interviewers[2]")
