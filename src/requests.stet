@@ -60,6 +60,8 @@ pub fn read(source: [u8]) -> Request {
     }
   }
 
+  claim if succeeds { result.has_distinct_names() }
+
   var request = json.decode_strict<Request>(source) catch e { fail Mistake.malformed("{e}") }
   request.check_names()
 
@@ -98,7 +100,25 @@ spec fn are_same_bookings(these: Bookings, those: Bookings) -> Bool {
   }
 }
 
+// The rules tell people and interviews apart by name. Under two names, one interviewer could be in
+// two rooms at once without breaking any.
+spec fn Request.has_distinct_names(self) -> Bool {
+  are_distinct(@interviews.keys())
+    and are_distinct(@interviewers.map(each => Text(each.name)))
+    and are_distinct(@candidates.map(each => Text(each.name)))
+    and (every each in @interviewers { are_distinct(each.skills) })
+    and every each in @candidates { are_distinct(each.needs) }
+}
+
+spec fn are_distinct(names: [Text]) -> Bool {
+  every at, name in names {
+    every earlier in names[..at] { unicode.name_key(earlier) != unicode.name_key(name) }
+  }
+}
+
 fn Request.check_names(self) {
+  claim if succeeds { @has_distinct_names() }
+
   if not @interviews.all((skill, _) => is_name(skill)) { fail Mistake.bad_skill_name }
   check_distinct("the interviewers", @interviewers.map(each => each.name))
   check_distinct("the candidates", @candidates.map(each => each.name))
@@ -119,6 +139,8 @@ fn Request.check_skills(self, person: Str, skills: [Text]) {
 
 // "Ada" and "ada " are probably one person, who could be double-booked if they counted as two.
 fn check_distinct(kind: Str, names: [Text]) {
+  claim succeeds == are_distinct(names)
+
   var seen = Set<Text>()
   for name in names {
     if not seen.add(unicode.name_key(name)) { fail Mistake.repeated(kind, name) }
