@@ -25,5 +25,5 @@
 - Among idle interviewers, the search prefers the one with the most room left that week. It doesn't even out the old scheduler's loads for their own sake.
 - A failure names several skills if it takes them together to block the day, and none if the candidate is never available for long enough after an allowed start time. Where either of two would block it alone, it names the one that fewer people have.
 - Under a failure, each qualified interviewer gets the first obstacle that leaves them no time for the interview: their calendar, then their weekly limit, then other candidates. Their confirmed interviews count as part of the calendar, and only periods long enough for the candidate's whole day are considered.
-- A request is refused if it has an unknown field or skill, a booking for an unknown candidate, an interview that someone lists twice, or two names that differ only in case or outer spaces.
+- A request is refused if it has an unknown field or skill, a booking for an unknown candidate, an interview that someone lists twice, or two interviews, interviewers or candidates whose names differ only in case or outer spaces. Everywhere else, a name has to be spelled exactly as it's listed.
 - The same request and effort always give the same report.

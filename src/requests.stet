@@ -104,8 +104,8 @@ spec fn are_same_bookings(these: Bookings, those: Bookings) -> Bool {
 // two rooms at once without breaking any.
 spec fn Request.has_distinct_names(self) -> Bool {
   are_distinct(@interviews.keys())
-    and are_distinct(@interviewers.map(each => Text(each.name)))
-    and are_distinct(@candidates.map(each => Text(each.name)))
+    and are_distinct(@interviewers.map(each => each.name))
+    and are_distinct(@candidates.map(each => each.name))
     and (every each in @interviewers { are_distinct(each.skills) })
     and every each in @candidates { are_distinct(each.needs) }
 }
@@ -120,10 +120,13 @@ fn Request.check_names(self) {
   claim if succeeds { @has_distinct_names() }
 
   if not @interviews.all((skill, _) => is_name(skill)) { fail Mistake.bad_skill_name }
+  check_distinct("the interviews", @interviews.keys())
   check_distinct("the interviewers", @interviewers.map(each => each.name))
   check_distinct("the candidates", @candidates.map(each => each.name))
   for interviewer in @interviewers { @check_skills(interviewer.name, interviewer.skills) }
+  prove every each in @interviewers { are_distinct(each.skills) }
   for candidate in @candidates { @check_skills(candidate.name, candidate.needs) }
+  prove every each in @candidates { are_distinct(each.needs) }
 
   for name, _ in @bookings {
     if not @candidates.any(each => each.name == name) { fail Mistake.unknown_candidate(name) }
@@ -131,6 +134,8 @@ fn Request.check_names(self) {
 }
 
 fn Request.check_skills(self, person: Str, skills: [Text]) {
+  claim if succeeds { are_distinct(skills) }
+
   check_distinct("the interviews of {person}", skills)
   for skill in skills {
     if not @interviews.has(skill) { fail Mistake.unknown_skill(person, skill) }
