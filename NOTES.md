@@ -1,5 +1,11 @@
 # Notes
 
+## Open questions
+- **Should a candidate keep their time when one of their interviewers drops out?** Today the old scheduler books them at their earliest time, perhaps on another day, even if a stand-in is free. Trying a stand-in first would mean fewer calls to candidates, but would change what the old scheduler books.
+- **Should a finished day be held to today's interviewers and interviews?** Today the whole request is refused if a confirmed day names someone who has left, or an interview whose length has changed. It could instead just count toward the limits.
+- **Should a request say what today's date is?** Without that, a candidate whose past availability was left in can be booked on a day that's gone, with no warning.
+- **Should two obstacles be worded more exactly?** An interviewer who is taken by a confirmed interview is "not free when the candidate is", and not "with other candidates". A candidate who is free only from 09:05 to 10:05 is "never available for long enough" for an hour's interview, when it's `start_every_minutes` that rules it out.
+
 ## Rules that must always hold
 1. A candidate gets every interview they need, back to back on one day and with qualified interviewers, or no booking at all.
 2. A candidate never meets the same interviewer twice.

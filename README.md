@@ -26,7 +26,9 @@ The [report](examples/week.txt) has the schedules, each interviewer's weekly loa
 
 A confirmed booking stays whatever the calendars say. The report ends by listing any interviewer who isn't free for one, under "Confirmed, but not free in the calendar", or `calendar_clashes` in JSON. That includes finished days, like the one in [examples/finished_day.json](examples/finished_day.json).
 
-Each search stops after about `--effort` million steps, 2 by default. If that leaves a failure in doubt, the report says so. Otherwise, no rearranging could fit that candidate in beside those who are booked. On crowded requests, 200 candidates take under a second, 2,000 up to half a minute and 5,000 about a minute. Most of that goes on those who don't fit.
+Each search stops after about `--effort` million steps, 2 by default. If that leaves a failure in doubt, the report says so, and the skill that it names may not be the one to blame. Otherwise, no rearranging could fit that candidate in beside those who are booked.
+
+Most of the time goes on candidates who don't fit, at about 0.1 to 0.3 seconds each. 2,000 who all fit take 3 seconds, and 2,000 of whom 150 don't take half a minute. 5,000 of whom 400 don't take over two minutes. When there are many more candidates than places, most failures may be left in doubt.
 
 It exits with 0 if it printed a report, even one with failures, 1 if Python or the search went wrong, 2 for a bad request or option, and 3 if output was lost.
 
@@ -57,6 +59,7 @@ A line of `hours` or `busy` has days (`Mon-Fri`, `Mon,Wed`, `2027-01-11` or `202
 **Proved.**
 - Those checks accept exactly the answers that keep the rules, as [src/guarantees.stet](src/guarantees.stet) and [src/calendar_guarantees.stet](src/calendar_guarantees.stet) state them, and no report is printed unless they've passed.
 - The report is for the request that was read from the named input. Once the JSON is decoded, nothing in the request is lost or added.
+- A request is refused if it lists an interview, an interviewer or a candidate twice, even in another case or with outer spaces.
 - Python is asked for every interviewer's free periods on just those dates, and then to book the whole request with them.
 - No minute of an unconfirmed interview is outside an interviewer's working hours or inside a busy time. For confirmed ones, the report lists exactly the interviewers who have such a minute.
 - The summary's numbers, each candidate's status, and each load's count and limit are true of the bookings. Every interviewer has a load for each week that has a booking.
@@ -64,8 +67,8 @@ A line of `hours` or `busy` has days (`Mon-Fri`, `Mon,Wed`, `2027-01-11` or `202
 The proofs begin after the JSON is decoded, and end before the report is laid out. They don't say that a run ends with a report, or that the search books anyone more.
 
 **Only tested.**
-- Decoding the request, including what a calendar line's text means, and refusing a bad one.
-- That Python's bookings really are first come, first served, against a model on 2,000 small requests. If it booked too few, no check on a run would notice.
+- Decoding the request, including what a calendar line's text means, and refusing one that's bad in any other way.
+- That Python's bookings really are first come, first served, against a model on 2,000 small requests. If it booked too few, no check on a run would notice, since "everyone the old scheduler booked" means whoever Python says it did.
 - That the search finds a day whenever there is one, and names the right skills when there isn't, against a scheduler that tries everything on small requests. On a very tight request where all 2,000 candidates could be booked, the default effort books them all and the old scheduler 1,801.
 - Who is listed under "Not booked", with the reason and each interviewer's obstacle, and the order and the other weeks of the loads, against models on drawn requests. Many of those have bookings that no longer work.
 - That a booking from the request is left as it was if it fits beside everyone else's final days.
