@@ -1,9 +1,6 @@
 # Notes
 
 ## Open questions
-- **Should a candidate keep their time when one of their interviewers drops out?** Today the old scheduler books them at their earliest time, perhaps on another day, even if a stand-in is free. Trying a stand-in first would mean fewer calls to candidates, but would change what the old scheduler books.
-- **Should a finished day be held to today's interviewers and interviews?** Today the whole request is refused if a confirmed day names someone who has left, or an interview whose length has changed. It could instead just count toward the limits.
-- **Should a request say what today's date is?** Without that, a candidate whose past availability was left in can be booked on a day that's gone, with no warning.
 - **Should two obstacles be worded more exactly?** An interviewer who is taken by a confirmed interview is "not free when the candidate is", and not "with other candidates". A candidate who is free only from 09:05 to 10:05 is "never available for long enough" for an hour's interview, when it's `start_every_minutes` that rules it out.
 
 ## Rules that must always hold
@@ -23,10 +20,9 @@
 - A weekly limit counts interviews, not hours, from Monday to Sunday.
 - When not everyone fits, those whom the old scheduler books come first, and then the rest in arrival order, even where leaving out one would make room for two who came later.
 - All times are on one local clock, with no time zones, and no day runs past midnight. Back to back means no breaks.
-- The program doesn't know today's date. Take past availability out of a request, and leave this week's finished days in as confirmed bookings, so that they count toward the limits.
 - The old scheduler keeps each unconfirmed booking that still works, in arrival order, before it books anyone else. So those candidates may be moved, but are never dropped.
 - An unconfirmed booking may start at any minute. While those times suit the candidate, the search may give them those times, with the same interviewers or others.
-- An unconfirmed booking that no longer works, even one that names an unknown interviewer, is booked again, perhaps on another day, or else reported as withdrawn.
+- An unconfirmed booking that no longer works, even one that names an unknown interviewer, is booked again, or else reported as withdrawn. It may get another time or day, even if a stand-in is free at the old one.
 - A booking from the request is only revised or withdrawn if it doesn't fit beside everyone else's final days. The number of moves isn't always the fewest possible.
 - Among idle interviewers, the search prefers the one with the most room left that week. It doesn't even out the old scheduler's loads for their own sake.
 - A failure names several skills if it takes them together to block the day, and none if the candidate is never available for long enough after an allowed start time. Where either of two would block it alone, it names the one that fewer people have.

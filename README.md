@@ -30,7 +30,7 @@ Each search stops after about `--effort` million steps, 2 by default. If that le
 
 Most of the time goes on candidates who don't fit, at about 0.1 to 0.3 seconds each. 2,000 who all fit take 3 seconds, and 2,000 of whom 150 don't take half a minute. 5,000 of whom 400 don't take over two minutes. When there are many more candidates than places, most failures may be left in doubt.
 
-It exits with 0 if it printed a report, even one with failures, 1 if Python or the search went wrong, 2 for a bad request or option, and 3 if output was lost.
+It exits with 0 if it printed a report, even one with failures, 1 if Python or the search went wrong, 2 for a bad request, a bad option or a missing main.foreign folder, and 3 if output was lost.
 
 ## The request
 It's one JSON object, like [examples/week.json](examples/week.json).
@@ -44,6 +44,10 @@ It's one JSON object, like [examples/week.json](examples/week.json).
 | `start_every_minutes` | Optional: new days start at a multiple of this after midnight, 15 by default. |
 
 A line of `hours` or `busy` has days (`Mon-Fri`, `Mon,Wed`, `2027-01-11` or `2027-01-11..2027-01-15`) and then a time such as `09:00-17:00`. With no time, it covers the whole day.
+
+**Take past availability out of a request.** The program doesn't know today's date, and will book a day that's gone with no warning. Leave this week's finished days in as confirmed bookings, so that they count toward the limits.
+
+**When an interviewer has left,** keep them listed, with their skills and limit as they were, and with `hours` that end on their last day, as in `2027-01-11..2027-01-13 09:00-17:00`. A range of dates includes weekends, so give each week its own line. Every confirmed day, finished or not, is held to the request's interviewers and interviews, and one that names someone who isn't listed has the request refused.
 
 ## How far to trust it
 **Checked on every run.** Neither the Python nor the search is proved right. Their answers are checked against these rules, and the run stops if one is broken:

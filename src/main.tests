@@ -154,6 +154,15 @@ test "a finished day counts toward its week's limits" {
     """
 }
 
+test "someone who has left keeps their finished day, and gets no more once their hours end" {
+  report = report_after([], (edit request) => {
+    request.set_calendar("Cy", hours: ["2027-01-11..2027-01-13 09:00-17:00"])
+  })
+
+  expect report.contains("Jo: Mon 2027-01-11 (confirmed)")
+  expect report.ends_with("security, not free when the candidate is: Cy\n")
+}
+
 test "a day in an earlier week has that week's limits and calendars" {
   report = report_after([], (edit request) => {
     request.bookings["Jo"].date = january(8)

@@ -32,5 +32,9 @@ expect_text err 'the output is incomplete'
 expect_exit 2 "$PROGRAM" missing
 expect_text err 'no such file or folder'
 
+cp "$PROGRAM" alone
+expect_exit 2 ./alone "$examples/week.json"
+expect_text err 'along with the program'
+
 expect_exit 0 "$PROGRAM" --help
 expect_text out usage
