@@ -239,6 +239,52 @@ test "confirmed bookings that break a rule are refused" {
   expect only_complained("in the confirmed bookings, Cy is over their weekly limit")
 }
 
+fn refusal_after(change: fn(edit Request)) -> Text {
+  var request = requests.read(week)
+  change(edit request)
+  expect run_on(json.encode(request)) == 2 and Stdout.out.is_empty()
+  Log.lines.join("\n")
+}
+
+const in_confirmed = "interview-days: in the confirmed bookings, "
+
+test "a confirmed day is refused for someone who has left" {
+  expect refusal_after((edit request) => request.interviewers.retain(each => each.name != "Cy"))
+    == in_confirmed + "Jo's security has Cy, who isn't among the interviewers"
+}
+
+test "or for someone who isn't qualified" {
+  expect refusal_after((edit request) => request.interviewers[3].skills = ["security"])
+    == in_confirmed + "Jo's values has Di, who isn't qualified for it"
+}
+
+test "a panel's size is blamed before its members" {
+  expect refusal_after((edit request) => request.bookings["Jo"].sessions[1].panel = ["Ada"])
+    == in_confirmed + "Jo's values has a panel of 1, not 2"
+}
+
+test "the earliest session's length is blamed first, wherever that session is listed" {
+  refusal = refusal_after((edit request) => {
+    request.interviews["security"].minutes = 60
+    request.interviewers.retain(each => each.name != "Cy")
+    request.bookings["Jo"].sessions[1].panel = ["Bo"]
+    request.bookings["Jo"].sessions.reverse()
+  })
+
+  expect refusal == in_confirmed + "Jo's security lasts 45 minutes, not 60"
+}
+
+test "a session that the candidate doesn't need is passed over" {
+  refusal = refusal_after((edit request) => {
+    request.interviewers.retain(each => each.name != "Cy")
+    request.candidates[0].needs = ["values"]
+  })
+
+  expect refusal
+    == in_confirmed
+      + "Jo needs each interview once, in full, back to back and with a qualified panel"
+}
+
 test "a wrong answer from Python isn't printed" {
   OldScheduler.book.answer_next(Map())
   expect run_on(week) == 1
