@@ -1,11 +1,13 @@
 // The rules of NOTES.md, stated for the prover. None of this runs: schedules.stet and
 // calendars.stet have the checks that do, and are proved to agree with it.
-part calendar_guarantees
+part calendar_guarantees, fault_guarantees
 
 import time
 import ./bookings { Booking, Bookings, Session }
+import ./faults { Fault, Flaw }
 import ./legacy { Baseline, FreePeriods }
 import ./requests { CalendarDates, Candidate, Interviewer, Request }
+import ./schedules { Violation }
 import ./times { Date, Entry, Period, Span }
 
 pub spec fn keeps_every_rule(baseline: Baseline, booked: Bookings) -> Bool {
@@ -40,9 +42,11 @@ pub spec fn is_full_interview(request: Request, session: Session) -> Bool {
   request.interviews.get(session.skill) is some(interview)
     and session.time.end - session.time.start == interview.minutes
     and session.panel.size == interview.panel_size
-    and every member in session.panel {
-      any each in request.interviewers { each.name == member and each.skills.has(session.skill) }
-    }
+    and every member in session.panel { is_qualified(request, member, session.skill) }
+}
+
+spec fn is_qualified(request: Request, name: Text, skill: Text) -> Bool {
+  any each in request.interviewers { each.name == name and each.skills.has(skill) }
 }
 
 pub spec fn nobody_is_met_twice(booked: Bookings) -> Bool {

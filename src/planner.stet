@@ -34,6 +34,9 @@ pub fn plan(request: Request, effort: Effort) -> Report {
 
   claim if succeeds { guarantees.calendars_are_respected(request, result.bookings) }
   claim if succeeds { result.has_just_the_real_clashes(request) }
+  claim if fails :confirmed_break_rule(violation) {
+    guarantees.gives_first_fault(request, request.confirmed(), violation)
+  }
 
   first_come = first_come_schedule(request)
   var board = Board.new(first_come)

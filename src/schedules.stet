@@ -2,6 +2,7 @@
 // so can only be reported, by passing the check here.
 import time
 import ./bookings { Booking, Bookings, Session }
+import ./faults { Fault }
 import ./guarantees
 import ./legacy { Baseline, FreePeriods }
 import ./requests { Candidate, Interviewer, Request }
@@ -21,7 +22,7 @@ pub table Rule    | complaint: Str {
   allowed_start   | "has a new day that doesn't start on a multiple of start_every_minutes"
 }
 
-pub data Violation { rule: Rule, person: Text }
+pub data Violation { rule: Rule, person: Text, fault: Fault? = none }
 
 pub fn Violation.message(self) -> Text { "{@person} {@rule.complaint}" }
 
@@ -29,6 +30,10 @@ pub fn Schedule.checked(take baseline: Baseline, take booked: Bookings) -> Sched
   claim succeeds == old guarantees.keeps_every_rule(baseline, booked)
   claim if succeeds {
     identical(result.baseline, old baseline) and identical(result.bookings, old booked)
+  }
+
+  claim if fails Violation(violation) {
+    guarantees.gives_first_fault(baseline.request, booked, violation)
   }
 
   check_days(baseline.request, booked)
