@@ -12,9 +12,11 @@
 6. Everyone the old scheduler could book is still booked.
 7. Every interviewer who isn't free for a confirmed interview is pointed out, and nobody who is free.
 8. A day starts on a multiple of `start_every_minutes`, unless it keeps the date and all the times of its booking in the request.
+9. The fault that's given for a refused confirmed day is really in that day.
 
 ## Other rules
 - If confirmed bookings themselves break a rule, say by putting someone over a weekly limit, the request is refused with the reason. Calendars are the exception: a confirmed interview is often in the calendar already, so the booking stays.
+- A refused confirmed day is blamed on its first fault. Its sessions are taken in order of start, and as listed in a tie, passing over any that the candidate doesn't need. In each, the length comes first, then the panel's size, and then each member as listed, who may be unknown or unqualified. With no such fault, the message gives the rule that's broken.
 - An interviewer isn't free for a confirmed interview exactly when some minute of it is outside their working hours, or inside one of their busy times, on that date. A busy time that only touches its start or end is no clash, and candidates' availability plays no part.
 - A panel is one interview's staff. An interview needs one interviewer unless it asks for more, and everyone on it must have its skill.
 - A weekly limit counts interviews, not hours, from Monday to Sunday.

@@ -1,4 +1,7 @@
 // Says what's wrong with a session, so that a recruiter knows what to mend.
+import ./bookings { Session }
+import ./guarantees
+import ./requests { Request }
 
 pub data Fault { skill: Text, flaw: Flaw }
 
@@ -7,3 +10,48 @@ pub type Flaw =
   | wrong_panel_size(actual: Int, needed: Int)
   | unknown_member(name: Text)
   | unqualified_member(name: Text)
+
+pub fn Flaw.complaint(self) -> Text {
+  match self {
+    :wrong_length(actual, needed) => "lasts {actual} minutes, not {needed}"
+    :wrong_panel_size(actual, needed) => "has a panel of {actual}, not {needed}"
+    :unknown_member(name) => "has {name}, who isn't among the interviewers"
+    :unqualified_member(name) => "has {name}, who isn't qualified for it"
+  }
+}
+
+// Passes over any session that the candidate doesn't need.
+pub fn first_in_day(request: Request, name: Text, sessions: [Session]) -> Fault? {
+  claim match result {
+    some(fault) => guarantees.is_first_fault(request, name, sessions, fault)
+    none => guarantees.have_no_fault(request, name, sessions)
+  }
+
+  for session in sessions {
+    is_needed = request.candidates.any(each => each.name == name and each.needs.has(session.skill))
+    if is_needed and first_flaw(request, session) is some(flaw) {
+      return Fault { skill: session.skill, flaw }
+    }
+  }
+
+  none
+}
+
+pub fn first_flaw(request: Request, session: Session) -> Flaw? {
+  claim (result is none) == guarantees.is_full_interview(request, session)
+  claim if result is some(flaw) { guarantees.is_first_flaw(request, session, flaw) }
+
+  interview = request.interview(session.skill)
+  minutes = session.time.minutes()
+  if minutes != interview.minutes { return :wrong_length(minutes, interview.minutes) }
+  if session.panel.size != interview.panel_size {
+    return :wrong_panel_size(session.panel.size, interview.panel_size)
+  }
+
+  member = try session.panel.first_where(name => {
+    not request.interviewers.any(each => each.name == name and each.skills.has(session.skill))
+  })
+
+  is_listed = request.interviewers.any(each => each.name == member)
+  if is_listed { :unqualified_member(member) } else { :unknown_member(member) }
+}

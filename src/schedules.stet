@@ -24,7 +24,10 @@ pub table Rule    | complaint: Str {
 
 pub data Violation { rule: Rule, person: Text, fault: Fault? = none }
 
-pub fn Violation.message(self) -> Text { "{@person} {@rule.complaint}" }
+pub fn Violation.message(self) -> Text {
+  fault = @fault else return "{@person} {@rule.complaint}"
+  "{@person}'s {fault.skill} {fault.flaw.complaint()}"
+}
 
 pub fn Schedule.checked(take baseline: Baseline, take booked: Bookings) -> Schedule {
   claim succeeds == old guarantees.keeps_every_rule(baseline, booked)
@@ -49,13 +52,17 @@ pub fn Schedule.checked(take baseline: Baseline, take booked: Bookings) -> Sched
 
 fn check_days(request: Request, booked: Bookings) {
   claim succeeds == guarantees.days_are_complete(request, booked)
+  claim if fails Violation(violation) { guarantees.gives_first_fault(request, booked, violation) }
 
   for name, booking in booked {
     is_complete = request.candidates.any(candidate => {
       candidate.name == name and meets_needs(request, candidate, booking.sessions)
     })
 
-    if not is_complete { fail Violation { rule: :complete_day, person: name } }
+    if not is_complete {
+      fault = faults.first_in_day(request, name, booking.sessions)
+      fail Violation { rule: :complete_day, person: name, fault }
+    }
   }
 }
 
@@ -74,16 +81,12 @@ fn meets_needs(request: Request, candidate: Candidate, sessions: [Session]) -> B
 fn is_staffed(request: Request, session: Session) -> Bool {
   claim result == guarantees.is_full_interview(request, session)
 
-  interview = request.interviews.get(session.skill) else return false
-  session.time.minutes() == interview.minutes
-    and session.panel.size == interview.panel_size
-    and session.panel.all(member => {
-      request.interviewers.any(each => each.name == member and each.skills.has(session.skill))
-    })
+  request.interviews.has(session.skill) and faults.first_flaw(request, session) is none
 }
 
 fn check_repeats(booked: Bookings) {
   claim succeeds == guarantees.nobody_is_met_twice(booked)
+  claim if fails Violation(violation) { violation.fault is none }
 
   for name, booking in booked {
     if has_repeat(booking.sessions) { fail Violation { rule: :no_repeat, person: name } }
@@ -105,6 +108,7 @@ fn has_repeat(sessions: [Session]) -> Bool {
 
 fn check_clashes(booked: Bookings) {
   claim succeeds == guarantees.nobody_is_double_booked(booked)
+  claim if fails Violation(violation) { violation.fault is none }
 
   for name, booking in booked {
     if booked.any((other_name, other) => clashes(booking, other) and other_name != name) {
@@ -123,6 +127,7 @@ fn clashes(first: Booking, second: Booking) -> Bool {
 
 fn check_free_time(baseline: Baseline, booked: Bookings) {
   claim succeeds == guarantees.everyone_is_free(baseline, booked)
+  claim if fails Violation(violation) { violation.fault is none }
 
   for candidate in baseline.request.candidates {
     booking = booked.get(candidate.name) else continue
@@ -150,6 +155,7 @@ pub fn is_covered(periods: [Period], date: Date, span: Span) -> Bool {
 
 fn check_confirmed(request: Request, booked: Bookings) {
   claim succeeds == guarantees.confirmed_never_move(request, booked)
+  claim if fails Violation(violation) { violation.fault is none }
 
   check_confirmed_are_in(request.bookings, booked)
   check_confirmed_are_in(booked, request.bookings)
@@ -165,6 +171,7 @@ fn check_confirmed_are_in(these: Bookings, those: Bookings) {
 
 fn check_weekly_limits(request: Request, booked: Bookings) {
   claim succeeds == guarantees.weekly_limits_hold(request, booked)
+  claim if fails Violation(violation) { violation.fault is none }
 
   days = booked.values()
   for interviewer in request.interviewers {
@@ -195,6 +202,7 @@ pub fn load(days: [Booking], name: Str, monday: time.Date) -> Int {
 
 fn check_still_booked(baseline: Baseline, booked: Bookings) {
   claim succeeds == guarantees.nobody_loses_out(baseline, booked)
+  claim if fails Violation(violation) { violation.fault is none }
 
   for name, _ in baseline.first_come {
     if not booked.has(name) { fail Violation { rule: :still_booked, person: name } }
@@ -203,6 +211,7 @@ fn check_still_booked(baseline: Baseline, booked: Bookings) {
 
 fn check_starts(request: Request, booked: Bookings) {
   claim succeeds == guarantees.new_days_start_on_the_grid(request, booked)
+  claim if fails Violation(violation) { violation.fault is none }
 
   for name, booking in booked {
     if request.bookings.get(name) is some(requested) and keeps_times(requested, booking) {
