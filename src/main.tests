@@ -3,7 +3,7 @@ import glue
 import json
 import system { FakeDisk, FakeEnv, FakeLog, FakeStdout }
 import time
-import ./bookings { Bookings }
+import ./bookings { Booking, Bookings }
 import ./legacy { FreePeriods, OldScheduler }
 import ./requests { CalendarDates, Request }
 import ./samples
@@ -221,6 +221,63 @@ test "the JSON report has only the real clashes, even if no candidate is availab
     """
 
   expect report == json.pretty(expected) + "\n"
+}
+
+fn Request.confirm_coding(edit self, candidate: Str, interviewer: Text, period: Str) {
+  @bookings[candidate] = Booking { ..samples.coding_with(interviewer, period), confirmed: true }
+}
+
+test "someone whose time is taken by confirmed interviews is said to be in them" {
+  hours = ["Mon-Fri 09:00-17:00"]
+  var request = samples.request(
+    [
+      samples.interviewer("Ada", "coding", 1, hours),
+      samples.interviewer("Bo", "coding", 5, hours),
+      samples.interviewer("Cy", "coding", 0, hours),
+      samples.interviewer("Di", "coding", 5, hours),
+    ],
+    [
+      samples.candidate("Jo", "coding", []),
+      samples.candidate("Kim", "coding", []),
+      samples.candidate("Lee", "coding", []),
+      samples.candidate("Max", "coding", ["11 09:00-11:00"]),
+    ],
+  )
+
+  request.set_calendar("Bo", busy: ["2027-01-11 09:30-10:30"])
+  request.set_calendar("Di", busy: ["2027-01-11 10:00-11:00"])
+  request.confirm_coding("Jo", "Ada", "11 09:30-10:30")
+  request.confirm_coding("Kim", "Bo", "11 09:30-10:30")
+  request.confirm_coding("Lee", "Di", "11 09:00-10:00")
+  expect run_on(json.encode(request)) == 0
+  expect Stdout.out.utf8_lossy() == """
+    Booked 3 of 4 candidates. The old scheduler books 3.
+
+    Schedules
+      Jo: Mon 2027-01-11 (confirmed)
+        09:30-10:30  coding  Ada
+      Kim: Mon 2027-01-11 (confirmed)
+        09:30-10:30  coding  Bo
+      Lee: Mon 2027-01-11 (confirmed)
+        09:00-10:00  coding  Di
+
+    Interviewer loads
+      Week of 2027-01-11
+        Ada  1 of 1
+        Bo   1 of 5
+        Cy   0 of 0
+        Di   1 of 5
+
+    Not booked
+      Max: short of interviewers for coding
+        coding, not free when the candidate is: Bo
+        coding, in confirmed interviews: Ada, Di
+        coding, at the weekly limit: Cy
+
+    Confirmed, but not free in the calendar
+      Bo, for coding with Kim
+
+    """
 }
 
 test "an unconfirmed booking with someone who has left is revised" {

@@ -1,9 +1,7 @@
 import random
-import ./bookings { Booking, Session }
 import ./model
-import ./samples { candidate, interviewer }
+import ./samples { candidate, coding_with, interviewer }
 import ./stale_bookings
-import ./times { Period }
 
 test "it books just the candidates that trying everything does" {
   set_time_limit(120s)
@@ -54,13 +52,6 @@ test "a day that was moved from an odd start can go back to it, to make room" {
   booked = plan(request, effort: 2).bookings
   expect booked.size == 5
   expect booked["Jo"] == request.bookings["Jo"]
-}
-
-// The period begins with a day of January 2027.
-fn coding_with(name: Text, period: Str) -> Booking {
-  when = Period.read("2027-01-{period}") else panic("that's a period")
-  session = Session { skill: "coding", time: when.time, panel: [name] }
-  Booking { confirmed: false, date: when.date, sessions: [session] }
 }
 
 test "a day at an odd start gets a stand-in, when its interviewer is off" {

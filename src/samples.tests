@@ -1,5 +1,6 @@
 // Builds small requests for tests. Every interview takes an hour.
 import ./boards { Board, VisitId }
+import ./bookings { Booking, Session }
 import ./planner
 import ./requests { Candidate, Interview, Interviewer, Request }
 import ./times { Entry, Period }
@@ -35,4 +36,11 @@ pub fn board_and_latecomer(asked: Request) -> (Board, VisitId) {
   latecomer = VisitId.at(board.visits, board.visits.size - 1)
   expect not board.is_booked(latecomer)
   (board, latecomer)
+}
+
+// The period begins with a day of January 2027.
+pub fn coding_with(name: Text, period: Str) -> Booking {
+  when = Period.read("2027-01-{period}") else panic("that's a period")
+  session = Session { skill: "coding", time: when.time, panel: [name] }
+  Booking { confirmed: false, date: when.date, sessions: [session] }
 }
