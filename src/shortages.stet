@@ -14,11 +14,12 @@ pub type Reason = availability_too_short | too_few_qualified | no_panel_free
 pub data ScarceSkill { skill: Text, interviewers: Map<Text, Obstacle> }
 
 // What keeps a qualified interviewer from the candidate, in the schedule as it stands.
-pub table Obstacle | description: Str {
-  not_free         | "not free when the candidate is"
-  weekly_limit     | "at the weekly limit"
-  other_candidates | "with other candidates"
-  rest_of_day      | "free, but not enough to make up the whole day"
+pub table Obstacle     | description: Str {
+  not_free             | "not free when the candidate is"
+  confirmed_interviews | "in confirmed interviews"
+  weekly_limit         | "at the weekly limit"
+  other_candidates     | "with other candidates"
+  rest_of_day          | "free, but not enough to make up the whole day"
 }
 
 // Asks what would happen if an interview needed no interviewers, for each in turn, starting with

@@ -1,3 +1,4 @@
+import random
 import ./bookings { Booking }
 import ./legacy { Baseline }
 import ./model
@@ -5,7 +6,7 @@ import ./planner
 import ./requests { Candidate, Interviewer, Request }
 import ./samples { candidate, interviewer, request }
 import ./stale_bookings
-import ./times { Period, Span }
+import ./times { Entry, Period, Span }
 
 // Explains why the last candidate can't be booked.
 fn explained(
@@ -134,7 +135,7 @@ test "the skills that are named block the day, and no fewer of them would" {
   }
 }
 
-test "someone with a confirmed interview isn't free, where an unconfirmed one is with a candidate" {
+test "a confirmed interview is a different obstacle from an unconfirmed one" {
   var asked = request(
     [interviewer("Ada", "coding", 5, ["Mon 09:00-10:00"])],
     [candidate("Kim", "coding", ["11"]), candidate("Lee", "coding", ["11"])],
@@ -145,7 +146,16 @@ test "someone with a confirmed interview isn't free, where an unconfirmed one is
     == "no_panel_free coding(Ada other_candidates)"
   asked.bookings["Kim"].confirmed = true
   expect planner.plan(asked, effort: 2).unbooked[0].summary()
-    == "no_panel_free coding(Ada not_free)"
+    == "no_panel_free coding(Ada confirmed_interviews)"
+}
+
+test "time in a period that's too short for the whole day doesn't count" {
+  shortage = explained(
+    [interviewer("Ada", "coding", 5, ["Tue"]), interviewer("Bo", "design", 5, ["Mon-Tue"])],
+    [candidate("Kim", "coding design", ["11", "12 09:00-10:00"])],
+  )
+
+  expect shortage.summary() == "no_panel_free coding(Ada not_free)"
 }
 
 fn day_minutes(asked: Request, person: Candidate) -> Int {
@@ -179,12 +189,14 @@ fn is_interviewing(days: [Booking], name: Str, at: Period) -> Bool {
 fn expected_obstacle(booked: Baseline, staff: Interviewer, take choices: List<Period>) -> Obstacle {
   days = booked.first_come.values()
   confirmed = days.filter(day => day.confirmed)
-  choices.retain(at => not is_interviewing(confirmed, staff.name, at))
   choices.retain(at => booked.free[staff.name].any(free => {
     free.date == at.date and free.time.start <= at.time.start and at.time.end <= free.time.end
   }))
 
   if choices.is_empty() { return :not_free }
+
+  choices.retain(at => not is_interviewing(confirmed, staff.name, at))
+  if choices.is_empty() { return :confirmed_interviews }
 
   choices.retain(at => model.load(booked.first_come, staff.name, at.date) < staff.weekly_limit)
   if choices.is_empty() { return :weekly_limit }
@@ -204,11 +216,35 @@ fn expected_reason(booked: Baseline, person: Candidate, named: [Text]) -> Reason
   if qualified < seats { :too_few_qualified } else { :no_panel_free }
 }
 
+// Confirms most of a small request's days, and puts some of their interviews in the calendars too.
+fn mostly_confirmed_request(seed: Int) -> Request {
+  var asked = model.small_request(seed), rng = random.stream(seed, 2)
+  asked.bookings = planner.plan(asked, effort: 2).bookings
+  for _, edit day in asked.bookings {
+    day.confirmed = rng.chance(0.8)
+    for edit staff in asked.interviewers {
+      session = day.sessions.first_where(each => each.panel.has(staff.name)) else continue
+      if rng.chance(0.3) {
+        staff.busy.push(Entry { days: :dated(day.date, day.date), time: session.time })
+      }
+    }
+  }
+
+  asked
+}
+
 test "each failure has the right reason, and the right obstacle for everyone with a scarce skill" {
   set_time_limit(120s)
   var reasons = Map<Reason, Int>(), obstacles = Map<Obstacle, Int>()
-  for seed in 0..2000 {
-    asked = if seed % 2 == 0 { model.small_request(seed) } else { stale_bookings.request(seed) }
+  for seed in 0..3000 {
+    asked = if seed >= 2000 {
+      mostly_confirmed_request(seed)
+    } else if seed % 2 == 0 {
+      model.small_request(seed)
+    } else {
+      stale_bookings.request(seed)
+    }
+
     report = planner.plan(asked, effort: 50)  // The default leaves one of these in doubt.
     booked = Baseline { ..legacy.baseline(asked), first_come: report.bookings }
     for shortage in report.unbooked {
