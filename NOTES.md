@@ -1,7 +1,7 @@
 # Notes
 
 ## Open questions
-- **Should two obstacles be worded more exactly?** An interviewer who is taken by a confirmed interview is "not free when the candidate is", and not "with other candidates". A candidate who is free only from 09:05 to 10:05 is "never available for long enough" for an hour's interview, when it's `start_every_minutes` that rules it out.
+- **Should one reason be worded more exactly?** A candidate who is free only from 09:05 to 10:05 is "never available for long enough" for an hour's interview, when it's `start_every_minutes` that rules it out.
 
 ## Rules that must always hold
 1. A candidate gets every interview they need, back to back on one day and with qualified interviewers, or no booking at all.
@@ -28,6 +28,6 @@
 - A booking from the request is only revised or withdrawn if it doesn't fit beside everyone else's final days. The number of moves isn't always the fewest possible.
 - Among idle interviewers, the search prefers the one with the most room left that week. It doesn't even out the old scheduler's loads for their own sake.
 - A failure names several skills if it takes them together to block the day, and none if the candidate is never available for long enough after an allowed start time. Where either of two would block it alone, it names the one that fewer people have.
-- Under a failure, each qualified interviewer gets the first obstacle that leaves them no time for the interview: their calendar, then their weekly limit, then other candidates. Their confirmed interviews count as part of the calendar, and only periods long enough for the candidate's whole day are considered.
+- Under a failure, each qualified interviewer gets the first obstacle that leaves them no time for the interview: their `hours` and `busy` alone, then their confirmed interviews, then their weekly limit, then other candidates. A skill's lines come in that order. Only periods long enough for the candidate's whole day are considered.
 - A request is refused if it has an unknown field or skill, a booking for an unknown candidate, an interview that someone lists twice, or two interviews, interviewers or candidates whose names differ only in case or outer spaces. Everywhere else, a name has to be spelled exactly as it's listed.
 - The same request and effort always give the same report.

@@ -18,7 +18,13 @@ pub data Skill { name: Text, minutes: Length, qualified: List<StaffId> }
 pub data When { day: DayId, time: Span }
 
 // An interviewer.
-pub data Staff { name: Text, free: SideTable<DayId, List<Span>>, weeks: List<Week> }
+pub data Staff {
+  name: Text,
+  free_in_calendar: SideTable<DayId, List<Span>>,
+  free: SideTable<DayId, List<Span>>,  // This is what their confirmed interviews leave of that.
+  weeks: List<Week>,
+}
+
 pub data Week { limit: Int, duties: List<Duty> = [] }
 
 pub fn Week.room(self) -> Int { @limit - @duties.size }
@@ -111,7 +117,7 @@ fn Board.add_days_and_staff(edit self, schedule: Schedule) {
     }
 
     empty_weeks = List.filled(weeks.size, Week { limit: interviewer.weekly_limit })
-    @staff.push(Staff { name: interviewer.name, free, weeks: empty_weeks })
+    @staff.push(Staff { name: interviewer.name, free_in_calendar: free, free, weeks: empty_weeks })
     @staff_ids[interviewer.name] = StaffId.at(@staff, @staff.size - 1)
   }
 }
@@ -221,7 +227,8 @@ pub fn Board.has_long_enough_window(self, visit: VisitId) -> Bool {
   })
 }
 
-// Says whether an interviewer's calendar has room for an interview anywhere in a window.
+// Says whether an interviewer's calendar and confirmed interviews leave room for an interview
+// anywhere in a window.
 pub fn Board.has_time_for(self, staff: StaffId, slot: SlotId, window: When) -> Bool {
   minutes = @skill_of(slot).minutes
   @staff[staff].free[window.day].any(span => span.shared_minutes(window.time) >= minutes)

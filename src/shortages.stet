@@ -2,6 +2,7 @@
 import ./boards { Board, SlotId, StaffId, VisitId, When }
 import ./capacity
 import ./search { Verdict }
+import ./times { Span }
 
 pub data Shortage {
   candidate: Text,
@@ -78,14 +79,19 @@ fn scarce_skill(board: Board, slot: SlotId) -> ScarceSkill {
 }
 
 fn obstacle(board: Board, staff: StaffId, slot: SlotId) -> Obstacle {
+  minutes = board.skill_of(slot).minutes
   var windows = copy board.visits[board.slots[slot].visit].windows
-  windows.retain(window => board.has_time_for(staff, slot, window))
+  calendar = board.staff[staff].free_in_calendar
+  windows.retain(window => has_room(calendar[window.day], window, minutes))
   if windows.is_empty() { return :not_free }
+
+  windows.retain(window => board.has_time_for(staff, slot, window))
+  if windows.is_empty() { return :confirmed_interviews }
 
   windows.retain(window => board.week_of(staff, window.day).room() > 0)
   if windows.is_empty() { return :weekly_limit }
 
-  windows.retain(window => has_gap(board, staff, window, board.skill_of(slot).minutes))
+  windows.retain(window => has_gap(board, staff, window, minutes))
   if windows.is_empty() { :other_candidates } else { :rest_of_day }
 }
 
@@ -95,5 +101,9 @@ fn has_gap(board: Board, staff: StaffId, window: When, minutes: Int) -> Bool {
     if duty.when.day == window.day { gaps = gaps.flat_map(gap => gap.without(duty.when.time)) }
   }
 
+  has_room(gaps, window, minutes)
+}
+
+fn has_room(gaps: [Span], window: When, minutes: Int) -> Bool {
   gaps.any(gap => gap.shared_minutes(window.time) >= minutes)
 }
