@@ -280,6 +280,68 @@ test "someone whose time is taken by confirmed interviews is said to be in them"
     """
 }
 
+fn request_for_ada(candidates: List<requests.Candidate>) -> Request {
+  samples.request([samples.interviewer("Ada", "coding", 5, ["Mon-Fri 09:00-17:00"])], candidates)
+}
+
+test "a candidate who has the time, but no allowed start, is told apart from one who hasn't" {
+  request = request_for_ada([
+    samples.candidate("Jo", "coding", ["11 09:05-10:05"]),
+    samples.candidate("Kim", "coding", ["11 09:05-10:04"]),
+    samples.candidate("Lee", "coding", ["11 09:05-09:35", "11 09:35-10:14"]),
+    samples.candidate("Max", "coding", ["11 09:05-10:15"]),
+  ])
+
+  expect run_on(json.encode(request)) == 0
+  expect Stdout.out.utf8_lossy() == """
+    Booked 1 of 4 candidates. The old scheduler books 1.
+
+    Schedules
+      Max: Mon 2027-01-11 (new)
+        09:15-10:15  coding  Ada
+
+    Interviewer loads
+      Week of 2027-01-11
+        Ada  1 of 5
+
+    Not booked
+      Jo: available for long enough, but not from a multiple of start_every_minutes
+      Kim: never available for long enough
+      Lee: available for long enough, but not from a multiple of start_every_minutes
+
+    """
+}
+
+test "the JSON has names for that reason, and for confirmed interviews" {
+  var request = request_for_ada([
+    samples.candidate("Jo", "coding", []),
+    samples.candidate("Kim", "coding", ["11 09:00-10:00"]),
+    samples.candidate("Lee", "coding", ["11 13:05-14:05"]),
+  ])
+
+  request.confirm_coding("Jo", "Ada", "11 09:00-10:00")
+  expected = """
+    \{
+      "summary": \{"candidates": 3, "booked": 1, "booked_by_old_scheduler": 1},
+      "bookings": \{"Jo": \{"confirmed": true, "date": "2027-01-11", "sessions": [
+        \{"skill": "coding", "time": "09:00-10:00", "panel": ["Ada"]}
+      ]}},
+      "statuses": \{"Jo": "confirmed", "Kim": "unbooked", "Lee": "unbooked"},
+      "loads": [\{"week": "2027-01-11", "interviewer": "Ada", "interviews": 1, "limit": 5}],
+      "unbooked": [
+        \{"candidate": "Kim", "reason": "no_panel_free", "scarce_skills": [
+          \{"skill": "coding", "interviewers": \{"Ada": "confirmed_interviews"}}
+        ], "is_certain": true},
+        \{"candidate": "Lee", "reason": "no_allowed_start", "scarce_skills": [], "is_certain": true}
+      ],
+      "calendar_clashes": []
+    }
+    """
+
+  expect run_on(json.encode(request), ["--json"]) == 0
+  expect Stdout.out.utf8_lossy() == json.pretty(expected) + "\n"
+}
+
 test "an unconfirmed booking with someone who has left is revised" {
   expect run_on(week.replace(`["Ada"]`, `["Zed"]`)) == 0
   expect Stdout.out.contains("Kim: Mon 2027-01-11 (revised)")
