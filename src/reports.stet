@@ -281,6 +281,7 @@ fn headline(shortage: Shortage) -> Text {
   skills = skills_text(shortage.scarce_skills.map(each => each.skill))
   match shortage.reason {
     :availability_too_short => "never available for long enough"
+    :no_allowed_start => "available for long enough, but not from a multiple of start_every_minutes"
     :too_few_qualified => "too few people are qualified for {skills}"
     :no_panel_free => "short of interviewers for {skills}"
   }

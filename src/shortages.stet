@@ -11,7 +11,7 @@ pub data Shortage {
   is_certain: Bool,  // This is false if the search ran out of steps.
 }
 
-pub type Reason = availability_too_short | too_few_qualified | no_panel_free
+pub type Reason = availability_too_short | no_allowed_start | too_few_qualified | no_panel_free
 pub data ScarceSkill { skill: Text, interviewers: Map<Text, Obstacle> }
 
 // What keeps a qualified interviewer from the candidate, in the schedule as it stands.

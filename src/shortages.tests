@@ -1,3 +1,4 @@
+import json
 import random
 import ./bookings { Booking }
 import ./legacy { Baseline }
@@ -31,9 +32,16 @@ fn Shortage.summary(self) -> Text {
 }
 
 test "no skill is blamed when the candidate hasn't the time" {
-  kim = candidate("Kim", "coding", [each("11 09:00-09:59", "11 09:05-10:05")])
-  expect explained([interviewer("Ada", "coding", 5, ["Mon"])], [kim]).summary()
-    == "availability_too_short"
+  (period, reason) =
+    each(("11 09:00-09:59", "availability_too_short"), ("11 09:05-10:05", "no_allowed_start"))
+  kim = candidate("Kim", "coding", [period])
+  expect explained([interviewer("Ada", "coding", 5, ["Mon"])], [kim]).summary() == reason
+}
+
+test "periods aren't joined across midnight, since no start would let a day run through it" {
+  kim = candidate("Kim", "coding", ["11 23:30-24:00", "12 00:00-00:30"])
+  asked = requests.read(json.encode(request([interviewer("Ada", "coding", 5, ["Mon-Tue"])], [kim])))
+  expect planner.plan(asked, effort: 2).unbooked[0].summary() == "availability_too_short"
 }
 
 test "nobody has the skill" {
@@ -208,9 +216,60 @@ fn expected_obstacle(booked: Baseline, staff: Interviewer, take choices: List<Pe
   }
 }
 
+// Lists each minute at which a whole day could begin, however the periods are cut up.
+fn possible_starts(asked: Request, person: Candidate) -> List<Int> {
+  var starts = List<Int>()
+  for date in Set.of(person.available.map(period => period.date)) {
+    var run = 0
+    for minute in reverse 0..times.minutes_per_day {
+      is_available = person.available.any(
+        each => each.date == date and each.time.start <= minute < each.time.end
+      )
+      run = if is_available { run + 1 } else { 0 }
+      if run >= day_minutes(asked, person) { starts.push(minute) }
+    }
+  }
+
+  starts
+}
+
+test "with interviewers always free, scraps of availability get a booking or the right reason" {
+  var seen = Map<Reason, Int>()
+  for seed in 0..1000 {
+    var rng = random.new(seed)
+    var asked = request(
+      [interviewer("Ada", "coding", 1, ["Mon-Tue"]), interviewer("Bo", "design", 1, ["Mon-Tue"])],
+      [candidate("Kim", "coding design", ["11", "12", "11", "11"])],
+    )
+
+    asked.start_every_minutes = rng.between(1, 30)
+    for _, edit interview in asked.interviews { interview.minutes = rng.between(3, 10) }
+    for edit period in asked.candidates[0].available {
+      start = rng.between(540, 560)
+      period.time = Span { start, end: start + rng.between(1, 12) }
+    }
+
+    starts = possible_starts(asked, asked.candidates[0])
+    expected: List<Reason> = if starts.is_empty() {
+      [:availability_too_short]
+    } else if starts.all(start => start % asked.start_every_minutes != 0) {
+      [:no_allowed_start]
+    } else {
+      []
+    }
+
+    report = planner.plan(requests.read(json.encode(asked)), effort: 2)
+    expect (seed, report.unbooked.map(each => each.reason)) == (seed, expected)
+    for reason in expected { seen.increment(reason) }
+  }
+
+  expect seen[:availability_too_short] > 100 and seen[:no_allowed_start] > 100
+}
+
 fn expected_reason(booked: Baseline, person: Candidate, named: [Text]) -> Reason {
-  if not could_join(booked, person.name, not_hired: []) { return :availability_too_short }
   asked = booked.request
+  if possible_starts(asked, person).is_empty() { return :availability_too_short }
+  if not could_join(booked, person.name, not_hired: []) { return :no_allowed_start }
   qualified = asked.interviewers.count(each => each.skills.any(skill => named.has(skill)))
   seats = named.sum(skill => Int(asked.interviews[skill].panel_size))
   if qualified < seats { :too_few_qualified } else { :no_panel_free }
