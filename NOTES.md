@@ -1,7 +1,7 @@
 # Notes
 
 ## Open questions
-- **Should one reason be worded more exactly?** A candidate who is free only from 09:05 to 10:05 is "never available for long enough" for an hour's interview, when it's `start_every_minutes` that rules it out.
+- **Should an obstacle say which of the candidate's periods it's about?** Today obstacles go by every period that's as long as the whole day, even one with no allowed start. So an interviewer who is only free in a shorter period is "not free when the candidate is", and one who is only free in a period with no allowed start is "free, but not enough to make up the whole day".
 
 ## Rules that must always hold
 1. A candidate gets every interview they need, back to back on one day and with qualified interviewers, or no booking at all.
@@ -13,6 +13,7 @@
 7. Every interviewer who isn't free for a confirmed interview is pointed out, and nobody who is free.
 8. A day starts on a multiple of `start_every_minutes`, unless it keeps the date and all the times of its booking in the request.
 9. The fault that's given for a refused confirmed day is really in that day.
+10. Every reason and obstacle under "Not booked" is true of the request and the bookings.
 
 ## Other rules
 - If confirmed bookings themselves break a rule, say by putting someone over a weekly limit, the request is refused with the reason. Calendars are the exception: a confirmed interview is often in the calendar already, so the booking stays.
@@ -27,7 +28,8 @@
 - An unconfirmed booking that no longer works, even one that names an unknown interviewer, is booked again, or else reported as withdrawn. It may get another time or day, even if a stand-in is free at the old one.
 - A booking from the request is only revised or withdrawn if it doesn't fit beside everyone else's final days. The number of moves isn't always the fewest possible.
 - Among idle interviewers, the search prefers the one with the most room left that week. It doesn't even out the old scheduler's loads for their own sake.
-- A failure names several skills if it takes them together to block the day, and none if the candidate is never available for long enough after an allowed start time. Where either of two would block it alone, it names the one that fewer people have.
+- A candidate is "never available for long enough" if no period is as long as their whole day, once those on one date that touch or overlap are joined. If one is, but rule 8 allows no day in any, they're "available for long enough, but not from a multiple of start_every_minutes". Neither names a skill, and both are certain.
+- A failure names several skills if it takes them together to block the day. Where either of two would block it alone, it names the one that fewer people have.
 - Under a failure, each qualified interviewer gets the first obstacle that leaves them no time for the interview: their `hours` and `busy` alone, then their confirmed interviews, then their weekly limit, then other candidates. A skill's lines come in that order. Only periods long enough for the candidate's whole day are considered.
 - A request is refused if it has an unknown field or skill, a booking for an unknown candidate, an interview that someone lists twice, or two interviews, interviewers or candidates whose names differ only in case or outer spaces. Everywhere else, a name has to be spelled exactly as it's listed.
 - The same request and effort always give the same report.

@@ -36,7 +36,7 @@ pub data Duty { visit: VisitId, slot: SlotId, when: When, is_pinned: Bool }
 pub data Visit {
   name: Text,
   minutes: Int,
-  windows: List<When>,
+  windows: List<When>,  // These are just the periods that are as long as the whole day.
   slots: List<SlotId>,
   is_pinned: Bool = false,
 
@@ -221,7 +221,7 @@ pub fn Board.visit_ids(self) -> List<VisitId> {
   List.filled_by(@visits.size, at => VisitId.at(@visits, at))
 }
 
-pub fn Board.has_long_enough_window(self, visit: VisitId) -> Bool {
+pub fn Board.has_allowed_start(self, visit: VisitId) -> Bool {
   @visits[visit].odd_times is not none or @visits[visit].windows.any(window => {
     window.time.start.round_up(@start_every) + @visits[visit].minutes <= window.time.end
   })

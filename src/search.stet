@@ -22,7 +22,7 @@ const max_depth = 1000  // This keeps the recursion well within the stack.
 // Takes about `steps` steps at most. The board is left changed only if the candidate is booked, and
 // the caller then commits that or undoes it.
 pub fn book(edit board: Board, visit: VisitId, steps: Int) -> Verdict {
-  if not board.has_long_enough_window(visit)
+  if not board.has_allowed_start(visit)
       or capacity.has_too_few_qualified(board, visit)
       or capacity.is_used_up(board, visit) {
     return :impossible

@@ -31,10 +31,11 @@ pub fn explain(edit board: Board, visit: VisitId, verdict: Verdict, steps: Int) 
   require verdict is not :booked
 
   candidate = board.visits[visit].name
-  if not board.has_long_enough_window(visit) {
+  if not board.has_allowed_start(visit) {
+    has_long_period = not board.visits[visit].windows.is_empty()
     return Shortage {
       candidate,
-      reason: :availability_too_short,
+      reason: if has_long_period { :no_allowed_start } else { :availability_too_short },
       scarce_skills: [],
       is_certain: true,
     }
