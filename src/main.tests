@@ -404,6 +404,11 @@ test "a session that the candidate doesn't need is passed over" {
       + "Jo needs each interview once, in full, back to back and with a qualified panel"
 }
 
+test "a mistake inside an interview says which one" {
+  expect run_on(week.replace(`"minutes": 45`, `"minutes": 0`)) == 2
+  expect only_complained(`"interviews.security.minutes, line 5": must be 1 to 1440`)
+}
+
 test "a wrong answer from Python isn't printed" {
   OldScheduler.book.answer_next(Map())
   expect run_on(week) == 1
