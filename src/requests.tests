@@ -50,6 +50,58 @@ test "a bad value is reported with its place" {
   expect mistake_after(`"Noor"`, `"No\u001bor"`).contains("candidates[4].name")
 }
 
+// Returns a name, and one way to write it in JSON.
+fn each_spelling() -> (Text, Text) {
+  name: Text = each("security", "system design", "a.b", `the "bar"`, "sécurité", "é".repeat(80))
+  (name, json.quote(name).replace("é", each("é", `\u00e9`)))
+}
+
+test "any mistake inside an interview names that interview, in full" {
+  (name, key) = each_spelling()
+  fields = each(
+    `{"minutes": 0}`,
+    `{"minutes": "45"}`,
+    `{"minutes": 45.0}`,
+    `{"minutes": 45, "panel_size": 0}`,
+    `{"minutes": 45, "panel_size": null}`,
+    `{"minutes": 45, "minutes": 45}`,
+    `{"minutes": 45, "panel": 2}`,
+    `{"panel_size": 2}`,
+    "45",
+    "null",
+    "[".repeat(200) + "]".repeat(200),
+  )
+
+  // A later interview's mistake mustn't take the blame.
+  later = each("", `, "later": {}`)
+  expect mistake_after(`"security": { "minutes": 45 }`, "{key}: {fields}{later}")
+    .starts_with("\"interviews.{name}")
+}
+
+test "so any mistake inside a booking names its candidate" {
+  (name, key) = each_spelling()
+  fields = each(
+    `{"confirmed": true, "date": "2027-01-32", "sessions": []}`,
+    `{"confirmed": true, "date": "2027-01-11"}`,
+    `{"confirmed": true, "date": "2027-01-11", "sessions": null}`,
+    `{"confirmed": true, "date": "2027-01-11", "sessions": [], "room": 4}`,
+    `{"confirmed": true, "date": "2027-01-11", "sessions": [{"skill": "coding"}]}`,
+  )
+
+  expect mistake_after(`"Kim": `, "{key}: {fields}, \"Kim\": ").starts_with("\"bookings.{name}")
+}
+
+test "a key that's given twice is named too" {
+  expect mistake_after(`"design": `, `"coding": {"minutes": 5}, "later": {}, "design": `)
+    == `"interviews.coding, line 4": appears twice`
+  expect mistake_after(`"Kim": `, `"Jo": `) == `"bookings.Jo, line 30": appears twice`
+}
+
+test "of two lists of interviews, the name comes from the one that was read" {
+  twice = `"interviews": {"first": {}}, "interviews": {"second": {}}, "others": `
+  expect mistake_after(`"interviews": `, twice) == `"interviews.first.minutes, line 2": is needed`
+}
+
 // Any of these would otherwise drop a meeting or a promise without a word.
 test "a misspelled field, a second booking or a missing status is refused" {
   expect mistake_after(`"busy"`, `"bussy"`).contains("bussy")
