@@ -32,4 +32,5 @@
 - A failure names several skills if it takes them together to block the day. Where either of two would block it alone, it names the one that fewer people have.
 - Under a failure, each qualified interviewer gets the first obstacle that leaves them no time for the interview: their `hours` and `busy` alone, then their confirmed interviews, then their weekly limit, then other candidates. A skill's lines come in that order. Only periods long enough for the candidate's whole day are considered.
 - A request is refused if it has an unknown field or skill, a booking for an unknown candidate, an interview that someone lists twice, or two interviews, interviewers or candidates whose names differ only in case or outer spaces. Everywhere else, a name has to be spelled exactly as it's listed.
+- A bad, missing or unknown field of an interview or a booking is reported with that interview's or candidate's name. Input that isn't JSON at all gets just a line and a column.
 - The same request and effort always give the same report.

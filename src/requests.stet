@@ -15,6 +15,7 @@ fn is_name(text: Str) -> Bool {
 }
 
 pub data Interview { minutes: Length, panel_size: PanelSize = 1 }
+Interview is Json
 
 pub data Interviewer {
   name: Name,
@@ -62,7 +63,10 @@ pub fn read(source: [u8]) -> Request {
 
   claim if succeeds { result.has_distinct_names() }
 
-  var request = json.decode_strict<Request>(source) catch e { fail Mistake.malformed("{e}") }
+  var request = json.decode_strict<Request>(source) catch e {
+    fail Mistake.malformed(describe(e, source))
+  }
+
   request.check_names()
 
   for edit candidate in request.candidates {
@@ -74,6 +78,35 @@ pub fn read(source: [u8]) -> Request {
   }
 
   request
+}
+
+// The library's message has * for a Map's key. Its `public_message` has the key, but cut short and
+// with its escapes as they were written, so this finds the key itself.
+fn describe(error: json.Error, source: [u8]) -> Text {
+  (field, _) = error.logged_path().cut_text(".*")
+  key = match field {
+    "interviews" => first_bad_key<Interview>(source, field)
+    "bookings" => first_bad_key<Booking>(source, field)
+    else => none
+  }
+
+  message = "{error}"
+  (before, some(after)) = message.cut('*') else return message
+  if key is some(name) { "{before}{name}{after}" } else { message }
+}
+
+// Finds the first key in a field of the request that's repeated, or whose value isn't a T.
+fn first_bad_key<T: Json + Owned>(source: [u8], field: Str) -> Text? {
+  options = json.Options { allow_duplicates: true, keep_deeper_raw: true }
+  doc = json.parse_with(source, options) catch _ { return none }
+  map = try doc.root().as_object()?.first_where(each => each.name == field)
+  var seen = Set<Text>()
+  for entry in try map.value.as_object() {
+    if not seen.add(entry.name) { return entry.name }
+    _ = entry.value.decode_strict<T>() catch _ { return entry.name }
+  }
+
+  none
 }
 
 // Reading only joins up a candidate's periods, and puts a booking's sessions in order.

@@ -94,7 +94,12 @@ test "so any mistake inside a booking names its candidate" {
 test "a key that's given twice is named too" {
   expect mistake_after(`"design": `, `"coding": {"minutes": 5}, "later": {}, "design": `)
     == `"interviews.coding, line 4": appears twice`
-  expect mistake_after(`"Kim": `, `"Jo": `) == `"bookings.Jo, line 30": appears twice`
+  expect mistake_after(`"Kim": `, `"Jo": `) == `"bookings.Jo, line 34": appears twice`
+}
+
+test "the rest of the message stays as it is, even if it has a star" {
+  expect mistake_after(`"minutes": 45`, `"minutes.*": 45`)
+    == `"interviews.security": line 5: "minutes.*" isn't allowed here. Did you mean minutes?`
 }
 
 test "of two lists of interviews, the name comes from the one that was read" {
