@@ -47,7 +47,9 @@ A line of `hours` or `busy` has days (`Mon-Fri`, `Mon,Wed`, `2027-01-11` or `202
 
 **Take past availability out of a request.** The program doesn't know today's date, and will book a day that's gone with no warning. Leave this week's finished days in as confirmed bookings, so that they count toward the limits.
 
-**When an interviewer has left,** keep them listed, with their skills and limit as they were, and with `hours` that end on their last day, as in `2027-01-11..2027-01-13 09:00-17:00`. A range of dates includes weekends, so give each week its own line. Every confirmed day, finished or not, is held to the request's interviewers and interviews, and one that names someone who isn't listed has the request refused.
+**When an interviewer has left,** keep them listed, with their skills and limit as they were, and with `hours` that end on their last day, as in `2027-01-11..2027-01-13 09:00-17:00`. A range of dates includes weekends, so give each week its own line. Every confirmed day, finished or not, is held to the request's interviewers and interviews, and one that names someone who isn't listed has the request refused:
+
+    interview-days: in the confirmed bookings, Jo's security has Cy, who isn't among the interviewers
 
 ## How far to trust it
 **Checked on every run.** Neither the Python nor the search is proved right. Their answers are checked against these rules, and the run stops if one is broken:
@@ -64,16 +66,17 @@ A line of `hours` or `busy` has days (`Mon-Fri`, `Mon,Wed`, `2027-01-11` or `202
 - Those checks accept exactly the answers that keep the rules, as [src/guarantees.stet](src/guarantees.stet) and [src/calendar_guarantees.stet](src/calendar_guarantees.stet) state them, and no report is printed unless they've passed.
 - The report is for the request that was read from the named input. Once the JSON is decoded, nothing in the request is lost or added.
 - A request is refused if it lists an interview, an interviewer or a candidate twice, even in another case or with outer spaces.
+- The fault that's given for a refused confirmed day is really in that day, and is its first. A day is refused with no fault only if each session that its candidate needs has the right length and a full, qualified panel.
 - Python is asked for every interviewer's free periods on just those dates, and then to book the whole request with them.
 - No minute of an unconfirmed interview is outside an interviewer's working hours or inside a busy time. For confirmed ones, the report lists exactly the interviewers who have such a minute.
 - The summary's numbers, each candidate's status, and each load's count and limit are true of the bookings. Every interviewer has a load for each week that has a booking.
 
-The proofs begin after the JSON is decoded, and end before the report is laid out. They don't say that a run ends with a report, or that the search books anyone more.
+The proofs begin after the JSON is decoded, and end before a report or a refusal is put in words. They don't say that a run ends with a report, or that the search books anyone more.
 
 **Only tested.**
-- Decoding the request, including what a calendar line's text means, and refusing one that's bad in any other way.
+- Decoding the request, including what a calendar line's text means, putting a booking's sessions in order of time, and refusing a request that's bad in any other way, with the name of the interview or booking that has the mistake.
 - That Python's bookings really are first come, first served, against a model on 2,000 small requests. If it booked too few, no check on a run would notice, since "everyone the old scheduler booked" means whoever Python says it did.
 - That the search finds a day whenever there is one, and names the right skills when there isn't, against a scheduler that tries everything on small requests. On a very tight request where all 2,000 candidates could be booked, the default effort books them all and the old scheduler 1,801.
-- Who is listed under "Not booked", with the reason and each interviewer's obstacle, and the order and the other weeks of the loads, against models on drawn requests. Many of those have bookings that no longer work.
+- Who is listed under "Not booked", with the reason and each interviewer's obstacle, and the order and the other weeks of the loads, against models on drawn requests. Many of those have bookings that are confirmed, or that no longer work.
 - That a booking from the request is left as it was if it fits beside everyone else's final days.
-- The layout of the text and the JSON.
+- The layout of the text and the JSON, and the wording of refusals.
