@@ -1,19 +1,23 @@
 # Notes
 
 ## Open questions
-- **Should an obstacle say which of the candidate's periods it's about?** Today obstacles go by every period that's as long as the whole day, even one with no allowed start. So an interviewer who is only free in a shorter period is "not free when the candidate is", and one who is only free in a period with no allowed start is "free, but not enough to make up the whole day".
+None.
 
 ## Rules that must always hold
-1. A candidate gets every interview they need, back to back on one day and with qualified interviewers, or no booking at all.
+1. A candidate gets every interview they need, on one day and with qualified interviewers, or no booking at all. The interviews never overlap, and are back to back unless the request has `breaks` or `lunch`.
 2. A candidate never meets the same interviewer twice.
-3. Nobody is in two interviews at once, or is given a time when they aren't free.
+3. Nobody is in two interviews at once, or is given a time when they aren't free. A candidate is available for their pauses too.
 4. A confirmed booking never moves, and counts toward its week's limits.
 5. Nobody exceeds their weekly limit.
-6. Everyone the old scheduler could book is still booked.
+6. Everyone the old scheduler could book, under the same settings, is still booked.
 7. Every interviewer who isn't free for a confirmed interview is pointed out, and nobody who is free.
 8. A day starts on a multiple of `start_every_minutes`, unless it keeps the date and all the times of its booking in the request.
 9. The fault that's given for a refused confirmed day is really in that day.
 10. Every reason and obstacle under "Not booked" is true of the request and the bookings.
+11. Every unconfirmed day, whether new, moved or kept, has its stages in order, lowest first.
+12. Every unconfirmed day has exactly these pauses, and none at its start or end:
+    - A break just before any interview that would take the candidate past `after_minutes` of interviews since the day began, or since their last pause.
+    - Lunch, exactly when the day with its breaks alone would cover all of `within`. It directly follows the first interview that ends at or after `within` opens, in place of any break there, and is over by the time `within` closes.
 
 ## Other rules
 - If confirmed bookings themselves break a rule, say by putting someone over a weekly limit, the request is refused with the reason. Calendars are the exception: a confirmed interview is often in the calendar already, so the booking stays.
@@ -22,15 +26,21 @@
 - A panel is one interview's staff. An interview needs one interviewer unless it asks for more, and everyone on it must have its skill.
 - A weekly limit counts interviews, not hours, from Monday to Sunday.
 - When not everyone fits, those whom the old scheduler books come first, and then the rest in arrival order, even where leaving out one would make room for two who came later.
-- All times are on one local clock, with no time zones, and no day runs past midnight. Back to back means no breaks.
+- All times are on one local clock, with no time zones, and no day runs past midnight.
+- A confirmed day is exempt from rules 11 and 12. If the request has `breaks` or `lunch`, its pauses may have any length.
+- A pause takes no interviewer's time, and counts toward no limit.
+- In the text, a pause is `lunch` if at least lunch's `minutes` of it lie inside `within`, and otherwise `break`.
+- The old scheduler takes a candidate's interviews by stage, and as listed within a stage.
 - The old scheduler keeps each unconfirmed booking that still works, in arrival order, before it books anyone else. So those candidates may be moved, but are never dropped.
 - An unconfirmed booking may start at any minute. While those times suit the candidate, the search may give them those times, with the same interviewers or others.
-- An unconfirmed booking that no longer works, even one that names an unknown interviewer, is booked again, or else reported as withdrawn. It may get another time or day, even if a stand-in is free at the old one.
+- An unconfirmed booking that no longer works, even one that names an unknown interviewer or breaks rule 11 or 12, is booked again, or else reported as withdrawn. It may get another time or day, even if a stand-in is free at the old one.
 - A booking from the request is only revised or withdrawn if it doesn't fit beside everyone else's final days. The number of moves isn't always the fewest possible.
 - Among idle interviewers, the search prefers the one with the most room left that week. It doesn't even out the old scheduler's loads for their own sake.
 - A candidate is "never available for long enough" if no period is as long as their whole day, once those on one date that touch or overlap are joined. If one is, but rule 8 allows no day in any, they're "available for long enough, but not from a multiple of start_every_minutes". Neither names a skill, and both are certain.
+- A candidate is "available for the interviews, but not with their breaks" if rule 8 allows them a day only when `breaks` and `lunch` are left out, interviewers aside. That day may be their own booking at an odd start. This names no skill and is certain. The two reasons above go by the length of the interviews alone.
 - A failure names several skills if it takes them together to block the day. Where either of two would block it alone, it names the one that fewer people have.
-- Under a failure, each qualified interviewer gets the first obstacle that leaves them no time for the interview: their `hours` and `busy` alone, then their confirmed interviews, then their weekly limit, then other candidates. A skill's lines come in that order. Only periods long enough for the candidate's whole day are considered.
+- Under a failure, each qualified interviewer gets the first obstacle that leaves them no time for the interview: their `hours` and `busy` alone, then their confirmed interviews, then their weekly limit, then other candidates. A skill's lines come in that order. Only periods as long as all the candidate's interviews, without pauses, are considered, and an obstacle doesn't say which it's about.
 - A request is refused if it has an unknown field or skill, a booking for an unknown candidate, an interview that someone lists twice, or two interviews, interviewers or candidates whose names differ only in case or outer spaces. Everywhere else, a name has to be spelled exactly as it's listed.
+- `stage`, `breaks` and `lunch` may be left out, but like other fields may not be null.
 - A bad, missing or unknown field of an interview or a booking is reported with that interview's or candidate's name. Input that isn't JSON at all gets just a line and a column.
 - The same request and effort always give the same report.
