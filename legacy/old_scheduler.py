@@ -1,8 +1,8 @@
 """The old interview scheduler: first come, first served.
 
 It works out when interviewers are free, and then books candidates in the order they arrived. It
-holds a candidate's interviews in the order they were listed, gives each to the first interviewers
-who can take it, and never goes back on a choice.
+holds a candidate's interviews by stage, and as listed within a stage. It gives each to the first
+interviewers who can take it, and never goes back on a choice.
 
 Dates are `datetime.date`s. Times are minutes since midnight, and a period leaves out its end.
 """
@@ -10,7 +10,7 @@ Dates are `datetime.date`s. Times are minutes since midnight, and a period leave
 from collections import Counter, defaultdict, namedtuple
 
 Period = namedtuple("Period", "date start end")
-Interview = namedtuple("Interview", "skill minutes panel_size")
+Interview = namedtuple("Interview", "skill minutes panel_size stage", defaults=[1])
 Interviewer = namedtuple("Interviewer", "name skills weekly_limit free")
 Candidate = namedtuple("Candidate", "name interviews available")
 Session = namedtuple("Session", "skill start end panel")
@@ -123,12 +123,21 @@ def _covers(periods, date, start, end):
     return any(each.date == date and each.start <= start and end <= each.end for each in periods)
 
 
+def _by_stage(interviews):
+    return sorted(interviews, key=lambda interview: interview.stage)
+
+
 def _still_works(diary, candidate, booking):
     date, sessions = booking.date, booking.sessions
-    held = [Interview(each.skill, each.end - each.start, len(each.panel)) for each in sessions]
+    stages = {interview.skill: interview.stage for interview in candidate.interviews}
+    held = [
+        Interview(each.skill, each.end - each.start, len(each.panel), stages.get(each.skill))
+        for each in sessions
+    ]
     names = [name for session in sessions for name in session.panel]
     return (
         sorted(held) == sorted(candidate.interviews)
+        and held == _by_stage(held)
         and len(set(names)) == len(names)
         and all(first.end == second.start for first, second in zip(sessions, sessions[1:]))
         and _covers(candidate.available, date, sessions[0].start, sessions[-1].end)
@@ -142,11 +151,12 @@ def _still_works(diary, candidate, booking):
 
 
 def _first_fit(diary, candidate, start_every):
-    length = sum(interview.minutes for interview in candidate.interviews)
+    interviews = _by_stage(candidate.interviews)
+    length = sum(interview.minutes for interview in interviews)
     for date, opens, closes in sorted(candidate.available):
         first_start = opens + -opens % start_every
         for start in range(first_start, closes - length + 1, start_every):
-            sessions = _staff_in_order(diary, candidate.interviews, date, start)
+            sessions = _staff_in_order(diary, interviews, date, start)
             if sessions:
                 return Booking(date, sessions, confirmed=False)
     return None

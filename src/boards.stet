@@ -3,7 +3,7 @@
 // Confirmed bookings aren't on the board, so nothing here can move one. They only show as less free
 // time and less room in a week.
 import ./bookings { Booking, Session }
-import ./requests { Candidate, Request }
+import ./requests { Candidate, Request, Stage }
 import ./schedules { Schedule }
 import ./times { Date, Length, Span }
 
@@ -14,7 +14,7 @@ pub type VisitId = index of Board.visits
 pub type SlotId = index of Board.slots
 
 pub data Day { date: Date, week: Size }
-pub data Skill { name: Text, minutes: Length, qualified: List<StaffId> }
+pub data Skill { name: Text, minutes: Length, stage: Stage, qualified: List<StaffId> }
 pub data When { day: DayId, time: Span }
 
 // An interviewer.
@@ -129,7 +129,7 @@ fn Board.add_skills(edit self, request: Request) {
       if each.skills.has(name) { qualified.push(@staff_ids[each.name]) }
     }
 
-    @skills.push(Skill { name, minutes: interview.minutes, qualified })
+    @skills.push(Skill { name, minutes: interview.minutes, stage: interview.stage, qualified })
   }
 }
 
@@ -175,7 +175,8 @@ fn Board.allow_times(edit self, visit: VisitId, requested: Booking) {
   }
 }
 
-// Returns a booking's times, if they make a whole day for which the candidate is available.
+// Returns a booking's times, if they make a whole day, in an allowed order, for which the candidate
+// is available.
 fn Board.timetable(self, visit: VisitId, booking: Booking) -> Timetable? {
   sessions = booking.sessions
   if sessions.size != @visits[visit].slots.size { return none }
@@ -198,7 +199,8 @@ fn Board.timetable(self, visit: VisitId, booking: Booking) -> Timetable? {
     timetable.push((slot, When { day, time: session.time }))
   }
 
-  timetable
+  in_order = timetable.sorted_by(((_, when)) => when.time.start)
+  if in_order.map(((slot, _)) => @skill_of(slot).stage).is_sorted() { timetable } else { none }
 }
 
 pub fn Board.skill_of(self, slot: SlotId) -> read Skill { @skills[@slots[slot].skill] }

@@ -19,6 +19,7 @@ pub spec fn keeps_every_rule(baseline: Baseline, booked: Bookings) -> Bool {
     and weekly_limits_hold(baseline.request, booked)
     and nobody_loses_out(baseline, booked)
     and new_days_start_on_the_grid(baseline.request, booked)
+    and stages_are_in_order(baseline.request, booked)
 }
 
 pub spec fn days_are_complete(request: Request, booked: Bookings) -> Bool {
@@ -147,6 +148,23 @@ pub spec fn have_same_times(first: Booking, second: Booking) -> Bool {
     and every at, session in first.sessions {
       session.skill == second.sessions[at].skill and session.time == second.sessions[at].time
     }
+}
+
+pub spec fn stages_are_in_order(request: Request, booked: Bookings) -> Bool {
+  every _, day in booked {
+    day.confirmed or has_lower_stages_first(request, day.sessions)
+  }
+}
+
+pub spec fn has_lower_stages_first(request: Request, sessions: [Session]) -> Bool {
+  every at, session in sessions {
+    every earlier in sessions[..at] {
+      if request.interviews.get(earlier.skill) is some(first)
+          and request.interviews.get(session.skill) is some(second) {
+        first.stage <= second.stage
+      }
+    }
+  }
 }
 
 // The harm, from an interviewer's side: at any one minute, they're expected in one room at most.

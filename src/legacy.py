@@ -15,7 +15,7 @@ def free_periods(interviewers, dates):
 
 def book(request, free):
     interviews = {
-        skill: old.Interview(skill, each.minutes, each.panel_size)
+        skill: old.Interview(skill, each.minutes, each.panel_size, each.stage)
         for skill, each in request.interviews.items()
     }
     candidates = [

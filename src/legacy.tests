@@ -42,6 +42,14 @@ test "Python keeps the bookings that still work, and books the rest first come, 
   expect kept > 1000 and dropped > 1000  // Otherwise these requests would only test one side.
 }
 
+test "so it does when the days are shaped" {
+  set_time_limit(120s)
+  for seed in 0..2000 {
+    answer = baseline(stale_bookings.shaped_request(seed))
+    expect (seed, answer.first_come) == (seed, model.first_come(answer))
+  }
+}
+
 // Each row says whether the days include Sunday 10 January 2027, and the Monday after it.
 table SampleDays | text: Str                | on_sunday: Bool | on_monday: Bool {
   weekdays       | "Mon-Fri"                | false           | true

@@ -82,6 +82,7 @@ fn completions(
   var days = List<Booking>()
   for skill in needs {
     interview = baseline.request.interviews[skill]
+    if needs.any(other => baseline.request.interviews[other].stage < interview.stage) { continue }
     end = start + interview.minutes
     if end > close { continue }
     able = baseline.request.interviewers.filter(each => {
@@ -147,7 +148,7 @@ fn timetable(day: Booking) -> List<(Text, Span)> {
 fn panels(day: Booking) -> List<List<Text>> { day.sessions.map(each => each.panel.sorted()) }
 
 // Returns what the old scheduler should book. After those that it keeps, each candidate gets the
-// earliest start at which the first idle interviewers can see them in the order listed.
+// earliest start at which the first idle interviewers can see them by stage, and then as listed.
 pub fn first_come(baseline: Baseline) -> Bookings {
   var booked = kept_bookings(baseline)
   for candidate in baseline.request.candidates {
@@ -168,10 +169,10 @@ fn is_first_choice(
   candidate: Candidate,
   day: Booking,
 ) -> Bool {
+  needs = candidate.needs.sorted_by(skill => baseline.request.interviews[skill].stage)
   var so_far = Booking { ..day, sessions: [] }
   for at, session in day.sessions {
-    choices =
-      completions(baseline, so_far, [candidate.needs[at]], session.time.start, session.time.end)
+    choices = completions(baseline, so_far, [needs[at]], session.time.start, session.time.end)
     so_far.sessions.push(session)
     if choices.first_where(each => fits(baseline.request, chosen, each)) != so_far { return false }
   }
@@ -187,7 +188,7 @@ pub fn load(booked: Bookings, name: Str, date: time.Date) -> Int {
 
 // Makes a crowded request, over a Monday, the Sunday of its week and the next Monday. Some of its
 // candidates have bookings already.
-pub fn small_request(seed: Int) -> Request {
+pub fn small_request(seed: Int, is_shaped: Bool = false) -> Request {
   var rng = random.new(seed), request = samples.request([], [])
   skills: List<Text> = ["a", "b", "c"]
   request.start_every_minutes = [20, 30, 60][rng.below(3)]
@@ -212,11 +213,20 @@ pub fn small_request(seed: Int) -> Request {
     request.candidates[number].available = times.merged(request.candidates[number].available)
   }
 
+  if is_shaped { draw_shape(edit request, edit rng) }
   request.bookings = legacy.baseline(request).first_come
   request.bookings.retain((_, _) => rng.chance(0.4))
   for _, edit booking in request.bookings { booking.confirmed = rng.chance(0.4) }
   rng.shuffle(edit request.candidates)
   request
+}
+
+// Draws the settings that shape a day.
+pub fn draw_shape(edit request: Request, edit rng: random.Rng) {
+  has_stages = rng.chance(0.6)
+  for _, edit interview in request.interviews {
+    interview.stage = if has_stages { rng.below(3) } else { 1 }
+  }
 }
 
 fn morning(edit rng: random.Rng) -> Text {

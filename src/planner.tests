@@ -33,6 +33,20 @@ test "so it does where bookings no longer work, or start at odd minutes" {
   expect odd_with_stand_ins > 0  // The check of starts has to let these through.
 }
 
+test "and when the days are shaped" {
+  set_time_limit(120s)
+  var gained = 0
+  for seed in 0..3000 {
+    request = stale_bookings.shaped_request(seed)
+    baseline = legacy.baseline(request)
+    booked = plan(request, effort: 2).bookings
+    expect (seed, Set.of(booked.keys())) == (seed, model.who_is_booked(baseline))
+    gained += booked.size - baseline.first_come.size
+  }
+
+  expect gained > 300
+}
+
 // Ada can see one candidate a week. Kim is quickest to book by moving Jo to the week that Lee
 // needs.
 test "a day that was moved from an odd start can go back to it, to make room" {
@@ -133,6 +147,16 @@ test "nor can one that's revised or withdrawn after a mishap" {
   }
 
   expect changed > 1000
+}
+
+test "nor can a shaped one" {
+  set_time_limit(120s)
+  var changed = 0
+  for seed in 0..1000 {
+    changed += expect_no_needless_change(stale_bookings.request(seed, is_shaped: true))
+  }
+
+  expect changed > 500
 }
 
 test "a run on its own bookings changes nothing, whichever have been confirmed" (seed: u32) {

@@ -7,6 +7,7 @@ import ./times { Date, Entry, Length, Period }
 
 pub type Name = Text where is_name(it), "must not be blank or have control characters"
 pub type PanelSize = Int where it >= 1
+pub type Stage = Int where 0 <= it <= 99
 pub type WeeklyLimit = Int where it >= 0
 pub type Skills = List<Text> where it.size > 0, "must not be empty"
 
@@ -14,7 +15,7 @@ fn is_name(text: Str) -> Bool {
   not text.is_blank() and not text.chars.any(char => Int(char) is 0..=31 | 127..=159)
 }
 
-pub data Interview { minutes: Length, panel_size: PanelSize = 1 }
+pub data Interview { minutes: Length, panel_size: PanelSize = 1, stage: Stage = 1 }
 Interview is Json
 
 pub data Interviewer {

@@ -2,7 +2,7 @@ const week: [u8] = embed "../examples/week.json"
 
 test "the example is read, with its defaults" {
   request = read(week)
-  expect request.interview("coding") == Interview { minutes: 60, panel_size: 1 }
+  expect request.interview("coding") == Interview { minutes: 60, panel_size: 1, stage: 1 }
   expect request.start_every_minutes == 15
   expect request.bookings.keys() == ["Jo", "Kim"]
   expect request.dates().map(date => date.day) == [11, 12, 14]
@@ -48,6 +48,17 @@ test "a bad value is reported with its place" {
   expect mistake_after(`"weekly_limit": 1`, `"weekly_limit": -1`).contains("interviewers[2]")
   expect mistake_after("Tue 10:00", "Tues 10:00").contains("interviewers[0].busy[0]")
   expect mistake_after(`"Noor"`, `"No\u001bor"`).contains("candidates[4].name")
+}
+
+test "a stage is a whole number from 0 to 99" {
+  for stage in ["0", "99"] {
+    expect mistake_after(`"minutes": 45`, `"minutes": 45, "stage": ` + stage) == "no mistake"
+  }
+
+  for stage in ["-1", "100", "1.5", `"1"`, "null"] {
+    expect mistake_after(`"minutes": 45`, `"minutes": 45, "stage": ` + stage)
+      .starts_with(`"interviews.security.stage`)
+  }
 }
 
 // Returns a name, and one way to write it in JSON.

@@ -20,6 +20,7 @@ pub table Rule    | complaint: Str {
   weekly_limit    | "is over their weekly limit"
   still_booked    | "has lost the booking that the old scheduler gave them"
   allowed_start   | "has a new day that doesn't start on a multiple of start_every_minutes"
+  stage_order     | "has an interview before one of a lower stage"
 }
 
 pub data Violation { rule: Rule, person: Text, fault: Fault? = none }
@@ -47,6 +48,7 @@ pub fn Schedule.checked(take baseline: Baseline, take booked: Bookings) -> Sched
   check_weekly_limits(baseline.request, booked)
   check_still_booked(baseline, booked)
   check_starts(baseline.request, booked)
+  check_stages(baseline.request, booked)
   Schedule { baseline, bookings: booked }
 }
 
@@ -237,4 +239,21 @@ fn keeps_times(requested: Booking, booking: Booking) -> Bool {
   }
 
   true
+}
+
+fn check_stages(request: Request, booked: Bookings) {
+  claim succeeds == guarantees.stages_are_in_order(request, booked)
+  claim if fails Violation(violation) { violation.fault is none }
+
+  for name, booking in booked {
+    if not booking.confirmed and not is_in_stage_order(request, booking.sessions) {
+      fail Violation { rule: :stage_order, person: name }
+    }
+  }
+}
+
+fn is_in_stage_order(request: Request, sessions: [Session]) -> Bool {
+  claim result == guarantees.has_lower_stages_first(request, sessions)
+
+  sessions.map(session => request.interview(session.skill).stage).is_sorted()
 }

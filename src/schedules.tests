@@ -118,6 +118,19 @@ test "a day from the request may keep an odd start, but only with all of its tim
   }
 }
 
+test "stages have to be in order, even in a day from the request, unless it's confirmed" {
+  var request = requests.read(week)
+  request.interviews["values"].stage = 0  // Jo's confirmed day ends with this.
+  expect check_with(request, "Kim", request.bookings["Kim"]) fails Violation {
+    rule: :stage_order,
+    person: "Kim",
+    ..,
+  }
+
+  reordered = day_on(11, ["values 13:00-13:30 Bo Di", "coding 13:30-14:30 Ada"])
+  expect check_with(request, "Kim", reordered) succeeds
+}
+
 // Checks the old scheduler's bookings, with this one in place of the candidate's own.
 fn check_with(request: Request, name: Str, booking: Booking) {
   baseline = legacy.baseline(request)

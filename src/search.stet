@@ -1,10 +1,10 @@
 // Finds a day for one more candidate, while everyone who's booked stays booked.
 //
-// The search picks times for the candidate's interviews, in any order, and then fills their seats.
-// It may take an interviewer from another booking. That leaves a vacancy, to be filled in the same
-// way or else by moving that whole day. Each choice is pinned until it's undone, so a chain of
-// moves can't go round in circles, and a try that runs out of choices shows that there's no way at
-// all.
+// The search picks times for the candidate's interviews, in any order that their stages allow, and
+// then fills their seats. It may take an interviewer from another booking. That leaves a vacancy,
+// to be filled in the same way or else by moving that whole day. Each choice is pinned until it's
+// undone, so a chain of moves can't go round in circles, and a try that runs out of choices shows
+// that there's no way at all.
 //
 // One long try can spend all its time below a bad first choice. So there are many short tries,
 // which break ties differently and may each displace one more duty than the last, and a few long
@@ -12,6 +12,7 @@
 import random
 import ./boards { Board, SlotId, StaffId, Timetable, VisitId, When }
 import ./capacity
+import ./requests { Stage }
 import ./times { Span }
 
 pub type Verdict = booked | impossible | undecided
@@ -88,7 +89,29 @@ fn Search.shuffle<T>(edit self, edit choices: [T]) {
 
 // The interviews that have times so far, which run back to back inside a window. The rest have to
 // cost exactly `price_left`, so that no timetable is tried twice as the price goes up.
-data Block { visit: VisitId, window: When, time: Span, price_left: Int, can_grow_earlier: Bool }
+data Block {
+  visit: VisitId,
+  window: When,
+  time: Span,
+  first_stage: Stage,
+  last_stage: Stage,
+  price_left: Int,
+  can_grow_earlier: Bool = true,
+}
+
+// Says whether each interview that's waiting can still go on a side that its stage allows.
+fn Block.has_room_for(self, board: Board, waiting: [SlotId]) -> Bool {
+  var room_before = if @can_grow_earlier { @time.start - @window.time.start } else { 0 }
+  var room_after = @window.time.end - @time.end
+  for slot in waiting {
+    skill = board.skill_of(slot)
+    if @first_stage < skill.stage < @last_stage { return false }
+    if skill.stage < @last_stage { room_before -= skill.minutes }
+    if skill.stage > @first_stage { room_after -= skill.minutes }
+  }
+
+  room_before >= 0 and room_after >= 0
+}
 
 // A timetable's price is how many of its interviews need someone to be displaced.
 //
@@ -137,8 +160,9 @@ fn Search.reschedule_at(edit self, edit board: Board, visit: VisitId, price: Int
   @steps_left -= choices.size
   @shuffle(edit choices)
 
+  stage = board.skill_of(anchor).stage
   for (window, time) in choices {
-    block = Block { visit, window, time, price_left: price, can_grow_earlier: true }
+    block = Block { visit, window, time, first_stage: stage, last_stage: stage, price_left: price }
     if @place(edit board, anchor, time, block) { return true }
   }
 
@@ -220,7 +244,7 @@ fn Search.price_of_time(edit self, board: Board, slot: SlotId, when: When) -> In
 fn Search.grow(edit self, edit board: Board, block: Block) -> Bool {
   may_start_here = block.time.start % board.start_every == 0
   var waiting = board.visits[block.visit].slots.filter(slot => board.slots[slot].when is none)
-  if block.price_left > waiting.size { return false }
+  if block.price_left > waiting.size or not block.has_room_for(board, waiting) { return false }
   if waiting.is_empty() { return may_start_here and @fill_vacancies(edit board) }
 
   @shuffle(edit waiting)
@@ -228,15 +252,24 @@ fn Search.grow(edit self, edit board: Board, block: Block) -> Bool {
   can_grow_later = may_start_here and block.time.end + minutes_left <= block.window.time.end
   for slot in waiting {
     minutes = board.skill_of(slot).minutes
-    if can_grow_later {
+    stage = board.skill_of(slot).stage
+    if can_grow_later and stage >= block.last_stage {
       time = Span { start: block.time.end, end: block.time.end + minutes }
-      grown = Block { ..block, time: Span { ..block.time, end: time.end }, can_grow_earlier: false }
+      grown = Block {
+        ..block,
+        time: Span { ..block.time, end: time.end },
+        last_stage: stage,
+        can_grow_earlier: false,
+      }
+
       if @place(edit board, slot, time, grown) { return true }
     }
 
-    if block.can_grow_earlier and block.time.start - minutes >= block.window.time.start {
+    if block.can_grow_earlier
+        and stage <= block.first_stage
+        and block.time.start - minutes >= block.window.time.start {
       time = Span { start: block.time.start - minutes, end: block.time.start }
-      grown = Block { ..block, time: Span { ..block.time, start: time.start } }
+      grown = Block { ..block, time: Span { ..block.time, start: time.start }, first_stage: stage }
       if @place(edit board, slot, time, grown) { return true }
     }
   }

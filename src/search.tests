@@ -29,6 +29,20 @@ test "interviews are held in another order" {
   expect days_after_search(asked) == ["Kim on 11: 9 design Bo, 10 coding Ada"]
 }
 
+test "but only within a stage" {
+  var asked = request(
+    [
+      interviewer("Ada", "coding", 5, ["Mon 10:00-11:00"]),
+      interviewer("Bo", "design", 5, ["Mon"]),
+      interviewer("Eve", "manager", 5, ["Mon"]),
+    ],
+    [candidate("Kim", each("manager coding design", "coding manager design"), ["11 09:00-12:00"])],
+  )
+
+  asked.interviews["manager"].stage = 2
+  expect days_after_search(asked) == ["Kim on 11: 9 design Bo, 10 coding Ada, 11 manager Eve"]
+}
+
 test "the only designer isn't used up on the same candidate's coding" {
   asked = request(
     [interviewer("Ada", "coding design", 5, ["Mon"]), interviewer("Bo", "coding", 5, ["Mon"])],

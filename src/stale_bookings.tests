@@ -22,8 +22,8 @@ type Mishap =
   | limit_lowered
   | availability_lost
 
-pub fn request(seed: Int) -> Request {
-  var asked = model.small_request(seed), rng = random.stream(seed, 1)
+pub fn request(seed: Int, is_shaped: Bool = false) -> Request {
+  var asked = model.small_request(seed, is_shaped), rng = random.stream(seed, 1)
   asked.bookings = planner.plan(asked, effort: 2).bookings
   for name in asked.bookings.keys() {
     if asked.bookings[name].confirmed or rng.chance(0.2) { continue }
@@ -35,7 +35,17 @@ pub fn request(seed: Int) -> Request {
 
   // A change to this setting leaves most of the bookings at odd starts.
   if rng.chance(0.3) { asked.start_every_minutes = [50, 120][rng.below(2)] }
+  if is_shaped and rng.chance(0.4) { model.draw_shape(edit asked, edit rng) }
   asked
+}
+
+// Draws a request with settings that shape its days. Every other one has had mishaps.
+pub fn shaped_request(seed: Int) -> Request {
+  if seed % 2 == 0 {
+    model.small_request(seed, is_shaped: true)
+  } else {
+    request(seed, is_shaped: true)
+  }
 }
 
 fn apply(edit asked: Request, name: Str, mishap: Mishap, edit rng: random.Rng) {

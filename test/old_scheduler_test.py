@@ -66,4 +66,18 @@ class FirstComeBooking(unittest.TestCase):
             self.assertEqual(booked, {"Kim": coding_with_ada(start, confirmed)})
 
 
+class ShapedDays(unittest.TestCase):
+    def day(self, interviews, start, **settings):
+        free = [Period(MONDAY, start, 1440)]
+        staff = [Interviewer(each.skill, [each.skill], 1, free) for each in interviews]
+        booking = book([Candidate("Kim", interviews, free)], staff, {}, 15, **settings)["Kim"]
+        return [(session.skill, session.start) for session in booking.sessions]
+
+    def test_interviews_go_by_stage_and_then_as_listed(self):
+        self.assertEqual(
+            self.day([Interview("manager", 45, 1, stage=2), DESIGN, CODING], 540),
+            [("design", 540), ("coding", 600), ("manager", 660)],
+        )
+
+
 unittest.main()
