@@ -35,7 +35,13 @@ pub spec fn is_day_for(request: Request, candidate: Candidate, sessions: [Sessio
     and (every skill in candidate.needs {
       any session in sessions { session.skill == skill }
     })
-    and (every at in 1..sessions.size { sessions[at - 1].time.end == sessions[at].time.start })
+    and (every at in 1..sessions.size {
+      if request.breaks is none and request.lunch is none {
+        sessions[at - 1].time.end == sessions[at].time.start
+      } else {
+        sessions[at - 1].time.end <= sessions[at].time.start
+      }
+    })
     and every session in sessions { is_full_interview(request, session) }
 }
 

@@ -5,6 +5,7 @@ import system { FakeDisk, FakeEnv, FakeLog, FakeStdout }
 import time
 import ./bookings { Booking, Bookings }
 import ./legacy { FreePeriods, OldScheduler }
+import ./pauses { Breaks }
 import ./requests { CalendarDates, Request }
 import ./samples
 import ./times { Date }
@@ -402,6 +403,46 @@ test "a session that the candidate doesn't need is passed over" {
   expect refusal
     == in_confirmed
       + "Jo needs each interview once, in full, back to back and with a qualified panel"
+}
+
+test "a confirmed day may not pause, if the request has neither breaks nor lunch" {
+  refusal = refusal_after((edit request) => {
+    request.interviews["values"].stage = each(1, 2)
+    request.bookings["Jo"].sessions[1].time = samples.span("09:46-10:16")
+  })
+
+  expect refusal.starts_with(in_confirmed + "Jo needs each interview once, in full, back to back")
+}
+
+test "nor may its sessions overlap, even if it has both" {
+  refusal = refusal_after((edit request) => {
+    request.breaks = Breaks { after_minutes: 120, minutes: 15 }
+    request.lunch = samples.lunch()
+    request.bookings["Jo"].sessions[1].time = samples.span(each("09:44-10:14", "09:00-09:30"))
+  })
+
+  expect refusal.starts_with(in_confirmed + "Jo needs each interview once, in full, back to back")
+}
+
+test "with either, it may pause for any time, which is lunch if enough of it is in lunch's hours" {
+  (has_lunch, values, line) = each(
+    (true, "09:46-10:16", "09:45-09:46  break"),
+    (true, "12:44-13:14", "09:45-12:44  break"),
+    (true, "12:45-13:15", "09:45-12:45  lunch"),
+    (false, "12:45-13:15", "09:45-12:45  break"),
+  )
+
+  report = report_after([], (edit request) => {
+    if has_lunch {
+      request.lunch = samples.lunch()
+    } else {
+      request.breaks = Breaks { after_minutes: 120, minutes: 15 }
+    }
+
+    request.bookings["Jo"].sessions[1].time = samples.span(values)
+  })
+
+  expect report == finished_day_report.replace("09:45-10:15", "{line}\n    {values}")
 }
 
 test "a mistake inside an interview says which one" {

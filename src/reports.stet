@@ -5,10 +5,11 @@ import unicode
 import ./bookings { Booking, Bookings, Session }
 import ./guarantees
 import ./legacy { Baseline, FreePeriods }
+import ./pauses { Lunch }
 import ./requests { Request }
 import ./schedules { Schedule }
 import ./shortages { Obstacle, ScarceSkill, Shortage }
-import ./times
+import ./times { Span }
 
 pub type Report {
   summary: Summary,
@@ -17,9 +18,10 @@ pub type Report {
   loads: List<Load>,
   pub readonly unbooked: List<Shortage>,
   calendar_clashes: List<CalendarClash>,
+  lunch: Lunch? = none,  // This is only for naming the pauses in the text.
 }
 
-Report is Json
+Report is Json { skip lunch }
 
 data Summary { candidates: Int, booked: Int, booked_by_old_scheduler: Int }
 data Load { week: time.Date, interviewer: Text, interviews: Int, limit: Int }
@@ -127,6 +129,7 @@ pub fn Report.new(schedule: Schedule, take unbooked: List<Shortage>) -> Report {
     loads: loads(request, schedule.bookings.values()),
     unbooked,
     calendar_clashes: calendar_clashes(schedule.bookings, schedule.baseline.free),
+    lunch: request.lunch,
   }
 }
 
@@ -232,15 +235,31 @@ fn Report.days_text(self) -> Text {
   var text = ""
   for name, status in @statuses {
     booking = @bookings.get(name) else continue
-    var rows = List<List<Text>>()
-    for each in booking.sessions {
-      rows.push(["{each.time}", each.skill, each.panel.join(", ")])
-    }
-
     text.add(
       "{name}: {times.weekday_name(booking.date.weekday())} {booking.date} ({status.name})\n"
     )
-    text.add(indented(unicode.format_table(rows, [])))
+    text.add(indented(@sessions_text(booking.sessions)))
+  }
+
+  text
+}
+
+// The pauses are left out of the table, so that they widen no column.
+fn Report.sessions_text(self, sessions: [Session]) -> Text {
+  var rows = List<List<Text>>()
+  for each in sessions {
+    rows.push(["{each.time}", each.skill, each.panel.join(", ")])
+  }
+
+  var text = ""
+  for at, line in unicode.format_table(rows, []).lines() {
+    if at > 0 and sessions[at - 1].time.end < sessions[at].time.start {
+      pause = Span { start: sessions[at - 1].time.end, end: sessions[at].time.start }
+      is_lunch = @lunch is some(lunch) and pause.shared_minutes(lunch.within) >= lunch.minutes
+      text.add("{pause}  {if is_lunch { "lunch" } else { "break" }}\n")
+    }
+
+    text.add("{line}\n")
   }
 
   text

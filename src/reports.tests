@@ -228,6 +228,20 @@ test "the text has every day and load, and the JSON reads back as the same repor
   }
 }
 
+test "a pause widens no column" {
+  sessions = [
+    Session { skill: "qa", time: samples.span("09:00-10:00"), panel: ["Ada"] },
+    Session { skill: "ops", time: samples.span("10:15-11:15"), panel: ["Bo"] },
+  ]
+
+  expect planner.plan(samples.request([], []), effort: 2).sessions_text(sessions) == """
+    09:00-10:00  qa   Ada
+    10:00-10:15  break
+    10:15-11:15  ops  Bo
+
+    """
+}
+
 test "each kind of failure is put in words" {
   request = samples.request(
     [

@@ -3,6 +3,7 @@ import json { Json }
 import unicode
 import ./bookings { Booking, Bookings }
 import ./guarantees
+import ./pauses { Breaks, Lunch }
 import ./times { Date, Entry, Length, Period }
 
 pub type Name = Text where is_name(it), "must not be blank or have control characters"
@@ -34,9 +35,11 @@ pub data Request {
   candidates: List<Candidate>,  // These are in order of arrival.
   bookings: Bookings = Map(),
   start_every_minutes: Length = 15,
+  breaks: Breaks? = none,
+  lunch: Lunch? = none,
 }
 
-pub Request is Json
+pub Request is Json { null_is_none = false }
 
 pub type Mistake =
   | malformed(detail: Text)
@@ -44,6 +47,7 @@ pub type Mistake =
   | repeated(kind: Text, name: Text)
   | unknown_skill(person: Text, skill: Text)
   | unknown_candidate(name: Text)
+  | lunch_too_short
 
 pub fn Mistake.message(self) -> Text {
   match self {
@@ -52,6 +56,7 @@ pub fn Mistake.message(self) -> Text {
     :repeated(kind, name) => "{name} is listed twice among {kind}"
     :unknown_skill(person, skill) => "{person} lists {skill}, which isn't among the interviews"
     :unknown_candidate(name) => "there's a booking for {name}, who isn't among the candidates"
+    :lunch_too_short => "lunch.minutes must be more than breaks.minutes"
   }
 }
 
@@ -69,6 +74,11 @@ pub fn read(source: [u8]) -> Request {
   }
 
   request.check_names()
+  if request.breaks is some(breaks)
+      and request.lunch is some(lunch)
+      and lunch.minutes <= breaks.minutes {
+    fail Mistake.lunch_too_short
+  }
 
   for edit candidate in request.candidates {
     candidate.available = times.merged(candidate.available)

@@ -61,6 +61,51 @@ test "a stage is a whole number from 0 to 99" {
   }
 }
 
+fn mistake_with(settings: Str) -> Text {
+  mistake_after(`"interviews": `, settings + `, "interviews": `)
+}
+
+test "breaks need both their fields, from 1 to 1440" {
+  expect mistake_with(`"breaks": {"after_minutes": 1, "minutes": 1440}`) == "no mistake"
+  expect mistake_with(`"breaks": {"after_minutes": 1440, "minutes": 1}`) == "no mistake"
+  fields = each(
+    `{"minutes": 15}`,
+    `{"after_minutes": 120}`,
+    `{"after_minutes": 0, "minutes": 15}`,
+    `{"after_minutes": 1441, "minutes": 15}`,
+    `{"after_minutes": 120, "minutes": 0}`,
+    `{"after_minutes": 120, "minutes": 1441}`,
+    `{"after_minutes": 120, "minutes": 15, "room": 4}`,
+    "15",
+    "null",
+  )
+
+  expect mistake_with(`"breaks": ` + fields).starts_with(`"breaks`)
+}
+
+test "so does lunch, which has to fit inside its hours" {
+  expect mistake_with(`"lunch": {"minutes": 1440, "within": "00:00-24:00"}`) == "no mistake"
+  fields = each(
+    `{"minutes": 45}`,
+    `{"within": "12:00-13:30"}`,
+    `{"minutes": 0, "within": "12:00-13:30"}`,
+    `{"minutes": 91, "within": "12:00-13:30"}`,
+    `{"minutes": 45, "within": "13:30-12:00"}`,
+    `{"minutes": 45, "within": "noon"}`,
+    `{"minutes": 45, "within": "12:00-13:30", "room": 4}`,
+    "null",
+  )
+
+  expect mistake_with(`"lunch": ` + fields).starts_with(`"lunch`)
+}
+
+test "lunch has to be longer than a break" {
+  lunch = `"lunch": {"minutes": 45, "within": "12:00-13:30"}, `
+  expect mistake_with(lunch + `"breaks": {"after_minutes": 120, "minutes": 44}`) == "no mistake"
+  expect mistake_with(lunch + `"breaks": {"after_minutes": 120, "minutes": 45}`)
+    == "lunch.minutes must be more than breaks.minutes"
+}
+
 // Returns a name, and one way to write it in JSON.
 fn each_spelling() -> (Text, Text) {
   name: Text = each("security", "system design", "a.b", `the "bar"`, "sécurité", "é".repeat(80))

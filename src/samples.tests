@@ -1,9 +1,10 @@
 // Builds small requests for tests. Every interview takes an hour.
 import ./boards { Board, VisitId }
 import ./bookings { Booking, Session }
+import ./pauses { Lunch }
 import ./planner
 import ./requests { Candidate, Interview, Interviewer, Request }
-import ./times { Entry, Period }
+import ./times { Entry, Period, Span }
 
 fn words(text: Str) -> List<Text> { text.words().map(word => Text(word)) }
 
@@ -44,3 +45,7 @@ pub fn coding_with(name: Text, period: Str) -> Booking {
   session = Session { skill: "coding", time: when.time, panel: [name] }
   Booking { confirmed: false, date: when.date, sessions: [session] }
 }
+
+pub fn span(text: Str) -> Span { Span.read(text) else panic("that's a span") }
+
+pub fn lunch() -> Lunch { Lunch { minutes: 45, within: span("12:00-13:30") } }

@@ -71,8 +71,10 @@ fn check_days(request: Request, booked: Bookings) {
 fn meets_needs(request: Request, candidate: Candidate, sessions: [Session]) -> Bool {
   claim result == guarantees.is_day_for(request, candidate, sessions)
 
+  may_pause = request.breaks is not none or request.lunch is not none
   for at in 1..sessions.size {
-    if sessions[at - 1].time.end != sessions[at].time.start { return false }
+    gap = sessions[at].time.start - sessions[at - 1].time.end
+    if gap < 0 or (gap > 0 and not may_pause) { return false }
   }
 
   sessions.size == candidate.needs.size
