@@ -3,6 +3,7 @@ import random
 import time
 import ./bookings { Booking, Bookings, Session }
 import ./legacy { Baseline }
+import ./pauses { Breaks, Lunch }
 import ./requests { Candidate, Interview, Request }
 import ./samples
 import ./times { Span }
@@ -101,6 +102,40 @@ fn completions(
   }
 
   days
+}
+
+// Returns the times that a start gives to interviews of these lengths, unless it can't be used.
+pub fn times_from(request: Request, start: Int, lengths: [Int]) -> List<Span>? {
+  with_breaks = try laid_out(request, start, lengths, lunch_after: none)
+  lunch = request.lunch else return with_breaks
+  if start > lunch.within.start or with_breaks.all(each => each.end < lunch.within.end) {
+    return with_breaks
+  }
+
+  first = with_breaks.count(each => each.end < lunch.within.start)
+  if with_breaks[first].end + lunch.minutes > lunch.within.end { return none }
+  laid_out(request, start, lengths, lunch_after: first)
+}
+
+fn laid_out(request: Request, start: Int, lengths: [Int], lunch_after: Int?) -> List<Span>? {
+  var spans = List<Span>(), now = start, rested_before = 0
+  for at, minutes in lengths {
+    if request.lunch is some(lunch) and lunch_after == at - 1 {
+      now += lunch.minutes
+      rested_before = at
+    } else if request.breaks is some(breaks)
+        and at > 0
+        and lengths[rested_before..at + 1].sum() > breaks.after_minutes {
+      now += breaks.minutes
+      rested_before = at
+    }
+
+    if now + minutes > times.minutes_per_day { return none }
+    spans.push(Span { start: now, end: now + minutes })
+    now += minutes
+  }
+
+  spans
 }
 
 fn subsets(names: [Text], size: Int) -> List<List<Text>> {
@@ -226,6 +261,23 @@ pub fn draw_shape(edit request: Request, edit rng: random.Rng) {
   has_stages = rng.chance(0.6)
   for _, edit interview in request.interviews {
     interview.stage = if has_stages { rng.below(3) } else { 1 }
+  }
+}
+
+// Lunch is in the middle of the morning, since that's when the small requests have their days.
+pub fn draw_pauses(edit request: Request, edit rng: random.Rng) {
+  if rng.chance(0.7) {
+    request.breaks = Breaks {
+      after_minutes: 5 * rng.between(4, 18),
+      minutes: 5 * rng.between(1, 3),
+    }
+  }
+
+  if rng.chance(0.7) {
+    minutes = 5 * rng.between(4, 6)
+    start = 5 * rng.between(112, 122)
+    within = Span { start, end: start + minutes + 5 * rng.below(7) }
+    request.lunch = Lunch { minutes, within }
   }
 }
 

@@ -3,7 +3,7 @@ import json { Json }
 import unicode
 import ./bookings { Booking, Bookings }
 import ./guarantees
-import ./pauses { Breaks, Lunch }
+import ./pauses { Breaks, Lunch, Pauses }
 import ./times { Date, Entry, Length, Period }
 
 pub type Name = Text where is_name(it), "must not be blank or have control characters"
@@ -199,6 +199,8 @@ fn check_distinct(kind: Str, names: [Text]) {
 pub fn Request.interview(self, skill: Str) -> Interview {
   @interviews.get(skill) else panic("a request's skills are checked as it's read")
 }
+
+pub fn Request.pauses(self) -> Pauses { Pauses { breaks: @breaks, lunch: @lunch } }
 
 // Returns the dates on which any candidate is available, in order.
 pub fn Request.dates(self) -> List<Date> {
