@@ -1,8 +1,9 @@
 """The old interview scheduler: first come, first served.
 
 It works out when interviewers are free, and then books candidates in the order they arrived. It
-holds a candidate's interviews by stage, and as listed within a stage. It gives each to the first
-interviewers who can take it, and never goes back on a choice.
+holds a candidate's interviews by stage, and as listed within a stage, with any breaks and lunch
+between them. It gives each to the first interviewers who can take it, and never goes back on a
+choice.
 
 Dates are `datetime.date`s. Times are minutes since midnight, and a period leaves out its end.
 """
@@ -15,6 +16,8 @@ Interviewer = namedtuple("Interviewer", "name skills weekly_limit free")
 Candidate = namedtuple("Candidate", "name interviews available")
 Session = namedtuple("Session", "skill start end panel")
 Booking = namedtuple("Booking", "date sessions confirmed")
+Breaks = namedtuple("Breaks", "after_minutes minutes")
+Lunch = namedtuple("Lunch", "minutes opens closes")
 
 
 class Weekly(namedtuple("Weekly", "weekdays start end")):
@@ -59,7 +62,7 @@ def _merged(entries, date):
     return spans
 
 
-def book(candidates, interviewers, existing, start_every):
+def book(candidates, interviewers, existing, start_every, breaks=None, lunch=None):
     """Returns a Booking, by name, for each candidate who could be given one.
 
     Of the `existing` bookings, the confirmed ones stay, and so do the others that still work.
@@ -72,12 +75,13 @@ def book(candidates, interviewers, existing, start_every):
 
     for candidate in candidates:
         booking = existing.get(candidate.name)
-        if booking and not booking.confirmed and _still_works(diary, candidate, booking):
-            diary.add(candidate.name, booking)
+        if booking and not booking.confirmed:
+            if _still_works(diary, candidate, booking, breaks, lunch):
+                diary.add(candidate.name, booking)
 
     for candidate in candidates:
         if candidate.name not in diary.bookings:
-            booking = _first_fit(diary, candidate, start_every)
+            booking = _first_fit(diary, candidate, start_every, breaks, lunch)
             if booking:
                 diary.add(candidate.name, booking)
     return diary.bookings
@@ -127,19 +131,43 @@ def _by_stage(interviews):
     return sorted(interviews, key=lambda interview: interview.stage)
 
 
-def _still_works(diary, candidate, booking):
+def _times(interviews, start, breaks, lunch):
+    """Returns each interview's start and end, or None if the day's lunch would end too late."""
+    times = _times_with_breaks(interviews, start, breaks)
+    if not lunch or start > lunch.opens or times[-1][1] < lunch.closes:
+        return times
+    before = 1 + sum(end < lunch.opens for _, end in times)
+    back = times[before - 1][1] + lunch.minutes
+    if back > lunch.closes:
+        return None
+    return times[:before] + _times_with_breaks(interviews[before:], back, breaks)
+
+
+def _times_with_breaks(interviews, start, breaks):
+    times, unbroken = [], 0
+    for interview in interviews:
+        if times and breaks and unbroken + interview.minutes > breaks.after_minutes:
+            start, unbroken = start + breaks.minutes, 0
+        times.append((start, start + interview.minutes))
+        start += interview.minutes
+        unbroken += interview.minutes
+    return times
+
+
+def _still_works(diary, candidate, booking, breaks, lunch):
     date, sessions = booking.date, booking.sessions
     stages = {interview.skill: interview.stage for interview in candidate.interviews}
     held = [
         Interview(each.skill, each.end - each.start, len(each.panel), stages.get(each.skill))
         for each in sessions
     ]
+    times = [(session.start, session.end) for session in sessions]
     names = [name for session in sessions for name in session.panel]
     return (
         sorted(held) == sorted(candidate.interviews)
         and held == _by_stage(held)
         and len(set(names)) == len(names)
-        and all(first.end == second.start for first, second in zip(sessions, sessions[1:]))
+        and times == _times(held, sessions[0].start, breaks, lunch)
         and _covers(candidate.available, date, sessions[0].start, sessions[-1].end)
         and all(
             name in diary.qualified[session.skill]
@@ -150,22 +178,24 @@ def _still_works(diary, candidate, booking):
     )
 
 
-def _first_fit(diary, candidate, start_every):
+def _first_fit(diary, candidate, start_every, breaks, lunch):
     interviews = _by_stage(candidate.interviews)
     length = sum(interview.minutes for interview in interviews)
     for date, opens, closes in sorted(candidate.available):
         first_start = opens + -opens % start_every
         for start in range(first_start, closes - length + 1, start_every):
-            sessions = _staff_in_order(diary, interviews, date, start)
+            times = _times(interviews, start, breaks, lunch)
+            if not times or times[-1][1] > closes:
+                continue
+            sessions = _staff_in_order(diary, interviews, date, times)
             if sessions:
                 return Booking(date, sessions, confirmed=False)
     return None
 
 
-def _staff_in_order(diary, interviews, date, start):
+def _staff_in_order(diary, interviews, date, times):
     sessions, met = [], set()
-    for interview in interviews:
-        end = start + interview.minutes
+    for interview, (start, end) in zip(interviews, times):
         panel = []
         for name in diary.qualified[interview.skill]:
             if name not in met and diary.can_take(name, date, start, end):
@@ -176,5 +206,4 @@ def _staff_in_order(diary, interviews, date, start):
             return None
         sessions.append(Session(interview.skill, start, end, panel))
         met.update(panel)
-        start = end
     return sessions

@@ -3,6 +3,7 @@
 // Confirmed bookings aren't on the board, so nothing here can move one. They only show as less free
 // time and less room in a week.
 import ./bookings { Booking, Session }
+import ./pauses { Pauses }
 import ./requests { Candidate, Request, Stage }
 import ./schedules { Schedule }
 import ./times { Date, Length, Span }
@@ -65,6 +66,7 @@ type Undo =
 
 pub type Board {
   pub readonly start_every: Length,
+  pub readonly pauses: Pauses,
   pub readonly days: List<Day> = [],
   pub readonly staff: List<Staff> = [],
   pub readonly skills: List<Skill> = [],
@@ -77,7 +79,7 @@ pub type Board {
 
 pub fn Board.new(schedule: Schedule) -> Board {
   request = schedule.baseline.request
-  var board = Board { start_every: request.start_every_minutes }
+  var board = Board { start_every: request.start_every_minutes, pauses: request.pauses() }
   board.add_days_and_staff(schedule)
   board.add_skills(request)
 
@@ -175,14 +177,12 @@ fn Board.allow_times(edit self, visit: VisitId, requested: Booking) {
   }
 }
 
-// Returns a booking's times, if they make a whole day, in an allowed order, for which the candidate
-// is available.
+// Returns a booking's times, if they make a whole day, with its stages and pauses, for which the
+// candidate is available.
 fn Board.timetable(self, visit: VisitId, booking: Booking) -> Timetable? {
   sessions = booking.sessions
   if sessions.size != @visits[visit].slots.size { return none }
-  for at in 1..sessions.size {
-    if sessions[at - 1].time.end != sessions[at].time.start { return none }
-  }
+  if not @pauses.are_right_for(sessions.map(session => session.time)) { return none }
 
   day = try @day_ids.get(booking.date)
   is_available = @visits[visit].windows.any(window => {

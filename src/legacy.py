@@ -29,8 +29,9 @@ def book(request, free):
         for each in request.interviewers
     ]
     existing = {name: _old_booking(booking) for name, booking in request.bookings.items()}
+    breaks, lunch = _old_breaks(request.breaks), _old_lunch(request.lunch)
 
-    booked = old.book(candidates, interviewers, existing, request.start_every_minutes)
+    booked = old.book(candidates, interviewers, existing, request.start_every_minutes, breaks, lunch)
     return {name: _new_booking(booking) for name, booking in booked.items()}
 
 
@@ -45,6 +46,14 @@ def _old_entries(entries):
 
 def _old_periods(periods):
     return [old.Period(each.date, each.time.start, each.time.end) for each in periods]
+
+
+def _old_breaks(breaks):
+    return breaks and old.Breaks(breaks.after_minutes, breaks.minutes)
+
+
+def _old_lunch(lunch):
+    return lunch and old.Lunch(lunch.minutes, lunch.within.start, lunch.within.end)
 
 
 def _old_booking(booking):

@@ -6,7 +6,7 @@ import ./legacy { Baseline }
 import ./pauses { Breaks, Lunch }
 import ./requests { Candidate, Interview, Request }
 import ./samples
-import ./times { Span }
+import ./times { Period, Span }
 
 // Returns who should be booked: those that the old scheduler books, and then in order of arrival
 // each candidate who can join them.
@@ -64,44 +64,68 @@ fn new_days(baseline: Baseline, candidate: Candidate) -> List<Booking> {
   for period in candidate.available {
     for start in period.time.start..period.time.end {
       if start % baseline.request.start_every_minutes != 0 { continue }
-      empty = Booking { confirmed: false, date: period.date, sessions: [] }
-      days.append(completions(baseline, empty, candidate.needs, start, period.time.end))
+      days.append(days_from(baseline, candidate, period, start))
     }
   }
 
   days
 }
 
-fn completions(
+// Lists every order and every choice of panels for a day with this start, inside a period.
+fn days_from(
   baseline: Baseline,
-  day: Booking,
-  needs: [Text],
+  candidate: Candidate,
+  period: Period,
   start: Int,
-  close: Int,
 ) -> List<Booking> {
-  if needs.is_empty() { return [day] }
   var days = List<Booking>()
-  for skill in needs {
-    interview = baseline.request.interviews[skill]
-    if needs.any(other => baseline.request.interviews[other].stage < interview.stage) { continue }
-    end = start + interview.minutes
-    if end > close { continue }
-    able = baseline.request.interviewers.filter(each => {
-      each.skills.has(skill)
-        and not day.sessions.any(session => session.panel.has(each.name))
-        and baseline.free[each.name].any(
-          free => free.date == day.date and free.time.start <= start and end <= free.time.end
-        )
-    })
-
-    for panel in subsets(able.map(each => Text(each.name)), interview.panel_size) {
-      session = Session { skill, time: Span { start, end }, panel }
-      longer = Booking { ..day, sessions: day.sessions + [session] }
-      days.append(completions(baseline, longer, needs.filter(each => each != skill), end, close))
+  for order in orders(baseline.request, candidate.needs) {
+    lengths = order.map(skill => Int(baseline.request.interviews[skill].minutes))
+    spans = times_from(baseline.request, start, lengths) else continue
+    if spans.any(span => span.end > period.time.end) { continue }
+    var begun: List<Booking> = [Booking { confirmed: false, date: period.date, sessions: [] }]
+    for at, skill in order {
+      begun = begun.flat_map(day => with_session(baseline, day, skill, spans[at]))
     }
+
+    days.append(begun)
   }
 
   days
+}
+
+// Lists the orders in which lower stages come first.
+pub fn orders(request: Request, needs: [Text]) -> List<List<Text>> {
+  if needs.is_empty() { return [[]] }
+  var all = List<List<Text>>()
+  for skill in needs {
+    if needs.any(other => request.interviews[other].stage < request.interviews[skill].stage) {
+      continue
+    }
+
+    all.append(orders(request, needs.filter(each => each != skill)).map(rest => [skill] + rest))
+  }
+
+  all
+}
+
+// Lists each way to staff one more interview in a day.
+fn with_session(baseline: Baseline, day: Booking, skill: Text, span: Span) -> List<Booking> {
+  able = baseline.request.interviewers.filter(each => {
+    each.skills.has(skill)
+      and not day.sessions.any(session => session.panel.has(each.name))
+      and baseline.free[each.name].any(
+        free => free.date == day.date
+          and free.time.start <= span.start
+          and span.end <= free.time.end
+      )
+  })
+
+  subsets(able.map(each => Text(each.name)), baseline.request.interviews[skill].panel_size)
+    .map(panel => Booking {
+      ..day,
+      sessions: day.sessions + [Session { skill, time: span, panel }],
+    })
 }
 
 // Returns the times that a start gives to interviews of these lengths, unless it can't be used.
@@ -169,10 +193,9 @@ pub fn could_work(baseline: Baseline, candidate: Candidate) -> Bool {
 fn days_at_requested_times(baseline: Baseline, candidate: Candidate) -> List<Booking> {
   requested = baseline.request.bookings.get(candidate.name) else return []
   start = requested.sessions.first()?.time.start else return []
-  empty = Booking { confirmed: false, date: requested.date, sessions: [] }
   candidate.available
     .filter(period => period.date == requested.date and period.time.start <= start)
-    .flat_map(period => completions(baseline, empty, candidate.needs, start, period.time.end))
+    .flat_map(period => days_from(baseline, candidate, period, start))
     .filter(day => timetable(day) == timetable(requested))
 }
 
@@ -207,7 +230,7 @@ fn is_first_choice(
   needs = candidate.needs.sorted_by(skill => baseline.request.interviews[skill].stage)
   var so_far = Booking { ..day, sessions: [] }
   for at, session in day.sessions {
-    choices = completions(baseline, so_far, [needs[at]], session.time.start, session.time.end)
+    choices = with_session(baseline, so_far, needs[at], session.time)
     so_far.sessions.push(session)
     if choices.first_where(each => fits(baseline.request, chosen, each)) != so_far { return false }
   }

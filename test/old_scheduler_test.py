@@ -10,7 +10,8 @@ sys.dont_write_bytecode = True
 sys.path.insert(0, str(Path(__file__).resolve().parent.parent / "legacy"))
 
 from old_scheduler import (
-    Booking, Candidate, Dated, Interview, Interviewer, Period, Session, Weekly, book, free_periods,
+    Booking, Breaks, Candidate, Dated, Interview, Interviewer, Lunch, Period, Session, Weekly, book,
+    free_periods,
 )
 
 MONDAY, SUNDAY, NEXT_MONDAY = date(2027, 1, 11), date(2027, 1, 17), date(2027, 1, 18)
@@ -77,6 +78,19 @@ class ShapedDays(unittest.TestCase):
         self.assertEqual(
             self.day([Interview("manager", 45, 1, stage=2), DESIGN, CODING], 540),
             [("design", 540), ("coding", 600), ("manager", 660)],
+        )
+
+    def test_lunch_takes_the_place_of_a_break(self):
+        settings = {"breaks": Breaks(90, 15), "lunch": Lunch(45, 720, 810)}
+        for start, second in [(540, 615), (675, 780)]:
+            self.assertEqual(
+                self.day([CODING, DESIGN], start, **settings), [("coding", start), ("design", second)]
+            )
+
+    def test_a_start_is_passed_over_if_its_lunch_would_end_too_late(self):
+        self.assertEqual(
+            self.day([CODING, DESIGN], 720, lunch=Lunch(45, 720, 810)),
+            [("coding", 735), ("design", 795)],
         )
 
 
