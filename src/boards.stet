@@ -213,6 +213,13 @@ pub fn Board.when(self, slot: SlotId) -> When {
   @slots[slot].when else panic("the slot has a time")
 }
 
+// Lists the times that a visit's interviews have been given, in order.
+pub fn Board.times_so_far(self, visit: VisitId) -> List<Span> {
+  var spans = @visits[visit].slots.filter_map(slot => @slots[slot].when?.time)
+  spans.sort_by(span => span.start)
+  spans
+}
+
 pub fn Board.vacancies(self, slot: SlotId) -> Int { @slots[slot].seats - @slots[slot].panel.size }
 
 pub fn Board.is_booked(self, visit: VisitId) -> Bool {

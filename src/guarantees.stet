@@ -94,9 +94,18 @@ pub spec fn everyone_is_free(baseline: Baseline, booked: Bookings) -> Bool {
 }
 
 pub spec fn is_in_free_time(free: FreePeriods, candidate: Candidate, booking: Booking) -> Bool {
-  every session in booking.sessions {
-    is_inside(candidate.available, booking.date, session.time) and every member in session.panel {
+  is_available_throughout(candidate, booking) and every session in booking.sessions {
+    every member in session.panel {
       free.get(member) is some(periods) and is_inside(periods, booking.date, session.time)
+    }
+  }
+}
+
+// One period has all of the sessions, and so has the pauses between them too.
+spec fn is_available_throughout(candidate: Candidate, booking: Booking) -> Bool {
+  any period in candidate.available {
+    period.date == booking.date and every session in booking.sessions {
+      period.time.start <= session.time.start and session.time.end <= period.time.end
     }
   }
 }

@@ -251,7 +251,7 @@ pub fn small_request(seed: Int, is_shaped: Bool = false) -> Request {
   skills: List<Text> = ["a", "b", "c"]
   request.start_every_minutes = [20, 30, 60][rng.below(3)]
   for skill in skills {
-    minutes = [30, 45, 60][rng.below(3)]
+    minutes = (if is_shaped { [20, 30, 45] } else { [30, 45, 60] })[rng.below(3)]
     request.interviews[skill] = Interview { minutes, panel_size: 1 + Int(rng.chance(0.15)) }
   }
 
@@ -279,12 +279,41 @@ pub fn small_request(seed: Int, is_shaped: Bool = false) -> Request {
   request
 }
 
+// Makes a request for one long, shaped day. Each interview has its own interviewer, who may have a
+// meeting.
+pub fn long_day_request(seed: Int) -> Request {
+  var rng = random.new(seed)
+  skills = List.filled_by(rng.between(3, 5), at => "s{at}")
+  var request = samples.request(
+    skills.map(skill => samples.interviewer(skill, skill, 1, ["Mon"])),
+    [samples.candidate("Kim", skills.join(" "), ["11"])],
+  )
+
+  request.start_every_minutes = [7, 15, 30][rng.below(3)]
+  for _, edit interview in request.interviews { interview.minutes = 5 * rng.between(2, 10) }
+  draw_shape(edit request, edit rng)
+
+  start = 5 * rng.between(90, 120)
+  minutes = request.interviews.values().sum(each => Int(each.minutes)) + 5 * rng.below(16)
+  request.candidates[0].available[0].time = Span { start, end: start + minutes }
+  for edit interviewer in request.interviewers {
+    if rng.chance(0.5) { continue }
+    from = start + rng.below(minutes)
+    meeting = Span { start: from, end: from + rng.between(1, 90) }
+    interviewer.busy = samples.entries(["Mon {meeting}"])
+  }
+
+  request
+}
+
 // Draws the settings that shape a day.
 pub fn draw_shape(edit request: Request, edit rng: random.Rng) {
   has_stages = rng.chance(0.6)
   for _, edit interview in request.interviews {
     interview.stage = if has_stages { rng.below(3) } else { 1 }
   }
+
+  draw_pauses(edit request, edit rng)
 }
 
 // Lunch is in the middle of the morning, since that's when the small requests have their days.

@@ -76,3 +76,63 @@ fn Pauses.may_end(self, pace: Pace) -> Bool {
     and pace.with_breaks_alone.end >= lunch.within.end
   needs_lunch == (pace.lunch is :taken)
 }
+
+// Searching
+
+pub fn Pauses.are_off(self) -> Bool { @breaks is none and @lunch is none }
+
+// Lists the minutes that there may be between two interviews: no pause, a break or lunch.
+pub fn Pauses.gaps(self) -> [Int?; 3] { [0, @breaks?.minutes, @lunch?.minutes] }
+
+// Says whether a day might go on to the interviews that are waiting, and be over by `close`. A no
+// is always right, and so is a yes if there are none.
+pub fn Pauses.might_finish<T>(
+  self,
+  pace: Pace,
+  waiting: [T],
+  minutes_of: fn(T) -> Int,
+  close: Int,
+) -> Bool {
+  if waiting.is_empty() { return pace.actual.end <= close and @may_end(pace) }
+
+  var end = pace.actual.end + waiting.sum(each => minutes_of(each))
+  if @breaks is some(breaks) {
+    // No order has fewer breaks than this. An interview over the limit fills just one stretch.
+    limit = Int(breaks.after_minutes)
+    total = min(pace.actual.unbroken, limit) + waiting.sum(each => min(minutes_of(each), limit))
+    end += breaks.minutes * (total.ceil_div(limit) - 1)
+  }
+
+  if @lunch is some(lunch) and end >= lunch.within.end {
+    if pace.lunch is :skipped { return false }
+    if pace.lunch is :ahead { end += lunch.minutes - (@breaks?.minutes else 0) }
+  }
+
+  end <= close
+}
+
+// Says whether these times might be part of a day, which may begin before them. A no is always
+// right.
+pub fn Pauses.might_include(self, times: [Span]) -> Bool {
+  var unbroken = times[0].minutes(), has_paused = false, has_lunch = false
+  for at in 1..times.size {
+    (before, time) = (times[at - 1], times[at])
+    gap = time.start - before.end
+    if @lunch is some(lunch) and gap == lunch.minutes {
+      first_to_end = times.find_where(each => each.end >= lunch.within.start)
+      if first_to_end != at - 1 or time.start > lunch.within.end { return false }
+      has_lunch = true
+    } else if gap == 0 or has_paused {
+      // The first break can't be judged, since earlier interviews may make it due.
+      if @advance(Progress { end: before.end, unbroken }, time.minutes()).end != time.end {
+        return false
+      }
+    }
+
+    has_paused = has_paused or gap > 0
+    unbroken = time.minutes() + if gap == 0 { unbroken } else { 0 }
+  }
+
+  whole = Span { start: times[0].start, end: times[times.size - 1].end }
+  has_lunch or not (@lunch is some(lunch) and whole.covers(lunch.within))
+}

@@ -47,6 +47,21 @@ test "and when the days are shaped" {
   expect gained > 300
 }
 
+test "a long day is found if any start and order allows one" {
+  set_time_limit(120s)
+  var gained = 0, left_out = 0
+  for seed in 0..3000 {
+    request = model.long_day_request(seed)
+    baseline = legacy.baseline(request)
+    report = plan(request, effort: 2)
+    expect (seed, Set.of(report.bookings.keys())) == (seed, model.who_is_booked(baseline))
+    gained += report.bookings.size - baseline.first_come.size
+    left_out += report.unbooked.size
+  }
+
+  expect gained > 500 and left_out > 500
+}
+
 // Ada can see one candidate a week. Kim is quickest to book by moving Jo to the week that Lee
 // needs.
 test "a day that was moved from an odd start can go back to it, to make room" {
@@ -159,8 +174,11 @@ test "nor can a shaped one" {
   expect changed > 500
 }
 
-test "a run on its own bookings changes nothing, whichever have been confirmed" (seed: u32) {
-  var request = model.small_request(seed), rng = random.new(seed)
+test "a run on its own bookings changes nothing, whichever have been confirmed" (
+  seed: u32,
+  is_shaped: Bool,
+) {
+  var request = model.small_request(seed, is_shaped), rng = random.new(seed)
   request.bookings = plan(request, effort: 2).bookings
   for _, edit booking in request.bookings {
     booking.confirmed = booking.confirmed or rng.chance(0.5)

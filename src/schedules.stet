@@ -21,6 +21,7 @@ pub table Rule    | complaint: Str {
   still_booked    | "has lost the booking that the old scheduler gave them"
   allowed_start   | "has a new day that doesn't start on a multiple of start_every_minutes"
   stage_order     | "has an interview before one of a lower stage"
+  right_pauses    | "doesn't have just the breaks and lunch that their day should"
 }
 
 pub data Violation { rule: Rule, person: Text, fault: Fault? = none }
@@ -49,6 +50,7 @@ pub fn Schedule.checked(take baseline: Baseline, take booked: Bookings) -> Sched
   check_still_booked(baseline, booked)
   check_starts(baseline.request, booked)
   check_stages(baseline.request, booked)
+  check_pauses(baseline.request, booked)
   Schedule { baseline, bookings: booked }
 }
 
@@ -144,8 +146,13 @@ fn check_free_time(baseline: Baseline, booked: Bookings) {
 fn suits_everyone(free: FreePeriods, candidate: Candidate, booking: Booking) -> Bool {
   claim result == guarantees.is_in_free_time(free, candidate, booking)
 
-  booking.sessions.all(session => {
-    is_covered(candidate.available, booking.date, session.time) and session.panel.all(member => {
+  is_available = candidate.available.any(period => {
+    period.date == booking.date
+      and booking.sessions.all(session => period.time.covers(session.time))
+  })
+
+  is_available and booking.sessions.all(session => {
+    session.panel.all(member => {
       free.get(member) is some(periods) and is_covered(periods, booking.date, session.time)
     })
   })
@@ -258,4 +265,15 @@ fn is_in_stage_order(request: Request, sessions: [Session]) -> Bool {
   claim result == guarantees.has_lower_stages_first(request, sessions)
 
   sessions.map(session => request.interview(session.skill).stage).is_sorted()
+}
+
+fn check_pauses(request: Request, booked: Bookings) {
+  claim if fails Violation(violation) { violation.fault is none }
+
+  rules = request.pauses()
+  for name, booking in booked {
+    if not booking.confirmed and not rules.are_right_for(booking.sessions.map(each => each.time)) {
+      fail Violation { rule: :right_pauses, person: name }
+    }
+  }
 }

@@ -1,3 +1,4 @@
+import ./pauses { Breaks }
 import ./samples
 
 const week: [u8] = embed "../examples/week.json"
@@ -129,6 +130,24 @@ test "stages have to be in order, even in a day from the request, unless it's co
 
   reordered = day_on(11, ["values 13:00-13:30 Bo Di", "coding 13:30-14:30 Ada"])
   expect check_with(request, "Kim", reordered) succeeds
+}
+
+test "an unconfirmed day needs just its own pauses, and its candidate has to be there for them" {
+  var request = requests.read(week)
+  request.breaks = Breaks { after_minutes: 60, minutes: 15 }  // Jo's confirmed day has none.
+  rested = day_on(11, ["coding 13:00-14:00 Ada", "values 14:15-14:45 Bo Di"])
+  expect check_with(request, "Kim", rested) succeeds
+  expect check_with(request, "Kim", request.bookings["Kim"]) fails Violation {
+    rule: :right_pauses,
+    ..,
+  }
+
+  never_due = Request { ..request, breaks: Breaks { after_minutes: 90, minutes: 15 } }
+  expect check_with(never_due, "Kim", rested) fails Violation { rule: :right_pauses, .. }
+
+  request.candidates[1] =
+    samples.candidate("Kim", "coding values", ["11 13:00-14:05", "11 14:06-16:00"])
+  expect check_with(request, "Kim", rested) fails Violation { rule: :free_time, .. }
 }
 
 // Checks the old scheduler's bookings, with this one in place of the candidate's own.

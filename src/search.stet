@@ -12,6 +12,7 @@
 import random
 import ./boards { Board, SlotId, StaffId, Timetable, VisitId, When }
 import ./capacity
+import ./pauses { Pace }
 import ./requests { Stage }
 import ./times { Span }
 
@@ -87,8 +88,8 @@ fn Search.shuffle<T>(edit self, edit choices: [T]) {
 
 // Choosing times
 
-// The interviews that have times so far, which run back to back inside a window. The rest have to
-// cost exactly `price_left`, so that no timetable is tried twice as the price goes up.
+// The interviews that have times so far, with any pauses between them, inside a window. The rest
+// have to cost exactly `price_left`, so that no timetable is tried twice as the price goes up.
 data Block {
   visit: VisitId,
   window: When,
@@ -96,12 +97,12 @@ data Block {
   first_stage: Stage,
   last_stage: Stage,
   price_left: Int,
-  can_grow_earlier: Bool = true,
+  pace: Pace? = none,  // This is none until the day's start is chosen.
 }
 
 // Says whether each interview that's waiting can still go on a side that its stage allows.
 fn Block.has_room_for(self, board: Board, waiting: [SlotId]) -> Bool {
-  var room_before = if @can_grow_earlier { @time.start - @window.time.start } else { 0 }
+  var room_before = if @pace is none { @time.start - @window.time.start } else { 0 }
   var room_after = @window.time.end - @time.end
   for slot in waiting {
     skill = board.skill_of(slot)
@@ -111,6 +112,21 @@ fn Block.has_room_for(self, board: Board, waiting: [SlotId]) -> Bool {
   }
 
   room_before >= 0 and room_after >= 0
+}
+
+// Returns the pace of a day that starts with this block, unless it can't start or can't finish.
+fn Block.pace_as_start(self, board: Board, waiting: [SlotId]) -> Pace? {
+  if @time.start % board.start_every != 0 { return none }
+  pace = @pace
+    else if board.pauses.are_off() {
+      board.pauses.begin(@time)  // This is much quicker than listing the times.
+    } else {
+      try board.pauses.pace_of(board.times_so_far(@visit))
+    }
+
+  might_finish =
+    board.pauses.might_finish(pace, waiting, slot => board.skill_of(slot).minutes, @window.time.end)
+  if might_finish { pace } else { none }
 }
 
 // A timetable's price is how many of its interviews need someone to be displaced.
@@ -199,6 +215,8 @@ fn anchor_times(board: Board, anchor: SlotId) -> List<(When, Span)> {
     if slot != anchor { step = step.gcd(board.skill_of(slot).minutes) }
   }
 
+  for gap in board.pauses.gaps() { step = step.gcd(gap else continue) }
+
   var choices = List<(When, Span)>()
   for window in visit.windows {
     for start in window.time.start.round_up(step)..=window.time.end - minutes by step {
@@ -242,39 +260,57 @@ fn Search.price_of_time(edit self, board: Board, slot: SlotId, when: When) -> In
 
 // A day grows earlier until its start is chosen, and from then on only later.
 fn Search.grow(edit self, edit board: Board, block: Block) -> Bool {
-  may_start_here = block.time.start % board.start_every == 0
-  var waiting = board.visits[block.visit].slots.filter(slot => board.slots[slot].when is none)
+  var waiting = copy board.visits[block.visit].slots  // This allocates once, unlike a filter.
+  waiting.retain(slot => board.slots[slot].when is none)
   if block.price_left > waiting.size or not block.has_room_for(board, waiting) { return false }
-  if waiting.is_empty() { return may_start_here and @fill_vacancies(edit board) }
+  as_start = block.pace_as_start(board, waiting)
+  if waiting.is_empty() { return as_start is not none and @fill_vacancies(edit board) }
 
   @shuffle(edit waiting)
-  minutes_left = waiting.sum(slot => Int(board.skill_of(slot).minutes))
-  can_grow_later = may_start_here and block.time.end + minutes_left <= block.window.time.end
   for slot in waiting {
-    minutes = board.skill_of(slot).minutes
-    stage = board.skill_of(slot).stage
-    if can_grow_later and stage >= block.last_stage {
-      time = Span { start: block.time.end, end: block.time.end + minutes }
-      grown = Block {
-        ..block,
-        time: Span { ..block.time, end: time.end },
-        last_stage: stage,
-        can_grow_earlier: false,
-      }
-
-      if @place(edit board, slot, time, grown) { return true }
-    }
-
-    if block.can_grow_earlier
-        and stage <= block.first_stage
-        and block.time.start - minutes >= block.window.time.start {
-      time = Span { start: block.time.start - minutes, end: block.time.start }
-      grown = Block { ..block, time: Span { ..block.time, start: time.start }, first_stage: stage }
-      if @place(edit board, slot, time, grown) { return true }
+    for choice in board.pauses.gaps() {
+      gap = choice else continue
+      if as_start is some(pace) and @grow_later(edit board, block, pace, slot, gap) { return true }
+      if block.pace is none and @grow_earlier(edit board, block, slot, gap) { return true }
     }
   }
 
   false
+}
+
+fn Search.grow_later(
+  edit self,
+  edit board: Board,
+  block: Block,
+  pace: Pace,
+  slot: SlotId,
+  gap: Int,
+) -> Bool {
+  stage = board.skill_of(slot).stage
+  start = block.time.end + gap
+  end = start + board.skill_of(slot).minutes
+  if stage < block.last_stage or end > block.window.time.end { return false }
+
+  time = Span { start, end }
+  next = board.pauses.next(pace, time) else return false
+  grown = Block { ..block, time: Span { ..block.time, end }, last_stage: stage, pace: next }
+  @place(edit board, slot, time, grown)
+}
+
+// The pauses depend on the day's start, so until that's chosen, each gap is a guess.
+fn Search.grow_earlier(edit self, edit board: Board, block: Block, slot: SlotId, gap: Int) -> Bool {
+  stage = board.skill_of(slot).stage
+  end = block.time.start - gap
+  start = end - board.skill_of(slot).minutes
+  if stage > block.first_stage or start < block.window.time.start { return false }
+
+  time = Span { start, end }
+  might_fit =
+    board.pauses.are_off() or board.pauses.might_include([time] + board.times_so_far(block.visit))
+  if not might_fit { return false }
+
+  grown = Block { ..block, time: Span { ..block.time, start }, first_stage: stage }
+  @place(edit board, slot, time, grown)
 }
 
 // Choosing panels
