@@ -36,14 +36,16 @@ pub data Duty { visit: VisitId, slot: SlotId, when: When, is_pinned: Bool }
 // A candidate's day, and one interview in it. If a visit is pinned, its times mustn't change.
 pub data Visit {
   name: Text,
-  minutes: Int,
-  windows: List<When>,  // These are just the periods that are as long as the whole day.
+  minutes: Int,         // This leaves out any pauses.
+  windows: List<When>,  // These are just the periods that are as long as that.
   slots: List<SlotId>,
   is_pinned: Bool = false,
 
   // The times of a booking from the request, if they suit the candidate but no new day could start
   // then. Its interviewers may or may not still be able to come.
   odd_times: Timetable? = none,
+  // It would have some, if there were no breaks or lunch.
+  has_odd_times_without_pauses: Bool = false,
 }
 
 pub type Timetable = List<(SlotId, When)>
@@ -173,16 +175,18 @@ fn Board.add_visit(edit self, request: Request, candidate: Candidate) -> VisitId
 
 fn Board.allow_times(edit self, visit: VisitId, requested: Booking) {
   if requested.sessions.first() is some(first) and first.time.start % @start_every != 0 {
-    @visits[visit].odd_times = @timetable(visit, requested)
+    @visits[visit].odd_times = @timetable(visit, requested, @pauses)
+    @visits[visit].has_odd_times_without_pauses =
+      @timetable(visit, requested, Pauses { breaks: none, lunch: none }) is not none
   }
 }
 
 // Returns a booking's times, if they make a whole day, with its stages and pauses, for which the
 // candidate is available.
-fn Board.timetable(self, visit: VisitId, booking: Booking) -> Timetable? {
+fn Board.timetable(self, visit: VisitId, booking: Booking, rules: Pauses) -> Timetable? {
   sessions = booking.sessions
   if sessions.size != @visits[visit].slots.size { return none }
-  if not @pauses.are_right_for(sessions.map(session => session.time)) { return none }
+  if not rules.are_right_for(sessions.map(session => session.time)) { return none }
 
   day = try @day_ids.get(booking.date)
   is_available = @visits[visit].windows.any(window => {
@@ -230,6 +234,7 @@ pub fn Board.visit_ids(self) -> List<VisitId> {
   List.filled_by(@visits.size, at => VisitId.at(@visits, at))
 }
 
+// A new day's pauses aren't counted here.
 pub fn Board.has_allowed_start(self, visit: VisitId) -> Bool {
   @visits[visit].odd_times is not none or @visits[visit].windows.any(window => {
     window.time.start.round_up(@start_every) + @visits[visit].minutes <= window.time.end
@@ -282,7 +287,7 @@ pub fn Board.booking(self, visit: VisitId) -> Booking? {
 
 // Gives a visit this booking, if it works and displaces nobody, and says whether it did.
 pub fn Board.put(edit self, visit: VisitId, booking: Booking) -> Bool {
-  timetable = @timetable(visit, booking) else return false
+  timetable = @timetable(visit, booking, @pauses) else return false
   mark = @mark()
   @clear(visit)
   for (slot, when) in timetable {

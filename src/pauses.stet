@@ -136,3 +136,16 @@ pub fn Pauses.might_include(self, times: [Span]) -> Bool {
   whole = Span { start: times[0].start, end: times[times.size - 1].end }
   has_lunch or not (@lunch is some(lunch) and whole.covers(lunch.within))
 }
+
+// Once the rest of a day can't change whether its lunch was right, its pauses no longer depend on
+// the clock. Paces that differ only in that are then made equal.
+pub fn Pauses.simplified(self, pace: Pace, minutes_left: Int) -> Pace {
+  is_lunch_right = pace.lunch is :not_needed
+    or (pace.lunch is :taken
+      and @lunch is some(lunch)
+      and pace.with_breaks_alone.end + minutes_left >= lunch.within.end)
+  if not is_lunch_right { return pace }
+
+  progress = Progress { end: 0, unbroken: pace.actual.unbroken }
+  Pace { actual: progress, with_breaks_alone: progress, lunch: :not_needed }
+}

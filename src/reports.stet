@@ -301,6 +301,7 @@ fn headline(shortage: Shortage) -> Text {
   match shortage.reason {
     :availability_too_short => "never available for long enough"
     :no_allowed_start => "available for long enough, but not from a multiple of start_every_minutes"
+    :no_room_for_breaks => "available for the interviews, but not with their breaks"
     :too_few_qualified => "too few people are qualified for {skills}"
     :no_panel_free => "short of interviewers for {skills}"
   }

@@ -1,4 +1,5 @@
 // Explains why a candidate has no booking.
+import ./availability
 import ./boards { Board, SlotId, StaffId, VisitId, When }
 import ./capacity
 import ./search { Verdict }
@@ -11,7 +12,13 @@ pub data Shortage {
   is_certain: Bool,  // This is false if the search ran out of steps.
 }
 
-pub type Reason = availability_too_short | no_allowed_start | too_few_qualified | no_panel_free
+pub type Reason =
+  | availability_too_short
+  | no_allowed_start
+  | no_room_for_breaks
+  | too_few_qualified
+  | no_panel_free
+
 pub data ScarceSkill { skill: Text, interviewers: Map<Text, Obstacle> }
 
 // What keeps a qualified interviewer from the candidate, in the schedule as it stands.
@@ -31,11 +38,11 @@ pub fn explain(edit board: Board, visit: VisitId, verdict: Verdict, steps: Int) 
   require verdict is not :booked
 
   candidate = board.visits[visit].name
-  if not board.has_allowed_start(visit) {
-    has_long_period = not board.visits[visit].windows.is_empty()
+  room = availability.room_for_day(board, visit, steps)
+  if room is :too_little {
     return Shortage {
       candidate,
-      reason: if has_long_period { :no_allowed_start } else { :availability_too_short },
+      reason: why_no_room(board, visit),
       scarce_skills: [],
       is_certain: true,
     }
@@ -68,7 +75,17 @@ pub fn explain(edit board: Board, visit: VisitId, verdict: Verdict, steps: Int) 
     candidate,
     reason,
     scarce_skills: scarce.map(slot => scarce_skill(board, slot)),
-    is_certain,
+    is_certain: is_certain and room is :enough,
+  }
+}
+
+fn why_no_room(board: Board, visit: VisitId) -> Reason {
+  if board.visits[visit].windows.is_empty() {
+    :availability_too_short
+  } else if board.has_allowed_start(visit) or board.visits[visit].has_odd_times_without_pauses {
+    :no_room_for_breaks
+  } else {
+    :no_allowed_start
   }
 }
 

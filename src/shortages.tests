@@ -3,6 +3,7 @@ import random
 import ./bookings { Booking }
 import ./legacy { Baseline }
 import ./model
+import ./pauses { Breaks }
 import ./planner
 import ./requests { Candidate, Interviewer, Request }
 import ./samples { candidate, interviewer, request }
@@ -111,7 +112,7 @@ fn could_join(booked: Baseline, name: Str, not_hired: [Text]) -> Bool {
     helped.request.candidates.first_where(each => each.name == name) else panic("no such candidate")
   for edit skill in latecomer.needs {
     if not_hired.has(skill) { continue }
-    minutes = helped.request.interviews[skill].minutes
+    hired = requests.Interview { ..helped.request.interviews[skill], panel_size: 1 }
     if edit helped.request.bookings.get(name) is some(requested) {
       for edit session in requested.sessions {
         if session.skill == skill { session.skill = "hired_{skill}" }
@@ -119,7 +120,7 @@ fn could_join(booked: Baseline, name: Str, not_hired: [Text]) -> Bool {
     }
 
     skill = "hired_{skill}"
-    helped.request.interviews[skill] = requests.Interview { minutes }
+    helped.request.interviews[skill] = hired
     helped.request.interviewers.push(interviewer(skill, skill, 1, []))
     helped.free[skill] = latecomer.available
   }
@@ -129,8 +130,15 @@ fn could_join(booked: Baseline, name: Str, not_hired: [Text]) -> Bool {
 
 test "the skills that are named block the day, and no fewer of them would" {
   set_time_limit(120s)
-  for seed in 0..1000 {
-    asked = if seed < 500 { model.small_request(seed) } else { stale_bookings.request(seed) }
+  for seed in 0..1500 {
+    asked = if seed < 500 {
+      model.small_request(seed)
+    } else if seed < 1000 {
+      stale_bookings.request(seed)
+    } else {
+      stale_bookings.shaped_request(seed)
+    }
+
     report = planner.plan(asked, effort: 2)
     booked = Baseline { ..legacy.baseline(asked), first_come: report.bookings }
     for shortage in report.unbooked {
@@ -269,7 +277,20 @@ test "with interviewers always free, scraps of availability get a booking or the
 fn expected_reason(booked: Baseline, person: Candidate, named: [Text]) -> Reason {
   asked = booked.request
   if possible_starts(asked, person).is_empty() { return :availability_too_short }
-  if not could_join(booked, person.name, not_hired: []) { return :no_allowed_start }
+  if not could_join(booked, person.name, not_hired: []) {
+    unbroken = Baseline {
+      ..booked,
+      request: Request { ..asked, breaks: none, lunch: none },
+      first_come: Map(),
+    }
+
+    return if could_join(unbroken, person.name, not_hired: []) {
+      :no_room_for_breaks
+    } else {
+      :no_allowed_start
+    }
+  }
+
   qualified = asked.interviewers.count(each => each.skills.any(skill => named.has(skill)))
   seats = named.sum(skill => Int(asked.interviews[skill].panel_size))
   if qualified < seats { :too_few_qualified } else { :no_panel_free }
@@ -292,6 +313,34 @@ fn mostly_confirmed_request(seed: Int) -> Request {
   asked
 }
 
+// Counts the reasons and the obstacles that it sees.
+fn expect_right_failures(
+  seed: Int,
+  asked: Request,
+  edit reasons: Map<Reason, Int>,
+  edit obstacles: Map<Obstacle, Int>,
+) {
+  report = planner.plan(asked, effort: 50)  // The default leaves one of these in doubt.
+  booked = Baseline { ..legacy.baseline(asked), first_come: report.bookings }
+  for shortage in report.unbooked {
+    person = asked.candidates.first_where(each => each.name == shortage.candidate)
+      else panic("no such candidate")
+    named = shortage.scarce_skills.map(each => each.skill)
+    expect (seed, shortage.reason, shortage.is_certain)
+      == (seed, expected_reason(booked, person, named), true)
+    reasons.increment(shortage.reason)
+
+    for scarce in shortage.scarce_skills {
+      choices = times_for(asked, person, scarce.skill)
+      qualified = asked.interviewers.filter(each => each.skills.has(scarce.skill))
+      expected =
+        Map.of(qualified, each => (Text(each.name), expected_obstacle(booked, each, choices)))
+      expect (seed, scarce.interviewers) == (seed, expected)
+      for _, each in expected { obstacles.increment(each) }
+    }
+  }
+}
+
 test "each failure has the right reason, and the right obstacle for everyone with a scarce skill" {
   set_time_limit(120s)
   var reasons = Map<Reason, Int>(), obstacles = Map<Obstacle, Int>()
@@ -304,27 +353,39 @@ test "each failure has the right reason, and the right obstacle for everyone wit
       stale_bookings.request(seed)
     }
 
-    report = planner.plan(asked, effort: 50)  // The default leaves one of these in doubt.
-    booked = Baseline { ..legacy.baseline(asked), first_come: report.bookings }
-    for shortage in report.unbooked {
-      person = asked.candidates.first_where(each => each.name == shortage.candidate)
-        else panic("no such candidate")
-      named = shortage.scarce_skills.map(each => each.skill)
-      expect (seed, shortage.reason, shortage.is_certain)
-        == (seed, expected_reason(booked, person, named), true)
-      reasons.increment(shortage.reason)
+    expect_right_failures(seed, asked, edit reasons, edit obstacles)
+  }
 
-      for scarce in shortage.scarce_skills {
-        choices = times_for(asked, person, scarce.skill)
-        qualified = asked.interviewers.filter(each => each.skills.has(scarce.skill))
-        expected =
-          Map.of(qualified, each => (Text(each.name), expected_obstacle(booked, each, choices)))
-        expect (seed, scarce.interviewers) == (seed, expected)
-        for _, each in expected { obstacles.increment(each) }
-      }
+  for each in Reason.all { expect each is :no_room_for_breaks or reasons[each] > 50 }
+  for each in Obstacle.all { expect obstacles[each] > 50 }
+}
+
+test "so it does when the days are shaped" {
+  set_time_limit(120s)
+  var reasons = Map<Reason, Int>(), obstacles = Map<Obstacle, Int>()
+  for seed in 0..2500 {
+    asked = if seed < 1500 {
+      stale_bookings.shaped_request(seed)
+    } else {
+      model.long_day_request(seed)
     }
+
+    expect_right_failures(seed, asked, edit reasons, edit obstacles)
   }
 
   for each in Reason.all { expect reasons[each] > 50 }
-  for each in Obstacle.all { expect obstacles[each] > 50 }
+  for each in Obstacle.all { expect obstacles[each] > 0 }
+}
+
+test "a booking at an odd start, that only lacks its break, has the break to blame" {
+  var asked = request(
+    [interviewer("Ada", "coding", 5, ["Mon"]), interviewer("Bo", "design", 5, ["Mon"])],
+    [candidate("Kim", "coding design", ["11 09:05-11:05"])],
+  )
+
+  asked.bookings = planner.plan(Request { ..asked, start_every_minutes: 5 }, effort: 2).bookings
+  asked.breaks = Breaks { after_minutes: 60, minutes: 10 }
+  expect planner.plan(asked, effort: 2).unbooked[0].summary() == "no_room_for_breaks"
+  asked.interviews["coding"].stage = 2
+  expect planner.plan(asked, effort: 2).unbooked[0].summary() == "no_allowed_start"
 }

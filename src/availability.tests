@@ -1,0 +1,57 @@
+import ./pauses { Breaks }
+import ./planner
+import ./requests { Request }
+import ./samples
+import ./shortages
+
+// Kim needs interviews of these lengths, with a break after two hours. Nobody can lead them.
+fn request_for(lengths: [Int], period: Str) -> Request {
+  skills = List.filled_by(lengths.size, at => "s{at}")
+  var request = samples.request([], [samples.candidate("Kim", skills.join(" "), ["11 {period}"])])
+  for at, skill in skills { request.interviews[skill].minutes = lengths[at] }
+  request.breaks = Breaks { after_minutes: 120, minutes: 15 }
+  request
+}
+
+fn room_in(request: Request, steps: Int = 2_000_000) -> Room {
+  (board, visit) = samples.board_and_latecomer(request)
+  room_for_day(board, visit, steps)
+}
+
+test "another order may need fewer breaks, if the stages allow it" {
+  var request = request_for([90, 90, 30, 30], "09:00-13:15")
+  expect room_in(request) == :enough
+  for skill in ["s2", "s3"] { request.interviews[skill].stage = 2 }
+  expect room_in(request) == :too_little
+}
+
+// These take 9 hours and 18 minutes. No three fit in two hours, so they need five pauses.
+const twelve_lengths: List<Int> = List.filled_by(12, at => 41 + at)
+
+test "twelve interviews of different lengths are settled to the minute" {
+  expect room_in(request_for(twelve_lengths, "08:00-18:33")) == :enough
+  expect room_in(request_for(twelve_lengths, "08:00-18:32")) == :too_little
+}
+
+// From 08:30, lunch can take the place of the second break. From 08:00, it has to follow the fifth
+// interview, and so is a sixth pause.
+test "so they are with lunch" {
+  (period, room) = each(
+    ("08:30-19:33", Room.enough),
+    ("08:30-19:32", Room.too_little),
+    ("08:00-19:18", Room.enough),
+    ("08:00-19:17", Room.too_little),
+  )
+
+  expect room_in(Request { ..request_for(twelve_lengths, period), lunch: samples.lunch() }) == room
+}
+
+test "if the steps run out, breaks aren't blamed, and the failure is left in doubt" {
+  request = request_for(twelve_lengths, "08:00-18:32")
+  expect room_in(request, steps: 100) == :undecided
+  expect planner.plan(request, effort: 1).unbooked[0].reason == :no_room_for_breaks
+
+  var (board, visit) = samples.board_and_latecomer(request)
+  shortage = shortages.explain(edit board, visit, :impossible, steps: 100)
+  expect shortage.reason == :too_few_qualified and not shortage.is_certain
+}
