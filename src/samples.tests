@@ -1,4 +1,5 @@
 // Builds small requests for tests. Every interview takes an hour.
+import time
 import ./boards { Board, VisitId }
 import ./bookings { Booking, Session }
 import ./pauses { Lunch }
@@ -49,3 +50,17 @@ pub fn coding_with(name: Text, period: Str) -> Booking {
 pub fn span(text: Str) -> Span { Span.read(text) else panic("that's a span") }
 
 pub fn lunch() -> Lunch { Lunch { minutes: 45, within: span("12:00-13:30") } }
+
+// Makes an unconfirmed day in January 2027, from sessions such as "values 09:00-09:30 Bo Di".
+pub fn day_on(day: Int, lines: [Str]) -> Booking {
+  sessions = lines.map(line => {
+    parts = words(line)
+    Session { skill: parts[0], time: span(parts[1]), panel: copy parts[2..] }
+  })
+
+  Booking {
+    confirmed: false,
+    date: time.Date.of(2027, 1, day) else panic("that's a date"),
+    sessions,
+  }
+}

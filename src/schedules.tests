@@ -1,22 +1,7 @@
 import ./pauses { Breaks }
-import ./samples
+import ./samples { day_on }
 
 const week: [u8] = embed "../examples/week.json"
-
-// Makes an unconfirmed day in January 2027, from sessions such as "values 09:00-09:30 Bo Di".
-fn day_on(day: Int, lines: [Str]) -> Booking {
-  sessions = lines.map(line => {
-    words: List<Text> = line.words().map(word => Text(word))
-    span = Span.read(words[1]) else panic("that's a span")
-    Session { skill: words[0], time: span, panel: copy words[2..] }
-  })
-
-  Booking {
-    confirmed: false,
-    date: time.Date.of(2027, 1, day) else panic("that's a date"),
-    sessions,
-  }
-}
 
 // Checks the example's bookings, after a change to them.
 fn violation_after(change: fn(edit Bookings)) -> Violation? {
