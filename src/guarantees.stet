@@ -1,11 +1,12 @@
 // The rules of NOTES.md, stated for the prover. None of this runs: schedules.stet and
 // calendars.stet have the checks that do, and are proved to agree with it.
-part calendar_guarantees, fault_guarantees
+part calendar_guarantees, fault_guarantees, pause_guarantees
 
 import time
 import ./bookings { Booking, Bookings, Session }
 import ./faults { Fault, Flaw }
 import ./legacy { Baseline, FreePeriods }
+import ./pauses { Breaks, Lunch }
 import ./requests { CalendarDates, Candidate, Interviewer, Request }
 import ./schedules { Violation }
 import ./times { Date, Entry, Period, Span }
@@ -20,6 +21,7 @@ pub spec fn keeps_every_rule(baseline: Baseline, booked: Bookings) -> Bool {
     and nobody_loses_out(baseline, booked)
     and new_days_start_on_the_grid(baseline.request, booked)
     and stages_are_in_order(baseline.request, booked)
+    and pauses_are_right(baseline.request, booked)
 }
 
 pub spec fn days_are_complete(request: Request, booked: Bookings) -> Bool {

@@ -1,4 +1,5 @@
 // The breaks and the lunch between a day's interviews.
+import ./guarantees
 import ./times { Length, Span }
 
 pub data Breaks { after_minutes: Length, minutes: Length }
@@ -6,8 +7,9 @@ pub data Breaks { after_minutes: Length, minutes: Length }
 pub data Lunch { minutes: Length, within: Span }
   where minutes <= within.minutes(), "minutes must fit inside within"
 
-// A request's settings for them.
+// A request's settings for them. Lunch is the longer, so a pause's length says which it is.
 pub data Pauses { breaks: Breaks?, lunch: Lunch? }
+  where if breaks is some(short) and lunch is some(long) { short.minutes < long.minutes }
 
 // When a day's latest interview ends, and how many minutes it has then run without a pause.
 pub data Progress { end: Int, unbroken: Int }
@@ -21,14 +23,56 @@ pub data Pace { actual: Progress, with_breaks_alone: Progress, lunch: LunchChoic
 
 // Says whether interviews at these times have exactly the pauses that they should.
 pub fn Pauses.are_right_for(self, times: [Span]) -> Bool {
+  claim result == guarantees.has_just_its_pauses(@breaks, @lunch, times)
+
   @pace_of(times) is some(pace) and @may_end(pace)
 }
 
 // Returns none if no day can begin with these times.
 pub fn Pauses.pace_of(self, times: [Span]) -> Pace? {
+  claim match result {
+    some(pace) => @describes(pace, times, times.size)
+    none => not guarantees.has_just_its_pauses(@breaks, @lunch, times)
+  }
+
   var pace = @begin(try times.first())
-  for at in 1..times.size { pace = try @next(pace, times[at]) }
+  for at in 1..times.size {
+    invariant @describes(pace, times, at)
+
+    pace = try @next(pace, times[at])
+  }
+
   pace
+}
+
+// Says that the first `count` interviews may begin a day, and leave it at this pace.
+spec fn Pauses.describes(self, pace: Pace, times: [Span], count: Int) -> Bool {
+  1 <= count <= times.size
+    and pace.actual.end == times[count - 1].end
+    and pace.actual.unbroken == guarantees.since_last_pause(times, count - 1)
+    and pace.with_breaks_alone.end == guarantees.end_with_breaks_alone(@breaks, times, count - 1)
+    and pace.with_breaks_alone.unbroken
+      == guarantees.unbroken_with_breaks_alone(@breaks, times, count - 1)
+    and (pace.lunch is :taken or guarantees.has_just_its_breaks(@breaks, times, count, except: 0))
+    and (pace.lunch is :taken or pace.actual == pace.with_breaks_alone)
+    and @describes_lunch(pace.lunch, times, count)
+}
+
+spec fn Pauses.describes_lunch(self, choice: LunchChoice, times: [Span], count: Int) -> Bool {
+  if not (1 <= count <= times.size) { return false }
+  lunch = @lunch else return choice is :not_needed
+  if times[0].start > lunch.within.start { return choice is :not_needed }
+
+  is_ahead = every at in 0..count - 1 { times[at].end < lunch.within.start }
+  match choice {
+    :not_needed => false
+    :ahead => is_ahead
+    :skipped => not is_ahead
+    :taken => any at in 1..count {
+      guarantees.has_lunch_before(lunch, times, at)
+        and guarantees.has_just_its_breaks(@breaks, times, count, except: at)
+    }
+  }
 }
 
 pub fn Pauses.begin(self, first: Span) -> Pace {

@@ -268,6 +268,7 @@ fn is_in_stage_order(request: Request, sessions: [Session]) -> Bool {
 }
 
 fn check_pauses(request: Request, booked: Bookings) {
+  claim succeeds == guarantees.pauses_are_right(request, booked)
   claim if fails Violation(violation) { violation.fault is none }
 
   rules = request.pauses()
