@@ -2,31 +2,34 @@
 //
 // With no interviewers to think of, many orders leave a day in the same state, and each state is
 // tried just once. So this settles days with far too many orders for the search.
-import ./boards { Board, VisitId }
+import ./boards { Board, Visit }
 import ./pauses { Pace, Pauses }
 import ./requests { Stage }
 import ./times { Length, Span }
 
 pub type Room = enough | too_little | undecided
 
-// Takes about `steps` steps at most, since finding the order with the fewest breaks is bin packing.
-pub fn room_for_day(board: Board, visit: VisitId, steps: Int) -> Room {
-  if not board.has_allowed_start(visit) { return :too_little }
-  if board.pauses.are_off() or board.visits[visit].odd_times is not none { return :enough }
-
-  parts = board.visits[visit].slots
+// Gives the room in each of a visit's long periods. That takes about `steps` steps at most, since
+// finding the order with the fewest breaks is bin packing.
+pub fn rooms(board: Board, visit: Visit, steps: Int) -> List<Room> {
+  parts = visit.slots
     .map(slot => Part { stage: board.skill_of(slot).stage, minutes: board.skill_of(slot).minutes })
     .sorted_by(each => (each.stage, -each.minutes))
 
   var packing = Packing { pauses: board.pauses, steps_left: steps }
-  for window in board.visits[visit].windows {
-    first = window.time.start.round_up(board.start_every)
-    for start in first..=window.time.end - board.visits[visit].minutes by board.start_every {
-      if packing.try_at(start, none, parts, window.time.end) { return :enough }
-    }
-  }
+  visit.long_periods.map(period => {
+    has_odd_times = visit.odd_times is some(timetable)
+      and timetable.all(((_, when)) => when.day == period.day and period.time.covers(when.time))
+    if has_odd_times { return Room.enough }
 
-  if packing.steps_left < 0 { :undecided } else { :too_little }
+    first = period.time.start.round_up(board.start_every)
+    for start in first..=period.time.end - visit.minutes by board.start_every {
+      if packing.try_at(start, none, parts, period.time.end) { return Room.enough }
+      if packing.steps_left < 0 { return Room.undecided }
+    }
+
+    Room.too_little
+  })
 }
 
 // An interview, as far as its place in a day goes.
@@ -36,8 +39,8 @@ type Packing {
   pauses: Pauses,
   steps_left: Int,
 
-  // For each state that's been tried, the most minutes that it has had left to finish in.
-  tried: Map<(Pace, List<Part>), Int> = Map(),
+  // For each state that has failed, the most minutes that it had left to finish in.
+  failed: Map<(Pace, List<Part>), Int> = Map(),
 }
 
 // Tries each interview that may come next at this start. Those that are waiting are in order of
@@ -65,8 +68,7 @@ fn Packing.can_finish(edit self, pace: Pace, waiting: List<Part>, close: Int) ->
 
   state = (@pauses.simplified(pace, waiting.sum(each => Int(each.minutes))), waiting)
   time_left = close - pace.actual.end
-  if @tried.get(state) is some(most) and most >= time_left { return false }
-  @tried[state] = time_left
+  if @failed.get(state) is some(most) and most >= time_left { return false }
 
   @steps_left -= waiting.size
   for choice in @pauses.gaps() {
@@ -74,5 +76,6 @@ fn Packing.can_finish(edit self, pace: Pace, waiting: List<Part>, close: Int) ->
     if @try_at(pace.actual.end + gap, pace, waiting, close) { return true }
   }
 
+  @failed[state] = time_left
   false
 }

@@ -15,7 +15,7 @@ fn request_for(lengths: [Int], period: Str) -> Request {
 
 fn room_in(request: Request, steps: Int = 2_000_000) -> Room {
   (board, visit) = samples.board_and_latecomer(request)
-  room_for_day(board, visit, steps)
+  rooms(board, board.visits[visit], steps)[0]
 }
 
 test "another order may need fewer breaks, if the stages allow it" {
@@ -51,7 +51,7 @@ test "if the steps run out, breaks aren't blamed, and the failure is left in dou
   expect room_in(request, steps: 100) == :undecided
   expect planner.plan(request, effort: 1).unbooked[0].reason == :no_room_for_breaks
 
-  var (board, visit) = samples.board_and_latecomer(request)
+  var (board, visit) = samples.board_and_latecomer(request, steps: 100)
   shortage = shortages.explain(edit board, visit, :impossible, steps: 100)
   expect shortage.reason == :too_few_qualified and not shortage.is_certain
 }

@@ -2,6 +2,7 @@
 //
 // Confirmed bookings aren't on the board, so nothing here can move one. They only show as less free
 // time and less room in a week.
+import ./availability
 import ./bookings { Booking, Session }
 import ./pauses { Pauses }
 import ./requests { Candidate, Request, Stage }
@@ -36,8 +37,10 @@ pub data Duty { visit: VisitId, slot: SlotId, when: When, is_pinned: Bool }
 // A candidate's day, and one interview in it. If a visit is pinned, its times mustn't change.
 pub data Visit {
   name: Text,
-  minutes: Int,         // This leaves out any pauses.
-  windows: List<When>,  // These are just the periods that are as long as that.
+  minutes: Int,                    // This leaves out any pauses.
+  long_periods: List<When>,        // These are just the periods that are as long as that.
+  windows: List<When>,             // Of those, these may have room for the pauses too.
+  is_room_in_doubt: Bool = false,  // The steps ran out before any was shown to have.
   slots: List<SlotId>,
   is_pinned: Bool = false,
 
@@ -79,7 +82,8 @@ pub type Board {
   trail: List<Undo> = [],
 }
 
-pub fn Board.new(schedule: Schedule) -> Board {
+// Takes about `steps` steps at most for each candidate, to see where their pauses fit.
+pub fn Board.new(schedule: Schedule, steps: Int) -> Board {
   request = schedule.baseline.request
   var board = Board { start_every: request.start_every_minutes, pauses: request.pauses() }
   board.add_days_and_staff(schedule)
@@ -95,6 +99,7 @@ pub fn Board.new(schedule: Schedule) -> Board {
         board.allow_times(visit, requested)
       }
 
+      if not board.pauses.are_off() { board.narrow_windows(visit, steps) }
       if booking is some(movable) and not board.put(visit, movable) {
         panic("checked bookings fit together")
       }
@@ -156,7 +161,7 @@ fn Board.add_visit(edit self, request: Request, candidate: Candidate) -> VisitId
     .filter(period => period.time.minutes() >= minutes)
     .map(period => When { day: @day_ids[period.date], time: period.time })
 
-  @visits.push(Visit { name: candidate.name, minutes, windows, slots: [] })
+  @visits.push(Visit { name: candidate.name, minutes, long_periods: windows, windows, slots: [] })
   visit = VisitId.at(@visits, @visits.size - 1)
   for name in candidate.needs {
     skill =
@@ -178,6 +183,16 @@ fn Board.allow_times(edit self, visit: VisitId, requested: Booking) {
     @visits[visit].odd_times = @timetable(visit, requested, @pauses)
     @visits[visit].has_odd_times_without_pauses =
       @timetable(visit, requested, Pauses { breaks: none, lunch: none }) is not none
+  }
+}
+
+fn Board.narrow_windows(edit self, visit: VisitId, steps: Int) {
+  rooms = availability.rooms(self, @visits[visit], steps)
+  edit narrowed = @visits[visit]
+  narrowed.is_room_in_doubt = rooms.has(:undecided) and not rooms.has(:enough)
+  narrowed.windows.clear()
+  for at, room in rooms {
+    if room is not :too_little { narrowed.windows.push(narrowed.long_periods[at]) }
   }
 }
 
@@ -234,9 +249,14 @@ pub fn Board.visit_ids(self) -> List<VisitId> {
   List.filled_by(@visits.size, at => VisitId.at(@visits, at))
 }
 
+// Says whether a candidate's availability is known to allow no day, interviewers aside.
+pub fn Board.has_no_room(self, visit: VisitId) -> Bool {
+  @visits[visit].windows.is_empty() or not @has_allowed_start(visit)
+}
+
 // A new day's pauses aren't counted here.
 pub fn Board.has_allowed_start(self, visit: VisitId) -> Bool {
-  @visits[visit].odd_times is not none or @visits[visit].windows.any(window => {
+  @visits[visit].odd_times is not none or @visits[visit].long_periods.any(window => {
     window.time.start.round_up(@start_every) + @visits[visit].minutes <= window.time.end
   })
 }

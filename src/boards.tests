@@ -2,7 +2,9 @@ import ./planner
 
 const week: [u8] = embed "../examples/week.json"
 
-fn example_board() -> Board { Board.new(planner.first_come_schedule(requests.read(week))) }
+fn example_board() -> Board {
+  Board.new(planner.first_come_schedule(requests.read(week)), steps: 1_000_000)
+}
 
 fn Board.visit_of(self, name: Str) -> VisitId {
   VisitId.at(@visits, @visits.find_where(each => each.name == name) else panic("no such visit"))

@@ -1,3 +1,4 @@
+import ./pauses { Breaks }
 import ./requests { Interviewer }
 import ./samples { candidate, interviewer, request }
 
@@ -36,6 +37,20 @@ test "two interviews can't both count on the last place" {
     [candidate("Kim", "coding", ["11"]), candidate("Lee", "coding design", ["11"])],
   )
 
+  (board, latecomer) = samples.board_and_latecomer(asked)
+  expect is_used_up(board, latecomer)
+}
+
+test "a day can't make way by moving to a period that has no room for its break" {
+  var asked = request(
+    [interviewer("Ada", "design", 1, ["Mon"]), interviewer("Bo", "coding", 1, ["Mon"])],
+    [
+      candidate("Kim", "coding design", ["11", "18 09:00-11:00"]),
+      candidate("Lee", "design", ["11"]),
+    ],
+  )
+
+  asked.breaks = Breaks { after_minutes: 60, minutes: 15 }
   (board, latecomer) = samples.board_and_latecomer(asked)
   expect is_used_up(board, latecomer)
 }

@@ -39,8 +39,8 @@ pub fn plan(request: Request, effort: Effort) -> Report {
   }
 
   first_come = first_come_schedule(request)
-  var board = Board.new(first_come)
   steps = effort * steps_per_effort
+  var board = Board.new(first_come, steps)
   var left_out = book_the_rest(edit board, steps)
   undo_needless_changes(edit board, request.bookings)
   left_out.retain((visit, _) => not board.is_booked(visit))  // An old booking may fit again.

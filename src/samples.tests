@@ -33,8 +33,8 @@ pub fn request(interviewers: List<Interviewer>, candidates: List<Candidate>) -> 
 }
 
 // Returns a board with the old scheduler's bookings, and the visit of the last candidate to arrive.
-pub fn board_and_latecomer(asked: Request) -> (Board, VisitId) {
-  board = Board.new(planner.first_come_schedule(asked))
+pub fn board_and_latecomer(asked: Request, steps: Int = 1_000_000) -> (Board, VisitId) {
+  board = Board.new(planner.first_come_schedule(asked), steps)
   latecomer = VisitId.at(board.visits, board.visits.size - 1)
   expect not board.is_booked(latecomer)
   (board, latecomer)

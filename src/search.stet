@@ -24,7 +24,7 @@ const max_depth = 1000  // This keeps the recursion well within the stack.
 // Takes about `steps` steps at most. The board is left changed only if the candidate is booked, and
 // the caller then commits that or undoes it.
 pub fn book(edit board: Board, visit: VisitId, steps: Int) -> Verdict {
-  if not board.has_allowed_start(visit)
+  if board.has_no_room(visit)
       or capacity.has_too_few_qualified(board, visit)
       or capacity.is_used_up(board, visit) {
     return :impossible
@@ -305,9 +305,10 @@ fn Search.grow_earlier(edit self, edit board: Board, block: Block, slot: SlotId,
   if stage > block.first_stage or start < block.window.time.start { return false }
 
   time = Span { start, end }
-  might_fit =
-    board.pauses.are_off() or board.pauses.might_include([time] + board.times_so_far(block.visit))
-  if not might_fit { return false }
+  if not board.pauses.are_off() {
+    @steps_left -= 1
+    if not board.pauses.might_include([time] + board.times_so_far(block.visit)) { return false }
+  }
 
   grown = Block { ..block, time: Span { ..block.time, start }, first_stage: stage }
   @place(edit board, slot, time, grown)

@@ -1,5 +1,4 @@
 // Explains why a candidate has no booking.
-import ./availability
 import ./boards { Board, SlotId, StaffId, VisitId, When }
 import ./capacity
 import ./search { Verdict }
@@ -38,8 +37,7 @@ pub fn explain(edit board: Board, visit: VisitId, verdict: Verdict, steps: Int) 
   require verdict is not :booked
 
   candidate = board.visits[visit].name
-  room = availability.room_for_day(board, visit, steps)
-  if room is :too_little {
+  if board.has_no_room(visit) {
     return Shortage {
       candidate,
       reason: why_no_room(board, visit),
@@ -75,12 +73,12 @@ pub fn explain(edit board: Board, visit: VisitId, verdict: Verdict, steps: Int) 
     candidate,
     reason,
     scarce_skills: scarce.map(slot => scarce_skill(board, slot)),
-    is_certain: is_certain and room is :enough,
+    is_certain: is_certain and not board.visits[visit].is_room_in_doubt,
   }
 }
 
 fn why_no_room(board: Board, visit: VisitId) -> Reason {
-  if board.visits[visit].windows.is_empty() {
+  if board.visits[visit].long_periods.is_empty() {
     :availability_too_short
   } else if board.has_allowed_start(visit) or board.visits[visit].has_odd_times_without_pauses {
     :no_room_for_breaks
@@ -98,7 +96,7 @@ fn scarce_skill(board: Board, slot: SlotId) -> ScarceSkill {
 
 fn obstacle(board: Board, staff: StaffId, slot: SlotId) -> Obstacle {
   minutes = board.skill_of(slot).minutes
-  var windows = copy board.visits[board.slots[slot].visit].windows
+  var windows = copy board.visits[board.slots[slot].visit].long_periods
   calendar = board.staff[staff].free_in_calendar
   windows.retain(window => has_room(calendar[window.day], window, minutes))
   if windows.is_empty() { return :not_free }

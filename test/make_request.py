@@ -86,6 +86,16 @@ def planted(candidate_count, interviewer_count, weeks):
     return _request(interviewers, candidates)
 
 
+def shaped(request):
+    """Adds breaks and lunch to a request, and has its days end with the manager."""
+    interviews = {
+        skill: {**interview, "stage": 2 if skill == "manager" else 1}
+        for skill, interview in request["interviews"].items()
+    }
+    breaks, lunch = {"after_minutes": 120, "minutes": 15}, {"minutes": 45, "within": "12:00-13:30"}
+    return {**request, "interviews": interviews, "breaks": breaks, "lunch": lunch}
+
+
 def _interviewers(rng, count):
     interviewers = [
         {"name": f"i{number}", "skills": [], "hours": ["Mon-Fri 09:00-17:00"], "busy": []}

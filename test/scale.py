@@ -93,6 +93,25 @@ class LargeRequests(unittest.TestCase):
             [{"candidate": "c0", "skill": session["skill"], "interviewer": absent["name"]}],
         )
 
+    def test_an_unbroken_fortnight_is_given_its_shape_and_then_stays_put(self):
+        request = make_request.crowded(200, 80, weeks=2)
+        request = make_request.shaped({**request, "bookings": plan(request)["bookings"]})
+        report = plan(request)
+        for day in report["bookings"].values():
+            self.assertNotIn("manager", [each["skill"] for each in day["sessions"][:-1]])
+
+        # Every period is five hours, which is too short for five interviews, a break and lunch. Only
+        # in one that opens at noon can such a day start late enough to need no lunch.
+        no_room = [
+            each["name"]
+            for each in request["candidates"]
+            if len(each["needs"]) == 5 and not any("12:00-" in period for period in each["available"])
+        ]
+        reasons = {each["candidate"]: each["reason"] for each in report["unbooked"]}
+        self.assertEqual(reasons, dict.fromkeys(no_room, "no_room_for_breaks"))
+        again = plan({**request, "bookings": report["bookings"]})
+        self.assertEqual(again["bookings"], report["bookings"])
+
 
 class OddShapes(unittest.TestCase):
     def test_twelve_interviews_that_only_fit_backward(self):
@@ -100,6 +119,23 @@ class OddShapes(unittest.TestCase):
         staff = [([f"s{at}"], f"Mon {21 - at}:00-{22 - at}:00") for at in range(12)]
         sessions = plan(one_candidate(interviews, staff))["bookings"]["Kim"]["sessions"]
         self.assertEqual([each["skill"] for each in sessions], list(reversed(interviews)))
+
+    def test_so_they_do_with_breaks_and_lunch(self):
+        interviews = {f"s{number}": {"minutes": 60} for number in range(12)}
+        hours = [23, 22, 20, 19, 17, 16, 13, 12, 10, 9, 7, 6]
+        staff = [([f"s{at}"], f"Mon {hour:02}:00-{hour + 1:02}:00") for at, hour in enumerate(hours)]
+        request = one_candidate(interviews, staff)
+        request["breaks"] = {"after_minutes": 120, "minutes": 60}
+        request["lunch"] = {"minutes": 120, "within": "13:30-16:00"}
+        sessions = plan(request)["bookings"]["Kim"]["sessions"]
+        self.assertEqual([each["skill"] for each in sessions], list(reversed(interviews)))
+
+    def test_pauses_that_would_run_past_midnight(self):
+        interviews = {f"s{number}": {"minutes": 1} for number in range(900)}
+        request = one_candidate(interviews, [([skill], "Mon") for skill in interviews])
+        for minutes in [1, 1440]:
+            request["breaks"] = {"after_minutes": 1, "minutes": minutes}
+            self.assertEqual(plan(request)["unbooked"][0]["reason"], "no_room_for_breaks")
 
     def test_the_largest_panel_size(self):
         interviews = {skill: {"minutes": 60, "panel_size": 2**63 - 1} for skill in "ab"}
