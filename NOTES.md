@@ -1,7 +1,7 @@
 # Notes
 
 ## Open questions
-None.
+- **May "but not with their breaks" be missed for a very long day?** It's certain whenever it's given. But finding the order with the fewest breaks is bin packing, so that stops at `--effort` like any search. With about 16 or more interviews of different lengths, a candidate who has no room may instead get a failure that's marked as in doubt.
 
 ## Rules that must always hold
 1. A candidate gets every interview they need, on one day and with qualified interviewers, or no booking at all. The interviews never overlap, and are back to back unless the request has `breaks` or `lunch`.

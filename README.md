@@ -1,6 +1,6 @@
 # Interview days
 
-Builds candidates' back-to-back interview days from scarce qualified interviewers.
+Builds candidates' interview days from scarce qualified interviewers. A day is back to back, unless the request asks for breaks or lunch.
 
 The old Python scheduler, [legacy/old_scheduler.py](legacy/old_scheduler.py), works out free periods from calendars and books candidates first come, first served. This command calls it, and then searches for a day for each candidate it left out. It tries session orders and panels together, and revises unconfirmed bookings to make room.
 
@@ -28,7 +28,7 @@ A confirmed booking stays whatever the calendars say. The report ends by listing
 
 Each search stops after about `--effort` million steps, 2 by default. If that leaves a failure in doubt, the report says so, and the skill that it names may not be the one to blame. Otherwise, no rearranging could fit that candidate in beside those who are booked.
 
-Most of the time goes on candidates who don't fit, at about 0.1 to 0.3 seconds each. 2,000 who all fit take 3 seconds, and 2,000 of whom 150 don't take half a minute. 5,000 of whom 400 don't take over two minutes. When there are many more candidates than places, most failures may be left in doubt.
+Most of the time goes on candidates who don't fit, at about 0.1 to 0.3 seconds each. 2,000 who all fit take 3 seconds, and 2,000 of whom 150 don't take half a minute. 5,000 of whom 400 don't take over two minutes. With stages, breaks and lunch, 2,000 of whom 35 don't fit take about 10 seconds. When there are many more candidates than places, most failures may be left in doubt.
 
 It exits with 0 if it printed a report, even one with failures, 1 if Python or the search went wrong, 2 for a bad request, a bad option or a missing main.foreign folder, and 3 if output was lost.
 
@@ -37,11 +37,13 @@ It's one JSON object, like [examples/week.json](examples/week.json).
 
 | Field | What it holds |
 |-|-|
-| `interviews` | For each skill, its interview's `minutes` and `panel_size` (1 by default). |
+| `interviews` | For each skill, its interview's `minutes`, its `panel_size` (1 by default) and its `stage` (0 to 99, and 1 by default). |
 | `interviewers` | Each one's `name`, `skills`, `weekly_limit`, working `hours` and any `busy` times. |
 | `candidates` | In order of arrival, each one's `name`, the interviews in `needs`, and when they're `available`, as in `2027-01-11 09:00-13:00`. |
 | `bookings` | Optional: existing days by candidate, each `confirmed` or not. To carry on from an earlier run, copy `bookings` from its JSON report. |
 | `start_every_minutes` | Optional: new days start at a multiple of this after midnight, 15 by default. |
+| `breaks` | Optional, as in `{"after_minutes": 120, "minutes": 15}`. Each number is from 1 to 1440. |
+| `lunch` | Optional, as in `{"minutes": 45, "within": "12:00-13:30"}`. It must fit inside `within`, and be longer than a break. |
 
 A line of `hours` or `busy` has days (`Mon-Fri`, `Mon,Wed`, `2027-01-11` or `2027-01-11..2027-01-15`) and then a time such as `09:00-17:00`. With no time, it covers the whole day.
 
@@ -51,19 +53,38 @@ A line of `hours` or `busy` has days (`Mon-Fri`, `Mon,Wed`, `2027-01-11` or `202
 
     interview-days: in the confirmed bookings, Jo's security has Cy, who isn't among the interviewers
 
+## Shaping the day
+- **Stages.** Lower stages come first, and within a stage any order will do.
+- **Breaks.** One comes just before any interview that would take the candidate past `after_minutes` of interviews since the day began, or since their last break or lunch. No interview is split.
+- **Lunch.** A day has it exactly when, with its breaks alone, it would cover all of `within`. It directly follows the first interview that ends at or after `within` opens, in place of any break there. If it would then end after `within` closes, that start and order aren't used.
+
+There are no other pauses. The candidate has to be available for them, but they take no interviewer's time. Each has a line in the text, and is just a gap in JSON:
+
+    10:00-11:00  design    Bo
+    11:00-11:15  break
+    11:15-12:15  security  Cy
+    12:15-13:00  lunch
+    13:00-13:45  values    Di
+
+A candidate who only has time without them is "available for the interviews, but not with their breaks", or `no_room_for_breaks` in JSON.
+
+An unconfirmed booking that doesn't keep these rules is booked again or withdrawn. A confirmed one is exempt, and may have pauses of any length. **Keep `breaks` or `lunch` in the request while a confirmed day has a pause,** or the request is refused.
+
 ## How far to trust it
 **Checked on every run.** Neither the Python nor the search is proved right. Their answers are checked against these rules, and the run stops if one is broken:
 - An interviewer's free periods are exactly their working minutes that aren't busy, on each date when a candidate is available or they have a confirmed interview.
-- A candidate gets every interview they need, back to back and with full, qualified panels, or no booking.
+- A candidate gets every interview they need, with full, qualified panels, or no booking. The interviews never overlap, and are back to back if the request has neither `breaks` nor `lunch`.
+- An unconfirmed day has its stages in order, and exactly the breaks and lunch that it should.
 - No candidate meets an interviewer twice, and no interviewer is in two rooms at once.
-- Unconfirmed interviews are within the candidate's availability and their interviewers' free periods.
+- An unconfirmed day, pauses and all, is within the candidate's availability, and its interviews are within their interviewers' free periods.
 - A day starts on a multiple of `start_every_minutes`, unless it keeps the date and times of its booking in the request.
 - Confirmed bookings are just as the request has them, and no others are marked confirmed.
 - Nobody exceeds a weekly limit.
 - Everyone the old scheduler booked is still booked.
 
 **Proved.**
-- Those checks accept exactly the answers that keep the rules, as [src/guarantees.stet](src/guarantees.stet) and [src/calendar_guarantees.stet](src/calendar_guarantees.stet) state them, and no report is printed unless they've passed.
+- Those checks accept exactly the answers that keep the rules, as [src/guarantees.stet](src/guarantees.stet), [src/pause_guarantees.stet](src/pause_guarantees.stet) and [src/calendar_guarantees.stet](src/calendar_guarantees.stet) state them, and no report is printed unless they've passed.
+- In an unconfirmed day, two or more interviews never run back to back for more than `after_minutes`. If the day covers all of `within`, it has a pause as long as lunch inside those hours.
 - The report is for the request that was read from the named input. Once the JSON is decoded, nothing in the request is lost or added.
 - A request is refused if it lists an interview, an interviewer or a candidate twice, even in another case or with outer spaces.
 - The fault that's given for a refused confirmed day is really in that day, and is its first. A day is refused with no fault only if each session that its candidate needs has the right length and a full, qualified panel.
@@ -75,8 +96,8 @@ The proofs begin after the JSON is decoded, and end before a report or a refusal
 
 **Only tested.**
 - Decoding the request, including what a calendar line's text means, putting a booking's sessions in order of time, and refusing a request that's bad in any other way, with the name of the interview or booking that has the mistake.
-- That Python's bookings really are first come, first served, against a model on 2,000 small requests. If it booked too few, no check on a run would notice, since "everyone the old scheduler booked" means whoever Python says it did.
-- That the search finds a day whenever there is one, and names the right skills when there isn't, against a scheduler that tries everything on small requests. On a very tight request where all 2,000 candidates could be booked, the default effort books them all and the old scheduler 1,801.
+- That Python's bookings really are first come, first served, against a model on 4,000 small requests, half of them drawn with stages, breaks or lunch. If it booked too few, no check on a run would notice, since "everyone the old scheduler booked" means whoever Python says it did.
+- That the search finds a day whenever there is one, and names the right skills when there isn't, against a scheduler that tries everything on small requests, with and without stages, breaks and lunch. On a very tight request where all 2,000 candidates could be booked, the default effort books them all and the old scheduler 1,801.
 - Who is listed under "Not booked", with the reason and each interviewer's obstacle, and the order and the other weeks of the loads, against models on drawn requests. Many of those have bookings that are confirmed, or that no longer work.
 - That a booking from the request is left as it was if it fits beside everyone else's final days.
-- The layout of the text and the JSON, and the wording of refusals.
+- The layout of the text and the JSON, which pauses are called lunch, and the wording of refusals.
