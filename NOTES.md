@@ -1,7 +1,8 @@
 # Notes
 
 ## Open questions
-- **May "but not with their breaks" be missed for a very long day?** It's certain whenever it's given. But finding the order with the fewest breaks is bin packing, so that stops at `--effort` like any search. With about 16 or more interviews of different lengths, a candidate who has no room may instead get a failure that's marked as in doubt.
+- **Who wins when a stand-in is the only hope of someone whom the old scheduler books?** Rule 6 does. The day that needed the stand-in is then moved, or withdrawn if the old scheduler doesn't book it and nothing fits both.
+- **Should "the most room" give way when it would leave a later seat with no stand-in?** It does, since rule 13 would break otherwise. Each seat gets the best stand-in who still lets the day's other seats be filled.
 
 ## Rules that must always hold
 1. A candidate gets every interview they need, on one day and with qualified interviewers, or no booking at all. The interviews never overlap, and are back to back unless the request has `breaks` or `lunch`.
@@ -18,6 +19,8 @@
 12. Every unconfirmed day has exactly these pauses, and none at its start or end:
     - A break just before any interview that would take the candidate past `after_minutes` of interviews since the day began, or since their last pause.
     - Lunch, exactly when the day with its breaks alone would cover all of `within`. It directly follows the first interview that ends at or after `within` opens, in place of any break there, and is over by the time `within` closes.
+13. A candidate never loses their times to an interviewer's absence while stand-ins are left free for them.
+14. Stand-ins change nothing in a request with no booking that needs one.
 
 ## Other rules
 - If confirmed bookings themselves break a rule, say by putting someone over a weekly limit, the request is refused with the reason. Calendars are the exception: a confirmed interview is often in the calendar already, so the booking stays.
@@ -25,7 +28,7 @@
 - An interviewer isn't free for a confirmed interview exactly when some minute of it is outside their working hours, or inside one of their busy times, on that date. A busy time that only touches its start or end is no clash, and candidates' availability plays no part.
 - A panel is one interview's staff. An interview needs one interviewer unless it asks for more, and everyone on it must have its skill.
 - A weekly limit counts interviews, not hours, from Monday to Sunday.
-- When not everyone fits, those whom the old scheduler books come first, and then the rest in arrival order, even where leaving out one would make room for two who came later.
+- When not everyone fits, those whom the old scheduler books come first, then those who have stand-ins, and then the rest, each in arrival order, even where leaving out one would make room for two who came later.
 - All times are on one local clock, with no time zones, and no day runs past midnight.
 - A confirmed day is exempt from rules 11 and 12. If the request has `breaks` or `lunch`, its pauses may have any length.
 - A pause takes no interviewer's time, and counts toward no limit.
@@ -33,11 +36,16 @@
 - The old scheduler takes a candidate's interviews by stage, and as listed within a stage.
 - The old scheduler keeps each unconfirmed booking that still works, in arrival order, before it books anyone else. So those candidates may be moved, but are never dropped.
 - An unconfirmed booking may start at any minute. While those times suit the candidate, the search may give them those times, with the same interviewers or others.
-- An unconfirmed booking that no longer works, even one that names an unknown interviewer or breaks rule 11 or 12, is booked again, or else reported as withdrawn. It may get another time or day, even if a stand-in is free at the old one.
+- An unconfirmed booking needs stand-ins if it stops working only because people can't take their seats: they aren't listed, qualified or free, or have no room that week. It keeps its date, its times and everyone else, and is `revised`. Confirmed days get none.
+- A stand-in is qualified, free, has room that week and has no other seat in that day, though they may have lost one. The one with the most room is chosen, or the first listed in a tie, and takes the same place in the panel. Days are filled in arrival order, and seats in order of time, and then as listed.
+- For a seat's holder and a stand-in, time and room are what's left by the confirmed days, the bookings that still work, and the earlier days that have stand-ins, even if one of those is later moved.
+- Days that a run adds or books again give way to stand-ins, but bookings that still work don't. To fit one more candidate in, a day with stand-ins gets other interviewers if that's enough, and otherwise may be moved.
+- A booking that had a seat with no stand-in, or that was moved, gets its times back if the final days leave stand-ins free.
+- Any other unconfirmed booking that no longer works is booked again, or else reported as withdrawn. That includes one that breaks rule 11 or 12, has a panel of the wrong size, or names someone twice.
 - A booking from the request is only revised or withdrawn if it doesn't fit beside everyone else's final days. The number of moves isn't always the fewest possible.
 - Among idle interviewers, the search prefers the one with the most room left that week. It doesn't even out the old scheduler's loads for their own sake.
 - A candidate is "never available for long enough" if no period is as long as their whole day, once those on one date that touch or overlap are joined. If one is, but rule 8 allows no day in any, they're "available for long enough, but not from a multiple of start_every_minutes". Neither names a skill, and both are certain.
-- A candidate is "available for the interviews, but not with their breaks" if rule 8 allows them a day only when `breaks` and `lunch` are left out, interviewers aside. That day may be their own booking at an odd start. This names no skill and is certain. The two reasons above go by the length of the interviews alone.
+- A candidate is "available for the interviews, but not with their breaks" if rule 8 allows them a day only when `breaks` and `lunch` are left out, interviewers aside. That day may be their own booking at an odd start. This names no skill and is certain, but a very long day may get a failure that's in doubt instead. The two reasons above go by the length of the interviews alone.
 - A failure names several skills if it takes them together to block the day. Where either of two would block it alone, it names the one that fewer people have.
 - Under a failure, each qualified interviewer gets the first obstacle that leaves them no time for the interview: their `hours` and `busy` alone, then their confirmed interviews, then their weekly limit, then other candidates. A skill's lines come in that order. Only periods as long as all the candidate's interviews, without pauses, are considered, and an obstacle doesn't say which it's about.
 - A request is refused if it has an unknown field or skill, a booking for an unknown candidate, an interview that someone lists twice, or two interviews, interviewers or candidates whose names differ only in case or outer spaces. Everywhere else, a name has to be spelled exactly as it's listed.
