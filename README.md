@@ -66,7 +66,7 @@ There are no other pauses. The candidate has to be available for them, but they 
     12:15-13:00  lunch
     13:00-13:45  values    Di
 
-A candidate who only has time without them is "available for the interviews, but not with their breaks", or `no_room_for_breaks` in JSON.
+A candidate who only has time without them is "available for the interviews, but not with their breaks", or `no_room_for_breaks` in JSON. That's always certain, but working it out stops at `--effort`. So a day of about 15 or more interviews of different lengths may be reported as in doubt instead, with a skill that isn't to blame. A higher effort may settle it.
 
 An unconfirmed booking that doesn't keep these rules is booked again or withdrawn. A confirmed one is exempt, and may have pauses of any length. **Keep `breaks` or `lunch` in the request while a confirmed day has a pause,** or the request is refused.
 
