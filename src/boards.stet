@@ -198,7 +198,7 @@ fn Board.narrow_windows(edit self, visit: VisitId, steps: Int) {
 
 // Returns a booking's times, if they make a whole day, with its stages and pauses, for which the
 // candidate is available.
-fn Board.timetable(self, visit: VisitId, booking: Booking, rules: Pauses) -> Timetable? {
+pub fn Board.timetable(self, visit: VisitId, booking: Booking, rules: Pauses) -> Timetable? {
   sessions = booking.sessions
   if sessions.size != @visits[visit].slots.size { return none }
   if not rules.are_right_for(sessions.map(session => session.time)) { return none }

@@ -205,6 +205,61 @@ fn timetable(day: Booking) -> List<(Text, Span)> {
 
 fn panels(day: Booking) -> List<List<Text>> { day.sessions.map(each => each.panel.sorted()) }
 
+// Returns each day that should get stand-ins, with them, in order of arrival.
+pub fn days_with_stand_ins(baseline: Baseline) -> Bookings {
+  kept = kept_bookings(baseline)
+  var given: Bookings = Map()
+  for candidate in baseline.request.candidates {
+    if kept.has(candidate.name) { continue }
+    if with_stand_ins(baseline, kept.values() + given.values(), candidate) is some(day) {
+      given[candidate.name] = day
+    }
+  }
+
+  given
+}
+
+// Returns a candidate's booking with the best stand-ins that these other days leave, if that's
+// enough to make it work.
+pub fn with_stand_ins(baseline: Baseline, others: [Booking], candidate: Candidate) -> Booking? {
+  requested = try baseline.request.bookings.get(candidate.name)
+  possible = try days_at_requested_times(baseline, candidate).first()
+  if panels(possible).map(each => each.size) != panels(requested).map(each => each.size)
+      or names_anyone_twice(requested) {
+    return none
+  }
+
+  var ways: List<Booking> = [requested]
+  for at, session in requested.sessions {
+    var able = baseline.request.interviewers.filter(each => {
+      alone = Booking { ..requested, sessions: [Session { ..session, panel: [each.name] }] }
+      each.skills.has(session.skill)
+        and baseline.free[each.name].any(free => {
+          free.date == requested.date and free.time.covers(session.time)
+        })
+        and fits(baseline.request, others, alone)
+    })
+
+    week = others.filter(day => day.date.iso_week() == requested.date.iso_week())
+    able.sort_by(each => week.count(day => names(day).has(each.name)) - each.weekly_limit)
+    for seat, holder in session.panel {
+      if able.any(each => each.name == holder) { continue }
+      ways = ways.flat_map(way => able.map(each => with_name(way, at, seat, each.name)))
+    }
+  }
+
+  ways.first_where(way => not names_anyone_twice(way))
+}
+
+fn with_name(take day: Booking, at: Int, seat: Int, name: Str) -> Booking {
+  day.sessions[at].panel[seat] = name
+  day
+}
+
+fn names(day: Booking) -> List<Text> { day.sessions.flat_map(each => each.panel) }
+
+fn names_anyone_twice(day: Booking) -> Bool { Set.of(names(day)).size < names(day).size }
+
 // Returns what the old scheduler should book. After those that it keeps, each candidate gets the
 // earliest start at which the first idle interviewers can see them by stage, and then as listed.
 pub fn first_come(baseline: Baseline) -> Bookings {

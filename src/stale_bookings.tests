@@ -3,7 +3,7 @@ import random
 import ./bookings { Booking, Session }
 import ./model
 import ./planner
-import ./requests { Request }
+import ./requests { Interviewer, Request }
 import ./times { Entry, Span }
 
 // Most of these stop a booking from working, but any may leave it as good as it was.
@@ -46,6 +46,30 @@ pub fn shaped_request(seed: Int) -> Request {
   } else {
     request(seed, is_shaped: true)
   }
+}
+
+// Draws a request in which interviewers have dropped out of the days that they were offered for.
+// It has more interviewers than the others, so that there are stand-ins to choose from.
+pub fn request_with_absences(seed: Int) -> Request {
+  var asked = model.small_request(seed, is_shaped: seed % 3 == 0), rng = random.stream(seed, 3)
+  for number in 0..rng.between(1, 2) {
+    twin = asked.interviewers[rng.below(asked.interviewers.size)]
+    skills = rng.sample(asked.interviews.keys(), rng.between(1, 3))
+    asked.interviewers.push(Interviewer { ..twin, name: "spare{number}", skills })
+  }
+
+  asked.bookings = planner.plan(asked, effort: 2).bookings
+  asked.bookings.retain((_, day) => day.confirmed or rng.chance(0.7))
+  absences: List<Mishap> = [:unknown_interviewer, :other_interviewer, :meeting_added, :limit_lowered]
+  for name in asked.bookings.keys() {
+    if asked.bookings[name].confirmed or rng.chance(0.3) { continue }
+    apply(edit asked, name, absences[rng.below(absences.size)], edit rng)
+    if rng.chance(0.3) { asked.bookings[name].sessions[0].panel[0] = "Yan" }
+  }
+
+  rng.shuffle(edit asked.candidates)
+  if rng.chance(0.3) { asked.start_every_minutes = [50, 120][rng.below(2)] }
+  asked
 }
 
 fn apply(edit asked: Request, name: Str, mishap: Mishap, edit rng: random.Rng) {
