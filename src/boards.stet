@@ -358,6 +358,30 @@ pub fn Board.pin_times(edit self, visit: VisitId) {
   if not replace(edit @visits[visit].is_pinned, true) { @trail.push(:pinned(visit)) }
 }
 
+// Pins a booked visit's times, and perhaps its duties, for a whole search. Undoing doesn't take
+// these pins out, so `release` has to.
+pub fn Board.hold(edit self, visit: VisitId, with_panels: Bool) {
+  @visits[visit].is_pinned = true
+  if not with_panels { return }
+  for slot in @visits[visit].slots {
+    week = @days[@when(slot).day].week
+    for staff in @slots[slot].panel {
+      for edit duty in @staff[staff].weeks[week].duties {
+        if duty.slot == slot { duty.is_pinned = true }
+      }
+    }
+  }
+}
+
+pub fn Board.release(edit self) {
+  for edit visit in @visits { visit.is_pinned = false }
+  for edit staff in @staff {
+    for edit week in staff.weeks {
+      for edit duty in week.duties { duty.is_pinned = false }
+    }
+  }
+}
+
 // The new duty is pinned until it's undone or committed.
 pub fn Board.seat(edit self, slot: SlotId, staff: StaffId) {
   @add_duty(slot, staff, is_pinned: true)

@@ -8,18 +8,20 @@ import ./requests { Candidate, Interview, Request }
 import ./samples
 import ./times { Period, Span }
 
-// Returns who should be booked: those that the old scheduler books, and then in order of arrival
-// each candidate who can join them.
+// Returns who should be booked: those that the old scheduler books or who keep their times with
+// stand-ins, and then in order of arrival each who can join them, taking any with stand-ins first.
 pub fn who_is_booked(baseline: Baseline) -> Set<Text> {
   confirmed = baseline.request.bookings.values().filter(booking => booking.confirmed)
   var booked = Set.of(baseline.first_come.keys()), choices = List<List<Booking>>()
+  given = days_with_stand_ins(baseline)
+  booked.extend(who_keeps_their_times(baseline, given))
   for candidate in baseline.request.candidates {
-    if baseline.first_come.get(candidate.name)?.confirmed == false {
+    if booked.has(candidate.name) and baseline.first_come.get(candidate.name)?.confirmed != true {
       choices.push(allowed_days(baseline, candidate))
     }
   }
 
-  for candidate in baseline.request.candidates {
+  for candidate in baseline.request.candidates.sorted_by(each => not given.has(each.name)) {
     if booked.has(candidate.name) { continue }
     more = choices + [allowed_days(baseline, candidate)]
     if can_combine(baseline.request, confirmed, more) {
@@ -29,6 +31,26 @@ pub fn who_is_booked(baseline: Baseline) -> Set<Text> {
   }
 
   booked
+}
+
+// Of those who are given stand-ins, returns each in turn who can have their times while the
+// bookings that still work stay as they are, and everyone else that the old scheduler books has
+// some day.
+pub fn who_keeps_their_times(baseline: Baseline, given: Bookings) -> List<Text> {
+  kept = kept_bookings(baseline)
+  var keeping = List<Text>()
+  for name, _ in given {
+    keeping.push(name)
+    choices = baseline.request.candidates.filter_map(each => {
+      if keeping.has(each.name) { return days_at_requested_times(baseline, each) }
+      if kept.has(each.name) or not baseline.first_come.has(each.name) { return none }
+      allowed_days(baseline, each)
+    })
+
+    if not can_combine(baseline.request, kept.values(), choices) { _ = keeping.pop() }
+  }
+
+  keeping
 }
 
 fn can_combine(request: Request, chosen: [Booking], choices: [List<Booking>]) -> Bool {
@@ -199,7 +221,7 @@ fn days_at_requested_times(baseline: Baseline, candidate: Candidate) -> List<Boo
     .filter(day => timetable(day) == timetable(requested))
 }
 
-fn timetable(day: Booking) -> List<(Text, Span)> {
+pub fn timetable(day: Booking) -> List<(Text, Span)> {
   day.sessions.map(each => (each.skill, each.time))
 }
 

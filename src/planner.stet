@@ -2,6 +2,7 @@
 import ./boards { Board, VisitId }
 import ./bookings { Bookings }
 import ./calendars
+import ./giving_way
 import ./guarantees
 import ./legacy { Baseline }
 import ./reports { Report }
@@ -9,6 +10,7 @@ import ./requests { Request }
 import ./schedules { Schedule, Violation }
 import ./search { Verdict }
 import ./shortages
+import ./stand_ins { StandIns }
 
 pub type PlanError =
   | confirmed_break_rule(Violation)
@@ -41,7 +43,9 @@ pub fn plan(request: Request, effort: Effort) -> Report {
   first_come = first_come_schedule(request)
   steps = effort * steps_per_effort
   var board = Board.new(first_come, steps)
-  var left_out = book_the_rest(edit board, steps)
+  chosen = stand_ins.choose(board, request.bookings)
+  giving_way.place(edit board, chosen, steps)
+  var left_out = book_the_rest(edit board, chosen, steps)
   undo_needless_changes(edit board, request.bookings)
   left_out.retain((visit, _) => not board.is_booked(visit))  // An old booking may fit again.
 
@@ -54,16 +58,17 @@ pub fn plan(request: Request, effort: Effort) -> Report {
   Report.new(schedule, unbooked)
 }
 
-// Returns those who are still left out.
-fn book_the_rest(edit board: Board, steps: Int) -> Map<VisitId, Verdict> {
-  var left_out = Map<VisitId, Verdict>()
-  for visit in board.visit_ids() {
+// Returns those who are still left out, in order of arrival. Anyone who has stand-ins, but couldn't
+// be given their times, is tried first.
+fn book_the_rest(edit board: Board, chosen: StandIns, steps: Int) -> Map<VisitId, Verdict> {
+  var left_out = List<(VisitId, Verdict)>()
+  for visit in board.visit_ids().sorted_by(visit => not chosen.days.has(visit)) {
     if board.is_booked(visit) { continue }
     verdict = search.book(edit board, visit, steps)
-    if verdict is :booked { board.commit() } else { left_out[visit] = verdict }
+    if verdict is :booked { board.commit() } else { left_out.push((visit, verdict)) }
   }
 
-  left_out
+  Map.of_pairs(left_out.sorted_by(((visit, _)) => Int(visit)))
 }
 
 // People may have been told of the request's bookings, so each goes back if it still can.

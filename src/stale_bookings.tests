@@ -60,7 +60,12 @@ pub fn request_with_absences(seed: Int) -> Request {
 
   asked.bookings = planner.plan(asked, effort: 2).bookings
   asked.bookings.retain((_, day) => day.confirmed or rng.chance(0.7))
-  absences: List<Mishap> = [:unknown_interviewer, :other_interviewer, :meeting_added, :limit_lowered]
+  absences: List<Mishap> = [
+    :unknown_interviewer,
+    :other_interviewer,
+    :meeting_added,
+    :limit_lowered,
+  ]
   for name in asked.bookings.keys() {
     if asked.bookings[name].confirmed or rng.chance(0.3) { continue }
     apply(edit asked, name, absences[rng.below(absences.size)], edit rng)

@@ -1,0 +1,114 @@
+import ./bookings { Bookings }
+import ./legacy
+import ./model
+import ./planner
+import ./requests { Request }
+import ./samples { candidate, coding_with, interviewer }
+import ./stale_bookings
+
+fn booked_for(request: Request) -> Bookings { planner.plan(request, effort: 2).bookings }
+
+test "a new day gives way, and so does another new day for it" {
+  var request = samples.request(
+    [interviewer("Bo", "coding", 5, ["Mon"])],
+    [
+      candidate("Jo", "coding", ["11 09:00-11:00"]),
+      candidate("Lee", "coding", ["11 10:00-12:00"]),
+      candidate("Kim", "coding", ["11 09:00-17:00"]),
+    ],
+  )
+
+  request.bookings["Kim"] = coding_with("Zed", "11 09:00-10:00")
+  booked = booked_for(request)
+  expect booked["Kim"] == coding_with("Bo", "11 09:00-10:00")
+  expect booked["Jo"] == coding_with("Bo", "11 10:00-11:00")
+  expect booked["Lee"] == coding_with("Bo", "11 11:00-12:00")
+}
+
+test "a booking that still works doesn't" {
+  var request = samples.request(
+    [interviewer("Bo", "coding", 5, ["Mon"])],
+    [
+      candidate("Jo", "coding", ["11 09:00-11:00"]),
+      candidate("Lee", "coding", ["11 10:00-17:00"]),
+      candidate("Kim", "coding", ["11 09:00-17:00"]),
+    ],
+  )
+
+  request.bookings["Lee"] = coding_with("Bo", "11 10:00-11:00")
+  request.bookings["Kim"] = coding_with("Zed", "11 09:00-10:00")
+  booked = booked_for(request)
+  expect booked["Lee"] == request.bookings["Lee"]
+  expect booked["Kim"] == coding_with("Bo", "11 11:00-12:00")
+}
+
+test "whoever the old scheduler books stays booked, even if that withdraws a day with a stand-in" {
+  var request = samples.request(
+    [interviewer("Bo", "coding", 5, ["Mon"])],
+    [candidate("Kim", "coding", ["11 09:10-10:10"]), candidate("Jo", "coding", ["11 09:00-10:00"])],
+  )
+
+  request.bookings["Kim"] = coding_with("Zed", "11 09:10-10:10")
+  expect booked_for(request).keys() == ["Jo"]
+}
+
+test "if a new day can't do without the best stand-in, another keeps the times" {
+  var request = samples.request(
+    [interviewer("Bo", "coding design", 5, ["Mon"]), interviewer("Cy", "coding", 2, ["Mon"])],
+    [candidate("Kim", "coding", ["11"]), candidate("Jo", "design", ["11 14:00-15:00"])],
+  )
+
+  request.bookings["Kim"] = coding_with("Zed", "11 14:00-15:00")
+  expect booked_for(request)["Kim"] == coding_with("Cy", "11 14:00-15:00")
+}
+
+test "a day with a stand-in isn't dropped for someone who came earlier" {
+  var request = samples.request(
+    [interviewer("Bo", "coding", 1, ["Mon"]), interviewer("Cy", "design", 1, ["Mon 09:00-10:00"])],
+    [
+      candidate("Jo", "coding design", ["11 09:00-11:00"]),
+      candidate("Kim", "coding", ["11 14:10-15:10"]),
+    ],
+  )
+
+  request.bookings["Kim"] = coding_with("Zed", "11 14:10-15:10")
+  expect booked_for(request).keys() == ["Kim"]
+}
+
+test "days with stand-ins keep their times whenever trying everything can, and nobody else is moved" {
+  set_time_limit(120s)
+  var kept = 0, lost = 0
+  for seed in 0..2000 {
+    request = stale_bookings.request_with_absences(seed)
+    first_come = planner.first_come_schedule(request)
+    var board = Board.new(first_come, steps: 2_000_000)
+    place(edit board, stand_ins.choose(board, request.bookings), steps: 2_000_000)
+
+    given = model.days_with_stand_ins(first_come.baseline)
+    keeping = model.who_keeps_their_times(first_come.baseline, given)
+    working = model.kept_bookings(first_come.baseline)
+    for visit: VisitId, each in board.visits {
+      day = board.booking(visit)
+      if working.has(each.name) { expect (seed, day) == (seed, working.get(each.name)) }
+      if first_come.bookings.has(each.name) { expect (seed, day is none) == (seed, false) }
+      if keeping.has(each.name) {
+        expect (seed, day.map(now => (now.date, model.timetable(now))))
+          == (seed, (given[each.name].date, model.timetable(given[each.name])))
+      }
+    }
+
+    kept += keeping.size
+    lost += given.size - keeping.size
+  }
+
+  expect kept > 800 and lost > 20
+}
+
+test "and the candidates who are booked are those that trying everything books" {
+  set_time_limit(120s)
+  for seed in 0..2000 {
+    request = stale_bookings.request_with_absences(seed)
+    expect (seed, Set.of(booked_for(request).keys()))
+      == (seed, model.who_is_booked(legacy.baseline(request)))
+  }
+}
