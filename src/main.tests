@@ -767,3 +767,266 @@ test "a day that Python leaves without its break isn't printed" {
   expect run_on(json.encode(request)) == 1
   expect only_complained("Kim doesn't have just the breaks and lunch that their day should")
 }
+
+// Stand-ins
+
+fn staff(name: Str, skills: Str, weekly_limit: Int = 5, busy: [Str] = []) -> requests.Interviewer {
+  var member = samples.interviewer(name, skills, weekly_limit, ["Mon-Fri 09:00-17:00"])
+  member.busy = samples.entries(busy)
+  member
+}
+
+test "a stand-in keeps the date, the times and everyone else" {
+  var request = samples.request(
+    [
+      staff("Ada", "coding", busy: ["2027-01-12"]),
+      staff("Bo", "design"),
+      staff("Cy", "coding"),
+      staff("Di", "design"),
+    ],
+    [samples.candidate("Kim", "coding design", ["11 09:00-17:00", "12 09:00-17:00"])],
+  )
+
+  request.bookings["Kim"] = samples.day_on(12, ["coding 14:00-15:00 Ada", "design 15:00-16:00 Di"])
+  expect report_for(request) == """
+    Booked 1 of 1 candidate. The old scheduler books 1.
+
+    Schedules
+      Kim: Tue 2027-01-12 (revised)
+        14:00-15:00  coding  Cy
+        15:00-16:00  design  Di
+
+    Interviewer loads
+      Week of 2027-01-11
+        Ada  0 of 5
+        Bo   0 of 5
+        Cy   1 of 5
+        Di   1 of 5
+
+    """
+}
+
+test "the stand-in has the most room, is the first listed in a tie, and takes the same place" {
+  var request = samples.request(
+    [
+      staff("Ada", "values", busy: ["2027-01-12 14:15-15:00"]),
+      staff("Bo", "values"),
+      staff("Cy", "values", weekly_limit: 4),
+      staff("Di", "values", weekly_limit: 4),
+      staff("Ed", "values", weekly_limit: 4),
+      staff("Flo", "values", weekly_limit: 3),
+    ],
+    [
+      samples.candidate("Jo", "values", ["11 09:00-12:00"]),
+      samples.candidate("Kim", "values", ["12 09:00-17:00"]),
+    ],
+  )
+
+  request.interviews["values"] = requests.Interview { minutes: 30, panel_size: 2 }
+  request.bookings["Jo"] = samples.day_on(11, ["values 09:00-09:30 Cy Flo"])
+  request.bookings["Jo"].confirmed = true
+  request.bookings["Kim"] = samples.day_on(12, ["values 14:00-14:30 Ada Bo"])
+  expected = """
+    \{
+      "summary": \{"candidates": 2, "booked": 2, "booked_by_old_scheduler": 2},
+      "bookings": \{
+        "Jo": \{"confirmed": true, "date": "2027-01-11", "sessions": [
+          \{"skill": "values", "time": "09:00-09:30", "panel": ["Cy", "Flo"]}
+        ]},
+        "Kim": \{"confirmed": false, "date": "2027-01-12", "sessions": [
+          \{"skill": "values", "time": "14:00-14:30", "panel": ["Di", "Bo"]}
+        ]}
+      },
+      "statuses": \{"Jo": "confirmed", "Kim": "revised"},
+      "loads": [
+        \{"week": "2027-01-11", "interviewer": "Ada", "interviews": 0, "limit": 5},
+        \{"week": "2027-01-11", "interviewer": "Bo", "interviews": 1, "limit": 5},
+        \{"week": "2027-01-11", "interviewer": "Cy", "interviews": 1, "limit": 4},
+        \{"week": "2027-01-11", "interviewer": "Di", "interviews": 1, "limit": 4},
+        \{"week": "2027-01-11", "interviewer": "Ed", "interviews": 0, "limit": 4},
+        \{"week": "2027-01-11", "interviewer": "Flo", "interviews": 1, "limit": 3}
+      ],
+      "unbooked": [],
+      "calendar_clashes": []
+    }
+    """
+
+  expect report_for(request, ["--json"]) == json.pretty(expected) + "\n"
+}
+
+test "a shaped day at an odd start gets stand-ins for someone unlisted and someone unqualified" {
+  var request = samples.request(
+    [
+      staff("Bo", "coding"),
+      staff("Cy", ""),
+      staff("Di", "design"),
+      staff("Ed", "security"),
+      staff("Flo", "manager"),
+      staff("Gus", "coding"),
+    ],
+    [
+      samples.candidate("Lee", "coding design security manager", [
+        "11 09:00-17:00", "13 09:00-17:00",
+      ]),
+    ],
+  )
+
+  request.interviews["manager"] = requests.Interview { minutes: 45, stage: 2 }
+  request.breaks = Breaks { after_minutes: 90, minutes: 15 }
+  request.lunch = samples.lunch()
+  request.bookings["Lee"] = samples.day_on(13, [
+    "design 10:10-11:10 Ada",
+    "coding 11:25-12:25 Gus",
+    "security 13:10-14:10 Cy",
+    "manager 14:25-15:10 Flo",
+  ])
+  expect report_for(request) == """
+    Booked 1 of 1 candidate. The old scheduler books 1.
+
+    Schedules
+      Lee: Wed 2027-01-13 (revised)
+        10:10-11:10  design    Di
+        11:10-11:25  break
+        11:25-12:25  coding    Gus
+        12:25-13:10  lunch
+        13:10-14:10  security  Ed
+        14:10-14:25  break
+        14:25-15:10  manager   Flo
+
+    Interviewer loads
+      Week of 2027-01-11
+        Bo   0 of 5
+        Cy   0 of 5
+        Di   1 of 5
+        Ed   1 of 5
+        Flo  1 of 5
+        Gus  1 of 5
+
+    """
+}
+
+test "a day is booked again if nobody is both free and has room" {
+  var request = samples.request(
+    [
+      staff("Ada", "coding", busy: ["2027-01-12"]),
+      staff("Bo", "coding", busy: ["2027-01-11", "2027-01-12 14:45-16:00"]),
+      staff("Cy", "coding", weekly_limit: 1),
+    ],
+    [
+      samples.candidate("Jo", "coding", ["13 09:00-10:00"]),
+      samples.candidate("Kim", "coding", ["11 09:00-10:00", "12 14:00-15:00"]),
+    ],
+  )
+
+  request.bookings["Jo"] = samples.day_on(13, ["coding 09:00-10:00 Cy"])
+  request.bookings["Kim"] = samples.day_on(12, ["coding 14:00-15:00 Ada"])
+  expect report_for(request) == """
+    Booked 2 of 2 candidates. The old scheduler books 2.
+
+    Schedules
+      Jo: Wed 2027-01-13 (unchanged)
+        09:00-10:00  coding  Cy
+      Kim: Mon 2027-01-11 (revised)
+        09:00-10:00  coding  Ada
+
+    Interviewer loads
+      Week of 2027-01-11
+        Ada  1 of 5
+        Bo   0 of 5
+        Cy   1 of 1
+
+    """
+}
+
+test "a new day gives way to a stand-in" {
+  var request = samples.request(
+    [staff("Ada", "coding", busy: ["2027-01-12"]), staff("Bo", "coding")],
+    [
+      samples.candidate("Jo", "coding", ["12 09:00-11:00"]),
+      samples.candidate("Kim", "coding", ["12 09:00-12:00"]),
+    ],
+  )
+
+  request.start_every_minutes = 60
+  request.bookings["Kim"] = samples.day_on(12, ["coding 09:00-10:00 Ada"])
+  expect report_for(request) == """
+    Booked 2 of 2 candidates. The old scheduler books 2.
+
+    Schedules
+      Jo: Tue 2027-01-12 (new)
+        10:00-11:00  coding  Bo
+      Kim: Tue 2027-01-12 (revised)
+        09:00-10:00  coding  Bo
+
+    Interviewer loads
+      Week of 2027-01-11
+        Ada  0 of 5
+        Bo   2 of 5
+
+    """
+}
+
+test "the earlier arrival gets the only stand-in" {
+  var request = samples.request(
+    [
+      staff("Ada", "coding", weekly_limit: 0),
+      staff("Bo", "coding", busy: ["2027-01-12"]),
+      staff("Cy", "coding", busy: ["2027-01-11"]),
+    ],
+    [
+      samples.candidate("Kim", "coding", ["11 09:00-10:00", "12 14:00-15:00"]),
+      samples.candidate("Lee", "coding", ["11 11:00-12:00", "12 14:30-15:30"]),
+    ],
+  )
+
+  request.bookings["Lee"] = samples.day_on(12, ["coding 14:30-15:30 Bo"])
+  request.bookings["Kim"] = samples.day_on(12, ["coding 14:00-15:00 Ada"])
+  expect report_for(request) == """
+    Booked 2 of 2 candidates. The old scheduler books 2.
+
+    Schedules
+      Kim: Tue 2027-01-12 (revised)
+        14:00-15:00  coding  Cy
+      Lee: Mon 2027-01-11 (revised)
+        11:00-12:00  coding  Bo
+
+    Interviewer loads
+      Week of 2027-01-11
+        Ada  0 of 0
+        Bo   1 of 5
+        Cy   1 of 5
+
+    """
+}
+
+test "a confirmed day gets no stand-in, nor does one that its candidate can't come to" {
+  var request = samples.request(
+    [staff("Ada", "coding", busy: ["2027-01-12"]), staff("Bo", "coding", busy: ["2027-01-11"])],
+    [
+      samples.candidate("Jo", "coding", ["12 09:00-12:00"]),
+      samples.candidate("Kim", "coding", ["11 09:00-10:00"]),
+    ],
+  )
+
+  request.bookings["Jo"] = samples.day_on(12, ["coding 09:00-10:00 Ada"])
+  request.bookings["Jo"].confirmed = true
+  request.bookings["Kim"] = samples.day_on(12, ["coding 14:00-15:00 Ada"])
+  expect report_for(request) == """
+    Booked 2 of 2 candidates. The old scheduler books 2.
+
+    Schedules
+      Jo: Tue 2027-01-12 (confirmed)
+        09:00-10:00  coding  Ada
+      Kim: Mon 2027-01-11 (revised)
+        09:00-10:00  coding  Ada
+
+    Interviewer loads
+      Week of 2027-01-11
+        Ada  2 of 5
+        Bo   0 of 5
+
+    Confirmed, but not free in the calendar
+      Ada, for coding with Jo
+
+    """
+}
