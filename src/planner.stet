@@ -46,7 +46,7 @@ pub fn plan(request: Request, effort: Effort) -> Report {
   chosen = stand_ins.choose(board, request.bookings)
   giving_way.place(edit board, chosen, steps)
   var left_out = book_the_rest(edit board, chosen, steps)
-  undo_needless_changes(edit board, request.bookings)
+  undo_needless_changes(edit board, request.bookings, chosen)
   left_out.retain((visit, _) => not board.is_booked(visit))  // An old booking may fit again.
 
   schedule = Schedule.checked(first_come.baseline, all_bookings(request, board)) catch violation {
@@ -71,15 +71,21 @@ fn book_the_rest(edit board: Board, chosen: StandIns, steps: Int) -> Map<VisitId
   Map.of_pairs(left_out.sorted_by(((visit, _)) => Int(visit)))
 }
 
-// People may have been told of the request's bookings, so each goes back if it still can.
-fn undo_needless_changes(edit board: Board, requested: Bookings) {
-  var has_changed = true
-  while replace(edit has_changed, false) {
-    for visit in board.visit_ids() {
-      original = requested.get(board.visits[visit].name) else continue
-      if board.booking(visit) != original and board.put(visit, original) { has_changed = true }
-    }
+// People may have been told of the request's bookings, so each goes back if it still can, or else
+// with stand-ins. Either may make room for another.
+fn undo_needless_changes(edit board: Board, requested: Bookings, chosen: StandIns) {
+  while put_back(edit board, requested) or stand_ins.restore(edit board, requested, chosen) {}
+}
+
+// Says whether any booking went back.
+fn put_back(edit board: Board, requested: Bookings) -> Bool {
+  var has_changed = false
+  for visit in board.visit_ids() {
+    original = requested.get(board.visits[visit].name) else continue
+    if board.booking(visit) != original and board.put(visit, original) { has_changed = true }
   }
+
+  has_changed
 }
 
 fn all_bookings(request: Request, board: Board) -> Bookings {

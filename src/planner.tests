@@ -186,3 +186,87 @@ test "a run on its own bookings changes nothing, whichever have been confirmed" 
 
   expect plan(request, effort: 2).bookings == request.bookings
 }
+
+// Lee needs Bo's Monday morning, so Jo's day moves to Tuesday, which leaves Bo free for Kim.
+test "a stand-in who is only freed by the search is used too" {
+  var request = samples.request(
+    [interviewer("Ada", "coding", 5, ["Wed"]), interviewer("Bo", "coding", 5, ["Mon-Tue"])],
+    [
+      candidate("Jo", "coding", ["11 09:30-10:30", "12"]),
+      candidate("Kim", "coding", ["11 10:00-11:00", "13"]),
+      candidate("Lee", "coding", ["11 09:00-10:00"]),
+    ],
+  )
+
+  request.bookings["Jo"] = coding_with("Bo", "11 09:30-10:30")
+  request.bookings["Kim"] = coding_with("Ada", "11 10:00-11:00")
+  booked = plan(request, effort: 2).bookings
+  expect booked.size == 3
+  expect booked["Kim"] == coding_with("Bo", "11 10:00-11:00")
+}
+
+test "a second choice of stand-in takes the same place in the panel" {
+  var request = samples.request(
+    [
+      interviewer("Ada", "coding", 5, ["Mon"]),
+      interviewer("Bo", "coding design", 5, ["Mon"]),
+      interviewer("Cy", "coding", 2, ["Mon"]),
+    ],
+    [candidate("Kim", "coding", ["11"]), candidate("Jo", "design", ["11 14:00-15:00"])],
+  )
+
+  request.interviews["coding"].panel_size = 2
+  request.bookings["Kim"] = samples.day_on(11, ["coding 14:00-15:00 Zed Ada"])
+  expect plan(request, effort: 2).bookings["Kim"].sessions[0].panel == ["Cy", "Ada"]
+}
+
+test "nobody loses their times, or anyone who could stay, while stand-ins are left free" {
+  set_time_limit(120s)
+  var with_stand_ins = 0
+  for seed in 0..3000 {
+    request = stale_bookings.request_with_absences(seed)
+    baseline = legacy.baseline(request)
+    booked = plan(request, effort: 2).bookings
+    working = model.kept_bookings(baseline)
+    for each in request.candidates {
+      if working.has(each.name) { continue }
+      others = booked.filter_map((name, day) => if name == each.name { none } else { day })
+      possible = model.with_stand_ins(baseline, others, each) else continue
+      day = booked.get(each.name) else panic("seed {seed} withdraws a day that has stand-ins")
+      expect (seed, day.date, model.timetable(day))
+        == (seed, possible.date, model.timetable(possible))
+
+      // The stand-ins that were chosen first stay, even if someone they replaced is free again.
+      is_first_choice = model.days_with_stand_ins(baseline).get(each.name) == day
+      for at, session in request.bookings[each.name].sessions {
+        for seat, holder in session.panel {
+          if is_first_choice or possible.sessions[at].panel[seat] != holder { continue }
+          expect (seed, day.sessions[at].panel[seat]) == (seed, holder)
+        }
+      }
+
+      with_stand_ins += 1
+    }
+  }
+
+  expect with_stand_ins > 1000
+}
+
+test "a day has the stand-ins that were chosen for it, if they fit and its own interviewers don't" {
+  set_time_limit(120s)
+  var changed = 0
+  for seed in 0..2000 {
+    request = stale_bookings.request_with_absences(seed)
+    baseline = legacy.baseline(request)
+    booked = plan(request, effort: 2).bookings
+    for name, day in model.days_with_stand_ins(baseline) {
+      if booked.get(name) == day or booked.get(name) == request.bookings[name] { continue }
+      var put_back = copy booked
+      put_back[name] = day
+      expect Schedule.checked(baseline, put_back) fails Violation { .. }
+      changed += 1
+    }
+  }
+
+  expect changed > 50
+}

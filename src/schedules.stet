@@ -235,7 +235,7 @@ fn check_starts(request: Request, booked: Bookings) {
   }
 }
 
-fn keeps_times(requested: Booking, booking: Booking) -> Bool {
+pub fn keeps_times(requested: Booking, booking: Booking) -> Bool {
   claim result == guarantees.have_same_times(requested, booking)
 
   if requested.date != booking.date or requested.sessions.size != booking.sessions.size {

@@ -1,6 +1,7 @@
 // Chooses who stands in when an interviewer can't take their seat in an unconfirmed booking.
 import ./boards { Board, SlotId, StaffId, VisitId, When }
 import ./bookings { Booking, Bookings }
+import ./schedules
 import ./seating
 
 pub data StandIns {
@@ -31,9 +32,48 @@ pub fn choose(first_come: Board, requested: Bookings) -> StandIns {
   chosen
 }
 
+// Brings each booking that didn't work closer to the request, if the board's other days let it, and
+// says whether any changed. Each change is to a better day, so repeating this comes to an end.
+pub fn restore(edit board: Board, requested: Bookings, chosen: StandIns) -> Bool {
+  var has_changed = false
+  for visit in board.visit_ids() {
+    original = requested.get(board.visits[visit].name) else continue
+    now = board.booking(visit)
+    if chosen.working.has(visit) or now == original { continue }
+
+    first_choice = chosen.days.get(visit)
+    if first_choice is some(day) and now == day { continue }
+    if first_choice is some(day) and board.put(visit, day) {
+      has_changed = true
+    } else if mended(board, visit, original) is some(day) and is_closer(original, day, than: now) {
+      if not board.put(visit, day) { panic("stand-ins are idle") }
+      has_changed = true
+    }
+  }
+
+  has_changed
+}
+
+// The first day has the original's times. The other is only as close if it has them too, and as
+// many people in their own places.
+fn is_closer(original: Booking, day: Booking, than: Booking?) -> Bool {
+  other = than else return true
+  not schedules.keeps_times(original, other)
+    or places_kept(original, day) > places_kept(original, other)
+}
+
+fn places_kept(original: Booking, day: Booking) -> Int {
+  var count = 0
+  for at, session in original.sessions {
+    for seat, name in session.panel { count += Int(day.sessions[at].panel[seat] == name) }
+  }
+
+  count
+}
+
 // Returns a booking with a stand-in for everyone who can't take their seat beside the board's other
 // days. It's none if there aren't enough, or if anything else is wrong with the booking.
-pub fn mended(board: Board, visit: VisitId, original: Booking) -> Booking? {
+fn mended(board: Board, visit: VisitId, original: Booking) -> Booking? {
   timetable = try board.timetable(visit, original, board.pauses)
   var seats = List<List<StaffId>>(), named = Set<Text>(), staying = Set<StaffId>()
   for at, (slot, when) in timetable.sorted_by(((_, when)) => when.time.start) {
