@@ -3,7 +3,8 @@
 // Everyone whom the old scheduler books has to stay booked, and that comes before any stand-in. So
 // the work is done on a copy of the board, which is only kept if they all have a day on it.
 import ./boards { Board, VisitId }
-import ./search
+import ./schedules
+import ./search { Verdict }
 import ./stand_ins { StandIns }
 
 // Gives each day with stand-ins its times, in order of arrival, if the others can make way. It
@@ -49,6 +50,27 @@ fn rearranged(board: Board, placed: StandIns, wanted: StandIns, steps: Int) -> B
   }
 
   next
+}
+
+// Books one more candidate if it can. It only disturbs a day with stand-ins if it finds no other
+// way.
+pub fn book(edit board: Board, chosen: StandIns, visit: VisitId, steps: Int) -> Verdict {
+  var kept = copy chosen
+  kept.days.retain((each, day) => {
+    board.booking(each) is some(now) and schedules.keeps_times(day, now)
+  })
+
+  // The search that may move anyone comes first, so that a candidate who doesn't fit takes just
+  // one.
+  fallback: Board? = if kept.days.is_empty() { none } else { copy board }
+  verdict = search.book(edit board, visit, steps)
+  if verdict is not :booked { return verdict }
+
+  board.commit()
+  var before = take fallback else return :booked
+  is_disturbed = kept.days.any((each, _) => board.booking(each) != before.booking(each))
+  if is_disturbed and book_around(edit before, kept, visit, steps) { board = before }
+  :booked
 }
 
 // Tries to book one more candidate without touching the bookings that still work, or the times of

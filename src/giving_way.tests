@@ -75,6 +75,38 @@ test "a day with a stand-in isn't dropped for someone who came earlier" {
   expect booked_for(request).keys() == ["Kim"]
 }
 
+// The old scheduler can't book Lee, whose design has to come first. Lee's coding may be at 10:00 or
+// at 14:00. Bo stands in for Kim at one of those, and has Jo at the other.
+fn with_latecomer(kim_from: Int, jo_from: Int, jo_until: Int) -> Request {
+  var request = samples.request(
+    [
+      interviewer("Bo", "coding", 5, ["Mon"]),
+      interviewer("Cy", "design", 5, ["Mon 09:00-10:00", "Mon 13:00-14:00"]),
+    ],
+    [
+      candidate("Kim", "coding", ["11 {kim_from}:00-{kim_from + 2}:00"]),
+      candidate("Jo", "coding", ["11 {jo_from}:00-{jo_until}:00"]),
+      candidate("Lee", "coding design", ["11 09:00-11:00", "11 13:00-15:00"]),
+    ],
+  )
+
+  request.bookings["Kim"] = coding_with("Zed", "11 {kim_from}:00-{kim_from + 1}:00")
+  request
+}
+
+test "a new day is moved to fit one more candidate in, before a day with a stand-in is" {
+  (kim_from, jo_from) = each((10, 14), (14, 10))
+  booked = booked_for(with_latecomer(kim_from, jo_from, jo_until: jo_from + 2))
+  expect booked.size == 3
+  expect booked["Kim"] == coding_with("Bo", "11 {kim_from}:00-{kim_from + 1}:00")
+}
+
+test "but that day is moved if nothing else will do" {
+  booked = booked_for(with_latecomer(kim_from: 10, jo_from: 14, jo_until: 15))
+  expect booked.size == 3
+  expect booked["Kim"] == coding_with("Bo", "11 11:00-12:00")
+}
+
 test "days with stand-ins keep their times whenever trying everything can, and nobody else is moved" {
   set_time_limit(120s)
   var kept = 0, lost = 0

@@ -64,8 +64,8 @@ fn book_the_rest(edit board: Board, chosen: StandIns, steps: Int) -> Map<VisitId
   var left_out = List<(VisitId, Verdict)>()
   for visit in board.visit_ids().sorted_by(visit => not chosen.days.has(visit)) {
     if board.is_booked(visit) { continue }
-    verdict = search.book(edit board, visit, steps)
-    if verdict is :booked { board.commit() } else { left_out.push((visit, verdict)) }
+    verdict = giving_way.book(edit board, chosen, visit, steps)
+    if verdict is not :booked { left_out.push((visit, verdict)) }
   }
 
   Map.of_pairs(left_out.sorted_by(((visit, _)) => Int(visit)))
