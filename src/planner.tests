@@ -270,3 +270,43 @@ test "a day has the stand-ins that were chosen for it, if they fit and its own i
 
   expect changed > 50
 }
+
+// Says whether any booking fails only for want of interviewers, by hiring new panels for it.
+fn needs_stand_ins(baseline: Baseline) -> Bool {
+  working = model.kept_bookings(baseline)
+  baseline.request.candidates.any(each => {
+    var helped = copy baseline
+    helped.request.interviewers.clear()
+    for skill, interview in baseline.request.interviews {
+      for seat in 0..interview.panel_size {
+        helped.request.interviewers.push(interviewer("{skill}{seat}", skill, 1, []))
+        helped.free["{skill}{seat}"] = each.available
+      }
+    }
+
+    not working.has(each.name) and model.with_stand_ins(helped, [], each) is not none
+  })
+}
+
+test "if no booking needs a stand-in, the days are those that the search alone gives" {
+  set_time_limit(120s)
+  var with_changes = 0
+  for seed in 0..2000 {
+    request = stale_bookings.request(seed, is_shaped: seed % 3 == 0)
+    first_come = first_come_schedule(request)
+    if needs_stand_ins(first_come.baseline) { continue }
+
+    var board = Board.new(first_come, steps: 2_000_000)
+    for visit in board.visit_ids() {
+      if not board.is_booked(visit) { _ = search.book(edit board, visit, steps: 2_000_000) }
+      board.commit()
+    }
+
+    while put_back(edit board, request.bookings) {}
+    booked = plan(request, effort: 2).bookings
+    expect (seed, booked) == (seed, all_bookings(request, board))
+    with_changes += Int(request.bookings.any((name, day) => booked.get(name) != day))
+  }
+
+  expect with_changes > 500
+}

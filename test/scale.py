@@ -6,7 +6,7 @@ import os
 import subprocess
 import sys
 import unittest
-from collections import Counter
+from collections import Counter, namedtuple
 from datetime import date, timedelta
 
 sys.dont_write_bytecode = True
@@ -29,6 +29,25 @@ def one_candidate(interviews, staff):
         ],
         "candidates": [{"name": "Kim", "needs": list(interviews), "available": ["2027-01-11"]}],
     }
+
+
+def times_of(day):
+    return day["date"], [(each["skill"], each["time"]) for each in day["sessions"]]
+
+
+Seat = namedtuple("Seat", "name date start end")
+
+
+def seats_in(day):
+    return [
+        Seat(name, day["date"], *each["time"].split("-"))
+        for each in day["sessions"]
+        for name in each["panel"]
+    ]
+
+
+def are_at_once(one, other):
+    return one[:2] == other[:2] and one.start < other.end and other.start < one.end
 
 
 class LargeRequests(unittest.TestCase):
@@ -112,6 +131,40 @@ class LargeRequests(unittest.TestCase):
         again = plan({**request, "bookings": report["bookings"]})
         self.assertEqual(again["bookings"], report["bookings"])
 
+    def test_offered_days_keep_their_times_in_a_crowd_when_every_interviewer_is_replaced(self):
+        request = make_request.crowded(400, 80, weeks=2)
+        offered = plan({**request, "candidates": request["candidates"][:100]})["bookings"]
+        for interviewer in request["interviewers"]:
+            interviewer.update(name=f"new {interviewer['name']}", weekly_limit=100, busy=[])
+        request["interviewers"] += [
+            {**each, "name": f"other {each['name']}"} for each in request["interviewers"]
+        ]
+
+        report = plan({**request, "bookings": offered})
+        for name, day in offered.items():
+            self.assertEqual(report["statuses"][name], "revised")
+            self.assertEqual(times_of(report["bookings"][name]), times_of(day))
+
+    def test_2000_days_change_just_the_names_that_they_have_to(self):
+        request = make_request.planted(2000, 400, weeks=4)
+        offered = plan(request)["bookings"]
+        for interviewer in request["interviewers"]:
+            interviewer["weekly_limit"] *= 2
+        left = {each["name"] for each in request["interviewers"][::40]}
+        for interviewer in request["interviewers"][::40]:
+            interviewer["name"] = f"new {interviewer['name']}"
+
+        booked = plan({**request, "bookings": offered})["bookings"]
+        stand_ins = []
+        for name, day in offered.items():
+            self.assertEqual(times_of(booked[name]), times_of(day))
+            for before, after in zip(seats_in(day), seats_in(booked[name]), strict=True):
+                # Someone who is still here only loses a seat by standing in on an earlier day.
+                is_taken = any(are_at_once(before, each) for each in stand_ins)
+                self.assertEqual(before != after, before.name in left or is_taken)
+                if before != after:
+                    stand_ins.append(after)
+
 
 class OddShapes(unittest.TestCase):
     def test_twelve_interviews_that_only_fit_backward(self):
@@ -147,6 +200,15 @@ class OddShapes(unittest.TestCase):
         staff = [([skill], "Mon 23:00-24:00" if skill == "s0" else "Mon") for skill in interviews]
         summary = plan(one_candidate(interviews, staff * 98))["summary"]
         self.assertEqual(summary, {"candidates": 1, "booked": 1, "booked_by_old_scheduler": 0})
+
+    def test_half_of_980_seats_get_stand_ins(self):
+        interviews = {f"s{number}": {"minutes": 60, "panel_size": 98} for number in range(10)}
+        request = one_candidate(interviews, [([skill], "Mon") for skill in interviews] * 98)
+        day = plan(request)["bookings"]["Kim"]
+        offered = json.loads(json.dumps(day))
+        for session in offered["sessions"]:
+            session["panel"][::2] = [f"former {name}" for name in session["panel"][::2]]
+        self.assertEqual(plan({**request, "bookings": {"Kim": offered}})["bookings"]["Kim"], day)
 
 
 unittest.main()
