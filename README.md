@@ -2,7 +2,7 @@
 
 Builds candidates' interview days from scarce qualified interviewers. A day is back to back, unless the request asks for breaks or lunch.
 
-The old Python scheduler, [legacy/old_scheduler.py](legacy/old_scheduler.py), works out free periods from calendars and books candidates first come, first served. This command calls it, and then searches for a day for each candidate it left out. It tries session orders and panels together, and revises unconfirmed bookings to make room.
+The old Python scheduler, [legacy/old_scheduler.py](legacy/old_scheduler.py), works out free periods from calendars and books candidates first come, first served. This command calls it, finds stand-ins for interviewers who have dropped out, and then searches for a day for each candidate it left out. It tries session orders and panels together, and revises unconfirmed bookings to make room.
 
 ## Running it
 Building needs Python 3.11 or later and a C compiler. Keep the folder main.foreign beside the program.
@@ -53,6 +53,17 @@ A line of `hours` or `busy` has days (`Mon-Fri`, `Mon,Wed`, `2027-01-11` or `202
 
     interview-days: in the confirmed bookings, Jo's security has Cy, who isn't among the interviewers
 
+## Stand-ins
+An unconfirmed booking may stop working only because someone is no longer listed, qualified or free, or has no room left that week. The candidate then keeps their date and times, even an odd start, with a stand-in in that person's place. Everyone else stays, and the day is `revised`.
+
+A stand-in is qualified, free, has room that week and isn't on that day already. The one with the most room is chosen, or the first listed in a tie, unless a later seat can't do without them. Days are filled in arrival order. Time and room are what's left by the confirmed days, the bookings that still work and the earlier days with stand-ins, so standing in may cost someone their seat on a later day that needs stand-ins too.
+
+Days that the run adds or books again give way. But everyone whom the old scheduler books stays booked, so if one of them has nowhere else to go, the day with stand-ins is moved or withdrawn. The same happens if the search for their other day stops at `--effort`, and the report doesn't say so. Like any unconfirmed day, it may also be moved to fit one more candidate in.
+
+A booking that has a seat with no stand-in, or any other fault, is booked again or withdrawn. Confirmed days get no stand-ins.
+
+Stand-ins add little to a run's time unless new days can't give way. When 60 of 400 interviewers left a very tight request of 2,000 candidates, with 600 of them new, the run took over three minutes instead of two.
+
 ## Shaping the day
 - **Stages.** Lower stages come first, and within a stage any order will do.
 - **Breaks.** One comes just before any interview that would take the candidate past `after_minutes` of interviews since the day began, or since their last break or lunch. No interview is split.
@@ -99,5 +110,6 @@ The proofs begin after the JSON is decoded, and end before a report or a refusal
 - That Python's bookings really are first come, first served, against a model on 4,000 small requests, half of them drawn with stages, breaks or lunch. If it booked too few, no check on a run would notice, since "everyone the old scheduler booked" means whoever Python says it did.
 - That the search finds a day whenever there is one, and names the right skills when there isn't, against a scheduler that tries everything on small requests, with and without stages, breaks and lunch. On a very tight request where all 2,000 candidates could be booked, the default effort books them all and the old scheduler 1,801.
 - Who is listed under "Not booked", with the reason and each interviewer's obstacle, and the order and the other weeks of the loads, against models on drawn requests. Many of those have bookings that are confirmed, or that no longer work.
+- Everything about stand-ins, beyond the rules that every day is checked against: who is chosen, that other days give way, that nobody loses their times while the final days leave stand-ins free, and that a request which needs none is unaffected. Those are tested against models on drawn requests. That a new day is moved before one with stand-ins, to fit one more candidate in, has example tests.
 - That a booking from the request is left as it was if it fits beside everyone else's final days.
 - The layout of the text and the JSON, which pauses are called lunch, and the wording of refusals.
