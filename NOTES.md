@@ -28,7 +28,7 @@
 - An interviewer isn't free for a confirmed interview exactly when some minute of it is outside their working hours, or inside one of their busy times, on that date. A busy time that only touches its start or end is no clash, and candidates' availability plays no part.
 - A panel is one interview's staff. An interview needs one interviewer unless it asks for more, and everyone on it must have its skill.
 - A weekly limit counts interviews, not hours, from Monday to Sunday.
-- When not everyone fits, those whom the old scheduler books come first, then those who have stand-ins, and then the rest, each in arrival order, even where leaving out one would make room for two who came later.
+- When not everyone fits, those whom the old scheduler books come first, then those who can keep their times with stand-ins, then any others who were given stand-ins, and then the rest. Each group goes in arrival order, even where leaving out one would make room for two who came later.
 - All times are on one local clock, with no time zones, and no day runs past midnight.
 - A confirmed day is exempt from rules 11 and 12. If the request has `breaks` or `lunch`, its pauses may have any length.
 - A pause takes no interviewer's time, and counts toward no limit.
@@ -40,7 +40,7 @@
 - A stand-in is qualified, free, has room that week and has no other seat in that day, though they may have lost one. The one with the most room is chosen, or the first listed in a tie, and takes the same place in the panel. Days are filled in arrival order, and seats in order of time, and then as listed.
 - For a seat's holder and a stand-in, time and room are what's left by the confirmed days, the bookings that still work, and the earlier days that have stand-ins, even if one of those is later moved.
 - Days that a run adds or books again give way to stand-ins, but bookings that still work don't. To fit one more candidate in, a day with stand-ins gets other interviewers if that's enough, and otherwise may be moved.
-- A booking that had a seat with no stand-in, or that was moved, gets its times back if the final days leave stand-ins free.
+- A booking that needs stand-ins, but had too few or was moved, gets its times back if the final days leave stand-ins free.
 - Any other unconfirmed booking that no longer works is booked again, or else reported as withdrawn. That includes one that breaks rule 11 or 12, has a panel of the wrong size, or names someone twice.
 - A booking from the request is only revised or withdrawn if it doesn't fit beside everyone else's final days. The number of moves isn't always the fewest possible.
 - Among idle interviewers, the search prefers the one with the most room left that week. It doesn't even out the old scheduler's loads for their own sake.
