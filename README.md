@@ -94,22 +94,22 @@ An unconfirmed booking that doesn't keep these rules is booked again or withdraw
 - Everyone the old scheduler booked is still booked.
 
 **Proved.**
-- Those checks accept exactly the answers that keep the rules, as [src/guarantees.stet](src/guarantees.stet), [src/pause_guarantees.stet](src/pause_guarantees.stet) and [src/calendar_guarantees.stet](src/calendar_guarantees.stet) state them, and no report is printed unless they've passed.
-- In an unconfirmed day, two or more interviews never run back to back for more than `after_minutes`. If the day covers all of `within`, it has a pause as long as lunch inside those hours.
-- The report is for the request that was read from the named input. Once the JSON is decoded, nothing in the request is lost or added.
-- A request is refused if it lists an interview, an interviewer or a candidate twice, even in another case or with outer spaces.
-- The fault that's given for a refused confirmed day is really in that day, and is its first. A day is refused with no fault only if each session that its candidate needs has the right length and a full, qualified panel.
-- Python is asked for every interviewer's free periods on just those dates, and then to book the whole request with them.
+- Those checks accept exactly the answers that keep the rules, and no report is printed unless they've passed. The rules are stated in [src/guarantees.stet](src/guarantees.stet), [src/pause_guarantees.stet](src/pause_guarantees.stet) and [src/calendar_guarantees.stet](src/calendar_guarantees.stet).
+- In an unconfirmed day, two or more interviews never run back to back for more than `after_minutes`. If the day covers all of lunch's `within`, it has a pause at least as long as lunch inside those hours.
 - No minute of an unconfirmed interview is outside an interviewer's working hours or inside a busy time. For confirmed ones, the report lists exactly the interviewers who have such a minute.
 - The summary's numbers, each candidate's status, and each load's count and limit are true of the bookings. Every interviewer has a load for each week that has a booking.
+- The report is for the input that you named, and nothing in the decoded request is lost or added.
+- Python is handed the whole request to book, with every interviewer's free periods.
+- A request is refused if two interviewers, two candidates or two interviews have the same name, even in another case or with outer spaces. For two interviews that are spelled exactly alike, that's only tested.
+- If a refusal says that a confirmed interview has the wrong length or panel, that's true, and it's the first such fault in that day. If a confirmed day is refused in other words, none of the interviews that its candidate needs has such a fault. Whether those other words are right is only tested.
 
-The proofs begin after the JSON is decoded, and end before a report or a refusal is put in words. They don't say that a run ends with a report, or that the search books anyone more.
+The proofs begin after the JSON is decoded, and end before a report or a refusal is written out as text or JSON. They take the old scheduler's count, and whom it books, on Python's word. They don't say that a good request gets a report, that the search books anyone more, that anyone keeps their times with a stand-in, or that the reasons under "Not booked" are right. [REVIEWS.md](REVIEWS.md) has known bugs in those last two.
 
 **Only tested.**
 - Decoding the request, including what a calendar line's text means, putting a booking's sessions in order of time, and refusing a request that's bad in any other way, with the name of the interview or booking that has the mistake.
 - That Python's bookings really are first come, first served, against a model on 4,000 small requests, half of them drawn with stages, breaks or lunch. If it booked too few, no check on a run would notice, since "everyone the old scheduler booked" means whoever Python says it did.
 - That the search finds a day whenever there is one, and names the right skills when there isn't, against a scheduler that tries everything on small requests, with and without stages, breaks and lunch. On a very tight request where all 2,000 candidates could be booked, the default effort books them all and the old scheduler 1,801.
 - Who is listed under "Not booked", with the reason and each interviewer's obstacle, and the order and the other weeks of the loads, against models on drawn requests. Many of those have bookings that are confirmed, or that no longer work.
-- Everything about stand-ins, beyond the rules that every day is checked against: who is chosen, that other days give way, that nobody loses their times while the final days leave stand-ins free, and that a request which needs none is unaffected. Those are tested against models on drawn requests. That a new day is moved before one with stand-ins, to fit one more candidate in, has example tests.
+- Everything about stand-ins, beyond the rules that every day is checked against: who is chosen, that other days give way, that nobody loses their times to an absence while the final days leave stand-ins free, and that a request which needs none is unaffected. Those are tested against models on drawn requests. That a new day is moved before one with stand-ins, to fit one more candidate in, has example tests.
 - That a booking from the request is left as it was if it fits beside everyone else's final days.
 - The layout of the text and the JSON, which pauses are called lunch, and the wording of refusals.
