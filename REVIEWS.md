@@ -1,5 +1,63 @@
 # Reviews
 
+## 2027-01-08, at e0618b5
+Three more bugs, and four more things for the owner to decide. The code hasn't changed since the review below, so its bugs are still open too.
+
+**Tried,** on the built program:
+- 18,000 small drawn requests with stages, breaks, lunch, confirmed days, odd starts and the turn of a week or a year, against a new scheduler that tries everything (30 were too large for it to finish). No day, reason or obstacle was wrong, and nobody who was left out could have been booked. Those that need no stand-in got the same report as from 5ce93c6, before stand-ins.
+- 20,000 more, to see who keeps their seat when a day with stand-ins meets a new one. Besides bug 1 here, 22 such days lost their times where rearranging the new days would have done, as in the earlier review's first bug.
+- 5,000 lone candidates with up to nine interviews, panels of up to eight and calendars full of meetings.
+- Eight fortnights of five runs each, with arrivals, confirmations and absences between runs. Up to 1,000 candidates who are free for a month, up to 300 who are free for a quarter, and starts at any minute. The slowest took 105 seconds, with 294 left out.
+- An empty or misleading environment, Python files in the working folder, closed streams, a file saved on Windows, 24 runs at once, and killing either process during a run.
+
+### Bug 1: someone who could stay on a day with a stand-in loses their seat to a new day
+```json
+{"interviews": {"values": {"minutes": 60, "panel_size": 2}, "design": {"minutes": 60}},
+ "interviewers": [
+  {"name": "Cy", "skills": ["values", "design"], "weekly_limit": 5, "hours": ["Mon-Fri 09:00-17:00"]},
+  {"name": "Bo", "skills": ["values", "design"], "weekly_limit": 5, "hours": ["Mon-Fri 09:00-17:00"]},
+  {"name": "Di", "skills": ["values"], "weekly_limit": 5, "hours": ["Mon-Fri 09:00-17:00"]}],
+ "candidates": [
+  {"name": "Kim", "needs": ["values"], "available": ["2027-01-11 09:00-17:00"]},
+  {"name": "Jo", "needs": ["design"], "available": ["2027-01-11 14:00-15:00"]}],
+ "bookings": {"Kim": {"confirmed": false, "date": "2027-01-11", "sessions": [
+  {"skill": "values", "time": "14:00-15:00", "panel": ["Ada", "Bo"]}]}}}
+```
+- **Right answer:** Kim has Di and Bo, and Jo has Cy. Only Ada has gone. The ticket says that "everyone else on the day stays", and that new days give way "by going to other times or interviewers". Jo needs Cy or Bo, so the best stand-in has to yield, as it already does when a new day can't do without them. The old scheduler books both candidates, so no change here fits one more in.
+- **What it did:** Kim has Cy and Di, and Bo is taken off for Jo's new day. So both names change where one would do. `--effort 100` does the same, but listing Bo before Cy gives the right answer.
+- Five drawn requests did this with nobody more booked than by the old scheduler. In 53 other days, a seat was lost as more were fitted in, although rearranging just the new days and that day's stand-ins would have done.
+
+### Bug 2: a lone candidate with an easy day is left out, and more interviewers make it worse
+This prints the request. Every calendar is empty, except that all the coders but Ada are away that day.
+```python
+import json, sys
+def person(name, skills, limit=5, busy=[]):
+    return {"name": name, "skills": skills, "weekly_limit": limit, "hours": ["Mon-Fri 09:00-17:00"], "busy": busy}
+size, needs = int(sys.argv[1]), ["design", *sys.argv[2:], "values", "coding"]
+staff = [person("Ada", ["design", "coding"], limit=6), person("Bo", ["design"])]
+for skill in needs[1:]:
+    staff += [person(f"{skill}{n}", [skill], busy=["2027-01-11"] * (skill == "coding")) for n in range(size)]
+print(json.dumps({
+    "interviews": {skill: {"minutes": 60, "panel_size": 1 + (skill == "values")} for skill in needs},
+    "interviewers": staff,
+    "candidates": [{"name": "Kim", "needs": needs, "available": ["2027-01-11 09:00-17:00"]}]}))
+```
+- **Right answer:** with the arguments `15 security manager`, Kim is booked, with Bo for design and Ada for coding. Any order and anyone for the other seats will do, and there's nobody to move. This is just the first-come mistake that SPEC.md has the search undo. README.md lets a search stop in doubt, but no owner would accept that here.
+- **What it did:** "Booked 0 of 1 candidate", and "Kim: short of interviewers for design, security, manager, values and coding together", with the warning that the search stopped early. With 12 people for each skill, or with Ada's limit *lowered* to 5, Kim is booked.
+- **A higher effort soon stops helping.** `30 security manager` fails at `--effort 20`, and `50 security manager` at `--effort 200`. `60 security manager research` still fails after 100 seconds at `--effort 30000`, although with Ada's limit at 5 it takes a tenth of a second.
+- It isn't only this shape. Of 2,000 drawn lone candidates who each had a day, 88 were left out in doubt. They had six to nine interviews, with panels of up to four.
+
+### Bug 3: if Python dies, the program panics with an exit code that README.md doesn't have
+- **Input:** `crowded(3000, 400, 4)` from test/make_request.py. Kill the program's Python process with signal 9 a second into the run, as a machine that's short of memory would. Or else run it with `STET_FOREIGN_MB=40`.
+- **Right answer:** exit 1 and "the old scheduler failed", since README.md gives "1 if Python or the search went wrong".
+- **What it did:** exit 101, with "Panic at std/foreign.stet:193" and a stack trace. It printed no report, so the harm is small.
+
+### For the owner to decide
+1. **Should a slip of the pen in an unconfirmed booking be refused?** Kim is offered coding at 14:00 with Ada. If the booking spells it `codng`, Kim is moved to 09:00. If it spells her `ada`, and Bo has more room, he replaces her although she's free. Either way the report just says `revised`. NOTES.md refuses a request with "an unknown field or skill", but also books again any booking that no longer works.
+2. **Should a candidate be allowed an interviewer's name?** An employee who applies for another job is booked to interview herself, with no warning: rename Lee to Ada in examples/week.json.
+3. **Should there be a limit on how many offered days are moved?** In one run of an ordinary fortnight, with 200 candidates and 80 interviewers, 39 of the 69 offers that still worked got other times, 12 of them on another date, to book 14 more than the old scheduler. The summary gives the gain, but not that cost.
+4. **Should a refusal still ask for a day that's "back to back" when pauses are allowed?** Add `lunch` to examples/week.json, and move Jo's confirmed values to 09:30-10:00. The message says that Jo needs each interview "back to back", and not that two of them overlap.
+
 ## 2027-01-08, at 33c137a
 Three bugs, and six things for the owner to decide.
 
