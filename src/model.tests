@@ -4,7 +4,7 @@ import time
 import ./bookings { Booking, Bookings, Session }
 import ./legacy { Baseline }
 import ./pauses { Breaks, Lunch }
-import ./requests { Candidate, Interview, Request }
+import ./requests { Candidate, Interview, Interviewer, Request }
 import ./samples
 import ./times { Period, Span }
 
@@ -253,15 +253,7 @@ pub fn with_stand_ins(baseline: Baseline, others: [Booking], candidate: Candidat
 
   var ways: List<Booking> = [requested]
   for at, session in requested.sessions {
-    var able = baseline.request.interviewers.filter(each => {
-      alone = Booking { ..requested, sessions: [Session { ..session, panel: [each.name] }] }
-      each.skills.has(session.skill)
-        and baseline.free[each.name].any(free => {
-          free.date == requested.date and free.time.covers(session.time)
-        })
-        and fits(baseline.request, others, alone)
-    })
-
+    var able = able_to_take(baseline, others, requested.date, session)
     week = others.filter(day => day.date.iso_week() == requested.date.iso_week())
     able.sort_by(each => week.count(day => names(day).has(each.name)) - each.weekly_limit)
     for seat, holder in session.panel {
@@ -271,6 +263,21 @@ pub fn with_stand_ins(baseline: Baseline, others: [Booking], candidate: Candidat
   }
 
   ways.first_where(way => not names_anyone_twice(way))
+}
+
+// Lists who is qualified for an interview, and has the time and the room beside these other days.
+fn able_to_take(
+  baseline: Baseline,
+  others: [Booking],
+  date: times.Date,
+  session: Session,
+) -> List<Interviewer> {
+  baseline.request.interviewers.filter(each => {
+    alone = Booking { confirmed: false, date, sessions: [Session { ..session, panel: [each.name] }] }
+    each.skills.has(session.skill)
+      and baseline.free[each.name].any(free => free.date == date and free.time.covers(session.time))
+      and fits(baseline.request, others, alone)
+  })
 }
 
 fn with_name(take day: Booking, at: Int, seat: Int, name: Str) -> Booking {
@@ -310,6 +317,49 @@ fn is_first_choice(
     choices = with_session(baseline, so_far, needs[at], session.time)
     so_far.sessions.push(session)
     if choices.first_where(each => fits(baseline.request, chosen, each)) != so_far { return false }
+  }
+
+  true
+}
+
+// Says whether a candidate's interviews can be staffed by stage, and then as listed, at an allowed
+// start and beside these other days.
+pub fn has_day_in_old_order(baseline: Baseline, others: [Booking], candidate: Candidate) -> Bool {
+  request = baseline.request
+  needs = candidate.needs.sorted_by(skill => request.interviews[skill].stage)
+  lengths = needs.map(skill => Int(request.interviews[skill].minutes))
+  for period in candidate.available {
+    for start in period.time.start..period.time.end {
+      spans = times_from(request, start, lengths) else continue
+      sessions = List.filled_by(needs.size, at => Session {
+        skill: needs[at],
+        time: spans[at],
+        panel: [],
+      })
+
+      is_allowed = start % request.start_every_minutes == 0
+        or (request.bookings.get(candidate.name) is some(requested)
+          and requested.date == period.date
+          and timetable(requested) == timetable(Booking { ..requested, sessions }))
+      if is_allowed
+          and spans.all(span => span.end <= period.time.end)
+          and can_staff(baseline, others, period.date, sessions) {
+        return true
+      }
+    }
+  }
+
+  false
+}
+
+// By Hall's theorem, that's when every group of the interviews has as many people as seats.
+fn can_staff(baseline: Baseline, others: [Booking], date: times.Date, sessions: [Session]) -> Bool {
+  var groups: List<(Set<Text>, Int)> = [(Set(), 0)]
+  for session in sessions {
+    able = Set.of(able_to_take(baseline, others, date, session).map(each => Text(each.name)))
+    size = baseline.request.interviews[session.skill].panel_size
+    groups.append(groups.map(((people, seats)) => (people.union(able), seats + size)))
+    if groups.any(((people, seats)) => people.size < seats) { return false }
   }
 
   true
