@@ -273,7 +273,12 @@ fn able_to_take(
   session: Session,
 ) -> List<Interviewer> {
   baseline.request.interviewers.filter(each => {
-    alone = Booking { confirmed: false, date, sessions: [Session { ..session, panel: [each.name] }] }
+    alone = Booking {
+      confirmed: false,
+      date,
+      sessions: [Session { ..session, panel: [each.name] }],
+    }
+
     each.skills.has(session.skill)
       and baseline.free[each.name].any(free => free.date == date and free.time.covers(session.time))
       and fits(baseline.request, others, alone)
@@ -331,11 +336,8 @@ pub fn has_day_in_old_order(baseline: Baseline, others: [Booking], candidate: Ca
   for period in candidate.available {
     for start in period.time.start..period.time.end {
       spans = times_from(request, start, lengths) else continue
-      sessions = List.filled_by(needs.size, at => Session {
-        skill: needs[at],
-        time: spans[at],
-        panel: [],
-      })
+      sessions =
+        List.filled_by(needs.size, at => Session { skill: needs[at], time: spans[at], panel: [] })
 
       is_allowed = start % request.start_every_minutes == 0
         or (request.bookings.get(candidate.name) is some(requested)

@@ -155,6 +155,28 @@ pub fn Pauses.might_finish<T>(
   end <= close
 }
 
+// Returns the times that a start gives to interviews of these lengths, in this order, unless that
+// start can't be used or the day wouldn't be over by `close`.
+pub fn Pauses.times_from(self, start: Int, lengths: [Int], close: Int) -> List<Span>? {
+  if start + lengths[0] > close { return none }
+  first = Span { start, end: start + lengths[0] }
+  [first] + try @times_after(@begin(first), lengths[1..], close)
+}
+
+fn Pauses.times_after(self, pace: Pace, lengths: [Int], close: Int) -> List<Span>? {
+  if not @might_finish(pace, lengths, minutes => minutes, close) { return none }
+  minutes = lengths.first() else return []
+  for gap in @gaps() {
+    start = pace.actual.end + (gap else continue)
+    if start + minutes > close { continue }
+    time = Span { start, end: start + minutes }
+    after = @next(pace, time) else continue
+    if @times_after(after, lengths[1..], close) is some(rest) { return [time] + rest }
+  }
+
+  none
+}
+
 // Says whether these times might be part of a day, which may begin before them. A no is always
 // right.
 pub fn Pauses.might_include(self, times: [Span]) -> Bool {

@@ -2,6 +2,7 @@
 import ./boards { Board, VisitId }
 import ./bookings { Bookings }
 import ./calendars
+import ./easy_days
 import ./giving_way
 import ./guarantees
 import ./legacy { Baseline }
@@ -43,12 +44,7 @@ pub fn plan(request: Request, effort: Effort) -> Report {
   first_come = first_come_schedule(request)
   steps = effort * steps_per_effort
   var board = Board.new(first_come, steps)
-  chosen = stand_ins.choose(board, request.bookings)
-  giving_way.place(edit board, chosen, steps)
-  var left_out = book_the_rest(edit board, chosen, steps)
-  undo_needless_changes(edit board, request.bookings, chosen)
-  left_out.retain((visit, _) => not board.is_booked(visit))  // An old booking may fit again.
-
+  left_out = arrange(edit board, request.bookings, steps)
   schedule = Schedule.checked(first_come.baseline, all_bookings(request, board)) catch violation {
     fail PlanError.search_broke_rule(violation)
   }
@@ -58,12 +54,34 @@ pub fn plan(request: Request, effort: Effort) -> Report {
   Report.new(schedule, unbooked)
 }
 
-// Returns those who are still left out, in order of arrival. Anyone who has stand-ins, but couldn't
-// be given their times, is tried first.
+// Turns the old scheduler's days into the final ones. Returns those who are still left out, in
+// order of arrival.
+fn arrange(edit board: Board, requested: Bookings, steps: Int) -> Map<VisitId, Verdict> {
+  chosen = stand_ins.choose(board, requested)
+  giving_way.place(edit board, chosen, steps)
+  var left_out = book_the_rest(edit board, chosen, steps)
+
+  // People may have been told of the request's bookings, so each goes back if it still can, or else
+  // with stand-ins. Any change may make room for another, or for someone who was left out.
+  while put_back(edit board, requested)
+    or stand_ins.restore(edit board, requested, chosen)
+    or book_easy_days(edit board, chosen) {}
+
+  left_out.retain((visit, _) => not board.is_booked(visit))
+  left_out
+}
+
+// Anyone who has stand-ins, but couldn't be given their times, comes first.
+fn waiting(board: Board, chosen: StandIns) -> List<VisitId> {
+  board.visit_ids()
+    .filter(visit => not board.is_booked(visit))
+    .sorted_by(visit => not chosen.days.has(visit))
+}
+
+// Returns those who are still left out, in order of arrival.
 fn book_the_rest(edit board: Board, chosen: StandIns, steps: Int) -> Map<VisitId, Verdict> {
   var left_out = List<(VisitId, Verdict)>()
-  for visit in board.visit_ids().sorted_by(visit => not chosen.days.has(visit)) {
-    if board.is_booked(visit) { continue }
+  for visit in waiting(board, chosen) {
     verdict = giving_way.book(edit board, chosen, visit, steps)
     if verdict is not :booked { left_out.push((visit, verdict)) }
   }
@@ -71,10 +89,15 @@ fn book_the_rest(edit board: Board, chosen: StandIns, steps: Int) -> Map<VisitId
   Map.of_pairs(left_out.sorted_by(((visit, _)) => Int(visit)))
 }
 
-// People may have been told of the request's bookings, so each goes back if it still can, or else
-// with stand-ins. Either may make room for another.
-fn undo_needless_changes(edit board: Board, requested: Bookings, chosen: StandIns) {
-  while put_back(edit board, requested) or stand_ins.restore(edit board, requested, chosen) {}
+// Says whether anyone was booked.
+fn book_easy_days(edit board: Board, chosen: StandIns) -> Bool {
+  var has_changed = false
+  for visit in waiting(board, chosen) {
+    if easy_days.book(edit board, visit) { has_changed = true }
+    board.commit()
+  }
+
+  has_changed
 }
 
 // Says whether any booking went back.

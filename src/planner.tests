@@ -62,6 +62,34 @@ test "a long day is found if any start and order allows one" {
   expect gained > 500 and left_out > 500
 }
 
+test "however soon each search stops, nobody is left out who has a day in the old order" {
+  set_time_limit(120s)
+  var gained = 0, left_out = 0
+  for seed in 0..3000 {
+    request = match seed % 3 {
+      0 => stale_bookings.request(seed)
+      1 => stale_bookings.shaped_request(seed)
+      else => stale_bookings.request_with_absences(seed / 3)
+    }
+
+    steps = [1, 200, 2000][seed / 9 % 3]
+    first_come = first_come_schedule(request)
+    var board = Board.new(first_come, steps)
+    _ = arrange(edit board, request.bookings, steps)
+    booked = Schedule.checked(first_come.baseline, all_bookings(request, board)).bookings
+    for each in request.candidates {
+      if booked.has(each.name) { continue }
+      expect (seed, model.has_day_in_old_order(first_come.baseline, booked.values(), each))
+        == (seed, false)
+      left_out += 1
+    }
+
+    gained += booked.size - first_come.bookings.size
+  }
+
+  expect gained > 200 and left_out > 1000
+}
+
 // Ada can see one candidate a week. Kim is quickest to book by moving Jo to the week that Lee
 // needs.
 test "a day that was moved from an odd start can go back to it, to make room" {

@@ -12,6 +12,7 @@
 import random
 import ./boards { Board, SlotId, StaffId, Timetable, VisitId, When }
 import ./capacity
+import ./easy_days
 import ./pauses { Pace }
 import ./requests { Stage }
 import ./times { Span }
@@ -21,8 +22,8 @@ pub type Verdict = booked | impossible | undecided
 const shortest_try = 5000
 const max_depth = 1000  // This keeps the recursion well within the stack.
 
-// Takes about `steps` steps at most. The board is left changed only if the candidate is booked, and
-// the caller then commits that or undoes it.
+// Takes about `steps` steps at most, and then just looks for an easy day. The board is left changed
+// only if the candidate is booked, and the caller then commits that or undoes it.
 pub fn book(edit board: Board, visit: VisitId, steps: Int) -> Verdict {
   if board.has_no_room(visit)
       or capacity.has_too_few_qualified(board, visit)
@@ -49,7 +50,7 @@ pub fn book(edit board: Board, visit: VisitId, steps: Int) -> Verdict {
     tries += 1
   }
 
-  :undecided
+  if easy_days.book(edit board, visit) { :booked } else { :undecided }
 }
 
 // Luby's sequence, 1, 1, 2, 1, 1, 2, 4 and so on, gives equal time to tries of every length.
