@@ -21,6 +21,7 @@
     - Lunch, exactly when the day with its breaks alone would cover all of `within`. It directly follows the first interview that ends at or after `within` opens, in place of any break there, and is over by the time `within` closes.
 13. A candidate never loses their times to an interviewer's absence while stand-ins are left free for them.
 14. Stand-ins change nothing in a request with no booking that needs one.
+15. At any effort, nobody is left out whose interviews can be staffed in the old scheduler's order, at an allowed start, beside everyone else's final days.
 
 ## Other rules
 - If confirmed bookings themselves break a rule, say by putting someone over a weekly limit, the request is refused with the reason. Calendars are the exception: a confirmed interview is often in the calendar already, so the booking stays.

@@ -15,12 +15,14 @@ import ./capacity
 import ./easy_days
 import ./pauses { Pace }
 import ./requests { Stage }
+import ./seating
 import ./times { Span }
 
 pub type Verdict = booked | impossible | undecided
 
 const shortest_try = 5000
-const max_depth = 1000  // This keeps the recursion well within the stack.
+const steps_before_check = 2000  // A seat's choices take this many before `might_fill` is asked.
+const max_depth = 1000           // This keeps the recursion well within the stack.
 
 // Takes about `steps` steps at most, and then just looks for an easy day. The board is left changed
 // only if the candidate is booked, and the caller then commits that or undoes it.
@@ -369,12 +371,42 @@ fn Search.offers(edit self, board: Board, slot: SlotId) -> List<Offer> {
 }
 
 fn Search.take_any(edit self, edit board: Board, slot: SlotId, offers: [Offer]) -> Bool {
+  check_below = @steps_left - steps_before_check
+  var has_checked = false
   for offer in offers {
     if not @can_afford(offer.price) { break }
+
+    // If an earlier seat took someone whom a later one needs, no choice here can help.
+    if 0 <= @steps_left < check_below and not has_checked {
+      if not @might_fill(board, board.slots[slot].visit) { break }
+      has_checked = true
+    }
+
     if @recruit(edit board, slot, offer.staff) { return true }
   }
 
   false
+}
+
+// Says whether there's someone different for each of a visit's vacancies. The first try needs them
+// idle, but in any other a move may free them.
+fn Search.might_fill(edit self, board: Board, visit: VisitId) -> Bool {
+  is_first_try = @rng is none
+  slots = board.visits[visit].slots.filter(slot => board.vacancies(slot) > 0)
+  vacancies = slots.sum(slot => board.vacancies(slot))
+  var seats = List<List<StaffId>>()
+  for slot in slots {
+    var choices = List<StaffId>()
+    for staff in board.skill_of(slot).qualified {
+      if choices.size == vacancies { break }  // The other seats can't use up this many.
+      price = board.price(staff, visit, board.when(slot)) else continue
+      if not is_first_try or @can_afford(price) { choices.push(staff) }
+    }
+
+    seats.grow_by(board.vacancies(slot), choices)
+  }
+
+  seating.can_fill(seats, without: [])
 }
 
 // Frees an interviewer for an interview, a duty at a time, and seats them.

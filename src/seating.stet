@@ -23,7 +23,7 @@ pub fn fill<T: Key + Plain>(seats: [List<T>]) -> List<T>? {
 }
 
 // This is bipartite matching, by augmenting paths.
-fn can_fill<T: Key + Plain>(seats: [List<T>], without: [T]) -> Bool {
+pub fn can_fill<T: Key + Plain>(seats: [List<T>], without: [T]) -> Bool {
   var seat_of = Map<T, Int>()
   for at in 0..seats.size {
     var ruled_out = Set.of(without)
