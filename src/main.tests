@@ -1065,3 +1065,47 @@ test "thirty idle interviewers for each other interview don't hide a day" {
 
     """)
 }
+
+// Giving way in the final schedule
+
+test "a day gets its times back when the day that had its stand-in has been moved" {
+  var request = samples.request(
+    [
+      staff("Bo", "coding"),
+      staff("Cy", "design"),
+      samples.interviewer("Di", "security", 5, ["Mon 10:00-11:00"]),
+    ],
+    [
+      samples.candidate("Jo", "coding", ["11 09:00-11:00"]),
+      samples.candidate("Lee", "coding design", ["11 10:00-12:00", "12 09:00-11:00"]),
+      samples.candidate("Kim", "coding", ["11 09:00-10:00", "13 09:00-10:00"]),
+      samples.candidate("Max", "design security", ["11 10:00-12:00"]),
+    ],
+  )
+
+  request.interviews["coding"].stage = 0
+  request.bookings["Lee"] = samples.day_on(11, ["coding 10:00-11:00 Ada", "design 11:00-12:00 Cy"])
+  request.bookings["Kim"] = samples.day_on(11, ["coding 09:00-10:00 Ada"])
+  expect report_for(request) == """
+    Booked 4 of 4 candidates. The old scheduler books 3.
+
+    Schedules
+      Jo: Mon 2027-01-11 (new)
+        10:00-11:00  coding  Bo
+      Lee: Tue 2027-01-12 (revised)
+        09:00-10:00  coding  Bo
+        10:00-11:00  design  Cy
+      Kim: Mon 2027-01-11 (revised)
+        09:00-10:00  coding  Bo
+      Max: Mon 2027-01-11 (new)
+        10:00-11:00  security  Di
+        11:00-12:00  design    Cy
+
+    Interviewer loads
+      Week of 2027-01-11
+        Bo  3 of 5
+        Cy  2 of 5
+        Di  1 of 5
+
+    """
+}
