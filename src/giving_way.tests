@@ -144,3 +144,31 @@ test "and the candidates who are booked are those that trying everything books" 
       == (seed, model.who_is_booked(legacy.baseline(request)))
   }
 }
+
+fn drawn_request(seed: Int) -> Request {
+  if seed % 4 == 0 {
+    stale_bookings.request_with_absences(seed / 4)
+  } else {
+    stale_bookings.contested_request(seed)
+  }
+}
+
+test "no day loses its times if rearranging the final new and rebooked days would free stand-ins" {
+  set_time_limit(120s)
+  var lost = 0
+  for seed in 0..4000 {
+    request = drawn_request(seed)
+    baseline = legacy.baseline(request)
+    booked = booked_for(request)
+    working = model.kept_bookings(baseline)
+    for each in request.candidates {
+      has_times =
+        booked.get(each.name) is some(day) and model.has_offered_times(request, each.name, day)
+      if has_times or working.has(each.name) { continue }
+      expect (seed, model.ways_to_keep_times(baseline, booked, each)) == (seed, [])
+      lost += Int(model.could_have_stand_ins(baseline, each))
+    }
+  }
+
+  expect lost > 1000
+}

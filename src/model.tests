@@ -244,13 +244,8 @@ pub fn days_with_stand_ins(baseline: Baseline) -> Bookings {
 // Returns a candidate's booking with the best stand-ins that these other days leave, if that's
 // enough to make it work.
 pub fn with_stand_ins(baseline: Baseline, others: [Booking], candidate: Candidate) -> Booking? {
-  requested = try baseline.request.bookings.get(candidate.name)
-  possible = try days_at_requested_times(baseline, candidate).first()
-  if panels(possible).map(each => each.size) != panels(requested).map(each => each.size)
-      or names_anyone_twice(requested) {
-    return none
-  }
-
+  if not could_have_stand_ins(baseline, candidate) { return none }
+  requested = baseline.request.bookings[candidate.name]
   var ways: List<Booking> = [requested]
   for at, session in requested.sessions {
     var able = able_to_take(baseline, others, requested.date, session)
@@ -263,6 +258,61 @@ pub fn with_stand_ins(baseline: Baseline, others: [Booking], candidate: Candidat
   }
 
   ways.first_where(way => not names_anyone_twice(way))
+}
+
+// Says whether a candidate's booking would work with the right people in its seats, limits and
+// other days aside.
+pub fn could_have_stand_ins(baseline: Baseline, candidate: Candidate) -> Bool {
+  requested = baseline.request.bookings.get(candidate.name) else return false
+  possible = days_at_requested_times(baseline, candidate).first() else return false
+  panels(possible).map(each => each.size) == panels(requested).map(each => each.size)
+    and not names_anyone_twice(requested)
+}
+
+pub fn has_offered_times(request: Request, name: Str, day: Booking) -> Bool {
+  request.bookings.get(name) is some(offered)
+    and (offered.date, timetable(offered)) == (day.date, timetable(day))
+}
+
+// Lists each way to seat a candidate's booking for which the new and rebooked days can make way,
+// with everyone still booked. Nobody changes seats who could take their own.
+pub fn ways_to_keep_times(
+  baseline: Baseline,
+  booked: Bookings,
+  candidate: Candidate,
+) -> List<Booking> {
+  if not could_have_stand_ins(baseline, candidate) { return [] }
+  var fixed = List<Booking>(), movable = List<List<Booking>>()
+  for other in baseline.request.candidates {
+    day = booked.get(other.name) else continue
+    if other.name == candidate.name { continue }
+    if has_offered_times(baseline.request, other.name, day) {
+      fixed.push(day)
+    } else {
+      movable.push(allowed_days(baseline, other))
+    }
+  }
+
+  requested = baseline.request.bookings[candidate.name]
+  able = requested.sessions.map(session => {
+    able_to_take(baseline, fixed, requested.date, session).map(each => Text(each.name))
+  })
+
+  var ways: List<Booking> = [requested], staying = List<Text>()
+  for at, session in requested.sessions {
+    staying.append(session.panel.filter(holder => able[at].has(holder)))
+  }
+
+  for at, session in requested.sessions {
+    for seat, holder in session.panel {
+      choices = able[at].filter(name => name == holder or not staying.has(name))
+      ways = ways.flat_map(way => choices.map(name => with_name(way, at, seat, name)))
+    }
+  }
+
+  ways.filter(way => {
+    not names_anyone_twice(way) and can_combine(baseline.request, fixed + [way], movable)
+  })
 }
 
 // Lists who is qualified for an interview, and has the time and the room beside these other days.

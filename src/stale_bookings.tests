@@ -3,7 +3,8 @@ import random
 import ./bookings { Booking, Session }
 import ./model
 import ./planner
-import ./requests { Interviewer, Request }
+import ./requests { Interview, Interviewer, Request }
+import ./samples
 import ./times { Entry, Span }
 
 // Most of these stop a booking from working, but any may leave it as good as it was.
@@ -75,6 +76,56 @@ pub fn request_with_absences(seed: Int) -> Request {
   rng.shuffle(edit asked.candidates)
   if rng.chance(0.3) { asked.start_every_minutes = [50, 120][rng.below(2)] }
   asked
+}
+
+// Draws a busy morning, on which new days want the people who could stand in on offered ones.
+pub fn contested_request(seed: Int) -> Request {
+  var asked = samples.request([], []), rng = random.stream(seed, 4)
+  skills: List<Text> = ["a", "b", "c"]
+  asked.start_every_minutes = 60
+  for skill in skills {
+    asked.interviews[skill] = Interview { minutes: 60, panel_size: 1 + Int(rng.chance(0.25)) }
+  }
+
+  for number in 0..rng.between(4, 6) {
+    known = rng.sample(skills, rng.between(1, 2)).join(" ")
+    hours = ["Mon-Tue", "Mon-Tue", "Mon 10:00-12:00"][rng.below(3)]
+    asked.interviewers.push(samples.interviewer("i{number}", known, rng.between(1, 5), [hours]))
+  }
+
+  for number in 0..rng.between(4, 7) {
+    needs = rng.sample(skills, rng.between(1, 2))
+    hour = rng.between(9, 11)
+    var person = samples.candidate("c{number}", needs.join(" "), ["11", "12"])
+    person.available[0].time = hours_from(hour, needs.size + rng.below(2))
+    person.available[1].time = hours_from(9, needs.size)
+    if rng.chance(0.5) { _ = person.available.pop() }
+    if rng.chance(0.5) {
+      sessions = List.filled_by(needs.size, at => {
+        offered_session(asked, needs[at], hours_from(hour + at, 1), edit rng)
+      })
+
+      asked.bookings[person.name] = Booking {
+        confirmed: false,
+        date: person.available[0].date,
+        sessions,
+      }
+    }
+
+    asked.candidates.push(person)
+  }
+
+  asked
+}
+
+fn hours_from(hour: Int, count: Int) -> Span { Span { start: 60 * hour, end: 60 * (hour + count) } }
+
+// Each seat has someone qualified, or else someone who has left.
+fn offered_session(asked: Request, skill: Text, time: Span, edit rng: random.Rng) -> Session {
+  names = asked.interviewers.filter(each => each.skills.has(skill)).map(each => Text(each.name))
+  panel =
+    rng.sample(names + ["{skill} former", "{skill} other"], asked.interviews[skill].panel_size)
+  Session { skill, time, panel }
 }
 
 fn apply(edit asked: Request, name: Str, mishap: Mishap, edit rng: random.Rng) {
