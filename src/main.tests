@@ -1109,3 +1109,96 @@ test "a day gets its times back when the day that had its stand-in has been move
 
     """
 }
+
+// Kim has a day at 14:00 with Ada, who has left. Jo can only come for design then.
+fn ada_left(team: List<requests.Interviewer>, session: Str) -> Request {
+  offered = samples.day_on(11, [session])
+  skill = offered.sessions[0].skill
+  var request = samples.request(team, [
+    samples.candidate("Kim", skill, ["11 09:00-17:00"]),
+    samples.candidate("Jo", "design", ["11 14:00-15:00"]),
+  ])
+
+  request.interviews[skill].panel_size = offered.sessions[0].panel.size
+  request.bookings["Kim"] = offered
+  request
+}
+
+test "someone who can stay isn't taken off a day so that it can have the best stand-in" {
+  team = [staff("Cy", "values design"), staff("Bo", "values design"), staff("Di", "values")]
+  expect report_for(ada_left(team, "values 14:00-15:00 Ada Bo")) == """
+    Booked 2 of 2 candidates. The old scheduler books 2.
+
+    Schedules
+      Kim: Mon 2027-01-11 (revised)
+        14:00-15:00  values  Di, Bo
+      Jo: Mon 2027-01-11 (new)
+        14:00-15:00  design  Cy
+
+    Interviewer loads
+      Week of 2027-01-11
+        Cy  1 of 5
+        Bo  1 of 5
+        Di  1 of 5
+
+    """
+}
+
+test "if a new day needs the best stand-in, the first listed of the next best stands in" {
+  team = [
+    staff("Bo", "coding design", weekly_limit: 9),
+    staff("Cy", "coding"),
+    staff("Di", "coding"),
+    staff("Ed", "coding"),
+  ]
+
+  expect report_for(ada_left(team, "coding 14:00-15:00 Ada")) == """
+    Booked 2 of 2 candidates. The old scheduler books 2.
+
+    Schedules
+      Kim: Mon 2027-01-11 (revised)
+        14:00-15:00  coding  Cy
+      Jo: Mon 2027-01-11 (new)
+        14:00-15:00  design  Bo
+
+    Interviewer loads
+      Week of 2027-01-11
+        Bo  1 of 9
+        Cy  1 of 5
+        Di  0 of 5
+        Ed  0 of 5
+
+    """
+}
+
+test "and new days don't count against their room" {
+  team = [
+    staff("Bo", "coding design", weekly_limit: 9),
+    staff("Cy", "coding values", weekly_limit: 3),
+    staff("Di", "coding", weekly_limit: 2),
+  ]
+
+  var request = ada_left(team, "coding 14:00-15:00 Ada")
+  request.candidates.push(samples.candidate("Lee", "values", ["12 09:00-10:00"]))
+  request.candidates.push(samples.candidate("Max", "values", ["12 10:00-11:00"]))
+  expect report_for(request) == """
+    Booked 4 of 4 candidates. The old scheduler books 4.
+
+    Schedules
+      Kim: Mon 2027-01-11 (revised)
+        14:00-15:00  coding  Cy
+      Jo: Mon 2027-01-11 (new)
+        14:00-15:00  design  Bo
+      Lee: Tue 2027-01-12 (new)
+        09:00-10:00  values  Cy
+      Max: Tue 2027-01-12 (new)
+        10:00-11:00  values  Cy
+
+    Interviewer loads
+      Week of 2027-01-11
+        Bo  1 of 9
+        Cy  3 of 3
+        Di  0 of 2
+
+    """
+}
