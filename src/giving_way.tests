@@ -172,3 +172,30 @@ test "no day loses its times if rearranging the final new and rebooked days woul
 
   expect lost > 1000
 }
+
+test "a day has as many of its people, and then the best stand-ins, as any rearranging allows" {
+  set_time_limit(120s)
+  var second_choices = 0
+  for seed in 0..4000 {
+    request = drawn_request(seed)
+    baseline = legacy.baseline(request)
+    booked = booked_for(request)
+    working = model.kept_bookings(baseline)
+    given = model.days_with_stand_ins(baseline)
+    for each in request.candidates {
+      day = booked.get(each.name) else continue
+      if working.has(each.name) or not model.has_offered_times(request, each.name, day) { continue }
+      counted = model.days_that_count(baseline, booked, each.name)
+      requested = request.bookings[each.name]
+      better = model.ways_to_keep_times(baseline, booked, each).filter(way => {
+        model.rank(baseline, counted, requested, way)
+          < model.rank(baseline, counted, requested, day)
+      })
+
+      expect (seed, better) == (seed, [])
+      second_choices += Int(given.has(each.name) and given[each.name] != day)
+    }
+  }
+
+  expect second_choices > 200
+}

@@ -315,6 +315,55 @@ pub fn ways_to_keep_times(
   })
 }
 
+// Lists the days that count against a stand-in's time and room: the confirmed ones, those that
+// still worked, and the earlier ones with stand-ins. Each is as it ends up, unless it has lost its
+// times.
+pub fn days_that_count(baseline: Baseline, booked: Bookings, name: Text) -> List<Booking> {
+  var days = kept_bookings(baseline)
+  given = days_with_stand_ins(baseline)
+  var is_earlier = true
+  for each in baseline.request.candidates {
+    is_earlier = is_earlier and each.name != name
+    if not days.has(each.name) and not (is_earlier and could_have_stand_ins(baseline, each)) {
+      continue
+    }
+
+    if given.get(each.name) is some(day) { days[each.name] = day }
+    if booked.get(each.name) is some(day) and has_offered_times(baseline.request, each.name, day) {
+      days[each.name] = day
+    }
+  }
+
+  days.values()
+}
+
+// The best way to seat a booking has the lowest rank. It replaces the fewest people, and then each
+// seat in turn prefers its holder, someone whom the days that count leave free, the most room and
+// the first listed.
+pub fn rank(
+  baseline: Baseline,
+  counted: [Booking],
+  requested: Booking,
+  way: Booking,
+) -> (Int, List<List<Int>>) {
+  week = counted.filter(day => day.date.iso_week() == way.date.iso_week())
+  var seats = List<List<Int>>()
+  for at, session in way.sessions {
+    able = able_to_take(baseline, counted, way.date, session)
+    for seat, name in session.panel {
+      listed =
+        baseline.request.interviewers.find_where(each => each.name == name) else panic("listed")
+      room =
+        baseline.request.interviewers[listed].weekly_limit - week.count(day => names(day).has(name))
+      is_free = able.any(each => each.name == name)
+      is_holder = requested.sessions[at].panel[seat] == name
+      seats.push(if is_holder { [] } else { [Int(not is_free), -room, listed] })
+    }
+  }
+
+  (seats.count(seat => not seat.is_empty()), seats)
+}
+
 // Lists who is qualified for an interview, and has the time and the room beside these other days.
 fn able_to_take(
   baseline: Baseline,
