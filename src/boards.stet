@@ -19,6 +19,8 @@ pub data Day { date: Date, week: Size }
 pub data Skill { name: Text, minutes: Length, stage: Stage, qualified: List<StaffId> }
 pub data When { day: DayId, time: Span }
 
+pub fn When.overlaps(self, other: When) -> Bool { @day == other.day and @time.overlaps(other.time) }
+
 // An interviewer.
 pub data Staff {
   name: Text,
@@ -222,6 +224,8 @@ pub fn Board.timetable(self, visit: VisitId, booking: Booking, rules: Pauses) ->
   if in_order.map(((slot, _)) => @skill_of(slot).stage).is_sorted() { timetable } else { none }
 }
 
+pub fn Board.day_id(self, date: Date) -> DayId? { @day_ids.get(date) }
+pub fn Board.staff_id(self, name: Str) -> StaffId? { @staff_ids.get(name) }
 pub fn Board.skill_of(self, slot: SlotId) -> read Skill { @skills[@slots[slot].skill] }
 
 pub fn Board.week_of(self, staff: StaffId, day: DayId) -> read Week {
@@ -271,13 +275,26 @@ pub fn Board.has_time_for(self, staff: StaffId, slot: SlotId, window: When) -> B
 // One interviewer can't have both this duty and another at the same time, or with the same
 // candidate.
 pub fn Duty.is_in_the_way(self, visit: VisitId, when: When) -> Bool {
-  @visit == visit or (@when.day == when.day and @when.time.overlaps(when.time))
+  @visit == visit or @when.overlaps(when)
+}
+
+// Says whether an interviewer's calendar and confirmed interviews leave them this time.
+pub fn Board.is_free(self, staff: StaffId, when: When) -> Bool {
+  @staff[staff].free[when.day].any(span => span.covers(when.time))
+}
+
+// Says whether an interviewer has the time and the room for an interview, beside just some visits.
+pub fn Board.can_take(self, staff: StaffId, when: When, beside: fn(VisitId) -> Bool) -> Bool {
+  week = @week_of(staff, when.day)
+  @is_free(staff, when)
+    and week.duties.count(duty => beside(duty.visit)) < week.limit
+    and not week.duties.any(duty => duty.when.overlaps(when) and beside(duty.visit))
 }
 
 // Returns how many duties an interviewer would have to give up to meet a candidate at this time, or
 // none if their calendar, their limit or their pinned duties rule it out.
 pub fn Board.price(self, staff: StaffId, visit: VisitId, when: When) -> Int? {
-  if not @staff[staff].free[when.day].any(span => span.covers(when.time)) { return none }
+  if not @is_free(staff, when) { return none }
 
   week = @week_of(staff, when.day)
   var pinned = 0, in_the_way = 0

@@ -1,4 +1,5 @@
 import random
+import ./bookings { Booking }
 import ./model
 import ./samples { candidate, coding_with, interviewer }
 import ./stale_bookings
@@ -264,11 +265,9 @@ test "nobody loses their times, or anyone who could stay, while stand-ins are le
       expect (seed, day.date, model.timetable(day))
         == (seed, possible.date, model.timetable(possible))
 
-      // The stand-ins that were chosen first stay, even if someone they replaced is free again.
-      is_first_choice = model.days_with_stand_ins(baseline).get(each.name) == day
       for at, session in request.bookings[each.name].sessions {
         for seat, holder in session.panel {
-          if is_first_choice or possible.sessions[at].panel[seat] != holder { continue }
+          if possible.sessions[at].panel[seat] != holder { continue }
           expect (seed, day.sessions[at].panel[seat]) == (seed, holder)
         }
       }
@@ -280,15 +279,37 @@ test "nobody loses their times, or anyone who could stay, while stand-ins are le
   expect with_stand_ins > 1000
 }
 
-test "a day has the stand-ins that were chosen for it, if they fit and its own interviewers don't" {
+fn has_anyone_back(original: Booking, day: Booking, who_is_not_in: Booking) -> Bool {
+  for at, session in original.sessions {
+    for seat, holder in session.panel {
+      if day.sessions[at].panel[seat] == holder
+          and who_is_not_in.sessions[at].panel[seat] != holder {
+        return true
+      }
+    }
+  }
+
+  false
+}
+
+test "the first stand-ins stay if they fit, unless a holder is back or a day that counts has changed" {
   set_time_limit(120s)
   var changed = 0
   for seed in 0..2000 {
     request = stale_bookings.request_with_absences(seed)
     baseline = legacy.baseline(request)
     booked = plan(request, effort: 2).bookings
-    for name, day in model.days_with_stand_ins(baseline) {
-      if booked.get(name) == day or booked.get(name) == request.bookings[name] { continue }
+    given = model.days_with_stand_ins(baseline)
+    foreseen = model.kept_bookings(baseline).values() + given.values()
+    for name, day in given {
+      if booked.get(name) == day { continue }
+      if booked.get(name) is some(now)
+          and model.has_offered_times(request, name, now)
+          and (has_anyone_back(request.bookings[name], now, who_is_not_in: day)
+            or model.days_that_count(baseline, booked, name).any(each => not foreseen.has(each))) {
+        continue
+      }
+
       var put_back = copy booked
       put_back[name] = day
       expect Schedule.checked(baseline, put_back) fails Violation { .. }

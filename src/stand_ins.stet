@@ -1,8 +1,8 @@
 // Chooses who stands in when an interviewer can't take their seat in an unconfirmed booking.
-import ./boards { Board, SlotId, StaffId, VisitId, When }
+import ./boards { Board, VisitId }
 import ./bookings { Booking, Bookings }
+import ./offered_days { Ledger, OfferedDay }
 import ./schedules
-import ./seating
 
 pub data StandIns {
   working: Set<VisitId>,        // These visits' bookings still work as they are.
@@ -10,122 +10,68 @@ pub data StandIns {
 }
 
 // The board has to have the old scheduler's days. Those that it added or booked again don't count.
-pub fn choose(first_come: Board, requested: Bookings) -> StandIns {
-  var board = copy first_come, chosen = StandIns { working: Set(), days: Map() }
+pub fn choose(board: Board, requested: Bookings) -> StandIns {
+  var chosen = StandIns { working: Set(), days: Map() }, ledger = Ledger.new()
   for visit in board.visit_ids() {
     if requested.get(board.visits[visit].name) is some(day) and board.booking(visit) == day {
       chosen.working.add(visit)
-    } else {
-      board.clear(visit)
+      ledger.add(board, day)
     }
   }
 
-  board.commit()
   for visit in board.visit_ids() {
     if chosen.working.has(visit) { continue }
     original = requested.get(board.visits[visit].name) else continue
-    day = mended(board, visit, original) else continue
-    if not board.put(visit, day) { panic("stand-ins are idle") }
-    chosen.days[visit] = day
+    offered = OfferedDay.new(board, visit, original, ledger) else continue
+    people =
+      offered.best_seating((seat, staff) => ledger.can_take(board, staff, seat.when)) else continue
+    chosen.days[visit] = offered.with_seating(board, people)
+    ledger.add(board, chosen.days[visit])
   }
 
   chosen
 }
 
 // Brings each booking that didn't work closer to the request, if the board's other days let it, and
-// says whether any changed. Each change is to a better day, so repeating this comes to an end.
+// says whether any changed. A change lowers a day's rank, and only later days' ranks depend on it,
+// so repeating this comes to an end.
 pub fn restore(edit board: Board, requested: Bookings, chosen: StandIns) -> Bool {
-  var has_changed = false
-  for visit in board.visit_ids() {
-    original = requested.get(board.visits[visit].name) else continue
-    now = board.booking(visit)
-    if chosen.working.has(visit) or now == original { continue }
+  var ledger = Ledger.new(), has_changed = false
+  for visit in chosen.working {
+    original = requested[board.visits[visit].name]
+    ledger.add(board, day_at_times_of(original, board, visit) else original)
+  }
 
-    first_choice = chosen.days.get(visit)
-    if first_choice is some(day) and now == day { continue }
-    if first_choice is some(day) and board.put(visit, day) {
-      has_changed = true
-    } else if mended(board, visit, original) is some(day) and is_closer(original, day, than: now) {
-      if not board.put(visit, day) { panic("stand-ins are idle") }
-      has_changed = true
+  for visit in board.visit_ids() {
+    if chosen.working.has(visit) { continue }
+    original = requested.get(board.visits[visit].name) else continue
+    offered = OfferedDay.new(board, visit, original, ledger) else continue
+    if seat_the_idle(edit board, offered) { has_changed = true }
+    if day_at_times_of(original, board, visit) is some(day) {
+      ledger.add(board, day)
+    } else if chosen.days.get(visit) is some(first_choice) {
+      ledger.add(board, first_choice)
     }
   }
 
   has_changed
 }
 
-// The first day has the original's times. The other is only as close if it has them too, and as
-// many people in their own places.
-fn is_closer(original: Booking, day: Booking, than: Booking?) -> Bool {
-  other = than else return true
-  not schedules.keeps_times(original, other)
-    or places_kept(original, day) > places_kept(original, other)
+fn day_at_times_of(original: Booking, board: Board, visit: VisitId) -> Booking? {
+  day = try board.booking(visit)
+  if schedules.keeps_times(original, day) { day } else { none }
 }
 
-fn places_kept(original: Booking, day: Booking) -> Int {
-  var count = 0
-  for at, session in original.sessions {
-    for seat, name in session.panel { count += Int(day.sessions[at].panel[seat] == name) }
+// Gives a day the best people who are idle, if that's better than what it has.
+fn seat_the_idle(edit board: Board, offered: OfferedDay) -> Bool {
+  people = offered.best_seating((seat, staff) => {
+    board.can_take(staff, seat.when, beside: other => other != offered.visit)
+  }) else return false
+
+  if offered.seating_on(board) is some(now) and offered.rank(now) <= offered.rank(people) {
+    return false
   }
 
-  count
-}
-
-// Returns a booking with a stand-in for everyone who can't take their seat beside the board's other
-// days. It's none if there aren't enough, or if anything else is wrong with the booking.
-fn mended(board: Board, visit: VisitId, original: Booking) -> Booking? {
-  timetable = try board.timetable(visit, original, board.pauses)
-  var seats = List<List<StaffId>>(), named = Set<Text>(), staying = Set<StaffId>()
-  for at, (slot, when) in timetable.sorted_by(((_, when)) => when.time.start) {
-    panel = original.sessions[at].panel
-    if panel.size != board.slots[slot].seats { return none }
-
-    able = able_to_take(board, slot, when)
-    for name in panel {
-      if not named.add(name) { return none }
-      if able.first_where(staff => board.staff[staff].name == name) is some(holder) {
-        staying.add(holder)
-        seats.push([holder])
-      } else {
-        seats.push(copy able)
-      }
-    }
-  }
-
-  // This only saves time, since a holder's own seat has nobody else to fill it.
-  for edit choices in seats {
-    if choices.size > 1 { choices.retain(staff => not staying.has(staff)) }
-  }
-
-  people = try seating.fill(seats)
-  with_names(original, people.map(staff => board.staff[staff].name))
-}
-
-// Lists who is qualified, free and has room, leaving aside the visit's own day. Those with the most
-// room come first, and they're as listed in a tie.
-fn able_to_take(board: Board, slot: SlotId, when: When) -> List<StaffId> {
-  visit = board.slots[slot].visit
-  var able = List<(StaffId, Int)>()
-  for staff in board.skill_of(slot).qualified {
-    week = board.week_of(staff, when.day)
-    room = week.limit - week.duties.count(duty => duty.visit != visit)
-    is_free = board.staff[staff].free[when.day].any(span => span.covers(when.time))
-      and not week.duties.any(duty => duty.visit != visit and duty.is_in_the_way(visit, when))
-    if is_free and room > 0 { able.push((staff, room)) }
-  }
-
-  able.sorted_by(((_, room)) => -room).map(((staff, _)) => staff)
-}
-
-// The names are for each seat in turn.
-fn with_names(take day: Booking, names: [Text]) -> Booking {
-  var seat = 0
-  for edit session in day.sessions {
-    for edit name in session.panel {
-      name = names[seat]
-      seat += 1
-    }
-  }
-
-  day
+  if not board.put(offered.visit, offered.with_seating(board, people)) { panic("they're idle") }
+  true
 }
