@@ -1,8 +1,7 @@
 # Notes
 
 ## Open questions
-- **Who wins when a stand-in is the only hope of someone whom the old scheduler books?** Rule 6 does. The day that needed the stand-in is then moved, or withdrawn if the old scheduler doesn't book it and nothing fits both.
-- **Should "the most room" give way when it would leave a later seat with no stand-in?** It does, since rule 13 would break otherwise. Each seat gets the best stand-in who still lets the day's other seats be filled.
+- **Does an offered day that has lost its times still count against a stand-in's room?** It does, as it was offered or first given stand-ins, since that's "the usual rule". It only affects who is preferred, and never who is able.
 
 ## Rules that must always hold
 1. A candidate gets every interview they need, on one day and with qualified interviewers, or no booking at all. The interviews never overlap, and are back to back unless the request has `breaks` or `lunch`.
@@ -38,10 +37,12 @@
 - The old scheduler keeps each unconfirmed booking that still works, in arrival order, before it books anyone else. So those candidates may be moved, but are never dropped.
 - An unconfirmed booking may start at any minute. While those times suit the candidate, the search may give them those times, with the same interviewers or others.
 - An unconfirmed booking needs stand-ins if it stops working only because people can't take their seats: they aren't listed, qualified or free, or have no room that week. It keeps its date, its times and everyone else, and is `revised`. Confirmed days get none.
-- A stand-in is qualified, free, has room that week and has no other seat in that day, though they may have lost one. The one with the most room is chosen, or the first listed in a tie, and takes the same place in the panel. Days are filled in arrival order, and seats in order of time, and then as listed.
-- For a seat's holder and a stand-in, time and room are what's left by the confirmed days, the bookings that still work, and the earlier days that have stand-ins, even if one of those is later moved.
+- A stand-in is qualified, free, has room that week and has no other seat in that day, though they may have lost one. The one with the most room is chosen, or the first listed in a tie, and takes the same place in the panel. Days are filled in arrival order, and seats in order of time, and then as listed. "The most room" gives way to a later seat's only stand-in.
+- When stand-ins are chosen, time and room are what's left by the confirmed days, the bookings that still work, and the earlier days that have stand-ins, even if one of those is later moved. Those that keep their times count as they end up. Anyone whom only the final days leave free is chosen last.
+- Someone whom the old scheduler books outranks a stand-in. The day that needed the stand-in is then moved, or withdrawn if the old scheduler doesn't book it and nothing fits both.
 - Days that a run adds or books again give way to stand-ins, but bookings that still work don't. To fit one more candidate in, a day with stand-ins gets other interviewers if that's enough, and otherwise may be moved.
-- A booking that needs stand-ins, but had too few or was moved, gets its times back if the final days leave stand-ins free.
+- In the final schedule, a booking that needs stand-ins gets its times back if rearranging just the new and rebooked days frees some, with everyone still booked. It keeps as many people in their seats as those days allow, and each other seat gets the best stand-in whom they can spare. In a tie, the earlier seat is served first. Other offered days that keep their times are taken as they end up, and `--effort` limits the search for each day.
+- Nobody changes seats in an offered day to let someone else stand in, unless the other days can't spare them for their own.
 - Any other unconfirmed booking that no longer works is booked again, or else reported as withdrawn. That includes one that breaks rule 11 or 12, has a panel of the wrong size, or names someone twice.
 - A booking from the request is only revised or withdrawn if it doesn't fit beside everyone else's final days. The number of moves isn't always the fewest possible.
 - Among idle interviewers, the search prefers the one with the most room left that week. It doesn't even out the old scheduler's loads for their own sake.

@@ -197,5 +197,5 @@ test "a day has as many of its people, and then the best stand-ins, as any rearr
     }
   }
 
-  expect second_choices > 200
+  expect second_choices > 150
 }

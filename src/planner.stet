@@ -63,8 +63,9 @@ fn arrange(edit board: Board, requested: Bookings, steps: Int) -> Map<VisitId, V
 
   // People may have been told of the request's bookings, so each goes back if it still can, or else
   // with stand-ins. Any change may make room for another, or for someone who was left out.
+  var steps_left = SideTable<VisitId, Int>.filled(board.visits, steps)
   while put_back(edit board, requested)
-    or stand_ins.restore(edit board, requested, chosen)
+    or stand_ins.restore(edit board, requested, chosen, edit steps_left)
     or book_easy_days(edit board, chosen) {}
 
   left_out.retain((visit, _) => not board.is_booked(visit))

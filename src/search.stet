@@ -27,6 +27,12 @@ const max_depth = 1000           // This keeps the recursion well within the sta
 // Takes about `steps` steps at most, and then just looks for an easy day. The board is left changed
 // only if the candidate is booked, and the caller then commits that or undoes it.
 pub fn book(edit board: Board, visit: VisitId, steps: Int) -> Verdict {
+  var steps_left = steps
+  book_within(edit board, visit, edit steps_left)
+}
+
+// This also counts down the steps that it takes.
+pub fn book_within(edit board: Board, visit: VisitId, edit steps_left: Int) -> Verdict {
   if board.has_no_room(visit)
       or capacity.has_too_few_qualified(board, visit)
       or capacity.is_used_up(board, visit) {
@@ -34,10 +40,15 @@ pub fn book(edit board: Board, visit: VisitId, steps: Int) -> Verdict {
   }
 
   var prices = List.filled_by(board.visits[visit].slots.size + 1, price => Int(price))
-  var steps_left = steps, tries = 0
+  var tries = 0
   while steps_left > 0 {
     // The first try moves nobody. It's a long one, so that a day which simply fits isn't missed.
-    share = if tries == 0 { steps.ceil_div(4) } else { min(shortest_try * luby(tries), steps_left) }
+    share = if tries == 0 {
+      steps_left.ceil_div(4)
+    } else {
+      min(shortest_try * luby(tries), steps_left)
+    }
+
     var search = Search {
       rng: if tries > 0 { random.stream(Int(visit), tries) } else { none },
       steps_left: share,
@@ -45,10 +56,11 @@ pub fn book(edit board: Board, visit: VisitId, steps: Int) -> Verdict {
       touched: [visit],
     }
 
-    if search.try_prices(edit board, visit, edit prices) { return :booked }
+    is_booked = search.try_prices(edit board, visit, edit prices)
+    steps_left -= share - search.steps_left
+    if is_booked { return :booked }
     if not search.was_cut_short { return :impossible }
 
-    steps_left -= share - search.steps_left
     tries += 1
   }
 

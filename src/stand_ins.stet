@@ -3,6 +3,7 @@ import ./boards { Board, VisitId }
 import ./bookings { Booking, Bookings }
 import ./offered_days { Ledger, OfferedDay }
 import ./schedules
+import ./sparing
 
 pub data StandIns {
   working: Set<VisitId>,        // These visits' bookings still work as they are.
@@ -32,11 +33,16 @@ pub fn choose(board: Board, requested: Bookings) -> StandIns {
   chosen
 }
 
-// Brings each booking that didn't work closer to the request, if the board's other days let it, and
-// says whether any changed. A change lowers a day's rank, and only later days' ranks depend on it,
-// so repeating this comes to an end.
-pub fn restore(edit board: Board, requested: Bookings, chosen: StandIns) -> Bool {
-  var ledger = Ledger.new(), has_changed = false
+// Brings each booking that didn't work as close to the request as the new and rebooked days allow,
+// and says whether any changed. A change lowers a day's rank, and only later days' ranks depend on
+// it, so repeating this comes to an end. Each day's searches count down its steps.
+pub fn restore(
+  edit board: Board,
+  requested: Bookings,
+  chosen: StandIns,
+  edit steps_left: SideTable<VisitId, Int>,
+) -> Bool {
+  var ledger = Ledger.new(), fixed = at_offered_times(board, requested), has_changed = false
   for visit in chosen.working {
     original = requested[board.visits[visit].name]
     ledger.add(board, day_at_times_of(original, board, visit) else original)
@@ -46,7 +52,17 @@ pub fn restore(edit board: Board, requested: Bookings, chosen: StandIns) -> Bool
     if chosen.working.has(visit) { continue }
     original = requested.get(board.visits[visit].name) else continue
     offered = OfferedDay.new(board, visit, original, ledger) else continue
-    if seat_the_idle(edit board, offered) { has_changed = true }
+    if seat_the_idle(edit board, offered) {
+      _ = fixed.add(visit)
+      has_changed = true
+    }
+
+    if sparing.improved(board, offered, fixed, edit steps_left[visit]) is some(next) {
+      board = next
+      fixed = at_offered_times(board, requested)
+      has_changed = true
+    }
+
     if day_at_times_of(original, board, visit) is some(day) {
       ledger.add(board, day)
     } else if chosen.days.get(visit) is some(first_choice) {
@@ -57,12 +73,20 @@ pub fn restore(edit board: Board, requested: Bookings, chosen: StandIns) -> Bool
   has_changed
 }
 
+fn at_offered_times(board: Board, requested: Bookings) -> Set<VisitId> {
+  Set.of(board.visit_ids().filter(visit => {
+    requested.get(board.visits[visit].name) is some(original)
+      and day_at_times_of(original, board, visit) is not none
+  }))
+}
+
 fn day_at_times_of(original: Booking, board: Board, visit: VisitId) -> Booking? {
   day = try board.booking(visit)
   if schedules.keeps_times(original, day) { day } else { none }
 }
 
-// Gives a day the best people who are idle, if that's better than what it has.
+// Gives a day the best people who are idle, if that's better than what it has. This takes no steps,
+// so it holds at any effort.
 fn seat_the_idle(edit board: Board, offered: OfferedDay) -> Bool {
   people = offered.best_seating((seat, staff) => {
     board.can_take(staff, seat.when, beside: other => other != offered.visit)
