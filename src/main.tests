@@ -1202,3 +1202,74 @@ test "and new days don't count against their room" {
 
     """
 }
+
+// Blame
+
+// Flo is free for intros all day, and nobody else needs one.
+fn noor_lacks_coding() -> Request {
+  var request = samples.request(
+    [
+      samples.interviewer("Ada", "coding", 2, ["Mon 09:00-13:00"]),
+      samples.interviewer("Bo", "values", 3, ["Mon 09:00-10:30"]),
+      samples.interviewer("Cy", "values coding", 3, ["Mon 11:00-13:00"]),
+      samples.interviewer("Di", "values", 1, ["Mon 09:00-13:00"]),
+      samples.interviewer("Ed", "coding values", 3, ["Mon 11:00-13:00"]),
+      samples.interviewer("Flo", "intro", 9, ["Mon"]),
+      samples.interviewer("Gus", "values", 1, ["Mon 09:00-10:00", "Mon 11:00-13:00"]),
+    ],
+    [
+      samples.candidate("Jo", "values coding", ["11 10:30-13:30"]),
+      samples.candidate("Kim", "values", ["11 10:00-12:30"]),
+      samples.candidate("Lee", "coding values", ["11 09:00-11:00"]),
+      samples.candidate("Max", "coding", ["11 10:00-13:00"]),
+      samples.candidate("Noor", "intro coding", ["11 10:30-12:30"]),
+    ],
+  )
+
+  request.start_every_minutes = 30
+  request.interviews["intro"].minutes = 30
+  request.interviews["values"].panel_size = 2
+  request.bookings = Map.of_pairs([
+    ("Jo", samples.day_on(11, ["coding 11:00-12:00 Ada", "values 12:00-13:00 Gus Ed"])),
+    ("Kim", samples.day_on(11, ["values 11:00-12:00 Cy Ed"])),
+    ("Lee", samples.day_on(11, ["values 09:00-10:00 Bo Di", "coding 10:00-11:00 Ada"])),
+    ("Max", samples.day_on(11, ["coding 12:00-13:00 Cy"])),
+  ])
+
+  request
+}
+
+test "a skill that isn't short isn't blamed" {
+  options: List<Text> = each([], ["--effort", "100"])
+  expect report_for(noor_lacks_coding(), options) == """
+    Booked 4 of 5 candidates. The old scheduler books 4.
+
+    Schedules
+      Jo: Mon 2027-01-11 (unchanged)
+        11:00-12:00  coding  Ada
+        12:00-13:00  values  Gus, Ed
+      Kim: Mon 2027-01-11 (unchanged)
+        11:00-12:00  values  Cy, Ed
+      Lee: Mon 2027-01-11 (unchanged)
+        09:00-10:00  values  Bo, Di
+        10:00-11:00  coding  Ada
+      Max: Mon 2027-01-11 (unchanged)
+        12:00-13:00  coding  Cy
+
+    Interviewer loads
+      Week of 2027-01-11
+        Ada  2 of 2
+        Bo   1 of 3
+        Cy   2 of 3
+        Di   1 of 1
+        Ed   2 of 3
+        Flo  0 of 9
+        Gus  1 of 1
+
+    Not booked
+      Noor: short of interviewers for coding
+        coding, at the weekly limit: Ada
+        coding, with other candidates: Cy, Ed
+
+    """
+}
