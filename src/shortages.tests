@@ -7,6 +7,7 @@ import ./pauses { Breaks }
 import ./planner
 import ./requests { Candidate, Interviewer, Request }
 import ./samples { candidate, interviewer, request }
+import ./schedules { Schedule }
 import ./stale_bookings
 import ./times { Entry, Period, Span }
 
@@ -151,6 +152,43 @@ test "the skills that are named block the day, and no fewer of them would" {
       }
     }
   }
+}
+
+test "however soon each search stops, a failure that's certain names just skills that are to blame" {
+  set_time_limit(120s)
+  var certain = 0, in_doubt = 0
+  for seed in 0..1500 {
+    asked = if seed % 2 == 0 {
+      model.small_request(seed)
+    } else {
+      stale_bookings.shaped_request(seed / 2)
+    }
+
+    baseline = legacy.baseline(asked)
+    booked = Baseline { ..baseline, first_come: planner.plan(asked, effort: 2).bookings }
+    steps = [10, 100, 1000][seed % 3]
+    var board = Board.new(Schedule.checked(baseline, booked.first_come), steps)
+    for visit in board.visit_ids() {
+      if board.is_booked(visit) { continue }
+      verdict = search.book(edit board, visit, if seed % 5 == 0 { steps } else { 2_000_000 })
+      shortage = explain(edit board, visit, verdict, steps)
+      named = shortage.scarce_skills.map(each => each.skill)
+      if not shortage.is_certain {
+        in_doubt += 1
+        continue
+      }
+
+      expect (seed, could_join(booked, shortage.candidate, named)) == (seed, false)
+      for skill in named {
+        others = named.filter(each => each != skill)
+        expect (seed, could_join(booked, shortage.candidate, others)) == (seed, true)
+      }
+
+      certain += 1
+    }
+  }
+
+  expect certain > 1000 and in_doubt > 50
 }
 
 test "a confirmed interview is a different obstacle from an unconfirmed one" {
