@@ -21,6 +21,7 @@
 13. A candidate never loses their times to an interviewer's absence while stand-ins are left free for them.
 14. Stand-ins change nothing in a request with no booking that needs one.
 15. At any effort, nobody is left out whose interviews can be staffed in the old scheduler's order, at an allowed start, beside everyone else's final days.
+16. A failure that's shown as certain names no skill that isn't to blame.
 
 ## Other rules
 - If confirmed bookings themselves break a rule, say by putting someone over a weekly limit, the request is refused with the reason. Calendars are the exception: a confirmed interview is often in the calendar already, so the booking stays.
@@ -49,6 +50,7 @@
 - A candidate is "never available for long enough" if no period is as long as their whole day, once those on one date that touch or overlap are joined. If one is, but rule 8 allows no day in any, they're "available for long enough, but not from a multiple of start_every_minutes". Neither names a skill, and both are certain.
 - A candidate is "available for the interviews, but not with their breaks" if rule 8 allows them a day only when `breaks` and `lunch` are left out, interviewers aside. That day may be their own booking at an odd start. This names no skill and is certain, but a very long day may get a failure that's in doubt instead. The two reasons above go by the length of the interviews alone.
 - A failure names several skills if it takes them together to block the day. Where either of two would block it alone, it names the one that fewer people have.
+- A failure in doubt says that a higher effort "may name fewer skills" if no day fits for certain, and otherwise that it "may find a day". In JSON, both just have `is_certain` false.
 - Under a failure, each qualified interviewer gets the first obstacle that leaves them no time for the interview: their `hours` and `busy` alone, then their confirmed interviews, then their weekly limit, then other candidates. A skill's lines come in that order. Only periods as long as all the candidate's interviews, without pauses, are considered, and an obstacle doesn't say which it's about.
 - A request is refused if it has an unknown field or skill, a booking for an unknown candidate, an interview that someone lists twice, or two interviews, interviewers or candidates whose names differ only in case or outer spaces. Everywhere else, a name has to be spelled exactly as it's listed.
 - `stage`, `breaks` and `lunch` may be left out, but like other fields may not be null.

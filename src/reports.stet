@@ -289,7 +289,8 @@ fn Report.unbooked_text(self) -> Text {
     }
 
     if not shortage.is_certain {
-      text.add("  The search stopped early, so a higher --effort may find a day.\n")
+      hope = if shortage.may_fit { "find a day" } else { "name fewer skills" }
+      text.add("  The search stopped early, so a higher --effort may {hope}.\n")
     }
   }
 

@@ -261,6 +261,8 @@ test "each kind of failure is put in words" {
 
   var report = planner.plan(request, effort: 2)
   report.unbooked[0].is_certain = false
+  report.unbooked[0].may_fit = true
+  report.unbooked[2].is_certain = false
   expect report.unbooked_text() == """
     Kim: short of interviewers for coding
       coding, not free when the candidate is: Cy
@@ -272,6 +274,7 @@ test "each kind of failure is put in words" {
       design, free, but not enough to make up the whole day: Di, Ed
       security, free, but not enough to make up the whole day: Di, Ed
       values, free, but not enough to make up the whole day: Di, Ed
+      The search stopped early, so a higher --effort may name fewer skills.
 
     """
 }

@@ -39,8 +39,7 @@ pub fn book_within(edit board: Board, visit: VisitId, edit steps_left: Int) -> V
     return :impossible
   }
 
-  var prices = List.filled_by(board.visits[visit].slots.size + 1, price => Int(price))
-  var tries = 0
+  var prices = all_prices(board, visit), tries = 0
   while steps_left > 0 {
     // The first try moves nobody. It's a long one, so that a day which simply fits isn't missed.
     share = if tries == 0 {
@@ -65,6 +64,19 @@ pub fn book_within(edit board: Board, visit: VisitId, edit steps_left: Int) -> V
   }
 
   if easy_days.book(edit board, visit) { :booked } else { :undecided }
+}
+
+// This is poor at finding a day, but the quickest way to show that there's none, since it never
+// starts again.
+pub fn book_in_one_try(edit board: Board, visit: VisitId, steps: Int) -> Verdict {
+  var prices = all_prices(board, visit)
+  var search = Search { rng: none, steps_left: steps, moves_left: steps, touched: [visit] }
+  if search.try_prices(edit board, visit, edit prices) { return :booked }
+  if search.was_cut_short { :undecided } else { :impossible }
+}
+
+fn all_prices(board: Board, visit: VisitId) -> List<Int> {
+  List.filled_by(board.visits[visit].slots.size + 1, price => Int(price))
 }
 
 // Luby's sequence, 1, 1, 2, 1, 1, 2, 4 and so on, gives equal time to tries of every length.

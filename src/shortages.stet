@@ -1,4 +1,5 @@
 // Explains why a candidate has no booking.
+import json { Json }
 import ./boards { Board, SlotId, StaffId, VisitId, When }
 import ./capacity
 import ./search { Verdict }
@@ -8,8 +9,11 @@ pub data Shortage {
   candidate: Text,
   reason: Reason,
   scarce_skills: List<ScarceSkill>,
-  is_certain: Bool,  // This is false if the search ran out of steps.
+  is_certain: Bool,       // No day fits, and each of those skills is to blame.
+  may_fit: Bool = false,  // The search didn't even show that no day fits.
 }
+
+pub Shortage is Json { skip may_fit }
 
 pub type Reason =
   | availability_too_short
@@ -32,7 +36,7 @@ pub table Obstacle     | description: Str {
 // Asks what would happen if an interview needed no interviewers, for each in turn, starting with
 // the most common skill. If the candidate still couldn't be booked, that skill isn't to blame, and
 // it stays waived. The skills that are left can't be staffed together, even by moving other
-// bookings.
+// bookings. One is only known to be to blame if waiving it does give a day.
 pub fn explain(edit board: Board, visit: VisitId, verdict: Verdict, steps: Int) -> Shortage {
   require verdict is not :booked
 
@@ -48,20 +52,28 @@ pub fn explain(edit board: Board, visit: VisitId, verdict: Verdict, steps: Int) 
 
   start = board.mark()
   var scarce = board.visits[visit].slots.sorted_by(slot => board.skill_of(slot).qualified.size)
-  var is_certain = verdict is :impossible
+  var is_blocked = verdict is :impossible, to_blame = List<SlotId>()
   for slot in scarce.reversed() {
     if scarce.size == 1 { break }
     mark = board.mark()
     board.waive(slot)
-    without = search.book(edit board, visit, steps)
-    if without is :booked or (without is :undecided and is_certain) {
+    var without = search.book(edit board, visit, steps)
+    if without is :undecided and is_blocked {
+      without = search.book_in_one_try(edit board, visit, steps.ceil_div(4))
+    }
+
+    if without is :booked { to_blame.push(slot) }
+    if without is :booked or (without is :undecided and is_blocked) {
       board.undo_to(mark)
     } else {
       scarce.retain(each => each != slot)
-      is_certain = without is :impossible
+      is_blocked = without is :impossible
     }
   }
 
+  // With no interviewers to find, a candidate has a day if they have room for one.
+  is_each_to_blame = not board.visits[visit].is_room_in_doubt
+    and (scarce.size == 1 or scarce.all(slot => to_blame.has(slot)))
   reason: Reason = if capacity.has_too_few_qualified(board, visit) {
     :too_few_qualified
   } else {
@@ -73,7 +85,8 @@ pub fn explain(edit board: Board, visit: VisitId, verdict: Verdict, steps: Int) 
     candidate,
     reason,
     scarce_skills: scarce.map(slot => scarce_skill(board, slot)),
-    is_certain: is_certain and not board.visits[visit].is_room_in_doubt,
+    is_certain: is_blocked and is_each_to_blame,
+    may_fit: not is_blocked,
   }
 }
 

@@ -101,7 +101,22 @@ test "a search that stopped early isn't certain" {
     steps: each(1, 12),
   )
 
-  expect shortage.summary() == "no_panel_free? design(Ada other_candidates)"
+  expect shortage.summary() == "no_panel_free? design(Ada other_candidates)" and shortage.may_fit
+}
+
+test "nor is one that shows that no day fits, but not which skills are to blame" {
+  team = [interviewer("Ada", "design", 5, ["Mon"]), interviewer("Bo", "intro", 5, ["Mon"])]
+  candidates = [
+    candidate("Kim", "design", ["11 09:30-10:30"]),
+    candidate("Lee", "intro design", ["11 09:00-11:00"]),
+  ]
+
+  var (board, lee) = samples.board_and_latecomer(request(team, candidates))
+  verdict = search.book(edit board, lee, steps: 1_000_000)
+  hurried = explain(edit board, lee, verdict, steps: 1)
+  expect hurried.scarce_skills.size == 2 and not hurried.is_certain and not hurried.may_fit
+  expect explain(edit board, lee, verdict, steps: 1_000_000).summary()
+    == "no_panel_free design(Ada other_candidates)"
 }
 
 // Asks the model whether a candidate could join those who are booked, if someone were hired just to
@@ -140,9 +155,7 @@ test "the skills that are named block the day, and no fewer of them would" {
       stale_bookings.shaped_request(seed)
     }
 
-    // A skill stays named if the search that would clear it runs out of steps. One of the shaped
-    // requests takes just over the default.
-    report = planner.plan(asked, effort: if seed < 1000 { 2 } else { 3 })
+    report = planner.plan(asked, effort: 2)
     booked = Baseline { ..legacy.baseline(asked), first_come: report.bookings }
     for shortage in report.unbooked {
       named = shortage.scarce_skills.map(each => each.skill)

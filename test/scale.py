@@ -14,9 +14,13 @@ sys.dont_write_bytecode = True
 import make_request
 
 
+def run(request, *options):
+    command = [os.environ["PROGRAM"], *options]
+    return subprocess.check_output(command, input=json.dumps(request), text=True)
+
+
 def plan(request, *options):
-    command = [os.environ["PROGRAM"], "--json", *options]
-    return json.loads(subprocess.check_output(command, input=json.dumps(request), text=True))
+    return json.loads(run(request, "--json", *options))
 
 
 def one_candidate(interviews, staff):
@@ -70,11 +74,17 @@ class LargeRequests(unittest.TestCase):
         self.assertEqual(summary["booked_by_old_scheduler"], 1801)
         self.assertEqual(summary["booked"], 2000)
 
-    def test_every_failure_in_a_crowded_fortnight_is_settled(self):
-        report = plan(make_request.crowded(200, 80, weeks=2))
+    def test_no_day_is_left_in_doubt_in_a_crowded_fortnight(self):
+        request = make_request.crowded(200, 80, weeks=2)
+        report = plan(request)
         self.assertEqual((len(report["bookings"]), len(report["unbooked"])), (191, 9))
         for shortage in report["unbooked"]:
-            self.assertTrue(shortage["is_certain"] and shortage["scarce_skills"], shortage)
+            self.assertTrue(shortage["scarce_skills"], shortage)
+
+        text = run(request)
+        self.assertEqual(sum(each["is_certain"] for each in report["unbooked"]), 6)
+        self.assertEqual(text.count("may name fewer skills"), 3)
+        self.assertNotIn("may find a day", text)
 
     def test_a_report_feeds_the_next_request_and_its_loads_add_up(self):
         request = make_request.crowded(200, 80, weeks=2)
