@@ -414,14 +414,42 @@ test "a confirmed day may not pause, if the request has neither breaks nor lunch
   expect refusal.starts_with(in_confirmed + "Jo needs each interview once, in full, back to back")
 }
 
-test "nor may its sessions overlap, even if it has both" {
+test "nor may its sessions overlap, whatever pauses the request has" {
   refusal = refusal_after((edit request) => {
-    request.breaks = Breaks { after_minutes: 120, minutes: 15 }
-    request.lunch = samples.lunch()
+    if each(false, true) { request.breaks = Breaks { after_minutes: 120, minutes: 15 } }
+    if each(false, true) { request.lunch = samples.lunch() }
     request.bookings["Jo"].sessions[1].time = samples.span(each("09:44-10:14", "09:00-09:30"))
   })
 
-  expect refusal.starts_with(in_confirmed + "Jo needs each interview once, in full, back to back")
+  expect refusal == in_confirmed + "Jo's security and values overlap"
+}
+
+test "two that overlap are named in order of start, and as listed in a tie" {
+  (values, names) =
+    each(("09:30-10:00", "security and values"), ("09:00-09:30", "values and security"))
+  refusal = refusal_after((edit request) => {
+    request.lunch = samples.lunch()
+    request.bookings["Jo"].sessions[1].time = samples.span(values)
+    request.bookings["Jo"].sessions.reverse()
+  })
+
+  expect refusal == in_confirmed + "Jo's {names} overlap"
+}
+
+test "where a day may pause, a refusal doesn't ask for it to be back to back" {
+  refusal = refusal_after((edit request) => {
+    if each(false, true) {
+      request.breaks = Breaks { after_minutes: 120, minutes: 15 }
+    } else {
+      request.lunch = samples.lunch()
+    }
+
+    edit sessions = request.bookings["Jo"].sessions
+    if each(false, true) { sessions.push(copy sessions[0]) } else { _ = sessions.pop() }
+  })
+
+  expect refusal
+    == in_confirmed + "Jo needs each interview once, in full and with a qualified panel"
 }
 
 test "with either, it may pause for any time, which is lunch if enough of it is in lunch's hours" {
