@@ -2,13 +2,65 @@
 part of guarantees
 
 // The fault is really in that person's day, and nothing is wrong before it. If none is given, the
-// sessions that they need have none.
+// day has none that could be. A day is only asked to be back to back if it has to be.
 pub spec fn gives_first_fault(request: Request, booked: Bookings, violation: Violation) -> Bool {
-  match (booked.get(violation.person), violation.fault) {
-    (some(day), some(fault)) => is_first_fault(request, violation.person, day.sessions, fault)
-    (some(day), none) => have_no_fault(request, violation.person, day.sessions)
-    (none, fault) => fault is none
+  may_pause = request.breaks is not none or request.lunch is not none
+  if violation.rule is :complete_day and may_pause { return false }
+  if violation.rule is :complete_day_with_pauses and not may_pause { return false }
+
+  day = booked.get(violation.person) else return violation.fault is none
+  is_fault_to_name(request, violation.person, day.sessions, violation.fault)
+}
+
+// An overlap is named if no session has a fault of its own, and the day has each interview once.
+pub spec fn is_fault_to_name(
+  request: Request,
+  name: Text,
+  sessions: [Session],
+  fault: Fault?,
+) -> Bool {
+  if not have_no_fault(request, name, sessions) {
+    fault is some(given) and is_first_fault(request, name, sessions, given)
+  } else if has_each_need_once(request, name, sessions) and has_overlap(request, name, sessions) {
+    fault is some(given) and is_first_overlap(request, name, sessions, given)
+  } else {
+    fault is none
   }
+}
+
+pub spec fn has_each_need_once(request: Request, name: Text, sessions: [Session]) -> Bool {
+  every each in request.candidates {
+    if each.name == name {
+      every skill in each.needs { sessions.count(session => session.skill == skill) == 1 }
+    }
+  }
+}
+
+pub spec fn has_overlap(request: Request, name: Text, sessions: [Session]) -> Bool {
+  any at, later in sessions {
+    any earlier in sessions[..at] { are_needed_at_once(request, name, earlier, later) }
+  }
+}
+
+pub spec fn is_first_overlap(
+  request: Request,
+  name: Text,
+  sessions: [Session],
+  fault: Fault,
+) -> Bool {
+  any at, later in sessions {
+    fault.flaw == :overlaps(later.skill)
+      and not has_overlap(request, name, sessions[..at])
+      and any earlier in sessions[..at] {
+        earlier.skill == fault.skill and are_needed_at_once(request, name, earlier, later)
+      }
+  }
+}
+
+spec fn are_needed_at_once(request: Request, name: Text, one: Session, other: Session) -> Bool {
+  needs(request, name, one.skill)
+    and needs(request, name, other.skill)
+    and max(one.time.start, other.time.start) < min(one.time.end, other.time.end)
 }
 
 pub spec fn is_first_fault(

@@ -10,6 +10,7 @@ pub type Flaw =
   | wrong_panel_size(actual: Int, needed: Int)
   | unknown_member(name: Text)
   | unqualified_member(name: Text)
+  | overlaps(later_skill: Text)
 
 pub fn Flaw.complaint(self) -> Text {
   match self {
@@ -17,6 +18,7 @@ pub fn Flaw.complaint(self) -> Text {
     :wrong_panel_size(actual, needed) => "has a panel of {actual}, not {needed}"
     :unknown_member(name) => "has {name}, who isn't among the interviewers"
     :unqualified_member(name) => "has {name}, who isn't qualified for it"
+    :overlaps(later_skill) => "and {later_skill} overlap"
   }
 }
 

@@ -11,17 +11,18 @@ import ./times { Date, Period, Span }
 pub type Schedule { pub readonly baseline: Baseline, pub readonly bookings: Bookings }
   claim guarantees.keeps_every_rule(@baseline, @bookings)
 
-pub table Rule    | complaint: Str {
-  complete_day    | "needs each interview once, in full, back to back and with a qualified panel"
-  no_repeat       | "meets the same interviewer twice"
-  no_clash        | "has an interviewer who is with another candidate at that time"
-  free_time       | "is booked at a time when someone isn't free"
-  confirmed_stays | "has had a confirmed booking changed"
-  weekly_limit    | "is over their weekly limit"
-  still_booked    | "has lost the booking that the old scheduler gave them"
-  allowed_start   | "has a new day that doesn't start on a multiple of start_every_minutes"
-  stage_order     | "has an interview before one of a lower stage"
-  right_pauses    | "doesn't have just the breaks and lunch that their day should"
+pub table Rule             | complaint: Str {
+  complete_day             | "needs each interview once, in full, back to back and with a qualified panel"
+  complete_day_with_pauses | "needs each interview once, in full and with a qualified panel"
+  no_repeat                | "meets the same interviewer twice"
+  no_clash                 | "has an interviewer who is with another candidate at that time"
+  free_time                | "is booked at a time when someone isn't free"
+  confirmed_stays          | "has had a confirmed booking changed"
+  weekly_limit             | "is over their weekly limit"
+  still_booked             | "has lost the booking that the old scheduler gave them"
+  allowed_start            | "has a new day that doesn't start on a multiple of start_every_minutes"
+  stage_order              | "has an interview before one of a lower stage"
+  right_pauses             | "doesn't have just the breaks and lunch that their day should"
 }
 
 pub data Violation { rule: Rule, person: Text, fault: Fault? = none }
