@@ -2,6 +2,7 @@
 
 ## Open questions
 - **Does an offered day that has lost its times still count against a stand-in's room?** It does, as it was offered or first given stand-ins, since that's "the usual rule". It only affects who is preferred, and never who is able.
+- **Is an overlap named in a confirmed day that also has an interview its candidate doesn't need?** It is, if it's between two that they need. The extra one is passed over, as it is for other faults.
 
 ## Rules that must always hold
 1. A candidate gets every interview they need, on one day and with qualified interviewers, or no booking at all. The interviews never overlap, and are back to back unless the request has `breaks` or `lunch`.
@@ -25,7 +26,7 @@
 
 ## Other rules
 - If confirmed bookings themselves break a rule, say by putting someone over a weekly limit, the request is refused with the reason. Calendars are the exception: a confirmed interview is often in the calendar already, so the booking stays.
-- A refused confirmed day is blamed on its first fault. Its sessions are taken in order of start, and as listed in a tie, passing over any that the candidate doesn't need. In each, the length comes first, then the panel's size, and then each member as listed, who may be unknown or unqualified. With no such fault, the message gives the rule that's broken.
+- A refused confirmed day is blamed on its first fault. Its sessions are taken in order of start, and as listed in a tie, passing over any that the candidate doesn't need. In each, the length comes first, then the panel's size, and then each member as listed, who may be unknown or unqualified. With no such fault, if the day has each needed interview once, the first two of those that overlap are named. Otherwise the message gives the rule that's broken, and only asks for "back to back" if the request has neither `breaks` nor `lunch`.
 - An interviewer isn't free for a confirmed interview exactly when some minute of it is outside their working hours, or inside one of their busy times, on that date. A busy time that only touches its start or end is no clash, and candidates' availability plays no part.
 - A panel is one interview's staff. An interview needs one interviewer unless it asks for more, and everyone on it must have its skill.
 - A weekly limit counts interviews, not hours, from Monday to Sunday.

@@ -106,3 +106,20 @@ pub spec fn is_first_flaw(request: Request, session: Session, flaw: Flaw) -> Boo
       }
   }
 }
+
+// So a day that breaks some other rule is refused in that rule's words.
+pub proof fn complete_days_have_no_fault(request: Request, booked: Bookings) {
+  require days_are_complete(request, booked)
+  claim every name, day in booked { is_fault_to_name(request, name, day.sessions, none) } by {
+    sessions_in_turn_are_apart(day.sessions)
+  }
+}
+
+proof fn sessions_in_turn_are_apart(sessions: [Session]) {
+  require every at in 1..sessions.size { sessions[at - 1].time.end <= sessions[at].time.start }
+  claim every at, later in sessions {
+    every earlier in sessions[..at] { earlier.time.end <= later.time.start }
+  }
+
+  if sessions.size > 1 { sessions_in_turn_are_apart(sessions[..sessions.size - 1]) }
+}

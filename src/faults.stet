@@ -24,15 +24,36 @@ pub fn Flaw.complaint(self) -> Text {
 
 // Passes over any session that the candidate doesn't need.
 pub fn first_in_day(request: Request, name: Text, sessions: [Session]) -> Fault? {
-  claim match result {
-    some(fault) => guarantees.is_first_fault(request, name, sessions, fault)
-    none => guarantees.have_no_fault(request, name, sessions)
-  }
+  claim guarantees.is_fault_to_name(request, name, sessions, result)
 
   for session in sessions {
-    is_needed = request.candidates.any(each => each.name == name and each.needs.has(session.skill))
-    if is_needed and first_flaw(request, session) is some(flaw) {
+    if is_needed(request, name, session) and first_flaw(request, session) is some(flaw) {
       return Fault { skill: session.skill, flaw }
+    }
+  }
+
+  has_each_once = request.candidates.all(each => {
+    each.name != name or each.needs.all(skill => sessions.count(one => one.skill == skill) == 1)
+  })
+
+  if has_each_once { first_overlap(request, name, sessions) } else { none }
+}
+
+fn is_needed(request: Request, name: Text, session: Session) -> Bool {
+  request.candidates.any(each => each.name == name and each.needs.has(session.skill))
+}
+
+fn first_overlap(request: Request, name: Text, sessions: [Session]) -> Fault? {
+  claim (result is not none) == guarantees.has_overlap(request, name, sessions)
+  claim if result is some(fault) { guarantees.is_first_overlap(request, name, sessions, fault) }
+
+  for at, later in sessions {
+    for earlier in sessions[..at] {
+      if earlier.time.overlaps(later.time)
+          and is_needed(request, name, earlier)
+          and is_needed(request, name, later) {
+        return Fault { skill: earlier.skill, flaw: :overlaps(later.skill) }
+      }
     }
   }
 

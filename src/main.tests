@@ -436,6 +436,20 @@ test "two that overlap are named in order of start, and as listed in a tie" {
   expect refusal == in_confirmed + "Jo's {names} overlap"
 }
 
+test "of three that overlap, the first two are named, and one that isn't needed is passed over" {
+  refusal = refusal_after((edit request) => {
+    request.candidates[0].needs = ["values", "coding", "security"]
+    request.bookings["Jo"].sessions = samples.day_on(11, [
+      "design 08:30-09:30 Ada",
+      "security 09:00-09:45 Cy",
+      "coding 09:10-10:10 Ada",
+      "values 09:20-09:50 Bo Di",
+    ]).sessions
+  })
+
+  expect refusal == in_confirmed + "Jo's security and coding overlap"
+}
+
 test "where a day may pause, a refusal doesn't ask for it to be back to back" {
   refusal = refusal_after((edit request) => {
     if each(false, true) {

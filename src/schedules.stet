@@ -32,6 +32,11 @@ pub fn Violation.message(self) -> Text {
   "{@person}'s {fault.skill} {fault.flaw.complaint()}"
 }
 
+// This holds of every violation but that of a day which isn't complete.
+spec fn Violation.just_names_its_rule(self) -> Bool {
+  @fault is none and @rule is not :complete_day and @rule is not :complete_day_with_pauses
+}
+
 pub fn Schedule.checked(take baseline: Baseline, take booked: Bookings) -> Schedule {
   claim succeeds == old guarantees.keeps_every_rule(baseline, booked)
   claim if succeeds {
@@ -43,6 +48,7 @@ pub fn Schedule.checked(take baseline: Baseline, take booked: Bookings) -> Sched
   }
 
   check_days(baseline.request, booked)
+  proof guarantees.complete_days_have_no_fault(baseline.request, booked)
   check_repeats(booked)
   check_clashes(booked)
   check_free_time(baseline, booked)
@@ -66,7 +72,13 @@ fn check_days(request: Request, booked: Bookings) {
 
     if not is_complete {
       fault = faults.first_in_day(request, name, booking.sessions)
-      fail Violation { rule: :complete_day, person: name, fault }
+      rule: Rule = if request.pauses().are_off() {
+        :complete_day
+      } else {
+        :complete_day_with_pauses
+      }
+
+      fail Violation { rule, person: name, fault }
     }
   }
 }
@@ -93,7 +105,7 @@ fn is_staffed(request: Request, session: Session) -> Bool {
 
 fn check_repeats(booked: Bookings) {
   claim succeeds == guarantees.nobody_is_met_twice(booked)
-  claim if fails Violation(violation) { violation.fault is none }
+  claim if fails Violation(violation) { violation.just_names_its_rule() }
 
   for name, booking in booked {
     if has_repeat(booking.sessions) { fail Violation { rule: :no_repeat, person: name } }
@@ -115,7 +127,7 @@ fn has_repeat(sessions: [Session]) -> Bool {
 
 fn check_clashes(booked: Bookings) {
   claim succeeds == guarantees.nobody_is_double_booked(booked)
-  claim if fails Violation(violation) { violation.fault is none }
+  claim if fails Violation(violation) { violation.just_names_its_rule() }
 
   for name, booking in booked {
     if booked.any((other_name, other) => clashes(booking, other) and other_name != name) {
@@ -134,7 +146,7 @@ fn clashes(first: Booking, second: Booking) -> Bool {
 
 fn check_free_time(baseline: Baseline, booked: Bookings) {
   claim succeeds == guarantees.everyone_is_free(baseline, booked)
-  claim if fails Violation(violation) { violation.fault is none }
+  claim if fails Violation(violation) { violation.just_names_its_rule() }
 
   for candidate in baseline.request.candidates {
     booking = booked.get(candidate.name) else continue
@@ -167,7 +179,7 @@ pub fn is_covered(periods: [Period], date: Date, span: Span) -> Bool {
 
 fn check_confirmed(request: Request, booked: Bookings) {
   claim succeeds == guarantees.confirmed_never_move(request, booked)
-  claim if fails Violation(violation) { violation.fault is none }
+  claim if fails Violation(violation) { violation.just_names_its_rule() }
 
   check_confirmed_are_in(request.bookings, booked)
   check_confirmed_are_in(booked, request.bookings)
@@ -183,7 +195,7 @@ fn check_confirmed_are_in(these: Bookings, those: Bookings) {
 
 fn check_weekly_limits(request: Request, booked: Bookings) {
   claim succeeds == guarantees.weekly_limits_hold(request, booked)
-  claim if fails Violation(violation) { violation.fault is none }
+  claim if fails Violation(violation) { violation.just_names_its_rule() }
 
   days = booked.values()
   for interviewer in request.interviewers {
@@ -214,7 +226,7 @@ pub fn load(days: [Booking], name: Str, monday: time.Date) -> Int {
 
 fn check_still_booked(baseline: Baseline, booked: Bookings) {
   claim succeeds == guarantees.nobody_loses_out(baseline, booked)
-  claim if fails Violation(violation) { violation.fault is none }
+  claim if fails Violation(violation) { violation.just_names_its_rule() }
 
   for name, _ in baseline.first_come {
     if not booked.has(name) { fail Violation { rule: :still_booked, person: name } }
@@ -223,7 +235,7 @@ fn check_still_booked(baseline: Baseline, booked: Bookings) {
 
 fn check_starts(request: Request, booked: Bookings) {
   claim succeeds == guarantees.new_days_start_on_the_grid(request, booked)
-  claim if fails Violation(violation) { violation.fault is none }
+  claim if fails Violation(violation) { violation.just_names_its_rule() }
 
   for name, booking in booked {
     if request.bookings.get(name) is some(requested) and keeps_times(requested, booking) {
@@ -253,7 +265,7 @@ pub fn keeps_times(requested: Booking, booking: Booking) -> Bool {
 
 fn check_stages(request: Request, booked: Bookings) {
   claim succeeds == guarantees.stages_are_in_order(request, booked)
-  claim if fails Violation(violation) { violation.fault is none }
+  claim if fails Violation(violation) { violation.just_names_its_rule() }
 
   for name, booking in booked {
     if not booking.confirmed and not is_in_stage_order(request, booking.sessions) {
@@ -270,7 +282,7 @@ fn is_in_stage_order(request: Request, sessions: [Session]) -> Bool {
 
 fn check_pauses(request: Request, booked: Bookings) {
   claim succeeds == guarantees.pauses_are_right(request, booked)
-  claim if fails Violation(violation) { violation.fault is none }
+  claim if fails Violation(violation) { violation.just_names_its_rule() }
 
   rules = request.pauses()
   for name, booking in booked {
