@@ -66,7 +66,7 @@ fn arrange(edit board: Board, requested: Bookings, steps: Int) -> Map<VisitId, V
   var steps_left = SideTable<VisitId, Int>.filled(board.visits, steps)
   while put_back(edit board, requested)
     or stand_ins.restore(edit board, requested, chosen, edit steps_left)
-    or book_easy_days(edit board, chosen) {}
+    or book_easy_days(edit board, chosen, left_out) {}
 
   left_out.retain((visit, _) => not board.is_booked(visit))
   left_out
@@ -90,11 +90,11 @@ fn book_the_rest(edit board: Board, chosen: StandIns, steps: Int) -> Map<VisitId
   Map.of_pairs(left_out.sorted_by(((visit, _)) => Int(visit)))
 }
 
-// Says whether anyone was booked.
-fn book_easy_days(edit board: Board, chosen: StandIns) -> Bool {
+// Says whether anyone was booked. No rearranging can help someone whose day was impossible.
+fn book_easy_days(edit board: Board, chosen: StandIns, left_out: Map<VisitId, Verdict>) -> Bool {
   var has_changed = false
   for visit in waiting(board, chosen) {
-    if easy_days.book(edit board, visit) { has_changed = true }
+    if left_out[visit] is :undecided and easy_days.book(edit board, visit) { has_changed = true }
     board.commit()
   }
 
