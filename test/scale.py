@@ -175,6 +175,35 @@ class LargeRequests(unittest.TestCase):
                 if before != after:
                     stand_ins.append(after)
 
+    def test_1000_days_get_the_next_best_stand_in_when_new_days_need_the_best(self):
+        def person(name, skills, limit):
+            return {"name": name, "skills": skills, "weekly_limit": limit, "hours": ["Mon-Sun"]}
+
+        candidates, offered = [], {}
+        for number in range(1000):
+            day, hour = str(date(2027, 1, 11) + timedelta(number // 10)), 10 + number % 10
+            time = f"{hour}:00-{hour + 1}:00"
+            session = {"skill": "coding", "time": time, "panel": ["Ada"]}
+            offered[f"offered {number}"] = {"confirmed": False, "date": day, "sessions": [session]}
+            candidates += [
+                {"name": f"offered {number}", "needs": ["coding"], "available": [day]},
+                {"name": f"new {number}", "needs": ["design"], "available": [f"{day} {time}"]},
+            ]
+
+        coders = [person(f"i{number}", ["coding"], 10) for number in range(10)]
+        request = {
+            "interviews": {"coding": {"minutes": 60}, "design": {"minutes": 60}},
+            "interviewers": [person("Bo", ["coding", "design"], 1000), *coders],
+            "candidates": candidates,
+            "bookings": offered,
+        }
+
+        # Each takes a turn, since the earlier days count against their room.
+        booked = plan(request)["bookings"]
+        for number, (name, day) in enumerate(offered.items()):
+            self.assertEqual(times_of(booked[name]), times_of(day))
+            self.assertEqual(booked[name]["sessions"][0]["panel"], [f"i{number % 10}"])
+
 
 class OddShapes(unittest.TestCase):
     def test_twelve_interviews_that_only_fit_backward(self):
@@ -209,6 +238,12 @@ class OddShapes(unittest.TestCase):
         interviews = {f"s{number}": {"minutes": 60, "panel_size": 98} for number in range(10)}
         staff = [([skill], "Mon 23:00-24:00" if skill == "s0" else "Mon") for skill in interviews]
         summary = plan(one_candidate(interviews, staff * 98))["summary"]
+        self.assertEqual(summary, {"candidates": 1, "booked": 1, "booked_by_old_scheduler": 0})
+
+    def test_an_easy_day_with_more_seats_than_that_is_booked_at_the_lowest_effort(self):
+        interviews = {f"s{number}": {"minutes": 60, "panel_size": 110} for number in range(10)}
+        staff = [(["s0", "s9"], "Mon")] * 110 + [([f"s{at}"], "Mon") for at in range(9)] * 110
+        summary = plan(one_candidate(interviews, staff), "--effort", "1")["summary"]
         self.assertEqual(summary, {"candidates": 1, "booked": 1, "booked_by_old_scheduler": 0})
 
     def test_half_of_980_seats_get_stand_ins(self):
