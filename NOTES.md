@@ -1,7 +1,7 @@
 # Notes
 
 ## Open questions
-- **Does an offered day that has lost its times still count against a stand-in's room?** It does, as it was offered or first given stand-ins, since that's "the usual rule". It only affects who is preferred, and never who is able.
+- **Does an offered day that has lost its times still count against a stand-in's room?** It does, as it was offered or first given stand-ins, since that's "the usual rule". In the final schedule, that only affects who is preferred, and never who is able.
 - **Is an overlap named in a confirmed day that also has an interview its candidate doesn't need?** It is, if it's between two that they need. The extra one is passed over, as it is for other faults.
 
 ## Rules that must always hold
@@ -46,7 +46,9 @@
 - In the final schedule, a booking that needs stand-ins gets its times back if rearranging just the new and rebooked days frees some, with everyone still booked. It keeps as many people in their seats as those days allow, and each other seat gets the best stand-in whom they can spare. In a tie, the earlier seat is served first. Other offered days that keep their times are taken as they end up, and `--effort` limits the search for each day.
 - Nobody changes seats in an offered day to let someone else stand in, unless the other days can't spare them for their own.
 - Any other unconfirmed booking that no longer works is booked again, or else reported as withdrawn. That includes one that breaks rule 11 or 12, has a panel of the wrong size, or names someone twice.
-- A booking from the request is only revised or withdrawn if it doesn't fit beside everyone else's final days. The number of moves isn't always the fewest possible.
+- A misspelled skill or interviewer in an unconfirmed booking isn't refused. The booking just no longer works.
+- A candidate may have an interviewer's name, and may then be booked with that interviewer.
+- A booking from the request is only revised or withdrawn if it doesn't fit beside everyone else's final days. The number of moves has no limit, and isn't always the fewest possible.
 - Among idle interviewers, the search prefers the one with the most room left that week. It doesn't even out the old scheduler's loads for their own sake.
 - A candidate is "never available for long enough" if no period is as long as their whole day, once those on one date that touch or overlap are joined. If one is, but rule 8 allows no day in any, they're "available for long enough, but not from a multiple of start_every_minutes". Neither names a skill, and both are certain.
 - A candidate is "available for the interviews, but not with their breaks" if rule 8 allows them a day only when `breaks` and `lunch` are left out, interviewers aside. That day may be their own booking at an odd start. This names no skill and is certain, but a very long day may get a failure that's in doubt instead. The two reasons above go by the length of the interviews alone.

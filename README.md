@@ -26,11 +26,11 @@ The [report](examples/week.txt) has the schedules, each interviewer's weekly loa
 
 A confirmed booking stays whatever the calendars say. The report ends by listing any interviewer who isn't free for one, under "Confirmed, but not free in the calendar", or `calendar_clashes` in JSON. That includes finished days, like the one in [examples/finished_day.json](examples/finished_day.json).
 
-Each search stops after about `--effort` million steps, 2 by default. If that leaves a failure in doubt, the report says so, and the skill that it names may not be the one to blame. Otherwise, no rearranging could fit that candidate in beside those who are booked.
+Each search stops after about `--effort` million steps, 2 by default. If that leaves a failure in doubt, the report says so, and a skill that it names may not be to blame. It says that a higher effort "may find a day", or if it knows that none fits, "may name fewer skills". Otherwise, no rearranging could fit that candidate in beside those who are booked, and each skill that's named is to blame. At any effort, nobody is left out whose interviews can be staffed in the old scheduler's order, at an allowed start, beside everyone else's final days.
 
 Most of the time goes on candidates who don't fit, at about 0.1 to 0.3 seconds each. 2,000 who all fit take 3 seconds, and 2,000 of whom 150 don't take half a minute. 5,000 of whom 400 don't take over two minutes. With stages, breaks and lunch, 2,000 of whom 35 don't fit take about 10 seconds. When there are many more candidates than places, most failures may be left in doubt.
 
-It exits with 0 if it printed a report, even one with failures, 1 if Python or the search went wrong, 2 for a bad request, a bad option or a missing main.foreign folder, and 3 if output was lost.
+It exits with 0 if it printed a report, even one with failures, 1 if Python or the search went wrong, 2 for a bad request, a bad option or a missing main.foreign folder, and 3 if output was lost. If Python is killed or runs out of memory, it panics with 101.
 
 ## The request
 It's one JSON object, like [examples/week.json](examples/week.json).
@@ -58,11 +58,13 @@ An unconfirmed booking may stop working only because someone is no longer listed
 
 A stand-in is qualified, free, has room that week and isn't on that day already. The one with the most room is chosen, or the first listed in a tie, unless a later seat can't do without them. Days are filled in arrival order. Time and room are what's left by the confirmed days, the bookings that still work and the earlier days with stand-ins, so standing in may cost someone their seat on a later day that needs stand-ins too.
 
-Days that the run adds or books again give way. But everyone whom the old scheduler books stays booked, so if one of them has nowhere else to go, the day with stand-ins is moved or withdrawn. The same happens if the search for their other day stops at `--effort`, and the report doesn't say so. Like any unconfirmed day, it may also be moved to fit one more candidate in.
+Days that the run adds or books again give way. But everyone whom the old scheduler books stays booked, so if one of them has nowhere else to go, the day with stand-ins is moved or withdrawn. Like any unconfirmed day, it may also be moved to fit one more candidate in.
 
-A booking that has a seat with no stand-in, or any other fault, is booked again or withdrawn. Confirmed days get no stand-ins.
+They give way in the final schedule too. A day gets its times back if rearranging just the new and rebooked days frees stand-ins for it, with everyone still booked. It keeps as many of its people as those days allow, and each other seat gets the best stand-in whom they can spare. The other offered days that keep their times are taken as they end up. If a search for a rearrangement stops at `--effort`, the day may lose its times or have other people, and the report doesn't say so.
 
-Stand-ins add little to a run's time unless new days can't give way. When 60 of 400 interviewers left a very tight request of 2,000 candidates, with 600 of them new, the run took over three minutes instead of two.
+A booking that still has a seat with no stand-in, or any other fault, is booked again or withdrawn. Confirmed days get no stand-ins.
+
+Stand-ins add little to a run's time unless new days can't give way. When 60 of 400 interviewers left a very tight request of 2,000 candidates, with 600 of them new, the run took over three minutes instead of two. Giving way in the final schedule adds about a fifth to such a run.
 
 ## Shaping the day
 - **Stages.** Lower stages come first, and within a stage any order will do.
@@ -101,15 +103,17 @@ An unconfirmed booking that doesn't keep these rules is booked again or withdraw
 - The report is for the input that you named, and nothing in the decoded request is lost or added.
 - Python is handed the whole request to book, with every interviewer's free periods.
 - A request is refused if two interviewers, two candidates or two interviews have the same name, even in another case or with outer spaces. For two interviews that are spelled exactly alike, that's only tested.
-- If a refusal says that a confirmed interview has the wrong length or panel, that's true, and it's the first such fault in that day. If a confirmed day is refused in other words, none of the interviews that its candidate needs has such a fault. Whether those other words are right is only tested.
+- If a refusal says that a confirmed interview has the wrong length or panel, that's true, and it's the first such fault in that day. If a confirmed day is refused in other words, none of the interviews that its candidate needs has such a fault.
+- If it has no such fault, and has each needed interview once, a refusal names two of those exactly when any overlap, and they're the first two. A day is only asked to be back to back if the request has neither `breaks` nor `lunch`. Whether a refusal in any other words is right is only tested.
 
-The proofs begin after the JSON is decoded, and end before a report or a refusal is written out as text or JSON. They take the old scheduler's count, and whom it books, on Python's word. They don't say that a good request gets a report, that the search books anyone more, that anyone keeps their times with a stand-in, or that the reasons under "Not booked" are right. [REVIEWS.md](REVIEWS.md) has known bugs in those last two.
+The proofs begin after the JSON is decoded, and end before a report or a refusal is written out as text or JSON. They take the old scheduler's count, and whom it books, on Python's word. They don't say that a good request gets a report, that the search books anyone more, that anyone keeps their times with a stand-in, or that the reasons under "Not booked" are right.
 
 **Only tested.**
 - Decoding the request, including what a calendar line's text means, putting a booking's sessions in order of time, and refusing a request that's bad in any other way, with the name of the interview or booking that has the mistake.
 - That Python's bookings really are first come, first served, against a model on 4,000 small requests, half of them drawn with stages, breaks or lunch. If it booked too few, no check on a run would notice, since "everyone the old scheduler booked" means whoever Python says it did.
 - That the search finds a day whenever there is one, and names the right skills when there isn't, against a scheduler that tries everything on small requests, with and without stages, breaks and lunch. On a very tight request where all 2,000 candidates could be booked, the default effort books them all and the old scheduler 1,801.
+- That nobody is left out who has a day in the old scheduler's order, and that a certain failure names only skills that are to blame, against models, with searches cut as short as a few steps. That crowds of idle interviewers don't hide a day in another order is tested on drawn requests that have one, but `--effort` limits that search.
 - Who is listed under "Not booked", with the reason and each interviewer's obstacle, and the order and the other weeks of the loads, against models on drawn requests. Many of those have bookings that are confirmed, or that no longer work.
-- Everything about stand-ins, beyond the rules that every day is checked against: who is chosen, that other days give way, that nobody loses their times to an absence while the final days leave stand-ins free, and that a request which needs none is unaffected. Those are tested against models on drawn requests. That a new day is moved before one with stand-ins, to fit one more candidate in, has example tests.
+- Everything about stand-ins, beyond the rules that every day is checked against: who is chosen, that other days give way, that no rearranging of the final new and rebooked days would give a day its times back or better people, and that a request which needs none is unaffected. Those are tested against models on drawn requests. That a new day is moved before one with stand-ins, to fit one more candidate in, has example tests.
 - That a booking from the request is left as it was if it fits beside everyone else's final days.
 - The layout of the text and the JSON, which pauses are called lunch, and the wording of refusals.

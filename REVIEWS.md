@@ -1,4 +1,5 @@
 # Reviews
+Of the bugs below, only the panic when Python dies is still open. The owner has settled the questions, and NOTES.md has the answers.
 
 ## 2027-01-08, at e0618b5
 Three more bugs, and four more things for the owner to decide. The code hasn't changed since the review below, so its bugs are still open too.
