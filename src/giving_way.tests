@@ -3,7 +3,7 @@ import ./legacy
 import ./model
 import ./planner
 import ./requests { Request }
-import ./samples { candidate, coding_with, interviewer }
+import ./samples { candidate, day_on, interviewer }
 import ./stale_bookings
 
 fn booked_for(request: Request) -> Bookings { planner.plan(request, effort: 2).bookings }
@@ -18,11 +18,11 @@ test "a new day gives way, and so does another new day for it" {
     ],
   )
 
-  request.bookings["Kim"] = coding_with("Zed", "11 09:00-10:00")
+  request.bookings["Kim"] = day_on(11, ["coding 09:00-10:00 Zed"])
   booked = booked_for(request)
-  expect booked["Kim"] == coding_with("Bo", "11 09:00-10:00")
-  expect booked["Jo"] == coding_with("Bo", "11 10:00-11:00")
-  expect booked["Lee"] == coding_with("Bo", "11 11:00-12:00")
+  expect booked["Kim"] == day_on(11, ["coding 09:00-10:00 Bo"])
+  expect booked["Jo"] == day_on(11, ["coding 10:00-11:00 Bo"])
+  expect booked["Lee"] == day_on(11, ["coding 11:00-12:00 Bo"])
 }
 
 test "a booking that still works doesn't" {
@@ -35,11 +35,11 @@ test "a booking that still works doesn't" {
     ],
   )
 
-  request.bookings["Lee"] = coding_with("Bo", "11 10:00-11:00")
-  request.bookings["Kim"] = coding_with("Zed", "11 09:00-10:00")
+  request.bookings["Lee"] = day_on(11, ["coding 10:00-11:00 Bo"])
+  request.bookings["Kim"] = day_on(11, ["coding 09:00-10:00 Zed"])
   booked = booked_for(request)
   expect booked["Lee"] == request.bookings["Lee"]
-  expect booked["Kim"] == coding_with("Bo", "11 11:00-12:00")
+  expect booked["Kim"] == day_on(11, ["coding 11:00-12:00 Bo"])
 }
 
 test "whoever the old scheduler books stays booked, even if that withdraws a day with a stand-in" {
@@ -48,7 +48,7 @@ test "whoever the old scheduler books stays booked, even if that withdraws a day
     [candidate("Kim", "coding", ["11 09:10-10:10"]), candidate("Jo", "coding", ["11 09:00-10:00"])],
   )
 
-  request.bookings["Kim"] = coding_with("Zed", "11 09:10-10:10")
+  request.bookings["Kim"] = day_on(11, ["coding 09:10-10:10 Zed"])
   expect booked_for(request).keys() == ["Jo"]
 }
 
@@ -58,8 +58,8 @@ test "if a new day can't do without the best stand-in, another keeps the times" 
     [candidate("Kim", "coding", ["11"]), candidate("Jo", "design", ["11 14:00-15:00"])],
   )
 
-  request.bookings["Kim"] = coding_with("Zed", "11 14:00-15:00")
-  expect booked_for(request)["Kim"] == coding_with("Cy", "11 14:00-15:00")
+  request.bookings["Kim"] = day_on(11, ["coding 14:00-15:00 Zed"])
+  expect booked_for(request)["Kim"] == day_on(11, ["coding 14:00-15:00 Cy"])
 }
 
 test "a day with a stand-in isn't dropped for someone who came earlier" {
@@ -71,7 +71,7 @@ test "a day with a stand-in isn't dropped for someone who came earlier" {
     ],
   )
 
-  request.bookings["Kim"] = coding_with("Zed", "11 14:10-15:10")
+  request.bookings["Kim"] = day_on(11, ["coding 14:10-15:10 Zed"])
   expect booked_for(request).keys() == ["Kim"]
 }
 
@@ -90,7 +90,7 @@ fn with_latecomer(kim_from: Int, jo_from: Int, jo_until: Int) -> Request {
     ],
   )
 
-  request.bookings["Kim"] = coding_with("Zed", "11 {kim_from}:00-{kim_from + 1}:00")
+  request.bookings["Kim"] = day_on(11, ["coding {kim_from}:00-{kim_from + 1}:00 Zed"])
   request
 }
 
@@ -98,13 +98,13 @@ test "a new day is moved to fit one more candidate in, before a day with a stand
   (kim_from, jo_from) = each((10, 14), (14, 10))
   booked = booked_for(with_latecomer(kim_from, jo_from, jo_until: jo_from + 2))
   expect booked.size == 3
-  expect booked["Kim"] == coding_with("Bo", "11 {kim_from}:00-{kim_from + 1}:00")
+  expect booked["Kim"] == day_on(11, ["coding {kim_from}:00-{kim_from + 1}:00 Bo"])
 }
 
 test "but that day is moved if nothing else will do" {
   booked = booked_for(with_latecomer(kim_from: 10, jo_from: 14, jo_until: 15))
   expect booked.size == 3
-  expect booked["Kim"] == coding_with("Bo", "11 11:00-12:00")
+  expect booked["Kim"] == day_on(11, ["coding 11:00-12:00 Bo"])
 }
 
 test "days with stand-ins keep their times whenever trying everything can, and nobody else is moved" {

@@ -2,13 +2,11 @@
 import glue
 import json
 import system { FakeDisk, FakeEnv, FakeLog, FakeStdout }
-import time
 import ./bookings { Booking, Bookings }
 import ./legacy { FreePeriods, OldScheduler }
 import ./pauses { Breaks }
 import ./requests { CalendarDates, Request }
-import ./samples
-import ./times { Date }
+import ./samples { candidate, confirmed_on, day_on, interviewer, january, set_calendar, team_for }
 
 const week: [u8] = embed "../examples/week.json"
 const week_report: [u8] = embed "../examples/week.txt"
@@ -22,6 +20,16 @@ fn run_on(request: [u8], options: List<Text> = []) -> u8 {
   Fs.files["request.json"] = copy request
   Env.arguments = options + ["request.json"]
   main()
+}
+
+fn report_for(request: Request, options: List<Text> = []) -> Text {
+  expect run_on(json.encode(request), options) == 0
+  Stdout.out.utf8_lossy()
+}
+
+fn refusal_of(request: Request) -> Text {
+  expect run_on(json.encode(request)) == 2 and Stdout.out.is_empty()
+  Log.lines.join("\n")
 }
 
 fn only_complained(words: Str) -> Bool {
@@ -77,64 +85,41 @@ const finished_day_report = """
 
 const clashes_title = "\nConfirmed, but not free in the calendar\n"
 
-fn report_after(options: List<Text>, change: fn(edit Request)) -> Text {
-  var request = requests.read(finished_day)
-  change(edit request)
-  expect run_on(json.encode(request), options) == 0
-  Stdout.out.utf8_lossy()
-}
-
-fn Request.set_calendar(
-  edit self,
-  name: Str,
-  hours: [Str] = ["Mon-Fri 09:00-17:00"],
-  busy: [Str] = [],
-) {
-  edit interviewer =
-    @interviewers.first_where(each => each.name == name) else panic("they're listed")
-  interviewer.hours = samples.entries(hours)
-  interviewer.busy = samples.entries(busy)
-}
-
-fn january(day: Int) -> Date { time.Date.of(2027, 1, day) else panic("that's a date") }
-
 test "free interviewers aren't pointed out for a finished day" {
   expect run_on(finished_day) == 0
   expect Stdout.out == finished_day_report
 }
 
 test "one busy minute in a finished day is pointed out" {
-  report =
-    report_after([], (edit request) => request.set_calendar("Bo", busy: ["2027-01-11 10:14-11:00"]))
-  expect report == finished_day_report + clashes_title + "  Bo, for values with Jo\n"
+  var request = requests.read(finished_day)
+  set_calendar(edit request, "Bo", busy: ["2027-01-11 10:14-11:00"])
+  expect report_for(request) == finished_day_report + clashes_title + "  Bo, for values with Jo\n"
 }
 
 test "busy times that only touch an interview, and hours that join up in it, are no clash" {
-  report = report_after([], (edit request) => {
-    request.set_calendar("Bo", busy: ["Mon 09:00-09:45", "2027-01-11 10:15-11:00"])
-    request.set_calendar("Cy", hours: ["Mon-Fri 09:00-09:30", "Mon-Fri 09:30-17:00"])
-    request.set_calendar("Di", busy: ["2027-01-12..2027-01-15"])
-  })
-
-  expect report == finished_day_report
+  var request = requests.read(finished_day)
+  set_calendar(edit request, "Bo", busy: ["Mon 09:00-09:45", "2027-01-11 10:15-11:00"])
+  set_calendar(edit request, "Cy", hours: ["Mon-Fri 09:00-09:30", "Mon-Fri 09:30-17:00"])
+  set_calendar(edit request, "Di", busy: ["2027-01-12..2027-01-15"])
+  expect report_for(request) == finished_day_report
 }
 
 test "a confirmed day that was moved is judged by the hours of its new date" {
-  report = report_after([], (edit request) => {
-    request.candidates[0] = samples.candidate("Jo", "security values", ["11 09:00-12:00"])
-    request.bookings["Jo"].date = january(16)
-    request.set_calendar("Bo", hours: ["Mon-Fri 09:00-17:00", "Sat 09:00-12:00"])
-    request.set_calendar("Di", hours: ["Mon-Fri 09:00-17:00", "2027-01-16 09:00-10:00"])
-  })
-
-  expect report
+  var request = requests.read(finished_day)
+  request.candidates[0] = candidate("Jo", "security values", ["11 09:00-12:00"])
+  request.bookings["Jo"].date = january(16)
+  set_calendar(edit request, "Bo", hours: ["Mon-Fri 09:00-17:00", "Sat 09:00-12:00"])
+  set_calendar(edit request, "Di", hours: ["Mon-Fri 09:00-17:00", "2027-01-16 09:00-10:00"])
+  expect report_for(request)
     == finished_day_report.replace("Mon 2027-01-11", "Sat 2027-01-16")
       + clashes_title
       + "  Cy, for security with Jo\n  Di, for values with Jo\n"
 }
 
 test "a finished day counts toward its week's limits" {
-  expect report_after([], (edit request) => request.interviewers[1].weekly_limit = 1) == """
+  var request = requests.read(finished_day)
+  request.interviewers[1].weekly_limit = 1
+  expect report_for(request) == """
     Booked 1 of 2 candidates. The old scheduler books 1.
 
     Schedules
@@ -156,22 +141,19 @@ test "a finished day counts toward its week's limits" {
 }
 
 test "someone who has left keeps their finished day, and gets no more once their hours end" {
-  report = report_after([], (edit request) => {
-    request.set_calendar("Cy", hours: ["2027-01-11..2027-01-13 09:00-17:00"])
-  })
-
+  var request = requests.read(finished_day)
+  set_calendar(edit request, "Cy", hours: ["2027-01-11..2027-01-13 09:00-17:00"])
+  report = report_for(request)
   expect report.contains("Jo: Mon 2027-01-11 (confirmed)")
   expect report.ends_with("security, not free when the candidate is: Cy\n")
 }
 
 test "a day in an earlier week has that week's limits and calendars" {
-  report = report_after([], (edit request) => {
-    request.bookings["Jo"].date = january(8)
-    request.interviewers[1].weekly_limit = 1
-    request.set_calendar("Di", busy: ["2027-01-04..2027-01-08"])
-  })
-
-  expect report == """
+  var request = requests.read(finished_day)
+  request.bookings["Jo"].date = january(8)
+  request.interviewers[1].weekly_limit = 1
+  set_calendar(edit request, "Di", busy: ["2027-01-04..2027-01-08"])
+  expect report_for(request) == """
     Booked 2 of 2 candidates. The old scheduler books 2.
 
     Schedules
@@ -198,11 +180,9 @@ test "a day in an earlier week has that week's limits and calendars" {
 }
 
 test "the JSON report has only the real clashes, even if no candidate is available at all" {
-  report = report_after(["--json"], (edit request) => {
-    _ = request.candidates.pop()
-    request.set_calendar("Cy", busy: ["Mon 09:30-09:40"])
-  })
-
+  var request = requests.read(finished_day)
+  _ = request.candidates.pop()
+  set_calendar(edit request, "Cy", busy: ["Mon 09:30-09:40"])
   expected = """
     \{
       "summary": \{"candidates": 1, "booked": 1, "booked_by_old_scheduler": 1},
@@ -221,37 +201,31 @@ test "the JSON report has only the real clashes, even if no candidate is availab
     }
     """
 
-  expect report == json.pretty(expected) + "\n"
-}
-
-fn Request.confirm_coding(edit self, candidate: Str, interviewer: Text, period: Str) {
-  @bookings[candidate] = Booking { ..samples.coding_with(interviewer, period), confirmed: true }
+  expect report_for(request, ["--json"]) == json.pretty(expected) + "\n"
 }
 
 test "someone whose time is taken by confirmed interviews is said to be in them" {
-  hours = ["Mon-Fri 09:00-17:00"]
   var request = samples.request(
     [
-      samples.interviewer("Ada", "coding", 1, hours),
-      samples.interviewer("Bo", "coding", 5, hours),
-      samples.interviewer("Cy", "coding", 0, hours),
-      samples.interviewer("Di", "coding", 5, hours),
+      interviewer("Ada", "coding", weekly_limit: 1),
+      interviewer("Bo", "coding"),
+      interviewer("Cy", "coding", weekly_limit: 0),
+      interviewer("Di", "coding"),
     ],
     [
-      samples.candidate("Jo", "coding", []),
-      samples.candidate("Kim", "coding", []),
-      samples.candidate("Lee", "coding", []),
-      samples.candidate("Max", "coding", ["11 09:00-11:00"]),
+      candidate("Jo", "coding", []),
+      candidate("Kim", "coding", []),
+      candidate("Lee", "coding", []),
+      candidate("Max", "coding", ["11 09:00-11:00"]),
     ],
   )
 
-  request.set_calendar("Bo", busy: ["2027-01-11 09:30-10:30"])
-  request.set_calendar("Di", busy: ["2027-01-11 10:00-11:00"])
-  request.confirm_coding("Jo", "Ada", "11 09:30-10:30")
-  request.confirm_coding("Kim", "Bo", "11 09:30-10:30")
-  request.confirm_coding("Lee", "Di", "11 09:00-10:00")
-  expect run_on(json.encode(request)) == 0
-  expect Stdout.out.utf8_lossy() == """
+  set_calendar(edit request, "Bo", busy: ["2027-01-11 09:30-10:30"])
+  set_calendar(edit request, "Di", busy: ["2027-01-11 10:00-11:00"])
+  request.bookings["Jo"] = confirmed_on(11, ["coding 09:30-10:30 Ada"])
+  request.bookings["Kim"] = confirmed_on(11, ["coding 09:30-10:30 Bo"])
+  request.bookings["Lee"] = confirmed_on(11, ["coding 09:00-10:00 Di"])
+  expect report_for(request) == """
     Booked 3 of 4 candidates. The old scheduler books 3.
 
     Schedules
@@ -281,20 +255,15 @@ test "someone whose time is taken by confirmed interviews is said to be in them"
     """
 }
 
-fn request_for_ada(candidates: List<requests.Candidate>) -> Request {
-  samples.request([samples.interviewer("Ada", "coding", 5, ["Mon-Fri 09:00-17:00"])], candidates)
-}
-
 test "a candidate who has the time, but no allowed start, is told apart from one who hasn't" {
-  request = request_for_ada([
-    samples.candidate("Jo", "coding", ["11 09:05-10:05"]),
-    samples.candidate("Kim", "coding", ["11 09:05-10:04"]),
-    samples.candidate("Lee", "coding", ["11 09:05-09:35", "11 09:35-10:14"]),
-    samples.candidate("Max", "coding", ["11 09:05-10:15"]),
+  request = team_for([
+    candidate("Jo", "coding", ["11 09:05-10:05"]),
+    candidate("Kim", "coding", ["11 09:05-10:04"]),
+    candidate("Lee", "coding", ["11 09:05-09:35", "11 09:35-10:14"]),
+    candidate("Max", "coding", ["11 09:05-10:15"]),
   ])
 
-  expect run_on(json.encode(request)) == 0
-  expect Stdout.out.utf8_lossy() == """
+  expect report_for(request) == """
     Booked 1 of 4 candidates. The old scheduler books 1.
 
     Schedules
@@ -314,13 +283,13 @@ test "a candidate who has the time, but no allowed start, is told apart from one
 }
 
 test "the JSON has names for that reason, and for confirmed interviews" {
-  var request = request_for_ada([
-    samples.candidate("Jo", "coding", []),
-    samples.candidate("Kim", "coding", ["11 09:00-10:00"]),
-    samples.candidate("Lee", "coding", ["11 13:05-14:05"]),
+  var request = team_for([
+    candidate("Jo", "coding", []),
+    candidate("Kim", "coding", ["11 09:00-10:00"]),
+    candidate("Lee", "coding", ["11 13:05-14:05"]),
   ])
 
-  request.confirm_coding("Jo", "Ada", "11 09:00-10:00")
+  request.bookings["Jo"] = confirmed_on(11, ["coding 09:00-10:00 Ada"])
   expected = """
     \{
       "summary": \{"candidates": 3, "booked": 1, "booked_by_old_scheduler": 1},
@@ -339,8 +308,7 @@ test "the JSON has names for that reason, and for confirmed interviews" {
     }
     """
 
-  expect run_on(json.encode(request), ["--json"]) == 0
-  expect Stdout.out.utf8_lossy() == json.pretty(expected) + "\n"
+  expect report_for(request, ["--json"]) == json.pretty(expected) + "\n"
 }
 
 test "an unconfirmed booking with someone who has left is revised" {
@@ -359,110 +327,94 @@ test "confirmed bookings that break a rule are refused" {
   expect only_complained("in the confirmed bookings, Cy is over their weekly limit")
 }
 
-fn refusal_after(change: fn(edit Request)) -> Text {
-  var request = requests.read(week)
-  change(edit request)
-  expect run_on(json.encode(request)) == 2 and Stdout.out.is_empty()
-  Log.lines.join("\n")
-}
-
 const in_confirmed = "interview-days: in the confirmed bookings, "
 
 test "a confirmed day is refused for someone who has left" {
-  expect refusal_after((edit request) => request.interviewers.retain(each => each.name != "Cy"))
+  var request = requests.read(week)
+  request.interviewers.retain(each => each.name != "Cy")
+  expect refusal_of(request)
     == in_confirmed + "Jo's security has Cy, who isn't among the interviewers"
 }
 
 test "or for someone who isn't qualified" {
-  expect refusal_after((edit request) => request.interviewers[3].skills = ["security"])
-    == in_confirmed + "Jo's values has Di, who isn't qualified for it"
+  var request = requests.read(week)
+  request.interviewers[3].skills = ["security"]
+  expect refusal_of(request) == in_confirmed + "Jo's values has Di, who isn't qualified for it"
 }
 
 test "a panel's size is blamed before its members" {
-  expect refusal_after((edit request) => request.bookings["Jo"].sessions[1].panel = ["Ada"])
-    == in_confirmed + "Jo's values has a panel of 1, not 2"
+  var request = requests.read(week)
+  request.bookings["Jo"].sessions[1].panel = ["Ada"]
+  expect refusal_of(request) == in_confirmed + "Jo's values has a panel of 1, not 2"
 }
 
 test "the earliest session's length is blamed first, wherever that session is listed" {
-  refusal = refusal_after((edit request) => {
-    request.interviews["security"].minutes = 60
-    request.interviewers.retain(each => each.name != "Cy")
-    request.bookings["Jo"].sessions[1].panel = ["Bo"]
-    request.bookings["Jo"].sessions.reverse()
-  })
-
-  expect refusal == in_confirmed + "Jo's security lasts 45 minutes, not 60"
+  var request = requests.read(week)
+  request.interviews["security"].minutes = 60
+  request.interviewers.retain(each => each.name != "Cy")
+  request.bookings["Jo"].sessions[1].panel = ["Bo"]
+  request.bookings["Jo"].sessions.reverse()
+  expect refusal_of(request) == in_confirmed + "Jo's security lasts 45 minutes, not 60"
 }
 
 test "a session that the candidate doesn't need is passed over" {
-  refusal = refusal_after((edit request) => {
-    request.interviewers.retain(each => each.name != "Cy")
-    request.candidates[0].needs = ["values"]
-  })
-
-  expect refusal
+  var request = requests.read(week)
+  request.interviewers.retain(each => each.name != "Cy")
+  request.candidates[0].needs = ["values"]
+  expect refusal_of(request)
     == in_confirmed
       + "Jo needs each interview once, in full, back to back and with a qualified panel"
 }
 
 test "a confirmed day may not pause, if the request has neither breaks nor lunch" {
-  refusal = refusal_after((edit request) => {
-    request.interviews["values"].stage = each(1, 2)
-    request.bookings["Jo"].sessions[1].time = samples.span("09:46-10:16")
-  })
-
-  expect refusal.starts_with(in_confirmed + "Jo needs each interview once, in full, back to back")
+  var request = requests.read(week)
+  request.interviews["values"].stage = each(1, 2)
+  request.bookings["Jo"].sessions[1].time = samples.span("09:46-10:16")
+  expect refusal_of(request)
+    .starts_with(in_confirmed + "Jo needs each interview once, in full, back to back")
 }
 
 test "nor may its sessions overlap, whatever pauses the request has" {
-  refusal = refusal_after((edit request) => {
-    if each(false, true) { request.breaks = Breaks { after_minutes: 120, minutes: 15 } }
-    if each(false, true) { request.lunch = samples.lunch() }
-    request.bookings["Jo"].sessions[1].time = samples.span(each("09:44-10:14", "09:00-09:30"))
-  })
-
-  expect refusal == in_confirmed + "Jo's security and values overlap"
+  var request = requests.read(week)
+  if each(false, true) { request.breaks = Breaks { after_minutes: 120, minutes: 15 } }
+  if each(false, true) { request.lunch = samples.lunch() }
+  request.bookings["Jo"].sessions[1].time = samples.span(each("09:44-10:14", "09:00-09:30"))
+  expect refusal_of(request) == in_confirmed + "Jo's security and values overlap"
 }
 
 test "two that overlap are named in order of start, and as listed in a tie" {
   (values, names) =
     each(("09:30-10:00", "security and values"), ("09:00-09:30", "values and security"))
-  refusal = refusal_after((edit request) => {
-    request.lunch = samples.lunch()
-    request.bookings["Jo"].sessions[1].time = samples.span(values)
-    request.bookings["Jo"].sessions.reverse()
-  })
-
-  expect refusal == in_confirmed + "Jo's {names} overlap"
+  var request = requests.read(week)
+  request.lunch = samples.lunch()
+  request.bookings["Jo"].sessions[1].time = samples.span(values)
+  request.bookings["Jo"].sessions.reverse()
+  expect refusal_of(request) == in_confirmed + "Jo's {names} overlap"
 }
 
 test "of three that overlap, the first two are named, and one that isn't needed is passed over" {
-  refusal = refusal_after((edit request) => {
-    request.candidates[0].needs = ["values", "coding", "security"]
-    request.bookings["Jo"].sessions = samples.day_on(11, [
-      "design 08:30-09:30 Ada",
-      "security 09:00-09:45 Cy",
-      "coding 09:10-10:10 Ada",
-      "values 09:20-09:50 Bo Di",
-    ]).sessions
-  })
-
-  expect refusal == in_confirmed + "Jo's security and coding overlap"
+  var request = requests.read(week)
+  request.candidates[0].needs = ["values", "coding", "security"]
+  request.bookings["Jo"].sessions = day_on(11, [
+    "design 08:30-09:30 Ada",
+    "security 09:00-09:45 Cy",
+    "coding 09:10-10:10 Ada",
+    "values 09:20-09:50 Bo Di",
+  ]).sessions
+  expect refusal_of(request) == in_confirmed + "Jo's security and coding overlap"
 }
 
 test "where a day may pause, a refusal doesn't ask for it to be back to back" {
-  refusal = refusal_after((edit request) => {
-    if each(false, true) {
-      request.breaks = Breaks { after_minutes: 120, minutes: 15 }
-    } else {
-      request.lunch = samples.lunch()
-    }
+  var request = requests.read(week)
+  if each(false, true) {
+    request.breaks = Breaks { after_minutes: 120, minutes: 15 }
+  } else {
+    request.lunch = samples.lunch()
+  }
 
-    edit sessions = request.bookings["Jo"].sessions
-    if each(false, true) { sessions.push(copy sessions[0]) } else { _ = sessions.pop() }
-  })
-
-  expect refusal
+  edit sessions = request.bookings["Jo"].sessions
+  if each(false, true) { sessions.push(copy sessions[0]) } else { _ = sessions.pop() }
+  expect refusal_of(request)
     == in_confirmed + "Jo needs each interview once, in full and with a qualified panel"
 }
 
@@ -474,17 +426,15 @@ test "with either, it may pause for any time, which is lunch if enough of it is 
     (false, "12:45-13:15", "09:45-12:45  break"),
   )
 
-  report = report_after([], (edit request) => {
-    if has_lunch {
-      request.lunch = samples.lunch()
-    } else {
-      request.breaks = Breaks { after_minutes: 120, minutes: 15 }
-    }
+  var request = requests.read(finished_day)
+  if has_lunch {
+    request.lunch = samples.lunch()
+  } else {
+    request.breaks = Breaks { after_minutes: 120, minutes: 15 }
+  }
 
-    request.bookings["Jo"].sessions[1].time = samples.span(values)
-  })
-
-  expect report == finished_day_report.replace("09:45-10:15", "{line}\n    {values}")
+  request.bookings["Jo"].sessions[1].time = samples.span(values)
+  expect report_for(request) == finished_day_report.replace("09:45-10:15", "{line}\n    {values}")
 }
 
 test "a mistake inside an interview says which one" {
@@ -544,36 +494,10 @@ test "a damaged request is scheduled or refused, and never blamed on a bug" (
 
 // Shaped days
 
-// Has an interviewer for each skill that these candidates need. The manager comes last.
-fn team_for(candidates: List<requests.Candidate>) -> Request {
-  team = [
-    ("Ada", "coding"),
-    ("Bo", "design"),
-    ("Cy", "security"),
-    ("Di", "values"),
-    ("Eve", "manager"),
-  ]
-    .map(((name, skill)) => samples.interviewer(name, skill, 5, ["Mon-Fri 09:00-17:00"]))
-    .filter(member => candidates.any(each => each.needs.has(member.skills[0])))
-
-  var request = samples.request(team, candidates)
-  for skill, edit interview in request.interviews {
-    if skill is "values" | "manager" { interview.minutes = 45 }
-    if skill == "manager" { interview.stage = 2 }
-  }
-
-  request
-}
-
-fn report_for(request: Request, options: List<Text> = []) -> Text {
-  expect run_on(json.encode(request), options) == 0
-  Stdout.out.utf8_lossy()
-}
-
 test "stages, breaks and lunch work together" {
   var request = team_for([
-    samples.candidate("Jo", "manager coding design security values", ["11 09:00-17:00"]),
-    samples.candidate("Kim", "coding design", ["11 11:00-17:00"]),
+    candidate("Jo", "manager coding design security values", ["11 09:00-17:00"]),
+    candidate("Kim", "coding design", ["11 11:00-17:00"]),
   ])
 
   request.breaks = Breaks { after_minutes: 120, minutes: 15 }
@@ -606,10 +530,10 @@ test "stages, breaks and lunch work together" {
 }
 
 test "the search finds an order within a stage, and a break may put an interview off the grid" {
-  var request = team_for([samples.candidate("Jo", "coding design manager", ["11 09:00-13:00"])])
+  var request = team_for([candidate("Jo", "coding design manager", ["11 09:00-13:00"])])
   request.breaks = Breaks { after_minutes: 120, minutes: 10 }
-  request.set_calendar("Ada", hours: ["Mon 10:00-11:00"])
-  request.set_calendar("Eve", hours: ["Mon 11:10-11:55"])
+  set_calendar(edit request, "Ada", hours: ["Mon 10:00-11:00"])
+  set_calendar(edit request, "Eve", hours: ["Mon 11:10-11:55"])
   expect report_for(request) == """
     Booked 1 of 1 candidate. The old scheduler books 0.
 
@@ -631,11 +555,11 @@ test "the search finds an order within a stage, and a break may put an interview
 
 test "lunch rules out some starts, and its candidate has to be available for it" {
   var request = team_for([
-    samples.candidate("Jo", "coding design", ["11 11:30-17:00"]),
-    samples.candidate("Kim", "coding design", ["12 12:00-17:00"]),
-    samples.candidate("Lee", "coding design", ["13 11:45-14:30"]),
-    samples.candidate("Max", "coding design", ["14 11:30-14:00"]),
-    samples.candidate("Noor", "coding design", ["15 11:30-12:30", "15 13:15-14:15"]),
+    candidate("Jo", "coding design", ["11 11:30-17:00"]),
+    candidate("Kim", "coding design", ["12 12:00-17:00"]),
+    candidate("Lee", "coding design", ["13 11:45-14:30"]),
+    candidate("Max", "coding design", ["14 11:30-14:00"]),
+    candidate("Noor", "coding design", ["15 11:30-12:30", "15 13:15-14:15"]),
   ])
 
   request.lunch = samples.lunch()
@@ -669,16 +593,16 @@ test "lunch rules out some starts, and its candidate has to be available for it"
 
 test "an unconfirmed booking without its break is booked again or withdrawn" {
   var request = team_for([
-    samples.candidate("Jo", "coding manager", ["11 09:00-12:00"]),
-    samples.candidate("Kim", "coding manager", ["12 09:00-12:00"]),
-    samples.candidate("Lee", "coding manager", ["13 09:00-10:45"]),
+    candidate("Jo", "coding manager", ["11 09:00-12:00"]),
+    candidate("Kim", "coding manager", ["12 09:00-12:00"]),
+    candidate("Lee", "coding manager", ["13 09:00-10:45"]),
   ])
 
   request.breaks = Breaks { after_minutes: 90, minutes: 15 }
   unbroken = ["coding 09:00-10:00 Ada", "manager 10:00-10:45 Eve"]
-  request.bookings["Jo"] = samples.day_on(11, ["coding 09:05-10:05 Ada", "manager 10:20-11:05 Eve"])
-  request.bookings["Kim"] = samples.day_on(12, unbroken)
-  request.bookings["Lee"] = samples.day_on(13, unbroken)
+  request.bookings["Jo"] = day_on(11, ["coding 09:05-10:05 Ada", "manager 10:20-11:05 Eve"])
+  request.bookings["Kim"] = day_on(12, unbroken)
+  request.bookings["Lee"] = day_on(13, unbroken)
   expect report_for(request) == """
     Booked 2 of 3 candidates. The old scheduler books 2.
 
@@ -706,16 +630,15 @@ test "an unconfirmed booking without its break is booked again or withdrawn" {
 
 test "a confirmed booking is exempt, and its pause takes no interviewer's time" {
   var request = team_for([
-    samples.candidate("Jo", "coding manager", []),
-    samples.candidate("Kim", "coding manager", []),
-    samples.candidate("Lee", "coding", ["11 12:00-13:00"]),
+    candidate("Jo", "coding manager", []),
+    candidate("Kim", "coding manager", []),
+    candidate("Lee", "coding", ["11 12:00-13:00"]),
   ])
 
   request.breaks = Breaks { after_minutes: 90, minutes: 15 }
   request.lunch = samples.lunch()
-  request.bookings["Jo"] = samples.day_on(11, ["manager 09:00-09:45 Eve", "coding 09:45-10:45 Ada"])
-  request.bookings["Kim"] =
-    samples.day_on(11, ["coding 10:50-11:50 Ada", "manager 13:00-13:45 Eve"])
+  request.bookings["Jo"] = day_on(11, ["manager 09:00-09:45 Eve", "coding 09:45-10:45 Ada"])
+  request.bookings["Kim"] = day_on(11, ["coding 10:50-11:50 Ada", "manager 13:00-13:45 Eve"])
   for _, edit booking in request.bookings { booking.confirmed = true }
   expect report_for(request) == """
     Booked 3 of 3 candidates. The old scheduler books 3.
@@ -741,8 +664,8 @@ test "a confirmed booking is exempt, and its pause takes no interviewer's time" 
 
 test "a day is moved with its break, and a long interview gets none before or after the day" {
   var request = team_for([
-    samples.candidate("Jo", "coding design", ["11 09:00-11:00"]),
-    samples.candidate("Kim", "coding", ["11 09:00-10:00"]),
+    candidate("Jo", "coding design", ["11 09:00-11:00"]),
+    candidate("Kim", "coding", ["11 09:00-10:00"]),
   ])
 
   request.interviews["design"].minutes = 45
@@ -768,8 +691,8 @@ test "a day is moved with its break, and a long interview gets none before or af
 
 test "in the JSON, a pause is a mere gap, and having no room for one has a name" {
   var request = team_for([
-    samples.candidate("Jo", "coding design", ["11 09:00-11:15"]),
-    samples.candidate("Kim", "coding design", ["11 13:00-15:00"]),
+    candidate("Jo", "coding design", ["11 09:00-11:15"]),
+    candidate("Kim", "coding design", ["11 13:00-15:00"]),
   ])
 
   request.breaks = Breaks { after_minutes: 90, minutes: 15 }
@@ -812,24 +735,18 @@ test "a day that Python leaves without its break isn't printed" {
 
 // Stand-ins
 
-fn staff(name: Str, skills: Str, weekly_limit: Int = 5, busy: [Str] = []) -> requests.Interviewer {
-  var member = samples.interviewer(name, skills, weekly_limit, ["Mon-Fri 09:00-17:00"])
-  member.busy = samples.entries(busy)
-  member
-}
-
 test "a stand-in keeps the date, the times and everyone else" {
   var request = samples.request(
     [
-      staff("Ada", "coding", busy: ["2027-01-12"]),
-      staff("Bo", "design"),
-      staff("Cy", "coding"),
-      staff("Di", "design"),
+      interviewer("Ada", "coding", busy: ["2027-01-12"]),
+      interviewer("Bo", "design"),
+      interviewer("Cy", "coding"),
+      interviewer("Di", "design"),
     ],
-    [samples.candidate("Kim", "coding design", ["11 09:00-17:00", "12 09:00-17:00"])],
+    [candidate("Kim", "coding design", ["11 09:00-17:00", "12 09:00-17:00"])],
   )
 
-  request.bookings["Kim"] = samples.day_on(12, ["coding 14:00-15:00 Ada", "design 15:00-16:00 Di"])
+  request.bookings["Kim"] = day_on(12, ["coding 14:00-15:00 Ada", "design 15:00-16:00 Di"])
   expect report_for(request) == """
     Booked 1 of 1 candidate. The old scheduler books 1.
 
@@ -851,23 +768,19 @@ test "a stand-in keeps the date, the times and everyone else" {
 test "the stand-in has the most room, is the first listed in a tie, and takes the same place" {
   var request = samples.request(
     [
-      staff("Ada", "values", busy: ["2027-01-12 14:15-15:00"]),
-      staff("Bo", "values"),
-      staff("Cy", "values", weekly_limit: 4),
-      staff("Di", "values", weekly_limit: 4),
-      staff("Ed", "values", weekly_limit: 4),
-      staff("Flo", "values", weekly_limit: 3),
+      interviewer("Ada", "values", busy: ["2027-01-12 14:15-15:00"]),
+      interviewer("Bo", "values"),
+      interviewer("Cy", "values", weekly_limit: 4),
+      interviewer("Di", "values", weekly_limit: 4),
+      interviewer("Ed", "values", weekly_limit: 4),
+      interviewer("Flo", "values", weekly_limit: 3),
     ],
-    [
-      samples.candidate("Jo", "values", ["11 09:00-12:00"]),
-      samples.candidate("Kim", "values", ["12 09:00-17:00"]),
-    ],
+    [candidate("Jo", "values", ["11 09:00-12:00"]), candidate("Kim", "values", ["12 09:00-17:00"])],
   )
 
   request.interviews["values"] = requests.Interview { minutes: 30, panel_size: 2 }
-  request.bookings["Jo"] = samples.day_on(11, ["values 09:00-09:30 Cy Flo"])
-  request.bookings["Jo"].confirmed = true
-  request.bookings["Kim"] = samples.day_on(12, ["values 14:00-14:30 Ada Bo"])
+  request.bookings["Jo"] = confirmed_on(11, ["values 09:00-09:30 Cy Flo"])
+  request.bookings["Kim"] = day_on(12, ["values 14:00-14:30 Ada Bo"])
   expected = """
     \{
       "summary": \{"candidates": 2, "booked": 2, "booked_by_old_scheduler": 2},
@@ -899,24 +812,20 @@ test "the stand-in has the most room, is the first listed in a tie, and takes th
 test "a shaped day at an odd start gets stand-ins for someone unlisted and someone unqualified" {
   var request = samples.request(
     [
-      staff("Bo", "coding"),
-      staff("Cy", ""),
-      staff("Di", "design"),
-      staff("Ed", "security"),
-      staff("Flo", "manager"),
-      staff("Gus", "coding"),
+      interviewer("Bo", "coding"),
+      interviewer("Cy", ""),
+      interviewer("Di", "design"),
+      interviewer("Ed", "security"),
+      interviewer("Flo", "manager"),
+      interviewer("Gus", "coding"),
     ],
-    [
-      samples.candidate("Lee", "coding design security manager", [
-        "11 09:00-17:00", "13 09:00-17:00",
-      ]),
-    ],
+    [candidate("Lee", "coding design security manager", ["11 09:00-17:00", "13 09:00-17:00"])],
   )
 
   request.interviews["manager"] = requests.Interview { minutes: 45, stage: 2 }
   request.breaks = Breaks { after_minutes: 90, minutes: 15 }
   request.lunch = samples.lunch()
-  request.bookings["Lee"] = samples.day_on(13, [
+  request.bookings["Lee"] = day_on(13, [
     "design 10:10-11:10 Ada",
     "coding 11:25-12:25 Gus",
     "security 13:10-14:10 Cy",
@@ -950,18 +859,18 @@ test "a shaped day at an odd start gets stand-ins for someone unlisted and someo
 test "a day is booked again if nobody is both free and has room" {
   var request = samples.request(
     [
-      staff("Ada", "coding", busy: ["2027-01-12"]),
-      staff("Bo", "coding", busy: ["2027-01-11", "2027-01-12 14:45-16:00"]),
-      staff("Cy", "coding", weekly_limit: 1),
+      interviewer("Ada", "coding", busy: ["2027-01-12"]),
+      interviewer("Bo", "coding", busy: ["2027-01-11", "2027-01-12 14:45-16:00"]),
+      interviewer("Cy", "coding", weekly_limit: 1),
     ],
     [
-      samples.candidate("Jo", "coding", ["13 09:00-10:00"]),
-      samples.candidate("Kim", "coding", ["11 09:00-10:00", "12 14:00-15:00"]),
+      candidate("Jo", "coding", ["13 09:00-10:00"]),
+      candidate("Kim", "coding", ["11 09:00-10:00", "12 14:00-15:00"]),
     ],
   )
 
-  request.bookings["Jo"] = samples.day_on(13, ["coding 09:00-10:00 Cy"])
-  request.bookings["Kim"] = samples.day_on(12, ["coding 14:00-15:00 Ada"])
+  request.bookings["Jo"] = day_on(13, ["coding 09:00-10:00 Cy"])
+  request.bookings["Kim"] = day_on(12, ["coding 14:00-15:00 Ada"])
   expect report_for(request) == """
     Booked 2 of 2 candidates. The old scheduler books 2.
 
@@ -982,15 +891,12 @@ test "a day is booked again if nobody is both free and has room" {
 
 test "a new day gives way to a stand-in" {
   var request = samples.request(
-    [staff("Ada", "coding", busy: ["2027-01-12"]), staff("Bo", "coding")],
-    [
-      samples.candidate("Jo", "coding", ["12 09:00-11:00"]),
-      samples.candidate("Kim", "coding", ["12 09:00-12:00"]),
-    ],
+    [interviewer("Ada", "coding", busy: ["2027-01-12"]), interviewer("Bo", "coding")],
+    [candidate("Jo", "coding", ["12 09:00-11:00"]), candidate("Kim", "coding", ["12 09:00-12:00"])],
   )
 
   request.start_every_minutes = 60
-  request.bookings["Kim"] = samples.day_on(12, ["coding 09:00-10:00 Ada"])
+  request.bookings["Kim"] = day_on(12, ["coding 09:00-10:00 Ada"])
   expect report_for(request) == """
     Booked 2 of 2 candidates. The old scheduler books 2.
 
@@ -1011,18 +917,18 @@ test "a new day gives way to a stand-in" {
 test "the earlier arrival gets the only stand-in" {
   var request = samples.request(
     [
-      staff("Ada", "coding", weekly_limit: 0),
-      staff("Bo", "coding", busy: ["2027-01-12"]),
-      staff("Cy", "coding", busy: ["2027-01-11"]),
+      interviewer("Ada", "coding", weekly_limit: 0),
+      interviewer("Bo", "coding", busy: ["2027-01-12"]),
+      interviewer("Cy", "coding", busy: ["2027-01-11"]),
     ],
     [
-      samples.candidate("Kim", "coding", ["11 09:00-10:00", "12 14:00-15:00"]),
-      samples.candidate("Lee", "coding", ["11 11:00-12:00", "12 14:30-15:30"]),
+      candidate("Kim", "coding", ["11 09:00-10:00", "12 14:00-15:00"]),
+      candidate("Lee", "coding", ["11 11:00-12:00", "12 14:30-15:30"]),
     ],
   )
 
-  request.bookings["Lee"] = samples.day_on(12, ["coding 14:30-15:30 Bo"])
-  request.bookings["Kim"] = samples.day_on(12, ["coding 14:00-15:00 Ada"])
+  request.bookings["Lee"] = day_on(12, ["coding 14:30-15:30 Bo"])
+  request.bookings["Kim"] = day_on(12, ["coding 14:00-15:00 Ada"])
   expect report_for(request) == """
     Booked 2 of 2 candidates. The old scheduler books 2.
 
@@ -1043,16 +949,15 @@ test "the earlier arrival gets the only stand-in" {
 
 test "a confirmed day gets no stand-in, nor does one that its candidate can't come to" {
   var request = samples.request(
-    [staff("Ada", "coding", busy: ["2027-01-12"]), staff("Bo", "coding", busy: ["2027-01-11"])],
     [
-      samples.candidate("Jo", "coding", ["12 09:00-12:00"]),
-      samples.candidate("Kim", "coding", ["11 09:00-10:00"]),
+      interviewer("Ada", "coding", busy: ["2027-01-12"]),
+      interviewer("Bo", "coding", busy: ["2027-01-11"]),
     ],
+    [candidate("Jo", "coding", ["12 09:00-12:00"]), candidate("Kim", "coding", ["11 09:00-10:00"])],
   )
 
-  request.bookings["Jo"] = samples.day_on(12, ["coding 09:00-10:00 Ada"])
-  request.bookings["Jo"].confirmed = true
-  request.bookings["Kim"] = samples.day_on(12, ["coding 14:00-15:00 Ada"])
+  request.bookings["Jo"] = confirmed_on(12, ["coding 09:00-10:00 Ada"])
+  request.bookings["Kim"] = day_on(12, ["coding 14:00-15:00 Ada"])
   expect report_for(request) == """
     Booked 2 of 2 candidates. The old scheduler books 2.
 
@@ -1077,20 +982,20 @@ test "a confirmed day gets no stand-in, nor does one that its candidate can't co
 
 test "thirty idle interviewers for each other interview don't hide a day" {
   var team: List<requests.Interviewer> = [
-    staff("Ada", "design coding", weekly_limit: each(4, 6)),
-    staff("Bo", "design"),
+    interviewer("Ada", "design coding", weekly_limit: each(4, 6)),
+    interviewer("Bo", "design"),
   ]
   for skill in ["security", "manager", "values"] {
     for number in 1..=30 {
-      team.push(staff("{skill}{number}", skill, max(8 - number, 5)))
+      team.push(interviewer("{skill}{number}", skill, max(8 - number, 5)))
     }
   }
 
   for number in 1..=30 {
-    team.push(staff("coding{number}", "coding", busy: ["2027-01-11"]))
+    team.push(interviewer("coding{number}", "coding", busy: ["2027-01-11"]))
   }
 
-  kim = samples.candidate("Kim", "design security manager values coding", ["11 09:00-14:00"])
+  kim = candidate("Kim", "design security manager values coding", ["11 09:00-14:00"])
   var request = samples.request(team, [kim])
   for stage, skill in kim.needs { request.interviews[skill].stage = stage }
   request.interviews["values"].panel_size = 2
@@ -1113,21 +1018,21 @@ test "thirty idle interviewers for each other interview don't hide a day" {
 test "a day gets its times back when the day that had its stand-in has been moved" {
   var request = samples.request(
     [
-      staff("Bo", "coding"),
-      staff("Cy", "design"),
-      samples.interviewer("Di", "security", 5, ["Mon 10:00-11:00"]),
+      interviewer("Bo", "coding"),
+      interviewer("Cy", "design"),
+      interviewer("Di", "security", 5, ["Mon 10:00-11:00"]),
     ],
     [
-      samples.candidate("Jo", "coding", ["11 09:00-11:00"]),
-      samples.candidate("Lee", "coding design", ["11 10:00-12:00", "12 09:00-11:00"]),
-      samples.candidate("Kim", "coding", ["11 09:00-10:00", "13 09:00-10:00"]),
-      samples.candidate("Max", "design security", ["11 10:00-12:00"]),
+      candidate("Jo", "coding", ["11 09:00-11:00"]),
+      candidate("Lee", "coding design", ["11 10:00-12:00", "12 09:00-11:00"]),
+      candidate("Kim", "coding", ["11 09:00-10:00", "13 09:00-10:00"]),
+      candidate("Max", "design security", ["11 10:00-12:00"]),
     ],
   )
 
   request.interviews["coding"].stage = 0
-  request.bookings["Lee"] = samples.day_on(11, ["coding 10:00-11:00 Ada", "design 11:00-12:00 Cy"])
-  request.bookings["Kim"] = samples.day_on(11, ["coding 09:00-10:00 Ada"])
+  request.bookings["Lee"] = day_on(11, ["coding 10:00-11:00 Ada", "design 11:00-12:00 Cy"])
+  request.bookings["Kim"] = day_on(11, ["coding 09:00-10:00 Ada"])
   expect report_for(request) == """
     Booked 4 of 4 candidates. The old scheduler books 3.
 
@@ -1154,11 +1059,11 @@ test "a day gets its times back when the day that had its stand-in has been move
 
 // Kim has a day at 14:00 with Ada, who has left. Jo can only come for design then.
 fn ada_left(team: List<requests.Interviewer>, session: Str) -> Request {
-  offered = samples.day_on(11, [session])
+  offered = day_on(11, [session])
   skill = offered.sessions[0].skill
   var request = samples.request(team, [
-    samples.candidate("Kim", skill, ["11 09:00-17:00"]),
-    samples.candidate("Jo", "design", ["11 14:00-15:00"]),
+    candidate("Kim", skill, ["11 09:00-17:00"]),
+    candidate("Jo", "design", ["11 14:00-15:00"]),
   ])
 
   request.interviews[skill].panel_size = offered.sessions[0].panel.size
@@ -1167,7 +1072,11 @@ fn ada_left(team: List<requests.Interviewer>, session: Str) -> Request {
 }
 
 test "someone who can stay isn't taken off a day so that it can have the best stand-in" {
-  team = [staff("Cy", "values design"), staff("Bo", "values design"), staff("Di", "values")]
+  team = [
+    interviewer("Cy", "values design"),
+    interviewer("Bo", "values design"),
+    interviewer("Di", "values"),
+  ]
   expect report_for(ada_left(team, "values 14:00-15:00 Ada Bo")) == """
     Booked 2 of 2 candidates. The old scheduler books 2.
 
@@ -1188,10 +1097,10 @@ test "someone who can stay isn't taken off a day so that it can have the best st
 
 test "if a new day needs the best stand-in, the first listed of the next best stands in" {
   team = [
-    staff("Bo", "coding design", weekly_limit: 9),
-    staff("Cy", "coding"),
-    staff("Di", "coding"),
-    staff("Ed", "coding"),
+    interviewer("Bo", "coding design", weekly_limit: 9),
+    interviewer("Cy", "coding"),
+    interviewer("Di", "coding"),
+    interviewer("Ed", "coding"),
   ]
 
   expect report_for(ada_left(team, "coding 14:00-15:00 Ada")) == """
@@ -1215,14 +1124,14 @@ test "if a new day needs the best stand-in, the first listed of the next best st
 
 test "and new days don't count against their room" {
   team = [
-    staff("Bo", "coding design", weekly_limit: 9),
-    staff("Cy", "coding values", weekly_limit: 3),
-    staff("Di", "coding", weekly_limit: 2),
+    interviewer("Bo", "coding design", weekly_limit: 9),
+    interviewer("Cy", "coding values", weekly_limit: 3),
+    interviewer("Di", "coding", weekly_limit: 2),
   ]
 
   var request = ada_left(team, "coding 14:00-15:00 Ada")
-  request.candidates.push(samples.candidate("Lee", "values", ["12 09:00-10:00"]))
-  request.candidates.push(samples.candidate("Max", "values", ["12 10:00-11:00"]))
+  request.candidates.push(candidate("Lee", "values", ["12 09:00-10:00"]))
+  request.candidates.push(candidate("Max", "values", ["12 10:00-11:00"]))
   expect report_for(request) == """
     Booked 4 of 4 candidates. The old scheduler books 4.
 
@@ -1251,20 +1160,20 @@ test "and new days don't count against their room" {
 fn noor_lacks_coding() -> Request {
   var request = samples.request(
     [
-      samples.interviewer("Ada", "coding", 2, ["Mon 09:00-13:00"]),
-      samples.interviewer("Bo", "values", 3, ["Mon 09:00-10:30"]),
-      samples.interviewer("Cy", "values coding", 3, ["Mon 11:00-13:00"]),
-      samples.interviewer("Di", "values", 1, ["Mon 09:00-13:00"]),
-      samples.interviewer("Ed", "coding values", 3, ["Mon 11:00-13:00"]),
-      samples.interviewer("Flo", "intro", 9, ["Mon"]),
-      samples.interviewer("Gus", "values", 1, ["Mon 09:00-10:00", "Mon 11:00-13:00"]),
+      interviewer("Ada", "coding", 2, ["Mon 09:00-13:00"]),
+      interviewer("Bo", "values", 3, ["Mon 09:00-10:30"]),
+      interviewer("Cy", "values coding", 3, ["Mon 11:00-13:00"]),
+      interviewer("Di", "values", 1, ["Mon 09:00-13:00"]),
+      interviewer("Ed", "coding values", 3, ["Mon 11:00-13:00"]),
+      interviewer("Flo", "intro", 9, ["Mon"]),
+      interviewer("Gus", "values", 1, ["Mon 09:00-10:00", "Mon 11:00-13:00"]),
     ],
     [
-      samples.candidate("Jo", "values coding", ["11 10:30-13:30"]),
-      samples.candidate("Kim", "values", ["11 10:00-12:30"]),
-      samples.candidate("Lee", "coding values", ["11 09:00-11:00"]),
-      samples.candidate("Max", "coding", ["11 10:00-13:00"]),
-      samples.candidate("Noor", "intro coding", ["11 10:30-12:30"]),
+      candidate("Jo", "values coding", ["11 10:30-13:30"]),
+      candidate("Kim", "values", ["11 10:00-12:30"]),
+      candidate("Lee", "coding values", ["11 09:00-11:00"]),
+      candidate("Max", "coding", ["11 10:00-13:00"]),
+      candidate("Noor", "intro coding", ["11 10:30-12:30"]),
     ],
   )
 
@@ -1272,10 +1181,10 @@ fn noor_lacks_coding() -> Request {
   request.interviews["intro"].minutes = 30
   request.interviews["values"].panel_size = 2
   request.bookings = Map.of_pairs([
-    ("Jo", samples.day_on(11, ["coding 11:00-12:00 Ada", "values 12:00-13:00 Gus Ed"])),
-    ("Kim", samples.day_on(11, ["values 11:00-12:00 Cy Ed"])),
-    ("Lee", samples.day_on(11, ["values 09:00-10:00 Bo Di", "coding 10:00-11:00 Ada"])),
-    ("Max", samples.day_on(11, ["coding 12:00-13:00 Cy"])),
+    ("Jo", day_on(11, ["coding 11:00-12:00 Ada", "values 12:00-13:00 Gus Ed"])),
+    ("Kim", day_on(11, ["values 11:00-12:00 Cy Ed"])),
+    ("Lee", day_on(11, ["values 09:00-10:00 Bo Di", "coding 10:00-11:00 Ada"])),
+    ("Max", day_on(11, ["coding 12:00-13:00 Cy"])),
   ])
 
   request

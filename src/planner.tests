@@ -1,7 +1,7 @@
 import random
 import ./bookings { Booking }
 import ./model
-import ./samples { candidate, coding_with, interviewer }
+import ./samples { candidate, day_on, interviewer }
 import ./stale_bookings
 
 test "it books just the candidates that trying everything does" {
@@ -105,7 +105,7 @@ test "a day that was moved from an odd start can go back to it, to make room" {
     ],
   )
 
-  request.bookings["Jo"] = coding_with("Ada", "01 09:05-10:05")
+  request.bookings["Jo"] = day_on(1, ["coding 09:05-10:05 Ada"])
 
   booked = plan(request, effort: 2).bookings
   expect booked.size == 5
@@ -118,8 +118,8 @@ test "a day at an odd start gets a stand-in, when its interviewer is off" {
     [candidate("Kim", "coding", ["11 09:10-10:10"])],
   )
 
-  request.bookings["Kim"] = coding_with("Ada", "11 09:10-10:10")
-  expect plan(request, effort: 2).bookings.get("Kim") == coding_with("Bo", "11 09:10-10:10")
+  request.bookings["Kim"] = day_on(11, ["coding 09:10-10:10 Ada"])
+  expect plan(request, effort: 2).bookings.get("Kim") == day_on(11, ["coding 09:10-10:10 Bo"])
 }
 
 test "it stays as it is, when its interviewer's other candidate can move" {
@@ -128,8 +128,8 @@ test "it stays as it is, when its interviewer's other candidate can move" {
     [candidate("Jo", "coding", ["11"]), candidate("Kim", "coding", ["11 09:10-10:10"])],
   )
 
-  request.bookings["Jo"] = coding_with("Ada", "11 14:00-15:00")
-  request.bookings["Kim"] = coding_with("Ada", "11 09:10-10:10")
+  request.bookings["Jo"] = day_on(11, ["coding 14:00-15:00 Ada"])
+  request.bookings["Kim"] = day_on(11, ["coding 09:10-10:10 Ada"])
   expect plan(request, effort: 2).bookings.get("Kim") == request.bookings["Kim"]
 }
 
@@ -140,8 +140,8 @@ test "a booking that the old scheduler dropped is unchanged, if it fits once ano
     [candidate("Jo", "coding", ["11", "12"]), candidate("Kim", "coding", ["11"])],
   )
 
-  request.bookings["Jo"] = coding_with("Ada", "11 09:00-10:00")
-  request.bookings["Kim"] = coding_with("Ada", "11 14:00-15:00")
+  request.bookings["Jo"] = day_on(11, ["coding 09:00-10:00 Ada"])
+  request.bookings["Kim"] = day_on(11, ["coding 14:00-15:00 Ada"])
   expect plan(request, effort: 2).bookings["Kim"] == request.bookings["Kim"]
 }
 
@@ -152,7 +152,7 @@ test "nor is it revised just to list its panel in another order" {
   )
 
   request.interviews["coding"].panel_size = 2
-  var day = coding_with("Ada", "11 09:00-10:00")
+  var day = day_on(11, ["coding 09:00-10:00 Ada"])
   day.sessions[0].panel.insert(each(0, 1), "Bo")
   request.bookings = Map.of_pairs([("Jo", day), ("Kim", day)])
   expect plan(request, effort: 2).bookings["Kim"] == day
@@ -227,11 +227,11 @@ test "a stand-in who is only freed by the search is used too" {
     ],
   )
 
-  request.bookings["Jo"] = coding_with("Bo", "11 09:30-10:30")
-  request.bookings["Kim"] = coding_with("Ada", "11 10:00-11:00")
+  request.bookings["Jo"] = day_on(11, ["coding 09:30-10:30 Bo"])
+  request.bookings["Kim"] = day_on(11, ["coding 10:00-11:00 Ada"])
   booked = plan(request, effort: 2).bookings
   expect booked.size == 3
-  expect booked["Kim"] == coding_with("Bo", "11 10:00-11:00")
+  expect booked["Kim"] == day_on(11, ["coding 10:00-11:00 Bo"])
 }
 
 test "a second choice of stand-in takes the same place in the panel" {
@@ -245,7 +245,7 @@ test "a second choice of stand-in takes the same place in the panel" {
   )
 
   request.interviews["coding"].panel_size = 2
-  request.bookings["Kim"] = samples.day_on(11, ["coding 14:00-15:00 Zed Ada"])
+  request.bookings["Kim"] = day_on(11, ["coding 14:00-15:00 Zed Ada"])
   expect plan(request, effort: 2).bookings["Kim"].sessions[0].panel == ["Cy", "Ada"]
 }
 

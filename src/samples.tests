@@ -1,11 +1,11 @@
-// Builds small requests for tests. Every interview takes an hour.
+// Builds small requests for tests. Unless a function says otherwise, an interview takes an hour.
 import time
 import ./boards { Board, VisitId }
 import ./bookings { Booking, Session }
 import ./pauses { Lunch }
 import ./planner
 import ./requests { Candidate, Interview, Interviewer, Request }
-import ./times { Entry, Period, Span }
+import ./times { Date, Entry, Period, Span }
 
 fn words(text: Str) -> List<Text> { text.words().map(word => Text(word)) }
 
@@ -13,8 +13,20 @@ pub fn entries(lines: [Str]) -> List<Entry> {
   lines.map(line => Entry.read(line) else panic("that's an entry"))
 }
 
-pub fn interviewer(name: Str, skills: Str, weekly_limit: Int, hours: [Str]) -> Interviewer {
-  Interviewer { name, skills: words(skills), weekly_limit, hours: entries(hours) }
+pub fn interviewer(
+  name: Str,
+  skills: Str,
+  weekly_limit: Int = 5,
+  hours: [Str] = ["Mon-Fri 09:00-17:00"],
+  busy: [Str] = [],
+) -> Interviewer {
+  Interviewer {
+    name,
+    skills: words(skills),
+    weekly_limit,
+    hours: entries(hours),
+    busy: entries(busy),
+  }
 }
 
 // Each period begins with a day of January 2027, in which the 11th is a Monday.
@@ -32,6 +44,39 @@ pub fn request(interviewers: List<Interviewer>, candidates: List<Candidate>) -> 
   }
 }
 
+// Has one interviewer for each skill that these candidates need. The values and manager interviews
+// take 45 minutes, and the manager comes last.
+pub fn team_for(candidates: List<Candidate>) -> Request {
+  team = [
+    interviewer("Ada", "coding"),
+    interviewer("Bo", "design"),
+    interviewer("Cy", "security"),
+    interviewer("Di", "values"),
+    interviewer("Eve", "manager"),
+  ]
+
+  needed = team.filter(member => candidates.any(each => each.needs.has(member.skills[0])))
+  var asked = request(needed, candidates)
+  for skill, edit interview in asked.interviews {
+    if skill is "values" | "manager" { interview.minutes = 45 }
+    if skill == "manager" { interview.stage = 2 }
+  }
+
+  asked
+}
+
+pub fn set_calendar(
+  edit asked: Request,
+  name: Str,
+  hours: [Str] = ["Mon-Fri 09:00-17:00"],
+  busy: [Str] = [],
+) {
+  edit member =
+    asked.interviewers.first_where(each => each.name == name) else panic("they're listed")
+  member.hours = entries(hours)
+  member.busy = entries(busy)
+}
+
 // Returns a board with the old scheduler's bookings, and the visit of the last candidate to arrive.
 pub fn board_and_latecomer(asked: Request, steps: Int = 1_000_000) -> (Board, VisitId) {
   board = Board.new(planner.first_come_schedule(asked), steps)
@@ -40,12 +85,7 @@ pub fn board_and_latecomer(asked: Request, steps: Int = 1_000_000) -> (Board, Vi
   (board, latecomer)
 }
 
-// The period begins with a day of January 2027.
-pub fn coding_with(name: Text, period: Str) -> Booking {
-  when = Period.read("2027-01-{period}") else panic("that's a period")
-  session = Session { skill: "coding", time: when.time, panel: [name] }
-  Booking { confirmed: false, date: when.date, sessions: [session] }
-}
+pub fn january(day: Int) -> Date { time.Date.of(2027, 1, day) else panic("that's a date") }
 
 pub fn span(text: Str) -> Span { Span.read(text) else panic("that's a span") }
 
@@ -58,9 +98,9 @@ pub fn day_on(day: Int, lines: [Str]) -> Booking {
     Session { skill: parts[0], time: span(parts[1]), panel: copy parts[2..] }
   })
 
-  Booking {
-    confirmed: false,
-    date: time.Date.of(2027, 1, day) else panic("that's a date"),
-    sessions,
-  }
+  Booking { confirmed: false, date: january(day), sessions }
+}
+
+pub fn confirmed_on(day: Int, lines: [Str]) -> Booking {
+  Booking { ..day_on(day, lines), confirmed: true }
 }
