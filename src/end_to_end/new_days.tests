@@ -1,0 +1,43 @@
+// Runs the command on requests in which it has to find days that the old scheduler doesn't.
+import system { FakeDisk, FakeEnv, FakeLog, FakeStdout }
+import ../main { report_for }
+import ../requests
+import ../samples { candidate, interviewer }
+
+with Env = FakeEnv.new(),
+  Fs, Disk = FakeDisk.new(),
+  Log = FakeLog.new(),
+  Stdout, Console = FakeStdout.new()
+
+test "thirty idle interviewers for each other interview don't hide a day" {
+  var team: List<requests.Interviewer> = [
+    interviewer("Ada", "design coding", weekly_limit: each(4, 6)),
+    interviewer("Bo", "design"),
+  ]
+  for skill in ["security", "manager", "values"] {
+    for number in 1..=30 {
+      team.push(interviewer("{skill}{number}", skill, max(8 - number, 5)))
+    }
+  }
+
+  for number in 1..=30 {
+    team.push(interviewer("coding{number}", "coding", busy: ["2027-01-11"]))
+  }
+
+  kim = candidate("Kim", "design security manager values coding", ["11 09:00-14:00"])
+  var request = samples.request(team, [kim])
+  for stage, skill in kim.needs { request.interviews[skill].stage = stage }
+  request.interviews["values"].panel_size = 2
+  expect report_for(request).starts_with("""
+    Booked 1 of 1 candidate. The old scheduler books 0.
+
+    Schedules
+      Kim: Mon 2027-01-11 (new)
+        09:00-10:00  design    Bo
+        10:00-11:00  security  security1
+        11:00-12:00  manager   manager1
+        12:00-13:00  values    values1, values2
+        13:00-14:00  coding    Ada
+
+    """)
+}
