@@ -35,7 +35,7 @@ test "twelve interviews of different lengths are settled to the minute" {
 
 // From 08:30, lunch can take the place of the second break. From 08:00, it has to follow the fifth
 // interview, and so is a sixth pause.
-test "so they are with lunch" {
+test "twelve interviews of different lengths, with lunch, are settled to the minute" {
   (period, room) = each(
     ("08:30-19:33", Room.enough),
     ("08:30-19:32", Room.too_little),

@@ -34,7 +34,7 @@ test "periods that are a minute out, missing, made up or cut in two are refused"
   expect check_tuesday(spans) fails WrongFreePeriods { interviewer: "Ada" }
 }
 
-test "so is an answer that leaves out an interviewer, or the date of a finished day" {
+test "free periods that leave out an interviewer, or the date of a finished day, are refused" {
   request = requests.read(finished_day)
   var free = legacy.baseline(request).free
   expect check(request, free) succeeds

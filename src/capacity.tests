@@ -15,7 +15,7 @@ test "weekly limits use a skill up" {
   expect is_ninth_ruled_out("design", [ada, interviewer("Bo", "design", 3, ["Mon"])])
 }
 
-test "so do the hours in a day" {
+test "the hours in a day use a skill up" {
   expect is_ninth_ruled_out("design", [interviewer("Ada", "design", 99, ["Mon 09:00-17:45"])])
 }
 

@@ -25,7 +25,7 @@ test "a new day gives way, and so does another new day for it" {
   expect booked["Lee"] == day_on(11, ["coding 11:00-12:00 Bo"])
 }
 
-test "a booking that still works doesn't" {
+test "a booking that still works doesn't give way to a stand-in" {
   var request = samples.request(
     [interviewer("Bo", "coding", 5, ["Mon"])],
     [
@@ -101,7 +101,7 @@ test "a new day is moved to fit one more candidate in, before a day with a stand
   expect booked["Kim"] == day_on(11, ["coding {kim_from}:00-{kim_from + 1}:00 Bo"])
 }
 
-test "but that day is moved if nothing else will do" {
+test "a day with a stand-in is moved to fit one more candidate in, if nothing else will do" {
   booked = booked_for(with_latecomer(kim_from: 10, jo_from: 14, jo_until: 15))
   expect booked.size == 3
   expect booked["Kim"] == day_on(11, ["coding 11:00-12:00 Bo"])
@@ -136,7 +136,7 @@ test "days with stand-ins keep their times whenever trying everything can, and n
   expect kept > 800 and lost > 20
 }
 
-test "and the candidates who are booked are those that trying everything books" {
+test "where interviewers have dropped out, the planner books just those that trying everything does" {
   set_time_limit(120s)
   for seed in 0..2000 {
     request = stale_bookings.request_with_absences(seed)

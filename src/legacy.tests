@@ -42,7 +42,7 @@ test "Python keeps the bookings that still work, and books the rest first come, 
   expect kept > 1000 and dropped > 1000  // Otherwise these requests would only test one side.
 }
 
-test "so it does when the days are shaped" {
+test "Python keeps shaped days that still work, and books the rest first come, first served" {
   set_time_limit(120s)
   for seed in 0..2000 {
     answer = baseline(stale_bookings.shaped_request(seed))

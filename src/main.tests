@@ -62,7 +62,7 @@ test "a wrong answer from Python isn't printed" {
   expect only_complained("the old scheduler broke a rule: Jo has had a confirmed booking changed")
 }
 
-test "nor is a day that Python starts at an odd minute" {
+test "a day that Python starts at an odd minute isn't printed" {
   late = week.replace("13:00-14:00", "13:05-14:05").replace("14:00-14:30", "14:05-14:35")
   OldScheduler.book.answer_next(requests.read(late).bookings)
   expect run_on(week) == 1
@@ -71,7 +71,7 @@ test "nor is a day that Python starts at an odd minute" {
   )
 }
 
-test "nor is a day in a busy time that Python overlooked" {
+test "nothing is printed if Python overlooks a busy time" {
   without_leave = requests.read(week.replace(`"2027-01-14..2027-01-15"`, ""))
   OldScheduler.free_periods.answer_next(legacy.baseline(without_leave).free)
   expect run_on(week) == 1

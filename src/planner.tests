@@ -4,7 +4,7 @@ import ./model
 import ./samples { candidate, day_on, interviewer }
 import ./stale_bookings
 
-test "it books just the candidates that trying everything does" {
+test "the planner books just the candidates that trying everything does" {
   set_time_limit(120s)
   var gained = 0
   for seed in 0..3000 {
@@ -18,7 +18,7 @@ test "it books just the candidates that trying everything does" {
   expect gained > 400  // Otherwise these requests would be too easy to test the search.
 }
 
-test "so it does where bookings no longer work, or start at odd minutes" {
+test "where bookings are stale or at odd starts, the planner books those that trying everything does" {
   set_time_limit(120s)
   var odd_with_stand_ins = 0
   for seed in 0..2000 {
@@ -34,7 +34,7 @@ test "so it does where bookings no longer work, or start at odd minutes" {
   expect odd_with_stand_ins > 0  // The check of starts has to let these through.
 }
 
-test "and when the days are shaped" {
+test "where days are shaped, the planner books just those that trying everything does" {
   set_time_limit(120s)
   var gained = 0
   for seed in 0..3000 {
@@ -122,7 +122,7 @@ test "a day at an odd start gets a stand-in, when its interviewer is off" {
   expect plan(request, effort: 2).bookings.get("Kim") == day_on(11, ["coding 09:10-10:10 Bo"])
 }
 
-test "it stays as it is, when its interviewer's other candidate can move" {
+test "a day at an odd start stays as it is, when its interviewer's other candidate can move" {
   var request = samples.request(
     [interviewer("Ada", "coding", 1, ["Mon"]), interviewer("Bo", "coding", 1, ["Mon 14:00-15:00"])],
     [candidate("Jo", "coding", ["11"]), candidate("Kim", "coding", ["11 09:10-10:10"])],
@@ -145,7 +145,7 @@ test "a booking that the old scheduler dropped is unchanged, if it fits once ano
   expect plan(request, effort: 2).bookings["Kim"] == request.bookings["Kim"]
 }
 
-test "nor is it revised just to list its panel in another order" {
+test "a booking isn't revised just to list its panel in another order" {
   var request = samples.request(
     [interviewer("Ada", "coding", 5, ["Mon"]), interviewer("Bo", "coding", 5, ["Mon"])],
     [candidate("Jo", "coding", ["11"]), candidate("Kim", "coding", ["11 09:00-10:00"])],
@@ -183,7 +183,7 @@ test "a revised booking can't simply be put back" {
   expect revised > 100
 }
 
-test "nor can one that's revised or withdrawn after a mishap" {
+test "a booking that's revised or withdrawn after a mishap can't simply be put back" {
   set_time_limit(120s)
   var changed = 0
   for seed in 0..2000 {
@@ -193,7 +193,7 @@ test "nor can one that's revised or withdrawn after a mishap" {
   expect changed > 1000
 }
 
-test "nor can a shaped one" {
+test "a shaped booking that's revised or withdrawn after a mishap can't simply be put back" {
   set_time_limit(120s)
   var changed = 0
   for seed in 0..1000 {

@@ -37,7 +37,7 @@ test "each name has to mean one thing" {
     == "there's a booking for Joe, who isn't among the candidates"
 }
 
-test "so does each interview's" {
+test "two interviews can't have names that differ only in case or outer spaces" {
   twin = each("Coding", "coding ")
   expect mistake_after(`"design": `, "\"{twin}\": \{\"minutes\": 60}, \"design\": ")
     == "{twin} is listed twice among the interviews"
@@ -83,7 +83,7 @@ test "breaks need both their fields, from 1 to 1440" {
   expect mistake_with(`"breaks": ` + fields).starts_with(`"breaks`)
 }
 
-test "so does lunch, which has to fit inside its hours" {
+test "lunch needs both its fields, and has to fit inside its hours" {
   expect mistake_with(`"lunch": {"minutes": 1440, "within": "00:00-24:00"}`) == "no mistake"
   fields = each(
     `{"minutes": 45}`,
@@ -134,7 +134,7 @@ test "any mistake inside an interview names that interview, in full" {
     .starts_with("\"interviews.{name}")
 }
 
-test "so any mistake inside a booking names its candidate" {
+test "any mistake inside a booking names its candidate" {
   (name, key) = each_spelling()
   fields = each(
     `{"confirmed": true, "date": "2027-01-32", "sessions": []}`,
@@ -147,13 +147,13 @@ test "so any mistake inside a booking names its candidate" {
   expect mistake_after(`"Kim": `, "{key}: {fields}, \"Kim\": ").starts_with("\"bookings.{name}")
 }
 
-test "a key that's given twice is named too" {
+test "an interview or a booking that's given twice is named" {
   expect mistake_after(`"design": `, `"coding": {"minutes": 5}, "later": {}, "design": `)
     == `"interviews.coding, line 4": appears twice`
   expect mistake_after(`"Kim": `, `"Jo": `) == `"bookings.Jo, line 34": appears twice`
 }
 
-test "the rest of the message stays as it is, even if it has a star" {
+test "naming an interview leaves the rest of a message as it is, even if it has a star" {
   expect mistake_after(`"minutes": 45`, `"minutes.*": 45`)
     == `"interviews.security": line 5: "minutes.*" isn't allowed here. Did you mean minutes?`
 }

@@ -29,7 +29,7 @@ test "interviews are held in another order" {
   expect days_after_search(asked) == ["Kim on 11: 9 design Bo, 10 coding Ada"]
 }
 
-test "but only within a stage" {
+test "interviews only change order within a stage" {
   var asked = request(
     [
       interviewer("Ada", "coding", 5, ["Mon 10:00-11:00"]),
@@ -132,12 +132,12 @@ test "a search that runs out of steps doesn't call the day impossible, and chang
   expect board.slots == before
 }
 
-test "a search that runs out of choices does" {
+test "a search that runs out of choices calls the day impossible" {
   var (board, latecomer) = samples.board_and_latecomer(queue_of(2, weekly_limit: 2))
   expect book(edit board, latecomer, 1_000_000) == :impossible
 }
 
-test "so does one where there's room, but the times don't line up" {
+test "a day is impossible if interviewers have room, but their times don't line up" {
   asked = request(
     [
       interviewer("Ada", "coding", 5, ["Mon 09:00-10:00"]),

@@ -15,7 +15,7 @@ fn all_ways(seats: [List<Int>]) -> List<List<Int>> {
   choices.flat_map(first => rests.filter(rest => not rest.has(first)).map(rest => [first] + rest))
 }
 
-test "it gives the best of all the ways, if there are any" {
+test "seats are filled in the best of all the ways, if there are any" {
   var rng = random.new(1), unfilled = 0
   for _ in 0..3000 {
     seats =

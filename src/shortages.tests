@@ -46,7 +46,7 @@ test "periods aren't joined across midnight, since no start would let a day run 
   expect planner.plan(asked, effort: 2).unbooked[0].summary() == "availability_too_short"
 }
 
-test "nobody has the skill" {
+test "too few are qualified if nobody has the skill" {
   shortage = explained(
     [interviewer("Ada", "coding", 5, ["Mon"])],
     [candidate("Kim", "design coding", ["11"])],
@@ -54,7 +54,7 @@ test "nobody has the skill" {
   expect shortage.summary() == "too_few_qualified design()"
 }
 
-test "one person would have to lead two interviews" {
+test "too few are qualified if one person would have to lead two interviews" {
   shortage = explained(
     [interviewer("Ada", "design security", 5, ["Mon"]), interviewer("Bo", "coding", 5, ["Mon"])],
     [candidate("Kim", "design coding security", ["11"])],
@@ -104,7 +104,7 @@ test "a search that stopped early isn't certain" {
   expect shortage.summary() == "no_panel_free? design(Ada other_candidates)" and shortage.may_fit
 }
 
-test "nor is one that shows that no day fits, but not which skills are to blame" {
+test "a failure isn't certain if no day fits, but the skills to blame weren't shown" {
   team = [interviewer("Ada", "design", 5, ["Mon"]), interviewer("Bo", "intro", 5, ["Mon"])]
   candidates = [
     candidate("Kim", "design", ["11 09:30-10:30"]),
@@ -413,7 +413,7 @@ test "each failure has the right reason, and the right obstacle for everyone wit
   for each in Obstacle.all { expect obstacles[each] > 50 }
 }
 
-test "so it does when the days are shaped" {
+test "each failure of a shaped day has the right reason and the right obstacles" {
   set_time_limit(120s)
   var reasons = Map<Reason, Int>(), obstacles = Map<Obstacle, Int>()
   for seed in 0..2500 {

@@ -31,7 +31,7 @@ test "a holder who can't be spared for their own seat may be freed to stand in f
   expect kims_people(ada_is_wanted("11 14:00-15:00")) == ["Bo", "Ada"]
 }
 
-test "but one who can doesn't change seats" {
+test "a holder who can be spared for their own seat doesn't change seats" {
   day = planner.plan(ada_is_wanted("11 13:00-15:00"), effort: 2).bookings["Kim"]
   expect day.sessions[0].time == samples.span("09:00-10:00")
 }

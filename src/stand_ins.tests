@@ -27,7 +27,7 @@ test "someone who stays on the day doesn't stand in as well" {
   expect team_after("Zed", "Ada", ada_and_bo()) == ["Bo", "Ada"]
 }
 
-test "nor do they change seats to let someone else stand in" {
+test "someone who can stay doesn't change seats to let someone else stand in" {
   expect team_after("Ada", "Zed", ada_and_bo()) is none
 }
 
@@ -44,7 +44,7 @@ test "someone who can't take their own seat may stand in for another" {
   expect team_after("Ada", "Bo", team) == ["Bo", "Ada"]
 }
 
-test "a booking that has another fault too gets none" {
+test "a booking that has another fault too gets no stand-ins" {
   (coders, designer) = each(("Zed", "Zed"), ("Ada", "Ada"), ("Bo Zed", "Ada"), ("", "Ada"))
   expect team_after(coders, designer, ada_and_bo()) is none
 }

@@ -59,7 +59,7 @@ class LargeRequests(unittest.TestCase):
         summary = plan(make_request.planted(400, 80, weeks=2))["summary"]
         self.assertEqual(summary, {"candidates": 400, "booked": 400, "booked_by_old_scheduler": 310})
 
-    def test_so_it_is_when_they_are_free_for_the_whole_fortnight(self):
+    def test_a_hidden_schedule_for_400_who_are_free_all_fortnight_is_matched(self):
         request = make_request.planted(400, 80, weeks=2)
         dates = {period[:10] for each in request["candidates"] for period in each["available"]}
         for candidate in request["candidates"]:
@@ -212,7 +212,7 @@ class OddShapes(unittest.TestCase):
         sessions = plan(one_candidate(interviews, staff))["bookings"]["Kim"]["sessions"]
         self.assertEqual([each["skill"] for each in sessions], list(reversed(interviews)))
 
-    def test_so_they_do_with_breaks_and_lunch(self):
+    def test_twelve_interviews_that_only_fit_backward_with_breaks_and_lunch(self):
         interviews = {f"s{number}": {"minutes": 60} for number in range(12)}
         hours = [23, 22, 20, 19, 17, 16, 13, 12, 10, 9, 7, 6]
         staff = [([f"s{at}"], f"Mon {hour:02}:00-{hour + 1:02}:00") for at, hour in enumerate(hours)]

@@ -374,7 +374,7 @@ test "if a new day needs the best stand-in, the first listed of the next best st
     """
 }
 
-test "and new days don't count against their room" {
+test "new days don't count against the room of the next best stand-ins" {
   team = [
     interviewer("Bo", "coding design", weekly_limit: 9),
     interviewer("Cy", "coding values", weekly_limit: 3),

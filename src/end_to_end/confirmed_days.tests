@@ -161,7 +161,7 @@ test "the JSON report has only the real clashes, even if no candidate is availab
   expect report_for(request, ["--json"]) == json.pretty(expected) + "\n"
 }
 
-test "with either, it may pause for any time, which is lunch if enough of it is in lunch's hours" {
+test "with breaks or lunch, a confirmed day may have any pause, which is named by lunch's hours" {
   (has_lunch, values, line) = each(
     (true, "09:46-10:16", "09:45-09:46  break"),
     (true, "12:44-13:14", "09:45-12:44  break"),

@@ -88,7 +88,7 @@ test "a candidate who has the time, but no allowed start, is told apart from one
     """
 }
 
-test "the JSON has names for that reason, and for confirmed interviews" {
+test "the JSON has names for having no allowed start, and for being in confirmed interviews" {
   var request = team_for([
     candidate("Jo", "coding", []),
     candidate("Kim", "coding", ["11 09:00-10:00"]),

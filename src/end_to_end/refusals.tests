@@ -26,7 +26,7 @@ test "a confirmed day is refused for someone who has left" {
     == in_confirmed + "Jo's security has Cy, who isn't among the interviewers"
 }
 
-test "or for someone who isn't qualified" {
+test "a confirmed day is refused for someone who isn't qualified" {
   var request = requests.read(week)
   request.interviewers[3].skills = ["security"]
   expect refusal_of(request) == in_confirmed + "Jo's values has Di, who isn't qualified for it"
@@ -64,7 +64,7 @@ test "a confirmed day may not pause, if the request has neither breaks nor lunch
     .starts_with(in_confirmed + "Jo needs each interview once, in full, back to back")
 }
 
-test "nor may its sessions overlap, whatever pauses the request has" {
+test "a confirmed day's sessions may not overlap, whatever pauses the request has" {
   var request = requests.read(week)
   if each(false, true) { request.breaks = Breaks { after_minutes: 120, minutes: 15 } }
   if each(false, true) { request.lunch = samples.lunch() }
@@ -72,7 +72,7 @@ test "nor may its sessions overlap, whatever pauses the request has" {
   expect refusal_of(request) == in_confirmed + "Jo's security and values overlap"
 }
 
-test "two that overlap are named in order of start, and as listed in a tie" {
+test "two sessions that overlap are named in order of start, and as listed in a tie" {
   (values, names) =
     each(("09:30-10:00", "security and values"), ("09:00-09:30", "values and security"))
   var request = requests.read(week)
@@ -82,7 +82,7 @@ test "two that overlap are named in order of start, and as listed in a tie" {
   expect refusal_of(request) == in_confirmed + "Jo's {names} overlap"
 }
 
-test "of three that overlap, the first two are named, and one that isn't needed is passed over" {
+test "of three sessions that overlap, the first two are named, and a needless one is passed over" {
   var request = requests.read(week)
   request.candidates[0].needs = ["values", "coding", "security"]
   request.bookings["Jo"].sessions = day_on(11, [
