@@ -31,7 +31,7 @@ pub fn interviewer(
 
 // Each period begins with a day of January 2027, in which the 11th is a Monday.
 pub fn candidate(name: Str, needs: Str, periods: [Str]) -> Candidate {
-  available = periods.map(line => Period.read("2027-01-{line}") else panic("that's a period"))
+  available = periods.map(line => period("2027-01-{line}"))
   Candidate { name, needs: words(needs), available }
 }
 
@@ -86,6 +86,8 @@ pub fn board_and_latecomer(asked: Request, steps: Int = 1_000_000) -> (Board, Vi
 }
 
 pub fn january(day: Int) -> Date { time.Date.of(2027, 1, day) else panic("that's a date") }
+
+pub fn period(text: Str) -> Period { Period.read(text) else panic("that's a period") }
 
 pub fn span(text: Str) -> Span { Span.read(text) else panic("that's a span") }
 

@@ -405,3 +405,29 @@ test "new days don't count against the room of the next best stand-ins" {
 
     """
 }
+
+test "an offered day is withdrawn if the old scheduler gives its only stand-in to someone else" {
+  var request = samples.request(
+    [interviewer("Bo", "coding")],
+    [candidate("Jo", "coding", ["11 09:00-10:00"]), candidate("Kim", "coding", ["11 09:00-10:00"])],
+  )
+
+  request.bookings["Kim"] = day_on(11, ["coding 09:00-10:00 Ada"])
+  expect report_for(request) == """
+    Booked 1 of 2 candidates. The old scheduler books 1.
+
+    Schedules
+      Jo: Mon 2027-01-11 (new)
+        09:00-10:00  coding  Bo
+
+    Interviewer loads
+      Week of 2027-01-11
+        Bo  1 of 5
+
+    Not booked
+      Kim: short of interviewers for coding
+        coding, with other candidates: Bo
+        Their unconfirmed booking no longer works, and is withdrawn.
+
+    """
+}

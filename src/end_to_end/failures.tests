@@ -185,3 +185,53 @@ test "a skill that isn't short isn't blamed" {
 
     """
 }
+
+test "two skills are named together if their interviewers are never in on the same day" {
+  request = samples.request(
+    [
+      interviewer("Ada", "coding", hours: ["Mon 09:00-17:00"]),
+      interviewer("Bo", "design", hours: ["Tue 09:00-17:00"]),
+    ],
+    [candidate("Kim", "coding design", ["11 09:00-17:00", "12 09:00-17:00"])],
+  )
+
+  expect report_for(request) == """
+    Booked 0 of 1 candidate. The old scheduler books 0.
+
+    Interviewer loads
+      Week of 2027-01-11
+        Ada  0 of 5
+        Bo   0 of 5
+
+    Not booked
+      Kim: short of interviewers for coding and design together
+        coding, free, but not enough to make up the whole day: Ada
+        design, free, but not enough to make up the whole day: Bo
+
+    """
+}
+
+test "too few are qualified if one person would lead two interviews, or nobody has the skill" {
+  request = samples.request(
+    [interviewer("Ada", "coding design")],
+    [
+      candidate("Kim", "coding design", ["11 09:00-17:00"]),
+      candidate("Lee", "coding security", ["11 09:00-17:00"]),
+    ],
+  )
+
+  expect report_for(request) == """
+    Booked 0 of 2 candidates. The old scheduler books 0.
+
+    Interviewer loads
+      Week of 2027-01-11
+        Ada  0 of 5
+
+    Not booked
+      Kim: too few people are qualified for coding and design together
+        coding, free, but not enough to make up the whole day: Ada
+        design, free, but not enough to make up the whole day: Ada
+      Lee: too few people are qualified for security
+
+    """
+}

@@ -3,7 +3,7 @@ import system { FakeDisk, FakeEnv, FakeLog, FakeStdout }
 import ../main { only_complained, refusal_of, run_on }
 import ../pauses { Breaks }
 import ../requests
-import ../samples { day_on }
+import ../samples { candidate, confirmed_on, day_on, interviewer, team_for }
 
 const week: [u8] = embed "../../examples/week.json"
 
@@ -17,6 +17,17 @@ const in_confirmed = "interview-days: in the confirmed bookings, "
 test "confirmed bookings that break a rule are refused" {
   expect run_on(week.replace(`"weekly_limit": 1`, `"weekly_limit": 0`)) == 2
   expect only_complained("in the confirmed bookings, Cy is over their weekly limit")
+}
+
+test "two confirmed days that together put someone over their weekly limit are refused" {
+  var request = samples.request(
+    [interviewer("Ada", "coding", weekly_limit: 1)],
+    [candidate("Jo", "coding", ["11 09:00-17:00"]), candidate("Kim", "coding", ["15 09:00-17:00"])],
+  )
+
+  request.bookings["Jo"] = confirmed_on(11, ["coding 09:00-10:00 Ada"])
+  request.bookings["Kim"] = confirmed_on(15, ["coding 09:00-10:00 Ada"])
+  expect refusal_of(request) == in_confirmed + "Ada is over their weekly limit"
 }
 
 test "a confirmed day is refused for someone who has left" {
@@ -94,6 +105,17 @@ test "of three sessions that overlap, the first two are named, and a needless on
   expect refusal_of(request) == in_confirmed + "Jo's security and coding overlap"
 }
 
+test "an overlap with a needless session is passed over for a later one between needed sessions" {
+  var request = samples.request(
+    [interviewer("Ada", "coding"), interviewer("Bo", "design"), interviewer("Cy", "security")],
+    [candidate("Jo", "coding security", ["11 09:00-17:00"])],
+  )
+
+  request.bookings["Jo"] =
+    confirmed_on(11, ["design 09:00-10:00 Bo", "security 09:30-10:30 Cy", "coding 10:00-11:00 Ada"])
+  expect refusal_of(request) == in_confirmed + "Jo's security and coding overlap"
+}
+
 test "where a day may pause, a refusal doesn't ask for it to be back to back" {
   var request = requests.read(week)
   if each(false, true) {
@@ -106,6 +128,12 @@ test "where a day may pause, a refusal doesn't ask for it to be back to back" {
   if each(false, true) { sessions.push(copy sessions[0]) } else { _ = sessions.pop() }
   expect refusal_of(request)
     == in_confirmed + "Jo needs each interview once, in full and with a qualified panel"
+}
+
+test "two interviewers whose names differ only in case are refused" {
+  var request = team_for([candidate("Jo", "coding", ["11 09:00-17:00"])])
+  request.interviewers.push(interviewer("ADA", "coding"))
+  expect refusal_of(request) == "interview-days: ADA is listed twice among the interviewers"
 }
 
 test "a mistake inside an interview says which one" {
