@@ -1,5 +1,6 @@
 // A day that's easy to see has to be found, however many other choices there are.
 import random
+import ./drawn
 import ./legacy
 import ./model
 import ./planner
@@ -64,7 +65,7 @@ test "nobody is left out who has a day in the old scheduler's order, at the lowe
   for seed in 0..40 {
     var rng = random.new(seed)
     var request = crowd_for_kim(edit rng)
-    if rng.chance(0.5) { model.draw_shape(edit request, edit rng) }
+    if rng.chance(0.5) { drawn.draw_shape(edit request, edit rng) }
 
     for _, edit interview in request.interviews { interview.minutes = rng.between(20, 60) }
     for edit each in request.interviewers { each.weekly_limit = min(each.skills.size, 2) }

@@ -1,10 +1,10 @@
 import ./bookings { Bookings }
+import ./drawn
 import ./legacy
 import ./model
 import ./planner
 import ./requests { Request }
 import ./samples { candidate, day_on, interviewer }
-import ./stale_bookings
 
 fn booked_for(request: Request) -> Bookings { planner.plan(request, effort: 2).bookings }
 
@@ -111,7 +111,7 @@ test "days with stand-ins keep their times whenever trying everything can, and n
   set_time_limit(120s)
   var kept = 0, lost = 0
   for seed in 0..2000 {
-    request = stale_bookings.request_with_absences(seed)
+    request = drawn.absences_request(seed)
     first_come = planner.first_come_schedule(request)
     var board = Board.new(first_come, steps: 2_000_000)
     place(edit board, stand_ins.choose(board, request.bookings), steps: 2_000_000)
@@ -139,18 +139,14 @@ test "days with stand-ins keep their times whenever trying everything can, and n
 test "where interviewers have dropped out, the planner books just those that trying everything does" {
   set_time_limit(120s)
   for seed in 0..2000 {
-    request = stale_bookings.request_with_absences(seed)
+    request = drawn.absences_request(seed)
     expect (seed, Set.of(booked_for(request).keys()))
       == (seed, model.who_is_booked(legacy.baseline(request)))
   }
 }
 
 fn drawn_request(seed: Int) -> Request {
-  if seed % 4 == 0 {
-    stale_bookings.request_with_absences(seed / 4)
-  } else {
-    stale_bookings.contested_request(seed)
-  }
+  if seed % 4 == 0 { drawn.absences_request(seed / 4) } else { drawn.contested_request(seed) }
 }
 
 test "no day loses its times if rearranging the final new and rebooked days would free stand-ins" {

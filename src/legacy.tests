@@ -1,9 +1,9 @@
 // These tests call the real Python.
 import random
 import time
+import ./drawn
 import ./model
 import ./samples
-import ./stale_bookings
 import ./times { Date, Entry, Span }
 
 const week: [u8] = embed "../examples/week.json"
@@ -31,7 +31,7 @@ test "Python keeps the bookings that still work, and books the rest first come, 
   set_time_limit(120s)
   var kept = 0, dropped = 0
   for seed in 0..2000 {
-    answer = baseline(stale_bookings.request(seed))
+    answer = baseline(drawn.stale_request(seed))
     expect (seed, answer.first_come) == (seed, model.first_come(answer))
     for name, day in answer.request.bookings {
       if day.confirmed { continue }
@@ -45,7 +45,7 @@ test "Python keeps the bookings that still work, and books the rest first come, 
 test "Python keeps shaped days that still work, and books the rest first come, first served" {
   set_time_limit(120s)
   for seed in 0..2000 {
-    answer = baseline(stale_bookings.shaped_request(seed))
+    answer = baseline(drawn.shaped_request(seed))
     expect (seed, answer.first_come) == (seed, model.first_come(answer))
   }
 }

@@ -1,11 +1,8 @@
-// A slow and obvious scheduler, which tries every combination of days, and small requests for it.
-import random
+// A slow and obvious scheduler, which tries every combination of days.
 import time
 import ./bookings { Booking, Bookings, Session }
 import ./legacy { Baseline }
-import ./pauses { Breaks, Lunch }
-import ./requests { Candidate, Interview, Interviewer, Request }
-import ./samples
+import ./requests { Candidate, Interviewer, Request }
 import ./times { Period, Span }
 
 // Returns who should be booked: those that the old scheduler books or who keep their times with
@@ -470,98 +467,4 @@ fn can_staff(baseline: Baseline, others: [Booking], date: times.Date, sessions: 
 pub fn load(booked: Bookings, name: Str, date: time.Date) -> Int {
   days = booked.values().filter(day => day.date.iso_week() == date.iso_week())
   days.flat_map(day => day.sessions).flat_map(each => each.panel).count(member => member == name)
-}
-
-// Makes a crowded request, over a Monday, the Sunday of its week and the next Monday. Some of its
-// candidates have bookings already.
-pub fn small_request(seed: Int, is_shaped: Bool = false) -> Request {
-  var rng = random.new(seed), request = samples.request([], [])
-  skills: List<Text> = ["a", "b", "c"]
-  request.start_every_minutes = [20, 30, 60][rng.below(3)]
-  for skill in skills {
-    minutes = (if is_shaped { [20, 30, 45] } else { [30, 45, 60] })[rng.below(3)]
-    request.interviews[skill] = Interview { minutes, panel_size: 1 + Int(rng.chance(0.15)) }
-  }
-
-  for number in 0..rng.between(3, 5) {
-    known = rng.sample(skills, rng.between(1, 3)).join(" ")
-    hours = ["Mon {morning(edit rng)}", "Sun {morning(edit rng)}"]
-    request.interviewers.push(samples.interviewer("i{number}", known, rng.below(5), [
-      hours[0],
-      hours[1],
-    ]))
-  }
-
-  for number in 0..rng.between(3, 6) {
-    needs = rng.sample(skills, rng.between(1, 3)).join(" ")
-    periods = List.filled_by(2, _ => "{[11, 11, 11, 17, 18][rng.below(5)]} {morning(edit rng)}")
-    request.candidates.push(samples.candidate("c{number}", needs, [periods[0], periods[1]]))
-    request.candidates[number].available = times.merged(request.candidates[number].available)
-  }
-
-  if is_shaped { draw_shape(edit request, edit rng) }
-  request.bookings = legacy.baseline(request).first_come
-  request.bookings.retain((_, _) => rng.chance(0.4))
-  for _, edit booking in request.bookings { booking.confirmed = rng.chance(0.4) }
-  rng.shuffle(edit request.candidates)
-  request
-}
-
-// Makes a request for one long, shaped day. Each interview has its own interviewer, who may have a
-// meeting.
-pub fn long_day_request(seed: Int) -> Request {
-  var rng = random.new(seed)
-  skills = List.filled_by(rng.between(3, 5), at => "s{at}")
-  var request = samples.request(
-    skills.map(skill => samples.interviewer(skill, skill, 1, ["Mon"])),
-    [samples.candidate("Kim", skills.join(" "), ["11"])],
-  )
-
-  request.start_every_minutes = [7, 15, 30][rng.below(3)]
-  for _, edit interview in request.interviews { interview.minutes = 5 * rng.between(2, 10) }
-  draw_shape(edit request, edit rng)
-
-  start = 5 * rng.between(90, 120)
-  minutes = request.interviews.values().sum(each => Int(each.minutes)) + 5 * rng.below(16)
-  request.candidates[0].available[0].time = Span { start, end: start + minutes }
-  for edit interviewer in request.interviewers {
-    if rng.chance(0.5) { continue }
-    from = start + rng.below(minutes)
-    meeting = Span { start: from, end: from + rng.between(1, 90) }
-    interviewer.busy = samples.entries(["Mon {meeting}"])
-  }
-
-  request
-}
-
-// Draws the settings that shape a day.
-pub fn draw_shape(edit request: Request, edit rng: random.Rng) {
-  has_stages = rng.chance(0.6)
-  for _, edit interview in request.interviews {
-    interview.stage = if has_stages { rng.below(3) } else { 1 }
-  }
-
-  draw_pauses(edit request, edit rng)
-}
-
-// Lunch is in the middle of the morning, since that's when the small requests have their days.
-pub fn draw_pauses(edit request: Request, edit rng: random.Rng) {
-  if rng.chance(0.7) {
-    request.breaks = Breaks {
-      after_minutes: 5 * rng.between(4, 18),
-      minutes: 5 * rng.between(1, 3),
-    }
-  }
-
-  if rng.chance(0.7) {
-    minutes = 5 * rng.between(4, 6)
-    start = 5 * rng.between(112, 122)
-    within = Span { start, end: start + minutes + 5 * rng.below(7) }
-    request.lunch = Lunch { minutes, within }
-  }
-}
-
-fn morning(edit rng: random.Rng) -> Text {
-  start = ["09:00", "09:00", "09:10", "09:30", "10:00"][rng.below(5)]
-  "{start}-{["10:30", "11:00", "11:30"][rng.below(3)]}"
 }

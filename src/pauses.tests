@@ -1,4 +1,5 @@
 import random
+import ./drawn
 import ./model
 import ./samples
 
@@ -40,7 +41,7 @@ test "of all the ways to pause in a day, just the model's is right" {
   var lunches = 0
   for seed in 0..3000 {
     var rng = random.new(seed), request = samples.request([], [])
-    model.draw_pauses(edit request, edit rng)
+    drawn.draw_pauses(edit request, edit rng)
     lengths = List.filled_by(rng.between(1, 5), _ => 5 * rng.between(1, 12))
     start = 5 * rng.between(100, 125)
     expected = model.times_from(request, start, lengths)

@@ -1,14 +1,14 @@
 import random
 import ./bookings { Booking }
+import ./drawn
 import ./model
 import ./samples { candidate, day_on, interviewer }
-import ./stale_bookings
 
 test "the planner books just the candidates that trying everything does" {
   set_time_limit(120s)
   var gained = 0
   for seed in 0..3000 {
-    request = model.small_request(seed)
+    request = drawn.small_request(seed)
     baseline = legacy.baseline(request)
     booked = plan(request, effort: 2).bookings
     expect (seed, Set.of(booked.keys())) == (seed, model.who_is_booked(baseline))
@@ -22,7 +22,7 @@ test "where bookings are stale or at odd starts, the planner books those that tr
   set_time_limit(120s)
   var odd_with_stand_ins = 0
   for seed in 0..2000 {
-    request = stale_bookings.request(seed)
+    request = drawn.stale_request(seed)
     booked = plan(request, effort: 2).bookings
     expect (seed, Set.of(booked.keys())) == (seed, model.who_is_booked(legacy.baseline(request)))
     odd_with_stand_ins += booked.count((name, day) => {
@@ -38,7 +38,7 @@ test "where days are shaped, the planner books just those that trying everything
   set_time_limit(120s)
   var gained = 0
   for seed in 0..3000 {
-    request = stale_bookings.shaped_request(seed)
+    request = drawn.shaped_request(seed)
     baseline = legacy.baseline(request)
     booked = plan(request, effort: 2).bookings
     expect (seed, Set.of(booked.keys())) == (seed, model.who_is_booked(baseline))
@@ -52,7 +52,7 @@ test "a long day is found if any start and order allows one" {
   set_time_limit(120s)
   var gained = 0, left_out = 0
   for seed in 0..3000 {
-    request = model.long_day_request(seed)
+    request = drawn.long_day_request(seed)
     baseline = legacy.baseline(request)
     report = plan(request, effort: 2)
     expect (seed, Set.of(report.bookings.keys())) == (seed, model.who_is_booked(baseline))
@@ -68,9 +68,9 @@ test "however soon each search stops, nobody is left out who has a day in the ol
   var gained = 0, left_out = 0
   for seed in 0..3000 {
     request = match seed % 3 {
-      0 => stale_bookings.request(seed)
-      1 => stale_bookings.shaped_request(seed)
-      else => stale_bookings.request_with_absences(seed / 3)
+      0 => drawn.stale_request(seed)
+      1 => drawn.shaped_request(seed)
+      else => drawn.absences_request(seed / 3)
     }
 
     steps = [1, 200, 2000][seed / 9 % 3]
@@ -175,7 +175,7 @@ test "a revised booking can't simply be put back" {
   set_time_limit(120s)
   var revised = 0
   for seed in 0..3000 {
-    var request = model.small_request(seed)
+    var request = drawn.small_request(seed)
     request.bookings = legacy.baseline(request).first_come
     revised += expect_no_needless_change(request)
   }
@@ -187,7 +187,7 @@ test "a booking that's revised or withdrawn after a mishap can't simply be put b
   set_time_limit(120s)
   var changed = 0
   for seed in 0..2000 {
-    changed += expect_no_needless_change(stale_bookings.request(seed))
+    changed += expect_no_needless_change(drawn.stale_request(seed))
   }
 
   expect changed > 1000
@@ -197,7 +197,7 @@ test "a shaped booking that's revised or withdrawn after a mishap can't simply b
   set_time_limit(120s)
   var changed = 0
   for seed in 0..1000 {
-    changed += expect_no_needless_change(stale_bookings.request(seed, is_shaped: true))
+    changed += expect_no_needless_change(drawn.stale_request(seed, is_shaped: true))
   }
 
   expect changed > 500
@@ -207,7 +207,7 @@ test "a run on its own bookings changes nothing, whichever have been confirmed" 
   seed: u32,
   is_shaped: Bool,
 ) {
-  var request = model.small_request(seed, is_shaped), rng = random.new(seed)
+  var request = drawn.small_request(seed, is_shaped), rng = random.new(seed)
   request.bookings = plan(request, effort: 2).bookings
   for _, edit booking in request.bookings {
     booking.confirmed = booking.confirmed or rng.chance(0.5)
@@ -253,7 +253,7 @@ test "nobody loses their times, or anyone who could stay, while stand-ins are le
   set_time_limit(120s)
   var with_stand_ins = 0
   for seed in 0..3000 {
-    request = stale_bookings.request_with_absences(seed)
+    request = drawn.absences_request(seed)
     baseline = legacy.baseline(request)
     booked = plan(request, effort: 2).bookings
     working = model.kept_bookings(baseline)
@@ -296,7 +296,7 @@ test "the first stand-ins stay if they fit, unless a holder is back or a day tha
   set_time_limit(120s)
   var changed = 0
   for seed in 0..2000 {
-    request = stale_bookings.request_with_absences(seed)
+    request = drawn.absences_request(seed)
     baseline = legacy.baseline(request)
     booked = plan(request, effort: 2).bookings
     given = model.days_with_stand_ins(baseline)
@@ -341,7 +341,7 @@ test "if no booking needs a stand-in, the days are those that the search alone g
   set_time_limit(120s)
   var with_changes = 0
   for seed in 0..2000 {
-    request = stale_bookings.request(seed, is_shaped: seed % 3 == 0)
+    request = drawn.stale_request(seed, is_shaped: seed % 3 == 0)
     first_come = first_come_schedule(request)
     if needs_stand_ins(first_come.baseline) { continue }
 

@@ -1,69 +1,9 @@
-import random
+import ./drawn
 import ./model
 import ./planner
 import ./requests { Request }
 import ./samples
-import ./stale_bookings
 import ./times { Date, Entry, Span }
-
-// Confirms most of a small request's days. Some move to a week of their own, earlier or later, and
-// then availability is taken out and calendars change, with no regard for who is booked.
-fn request_with_confirmed_days(seed: Int) -> Request {
-  var request = model.small_request(seed), rng = random.new(seed), weeks_away = 1
-  request.bookings = planner.plan(request, effort: 2).bookings
-  for _, edit booking in request.bookings {
-    booking.confirmed = rng.chance(0.7)
-    if rng.chance(0.5) { continue }
-    weeks_away += rng.between(1, 30)
-    days = 7 * weeks_away * [-1, 1][rng.below(2)] + rng.below(7)
-    booking.date = days_after(booking.date.monday(), days)
-  }
-
-  for edit candidate in request.candidates { candidate.available.retain(_ => rng.chance(0.5)) }
-
-  days = request.bookings.values()
-  for edit interviewer in request.interviewers {
-    if rng.chance(0.5) {
-      interviewer.hours = [Entry.read("Mon-Sun") else panic("that's an entry")]
-    }
-
-    for day in days {
-      for session in day.sessions {
-        if rng.chance(0.5) {
-          interviewer.hours.push(entry_near(edit rng, day.date, session.time))
-        }
-
-        if rng.chance(0.2) {
-          interviewer.busy.push(entry_near(edit rng, day.date, session.time))
-        }
-      }
-    }
-  }
-
-  request
-}
-
-fn days_after(date: Date, days: Int) -> Date { date.plus_days(days) else panic("that's a date") }
-
-// Its times often just touch the span, or overlap it by a minute, and its days may just miss.
-fn entry_near(edit rng: random.Rng, date: Date, span: Span) -> Entry {
-  edges = [
-    0,
-    span.start - 1,
-    span.start,
-    span.start + 1,
-    span.end - 1,
-    span.end,
-    times.minutes_per_day,
-  ]
-  ends = rng.sample(edges, 2).sorted()
-  first = days_after(date, rng.between(-1, 1))
-  last = days_after(first, rng.below(2))
-  Entry {
-    days: if rng.chance(0.5) { :dated(first, last) } else { :weekly([last.weekday()]) },
-    time: Span { start: ends[0], end: ends[1] },
-  }
-}
 
 fn has_minute(entries: [Entry], date: Date, minute: Int) -> Bool {
   entries.any(
@@ -92,7 +32,7 @@ test "just those who aren't free for a confirmed interview are pointed out, what
   set_time_limit(120s)
   var free = 0, not_free = 0
   for seed in 0..1000 {
-    request = request_with_confirmed_days(seed)
+    request = drawn.finished_days_request(seed)
     var expected = List<CalendarClash>()
     for candidate, booking in request.bookings {
       if not booking.confirmed { continue }
@@ -117,7 +57,7 @@ test "just those who aren't free for a confirmed interview are pointed out, what
 test "confirmed days stay and use up their own week, and bring in no other week" {
   set_time_limit(120s)
   for seed in 0..1000 {
-    request = request_with_confirmed_days(seed)
+    request = drawn.finished_days_request(seed)
     report = planner.plan(request, effort: 2)
     expect (seed, Set.of(report.bookings.keys()))
       == (seed, model.who_is_booked(legacy.baseline(request)))
@@ -138,7 +78,7 @@ test "a booking that no longer works is revised or withdrawn, and one that does 
   set_time_limit(120s)
   var seen = Map<Status, Int>()
   for seed in 0..2000 {
-    request = if seed % 4 == 0 { model.small_request(seed) } else { stale_bookings.request(seed) }
+    request = if seed % 4 == 0 { drawn.small_request(seed) } else { drawn.stale_request(seed) }
     report = planner.plan(request, effort: 2)
     baseline = legacy.baseline(request)
     kept = model.kept_bookings(baseline)
@@ -168,9 +108,9 @@ test "the loads have each week and interviewer once, in order, with their count 
   set_time_limit(120s)
   for seed in 0..1000 {
     request = if seed % 2 == 0 {
-      stale_bookings.request(seed)
+      drawn.stale_request(seed)
     } else {
-      request_with_confirmed_days(seed)
+      drawn.finished_days_request(seed)
     }
 
     report = planner.plan(request, effort: 2)
@@ -180,7 +120,7 @@ test "the loads have each week and interviewer once, in order, with their count 
     dates.dedup_by(date => date.iso_week())
 
     expected = dates.flat_map(date => request.interviewers.map(each => Load {
-      week: days_after(date, 1 - date.weekday()),
+      week: samples.days_after(date, 1 - date.weekday()),
       interviewer: each.name,
       interviews: model.load(report.bookings, each.name, date),
       limit: each.weekly_limit,
@@ -199,9 +139,9 @@ test "the text has every day and load, and the JSON reads back as the same repor
   set_time_limit(120s)
   for seed in 0..300 {
     request = if seed % 2 == 0 {
-      stale_bookings.request(seed)
+      drawn.stale_request(seed)
     } else {
-      request_with_confirmed_days(seed)
+      drawn.finished_days_request(seed)
     }
 
     report = planner.plan(request, effort: 2)

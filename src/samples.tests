@@ -87,6 +87,10 @@ pub fn board_and_latecomer(asked: Request, steps: Int = 1_000_000) -> (Board, Vi
 
 pub fn january(day: Int) -> Date { time.Date.of(2027, 1, day) else panic("that's a date") }
 
+pub fn days_after(date: Date, days: Int) -> Date {
+  date.plus_days(days) else panic("that's a date")
+}
+
 pub fn period(text: Str) -> Period { Period.read(text) else panic("that's a period") }
 
 pub fn span(text: Str) -> Span { Span.read(text) else panic("that's a span") }

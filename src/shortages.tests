@@ -1,6 +1,7 @@
 import json
 import random
 import ./bookings { Booking }
+import ./drawn
 import ./legacy { Baseline }
 import ./model
 import ./pauses { Breaks }
@@ -8,8 +9,7 @@ import ./planner
 import ./requests { Candidate, Interviewer, Request }
 import ./samples { candidate, interviewer, request }
 import ./schedules { Schedule }
-import ./stale_bookings
-import ./times { Entry, Period, Span }
+import ./times { Period, Span }
 
 // Explains why the last candidate can't be booked.
 fn explained(
@@ -148,11 +148,11 @@ test "the skills that are named block the day, and no fewer of them would" {
   set_time_limit(120s)
   for seed in 0..1500 {
     asked = if seed < 500 {
-      model.small_request(seed)
+      drawn.small_request(seed)
     } else if seed < 1000 {
-      stale_bookings.request(seed)
+      drawn.stale_request(seed)
     } else {
-      stale_bookings.shaped_request(seed)
+      drawn.shaped_request(seed)
     }
 
     report = planner.plan(asked, effort: 2)
@@ -171,11 +171,7 @@ test "however soon each search stops, a failure that's certain names just skills
   set_time_limit(120s)
   var certain = 0, in_doubt = 0
   for seed in 0..1500 {
-    asked = if seed % 2 == 0 {
-      model.small_request(seed)
-    } else {
-      stale_bookings.shaped_request(seed / 2)
-    }
+    asked = if seed % 2 == 0 { drawn.small_request(seed) } else { drawn.shaped_request(seed / 2) }
 
     baseline = legacy.baseline(asked)
     booked = Baseline { ..baseline, first_come: planner.plan(asked, effort: 2).bookings }
@@ -349,23 +345,6 @@ fn expected_reason(booked: Baseline, person: Candidate, named: [Text]) -> Reason
   if qualified < seats { :too_few_qualified } else { :no_panel_free }
 }
 
-// Confirms most of a small request's days, and puts some of their interviews in the calendars too.
-fn mostly_confirmed_request(seed: Int) -> Request {
-  var asked = model.small_request(seed), rng = random.stream(seed, 2)
-  asked.bookings = planner.plan(asked, effort: 2).bookings
-  for _, edit day in asked.bookings {
-    day.confirmed = rng.chance(0.8)
-    for edit staff in asked.interviewers {
-      session = day.sessions.first_where(each => each.panel.has(staff.name)) else continue
-      if rng.chance(0.3) {
-        staff.busy.push(Entry { days: :dated(day.date, day.date), time: session.time })
-      }
-    }
-  }
-
-  asked
-}
-
 // Counts the reasons and the obstacles that it sees.
 fn expect_right_failures(
   seed: Int,
@@ -399,11 +378,11 @@ test "each failure has the right reason, and the right obstacle for everyone wit
   var reasons = Map<Reason, Int>(), obstacles = Map<Obstacle, Int>()
   for seed in 0..3000 {
     asked = if seed >= 2000 {
-      mostly_confirmed_request(seed)
+      drawn.mostly_confirmed_request(seed)
     } else if seed % 2 == 0 {
-      model.small_request(seed)
+      drawn.small_request(seed)
     } else {
-      stale_bookings.request(seed)
+      drawn.stale_request(seed)
     }
 
     expect_right_failures(seed, asked, edit reasons, edit obstacles)
@@ -417,11 +396,7 @@ test "each failure of a shaped day has the right reason and the right obstacles"
   set_time_limit(120s)
   var reasons = Map<Reason, Int>(), obstacles = Map<Obstacle, Int>()
   for seed in 0..2500 {
-    asked = if seed < 1500 {
-      stale_bookings.shaped_request(seed)
-    } else {
-      model.long_day_request(seed)
-    }
+    asked = if seed < 1500 { drawn.shaped_request(seed) } else { drawn.long_day_request(seed) }
 
     expect_right_failures(seed, asked, edit reasons, edit obstacles)
   }

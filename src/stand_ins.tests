@@ -1,9 +1,9 @@
+import ./drawn
 import ./legacy
 import ./model
 import ./planner
 import ./requests { Interviewer, Request }
 import ./samples { candidate, day_on, interviewer }
-import ./stale_bookings
 
 fn chosen_for(request: Request) -> Bookings {
   board = Board.new(planner.first_come_schedule(request), steps: 1_000_000)
@@ -54,8 +54,8 @@ test "the stand-ins are those that the model chooses" {
   var given = 0
   for seed in 0..3000 {
     request = match seed % 4 {
-      0 => stale_bookings.request(seed, is_shaped: seed % 8 == 0)
-      else => stale_bookings.request_with_absences(seed)
+      0 => drawn.stale_request(seed, is_shaped: seed % 8 == 0)
+      else => drawn.absences_request(seed)
     }
 
     expected = model.days_with_stand_ins(legacy.baseline(request))
