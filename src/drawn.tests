@@ -8,6 +8,53 @@ import ./requests { Interview, Interviewer, Request }
 import ./samples
 import ./times { Date, Entry, Span }
 
+// The functions below say what each kind is like.
+pub type Kind =
+  | small
+  | long_day
+  | stale
+  | shaped_stale
+  | shaped
+  | absences
+  | contested
+  | mostly_confirmed
+  | finished_days
+
+pub data Draw { kind: Kind, seed: Int }
+
+pub fn Draw.request(self) -> Request {
+  match @kind {
+    :small => small_request(@seed)
+    :long_day => long_day_request(@seed)
+    :stale => stale_request(@seed)
+    :shaped_stale => stale_request(@seed, is_shaped: true)
+    :shaped => shaped_request(@seed)
+    :absences => absences_request(@seed)
+    :contested => contested_request(@seed)
+    :mostly_confirmed => mostly_confirmed_request(@seed)
+    :finished_days => finished_days_request(@seed)
+  }
+}
+
+// Lists draws that take these kinds in turn, with seeds that count up from `from`.
+pub fn draws(kinds: [Kind], count: Int, from: Int = 0) -> List<Draw> {
+  List.filled_by(count, turn => {
+    kind = kinds[turn % kinds.size]
+    is_in_step = cycle_of(kind) is some(cycle) and kinds.size % cycle == 0
+    Draw { kind, seed: from + if is_in_step { turn / kinds.size } else { turn } }
+  })
+}
+
+// These kinds have a few varieties, which they go round as the seed counts up. If their turns came
+// in step with that, they would always have the same one, so they then count rounds instead.
+table cycle_of(kind: Kind) -> Int? {
+  :shaped   => 2
+  :absences => 3
+  else      => none
+}
+
+expect draws([:small, :shaped], 4).map(draw => draw.seed) == [0, 0, 2, 1]
+
 // Makes a crowded request, over a Monday, the Sunday of its week and the next Monday. Some of its
 // candidates have bookings already.
 pub fn small_request(seed: Int, is_shaped: Bool = false) -> Request {

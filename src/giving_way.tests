@@ -136,24 +136,15 @@ test "days with stand-ins keep their times whenever trying everything can, and n
   expect kept > 800 and lost > 20
 }
 
-test "where interviewers have dropped out, the planner books just those that trying everything does" {
-  set_time_limit(120s)
-  for seed in 0..2000 {
-    request = drawn.absences_request(seed)
-    expect (seed, Set.of(booked_for(request).keys()))
-      == (seed, model.who_is_booked(legacy.baseline(request)))
-  }
-}
-
-fn drawn_request(seed: Int) -> Request {
-  if seed % 4 == 0 { drawn.absences_request(seed / 4) } else { drawn.contested_request(seed) }
+fn contested_draws() -> List<drawn.Draw> {
+  drawn.draws([:absences], 1000) + drawn.draws([:contested], 4000)
 }
 
 test "no day loses its times if rearranging the final new and rebooked days would free stand-ins" {
   set_time_limit(120s)
   var lost = 0
-  for seed in 0..4000 {
-    request = drawn_request(seed)
+  for draw in contested_draws() {
+    request = draw.request()
     baseline = legacy.baseline(request)
     booked = booked_for(request)
     working = model.kept_bookings(baseline)
@@ -161,7 +152,7 @@ test "no day loses its times if rearranging the final new and rebooked days woul
       has_times =
         booked.get(each.name) is some(day) and model.has_offered_times(request, each.name, day)
       if has_times or working.has(each.name) { continue }
-      expect (seed, model.ways_to_keep_times(baseline, booked, each)) == (seed, [])
+      expect (draw, model.ways_to_keep_times(baseline, booked, each)) == (draw, [])
       lost += Int(model.could_have_stand_ins(baseline, each))
     }
   }
@@ -172,8 +163,8 @@ test "no day loses its times if rearranging the final new and rebooked days woul
 test "a day has as many of its people, and then the best stand-ins, as any rearranging allows" {
   set_time_limit(120s)
   var second_choices = 0
-  for seed in 0..4000 {
-    request = drawn_request(seed)
+  for draw in contested_draws() {
+    request = draw.request()
     baseline = legacy.baseline(request)
     booked = booked_for(request)
     working = model.kept_bookings(baseline)
@@ -188,7 +179,7 @@ test "a day has as many of its people, and then the best stand-ins, as any rearr
           < model.rank(baseline, counted, requested, day)
       })
 
-      expect (seed, better) == (seed, [])
+      expect (draw, better) == (draw, [])
       second_choices += Int(given.has(each.name) and given[each.name] != day)
     }
   }

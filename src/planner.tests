@@ -4,84 +4,69 @@ import ./drawn
 import ./model
 import ./samples { candidate, day_on, interviewer }
 
-test "the planner books just the candidates that trying everything does" {
-  set_time_limit(120s)
-  var gained = 0
-  for seed in 0..3000 {
-    request = drawn.small_request(seed)
+// What a test's requests brought out. If there's too little, they're too easy to test much.
+data Tally { gained: Int = 0, left_out: Int = 0, odd_with_stand_ins: Int = 0 }
+
+fn expect_the_models_candidates(draws: [drawn.Draw]) -> Tally {
+  var tally = Tally {}
+  for draw in draws {
+    request = draw.request()
     baseline = legacy.baseline(request)
-    booked = plan(request, effort: 2).bookings
-    expect (seed, Set.of(booked.keys())) == (seed, model.who_is_booked(baseline))
-    gained += booked.size - baseline.first_come.size
-  }
+    report = plan(request, effort: 2)
+    expect (draw, Set.of(report.bookings.keys())) == (draw, model.who_is_booked(baseline))
 
-  expect gained > 400  // Otherwise these requests would be too easy to test the search.
-}
-
-test "where bookings are stale or at odd starts, the planner books those that trying everything does" {
-  set_time_limit(120s)
-  var odd_with_stand_ins = 0
-  for seed in 0..2000 {
-    request = drawn.stale_request(seed)
-    booked = plan(request, effort: 2).bookings
-    expect (seed, Set.of(booked.keys())) == (seed, model.who_is_booked(legacy.baseline(request)))
-    odd_with_stand_ins += booked.count((name, day) => {
+    tally.gained += report.bookings.size - baseline.first_come.size
+    tally.left_out += report.unbooked.size
+    tally.odd_with_stand_ins += report.bookings.count((name, day) => {
       day.sessions[0].time.start % request.start_every_minutes != 0
         and request.bookings.get(name) != day
     })
   }
 
-  expect odd_with_stand_ins > 0  // The check of starts has to let these through.
+  tally
+}
+
+test "the planner books just the candidates that trying everything does" {
+  set_time_limit(120s)
+  expect expect_the_models_candidates(drawn.draws([:small], 3000)).gained > 400
+}
+
+test "where bookings are stale or at odd starts, the planner books those that trying everything does" {
+  set_time_limit(120s)
+  tally = expect_the_models_candidates(drawn.draws([:stale], 2000))
+  expect tally.odd_with_stand_ins > 0  // The check of starts has to let these through.
 }
 
 test "where days are shaped, the planner books just those that trying everything does" {
   set_time_limit(120s)
-  var gained = 0
-  for seed in 0..3000 {
-    request = drawn.shaped_request(seed)
-    baseline = legacy.baseline(request)
-    booked = plan(request, effort: 2).bookings
-    expect (seed, Set.of(booked.keys())) == (seed, model.who_is_booked(baseline))
-    gained += booked.size - baseline.first_come.size
-  }
+  expect expect_the_models_candidates(drawn.draws([:shaped], 3000)).gained > 300
+}
 
-  expect gained > 300
+test "where interviewers have dropped out, the planner books just those that trying everything does" {
+  set_time_limit(120s)
+  _ = expect_the_models_candidates(drawn.draws([:absences], 2000))
 }
 
 test "a long day is found if any start and order allows one" {
   set_time_limit(120s)
-  var gained = 0, left_out = 0
-  for seed in 0..3000 {
-    request = drawn.long_day_request(seed)
-    baseline = legacy.baseline(request)
-    report = plan(request, effort: 2)
-    expect (seed, Set.of(report.bookings.keys())) == (seed, model.who_is_booked(baseline))
-    gained += report.bookings.size - baseline.first_come.size
-    left_out += report.unbooked.size
-  }
-
-  expect gained > 500 and left_out > 500
+  tally = expect_the_models_candidates(drawn.draws([:long_day], 3000))
+  expect tally.gained > 500 and tally.left_out > 500
 }
 
 test "however soon each search stops, nobody is left out who has a day in the old order" {
   set_time_limit(120s)
   var gained = 0, left_out = 0
-  for seed in 0..3000 {
-    request = match seed % 3 {
-      0 => drawn.stale_request(seed)
-      1 => drawn.shaped_request(seed)
-      else => drawn.absences_request(seed / 3)
-    }
-
-    steps = [1, 200, 2000][seed / 9 % 3]
+  for turn, draw in drawn.draws([:stale, :shaped, :absences], 3000) {
+    request = draw.request()
+    steps = [1, 200, 2000][turn / 9 % 3]
     first_come = first_come_schedule(request)
     var board = Board.new(first_come, steps)
     _ = arrange(edit board, request.bookings, steps)
     booked = Schedule.checked(first_come.baseline, all_bookings(request, board)).bookings
     for each in request.candidates {
       if booked.has(each.name) { continue }
-      expect (seed, model.has_day_in_old_order(first_come.baseline, booked.values(), each))
-        == (seed, false)
+      expect (draw, model.has_day_in_old_order(first_come.baseline, booked.values(), each))
+        == (draw, false)
       left_out += 1
     }
 
@@ -340,8 +325,8 @@ fn needs_stand_ins(baseline: Baseline) -> Bool {
 test "if no booking needs a stand-in, the days are those that the search alone gives" {
   set_time_limit(120s)
   var with_changes = 0
-  for seed in 0..2000 {
-    request = drawn.stale_request(seed, is_shaped: seed % 3 == 0)
+  for draw in drawn.draws([:shaped_stale, :stale, :stale], 2000) {
+    request = draw.request()
     first_come = first_come_schedule(request)
     if needs_stand_ins(first_come.baseline) { continue }
 
@@ -353,7 +338,7 @@ test "if no booking needs a stand-in, the days are those that the search alone g
 
     while put_back(edit board, request.bookings) {}
     booked = plan(request, effort: 2).bookings
-    expect (seed, booked) == (seed, all_bookings(request, board))
+    expect (draw, booked) == (draw, all_bookings(request, board))
     with_changes += Int(request.bookings.any((name, day) => booked.get(name) != day))
   }
 

@@ -77,8 +77,8 @@ test "confirmed days stay and use up their own week, and bring in no other week"
 test "a booking that no longer works is revised or withdrawn, and one that does is never withdrawn" {
   set_time_limit(120s)
   var seen = Map<Status, Int>()
-  for seed in 0..2000 {
-    request = if seed % 4 == 0 { drawn.small_request(seed) } else { drawn.stale_request(seed) }
+  for draw in drawn.draws([:small, :stale, :stale, :stale], 2000) {
+    request = draw.request()
     report = planner.plan(request, effort: 2)
     baseline = legacy.baseline(request)
     kept = model.kept_bookings(baseline)
@@ -93,12 +93,12 @@ test "a booking that no longer works is revised or withdrawn, and one that does 
         some(_) => if now is none and not kept.has(candidate.name) { :withdrawn } else { :revised }
       }
 
-      expect (seed, report.statuses[candidate.name]) == (seed, expected)
+      expect (draw, report.statuses[candidate.name]) == (draw, expected)
       seen.increment(expected)
     }
 
     left_out = report.statuses.keys().filter(name => not report.bookings.has(name))
-    expect (seed, report.unbooked.map(each => each.candidate)) == (seed, left_out)
+    expect (draw, report.unbooked.map(each => each.candidate)) == (draw, left_out)
   }
 
   for status in Status.all { expect seen[status] > 200 }
@@ -106,13 +106,8 @@ test "a booking that no longer works is revised or withdrawn, and one that does 
 
 test "the loads have each week and interviewer once, in order, with their count and limit" {
   set_time_limit(120s)
-  for seed in 0..1000 {
-    request = if seed % 2 == 0 {
-      drawn.stale_request(seed)
-    } else {
-      drawn.finished_days_request(seed)
-    }
-
+  for draw in drawn.draws([:stale, :finished_days], 1000) {
+    request = draw.request()
     report = planner.plan(request, effort: 2)
     var dates = request.candidates.flat_map(each => each.available.map(period => period.date))
     dates.append(report.bookings.values().map(day => day.date))
@@ -126,7 +121,7 @@ test "the loads have each week and interviewer once, in order, with their count 
       limit: each.weekly_limit,
     }))
 
-    expect (seed, report.loads) == (seed, expected)
+    expect (draw, report.loads) == (draw, expected)
   }
 }
 
@@ -137,13 +132,8 @@ fn words_by_line(text: Str) -> List<Text> {
 
 test "the text has every day and load, and the JSON reads back as the same report" {
   set_time_limit(120s)
-  for seed in 0..300 {
-    request = if seed % 2 == 0 {
-      drawn.stale_request(seed)
-    } else {
-      drawn.finished_days_request(seed)
-    }
-
+  for draw in drawn.draws([:stale, :finished_days], 300) {
+    request = draw.request()
     report = planner.plan(request, effort: 2)
     expect json.decode_strict<Report>(report.as_json()) == report
 

@@ -146,20 +146,16 @@ fn could_join(booked: Baseline, name: Str, not_hired: [Text]) -> Bool {
 
 test "the skills that are named block the day, and no fewer of them would" {
   set_time_limit(120s)
-  for seed in 0..1500 {
-    asked = if seed < 500 {
-      drawn.small_request(seed)
-    } else if seed < 1000 {
-      drawn.stale_request(seed)
-    } else {
-      drawn.shaped_request(seed)
-    }
-
+  draws = drawn.draws([:small], 500)
+    + drawn.draws([:stale], 500, from: 500)
+    + drawn.draws([:shaped], 500, from: 1000)
+  for draw in draws {
+    asked = draw.request()
     report = planner.plan(asked, effort: 2)
     booked = Baseline { ..legacy.baseline(asked), first_come: report.bookings }
     for shortage in report.unbooked {
       named = shortage.scarce_skills.map(each => each.skill)
-      expect (seed, could_join(booked, shortage.candidate, named)) == (seed, false)
+      expect (draw, could_join(booked, shortage.candidate, named)) == (draw, false)
       for skill in named {
         expect could_join(booked, shortage.candidate, named.filter(each => each != skill))
       }
@@ -170,16 +166,15 @@ test "the skills that are named block the day, and no fewer of them would" {
 test "however soon each search stops, a failure that's certain names just skills that are to blame" {
   set_time_limit(120s)
   var certain = 0, in_doubt = 0
-  for seed in 0..1500 {
-    asked = if seed % 2 == 0 { drawn.small_request(seed) } else { drawn.shaped_request(seed / 2) }
-
+  for turn, draw in drawn.draws([:small, :shaped], 1500) {
+    asked = draw.request()
     baseline = legacy.baseline(asked)
     booked = Baseline { ..baseline, first_come: planner.plan(asked, effort: 2).bookings }
-    steps = [10, 100, 1000][seed % 3]
+    steps = [10, 100, 1000][turn % 3]
     var board = Board.new(Schedule.checked(baseline, booked.first_come), steps)
     for visit in board.visit_ids() {
       if board.is_booked(visit) { continue }
-      verdict = search.book(edit board, visit, if seed % 5 == 0 { steps } else { 2_000_000 })
+      verdict = search.book(edit board, visit, if turn % 5 == 0 { steps } else { 2_000_000 })
       shortage = explain(edit board, visit, verdict, steps)
       named = shortage.scarce_skills.map(each => each.skill)
       if not shortage.is_certain {
@@ -187,10 +182,10 @@ test "however soon each search stops, a failure that's certain names just skills
         continue
       }
 
-      expect (seed, could_join(booked, shortage.candidate, named)) == (seed, false)
+      expect (draw, could_join(booked, shortage.candidate, named)) == (draw, false)
       for skill in named {
         others = named.filter(each => each != skill)
-        expect (seed, could_join(booked, shortage.candidate, others)) == (seed, true)
+        expect (draw, could_join(booked, shortage.candidate, others)) == (draw, true)
       }
 
       certain += 1
@@ -347,19 +342,19 @@ fn expected_reason(booked: Baseline, person: Candidate, named: [Text]) -> Reason
 
 // Counts the reasons and the obstacles that it sees.
 fn expect_right_failures(
-  seed: Int,
-  asked: Request,
+  draw: drawn.Draw,
   edit reasons: Map<Reason, Int>,
   edit obstacles: Map<Obstacle, Int>,
 ) {
+  asked = draw.request()
   report = planner.plan(asked, effort: 50)  // The default leaves one of these in doubt.
   booked = Baseline { ..legacy.baseline(asked), first_come: report.bookings }
   for shortage in report.unbooked {
     person = asked.candidates.first_where(each => each.name == shortage.candidate)
       else panic("no such candidate")
     named = shortage.scarce_skills.map(each => each.skill)
-    expect (seed, shortage.reason, shortage.is_certain)
-      == (seed, expected_reason(booked, person, named), true)
+    expect (draw, shortage.reason, shortage.is_certain)
+      == (draw, expected_reason(booked, person, named), true)
     reasons.increment(shortage.reason)
 
     for scarce in shortage.scarce_skills {
@@ -367,7 +362,7 @@ fn expect_right_failures(
       qualified = asked.interviewers.filter(each => each.skills.has(scarce.skill))
       expected =
         Map.of(qualified, each => (Text(each.name), expected_obstacle(booked, each, choices)))
-      expect (seed, scarce.interviewers) == (seed, expected)
+      expect (draw, scarce.interviewers) == (draw, expected)
       for _, each in expected { obstacles.increment(each) }
     }
   }
@@ -376,17 +371,8 @@ fn expect_right_failures(
 test "each failure has the right reason, and the right obstacle for everyone with a scarce skill" {
   set_time_limit(120s)
   var reasons = Map<Reason, Int>(), obstacles = Map<Obstacle, Int>()
-  for seed in 0..3000 {
-    asked = if seed >= 2000 {
-      drawn.mostly_confirmed_request(seed)
-    } else if seed % 2 == 0 {
-      drawn.small_request(seed)
-    } else {
-      drawn.stale_request(seed)
-    }
-
-    expect_right_failures(seed, asked, edit reasons, edit obstacles)
-  }
+  draws = drawn.draws([:small, :stale], 2000) + drawn.draws([:mostly_confirmed], 1000, from: 2000)
+  for draw in draws { expect_right_failures(draw, edit reasons, edit obstacles) }
 
   for each in Reason.all { expect each is :no_room_for_breaks or reasons[each] > 50 }
   for each in Obstacle.all { expect obstacles[each] > 50 }
@@ -395,11 +381,8 @@ test "each failure has the right reason, and the right obstacle for everyone wit
 test "each failure of a shaped day has the right reason and the right obstacles" {
   set_time_limit(120s)
   var reasons = Map<Reason, Int>(), obstacles = Map<Obstacle, Int>()
-  for seed in 0..2500 {
-    asked = if seed < 1500 { drawn.shaped_request(seed) } else { drawn.long_day_request(seed) }
-
-    expect_right_failures(seed, asked, edit reasons, edit obstacles)
-  }
+  draws = drawn.draws([:shaped], 1500) + drawn.draws([:long_day], 1000, from: 1500)
+  for draw in draws { expect_right_failures(draw, edit reasons, edit obstacles) }
 
   for each in Reason.all { expect reasons[each] > 50 }
   for each in Obstacle.all { expect obstacles[each] > 0 }

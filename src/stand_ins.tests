@@ -52,14 +52,11 @@ test "a booking that has another fault too gets no stand-ins" {
 test "the stand-ins are those that the model chooses" {
   set_time_limit(120s)
   var given = 0
-  for seed in 0..3000 {
-    request = match seed % 4 {
-      0 => drawn.stale_request(seed, is_shaped: seed % 8 == 0)
-      else => drawn.absences_request(seed)
-    }
-
+  absences = List.filled(3, drawn.Kind.absences)
+  for draw in drawn.draws([:shaped_stale] + absences + [:stale] + absences, 3000) {
+    request = draw.request()
     expected = model.days_with_stand_ins(legacy.baseline(request))
-    expect (seed, chosen_for(request)) == (seed, expected)
+    expect (draw, chosen_for(request)) == (draw, expected)
     given += expected.size
   }
 
