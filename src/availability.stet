@@ -1,81 +1,129 @@
-// Finds whether any start and order fits a day and its pauses into a candidate's availability.
-//
-// With no interviewers to think of, many orders leave a day in the same state, and each state is
-// tried just once. So this settles days with far too many orders for the search.
-import ./boards { Board, Visit }
-import ./pauses { Pace, Pauses }
-import ./requests { Stage }
-import ./times { Length, Span }
+// Judges when a candidate could have their day, interviewers aside.
+import ./boards { Board, Timetable, VisitId, When }
+import ./bookings { Booking }
+import ./packing { Packing, Part }
+import ./pauses { Pauses }
+import ./times { Length }
 
-pub type Room = enough | too_little | undecided
+// Whether a day fits. It's in doubt if the steps ran out before its pauses were shown to.
+pub type Fit = fits | in_doubt | ruled_out(Misfit)
+pub type Misfit = too_short | no_allowed_start | no_time_for_pauses
 
-// Gives the room in each of a visit's long periods. That takes about `steps` steps at most, since
-// finding the order with the fewest breaks is bin packing.
-pub fn rooms(board: Board, visit: Visit, steps: Int) -> List<Room> {
-  parts = visit.slots
-    .map(slot => Part { stage: board.skill_of(slot).stage, minutes: board.skill_of(slot).minutes })
-    .sorted_by(each => (each.stage, -each.minutes))
+pub type Availability {
+  pub readonly fit: Fit,
+  pub readonly long_periods: List<When> = [],  // These are as long as the interviews together.
+  pub readonly windows: List<When> = [],       // Of those, these may be long enough with pauses.
 
-  var packing = Packing { pauses: board.pauses, steps_left: steps }
-  visit.long_periods.map(period => {
-    has_odd_times = visit.odd_times is some(timetable)
-      and timetable.all(((_, when)) => when.day == period.day and period.time.covers(when.time))
-    if has_odd_times { return Room.enough }
+  // The times of the candidate's booking in the request, if they make a day that suits them. Its
+  // interviewers may or may not still be able to come.
+  pub readonly offered_times: Timetable? = none,
 
-    first = period.time.start.round_up(board.start_every)
-    for start in first..=period.time.end - visit.minutes by board.start_every {
-      if packing.try_at(start, none, parts, period.time.end) { return Room.enough }
-      if packing.steps_left < 0 { return Room.undecided }
-    }
+  minutes: Int = 0,  // This leaves out any pauses.
+  start_every: Length = 1,
+}
 
-    Room.too_little
+pub fn Availability.empty() -> Availability { Availability { fit: :ruled_out(:too_short) } }
+
+// Takes about `steps` steps at most, to see where the pauses fit.
+pub fn Availability.new(
+  board: Board,
+  visit: VisitId,
+  periods: [When],
+  offered: read Booking?,
+  steps: Int,
+) -> Availability {
+  parts = board.visits[visit].slots.map(slot => {
+    Part { stage: board.skill_of(slot).stage, minutes: board.skill_of(slot).minutes }
   })
+
+  minutes = parts.sum(each => Int(each.minutes))
+  long_periods = periods.filter(period => period.time.minutes() >= minutes)
+  var judged = Availability {
+    fit: :fits,
+    long_periods,
+    windows: long_periods,
+    minutes,
+    start_every: board.start_every,
+  }
+
+  judged.offered_times = judged.times_of(offered, board, visit, board.pauses)
+  could_start = long_periods.any(period => judged.allowed_starts(period).first() is not none)
+    or judged.offered_times is not none
+    or judged.times_of(offered, board, visit, Pauses { breaks: none, lunch: none }) is not none
+
+  if long_periods.is_empty() {
+    judged.fit = :ruled_out(:too_short)
+  } else if not could_start {
+    judged.fit = :ruled_out(:no_allowed_start)
+  } else if not board.pauses.are_off() {
+    judged.allow_for_pauses(Packing(board.pauses, parts, steps))
+  }
+
+  judged
 }
 
-// An interview, as far as its place in a day goes.
-data Part { stage: Stage, minutes: Length }
-
-type Packing {
-  pauses: Pauses,
-  steps_left: Int,
-
-  // For each state that has failed, the most minutes that it had left to finish in.
-  failed: Map<(Pace, List<Part>), Int> = Map(),
+// Returns a booking's times, if they make a day with these pauses that suits the candidate.
+fn Availability.times_of(
+  self,
+  booking: read Booking?,
+  board: Board,
+  visit: VisitId,
+  rules: Pauses,
+) -> Timetable? {
+  timetable = try board.timetable(visit, try booking, rules)
+  if @suits(timetable) { timetable } else { none }
 }
 
-// Tries each interview that may come next at this start. Those that are waiting are in order of
-// stage, and the pace is none if the day hasn't begun.
-fn Packing.try_at(edit self, start: Int, pace: Pace?, waiting: [Part], close: Int) -> Bool {
-  for at, next in waiting {
-    if next.stage > waiting[0].stage or @steps_left < 0 { break }
-    if start + next.minutes > close or (at > 0 and next == waiting[at - 1]) { continue }
+// Keeps just the windows that may be long enough for the pauses too.
+fn Availability.allow_for_pauses(edit self, take packing: Packing) {
+  answers = @long_periods.map(period => @fits_in(period, edit packing))
+  @windows.clear()
+  for at, answer in answers {
+    if answer != false { @windows.push(@long_periods[at]) }
+  }
 
-    time = Span { start, end: start + next.minutes }
-    after = match pace {
-      none => @pauses.begin(time)
-      some(before) => @pauses.next(before, time) else continue
-    }
+  if @windows.is_empty() {
+    @fit = :ruled_out(:no_time_for_pauses)
+  } else if not answers.has(true) {
+    @fit = :in_doubt
+  }
+}
 
-    if @can_finish(after, waiting[..at] + waiting[at + 1..], close) { return true }
+// Says whether a day and its pauses fit in a period, or none if the steps have run out.
+fn Availability.fits_in(self, period: When, edit packing: Packing) -> Bool? {
+  if @odd_times() is some(timetable) and is_inside(timetable, period) { return true }
+  for start in @allowed_starts(period) {
+    if try packing.fits(start, close: period.time.end) { return true }
   }
 
   false
 }
 
-fn Packing.can_finish(edit self, pace: Pace, waiting: List<Part>, close: Int) -> Bool {
-  if not @pauses.might_finish(pace, waiting, each => each.minutes, close) { return false }
-  if waiting.is_empty() { return true }
+pub fn Availability.suits(self, timetable: Timetable) -> Bool {
+  @windows.any(window => is_inside(timetable, window))
+}
 
-  state = (@pauses.simplified(pace, waiting.sum(each => Int(each.minutes))), waiting)
-  time_left = close - pace.actual.end
-  if @failed.get(state) is some(most) and most >= time_left { return false }
+fn is_inside(timetable: Timetable, period: When) -> Bool {
+  timetable.all(((_, when)) => when.day == period.day and period.time.covers(when.time))
+}
 
-  @steps_left -= waiting.size
-  for choice in @pauses.gaps() {
-    gap = choice else continue
-    if @try_at(pace.actual.end + gap, pace, waiting, close) { return true }
+// Returns the offered times, if no new day could start then.
+pub fn Availability.odd_times(self) -> read Timetable? {
+  timetable = try @offered_times
+  (_, first) = timetable.min_by(((_, when)) => when.time.start) else panic("a day has an interview")
+  if first.time.start % @start_every != 0 { timetable } else { none }
+}
+
+// Lists the minutes at which a new day may start in a period. Its pauses aren't counted here.
+pub fn Availability.allowed_starts(self, period: When) -> Starts {
+  first = period.time.start.round_up(@start_every)
+  Starts { upcoming: first, latest: period.time.end - @minutes, step: @start_every }
+}
+
+pub type Starts { upcoming: Int, latest: Int, step: Length }
+
+pub Starts is Iterator {
+  fn next(edit self) -> Int? {
+    if @upcoming > @latest { none } else { replace(edit @upcoming, @upcoming + @step) }
   }
-
-  @failed[state] = time_left
-  false
 }

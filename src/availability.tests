@@ -13,45 +13,53 @@ fn request_for(lengths: [Int], period: Str) -> Request {
   request
 }
 
-fn room_in(request: Request, steps: Int = 2_000_000) -> Room {
-  (board, visit) = samples.board_and_latecomer(request)
-  rooms(board, board.visits[visit], steps)[0]
+fn fit_of(request: Request, steps: Int = 2_000_000) -> Fit {
+  (board, visit) = samples.board_and_latecomer(request, steps)
+  board.availability_of(visit).fit
 }
+
+const pauses_dont_fit: Fit = :ruled_out(:no_time_for_pauses)
 
 test "another order may need fewer breaks, if the stages allow it" {
   var request = request_for([90, 90, 30, 30], "09:00-13:15")
-  expect room_in(request) == :enough
+  expect fit_of(request) == :fits
   for skill in ["s2", "s3"] { request.interviews[skill].stage = 2 }
-  expect room_in(request) == :too_little
+  expect fit_of(request) == pauses_dont_fit
 }
 
 // These take 9 hours and 18 minutes. No three fit in two hours, so they need five pauses.
 const twelve_lengths: List<Int> = List.filled_by(12, at => 41 + at)
 
 test "twelve interviews of different lengths are settled to the minute" {
-  expect room_in(request_for(twelve_lengths, "08:00-18:33")) == :enough
-  expect room_in(request_for(twelve_lengths, "08:00-18:32")) == :too_little
+  expect fit_of(request_for(twelve_lengths, "08:00-18:33")) == :fits
+  expect fit_of(request_for(twelve_lengths, "08:00-18:32")) == pauses_dont_fit
 }
 
 // From 08:30, lunch can take the place of the second break. From 08:00, it has to follow the fifth
 // interview, and so is a sixth pause.
 test "twelve interviews of different lengths, with lunch, are settled to the minute" {
-  (period, room) = each(
-    ("08:30-19:33", Room.enough),
-    ("08:30-19:32", Room.too_little),
-    ("08:00-19:18", Room.enough),
-    ("08:00-19:17", Room.too_little),
+  (period, fit) = each(
+    ("08:30-19:33", Fit.fits),
+    ("08:30-19:32", pauses_dont_fit),
+    ("08:00-19:18", Fit.fits),
+    ("08:00-19:17", pauses_dont_fit),
   )
 
-  expect room_in(Request { ..request_for(twelve_lengths, period), lunch: samples.lunch() }) == room
+  expect fit_of(Request { ..request_for(twelve_lengths, period), lunch: samples.lunch() }) == fit
 }
 
 test "if the steps run out, breaks aren't blamed, and the failure is left in doubt" {
   request = request_for(twelve_lengths, "08:00-18:32")
-  expect room_in(request, steps: 100) == :undecided
+  expect fit_of(request, steps: 100) == :in_doubt
   expect planner.plan(request, effort: 1).unbooked[0].reason == :no_room_for_breaks
 
   var (board, visit) = samples.board_and_latecomer(request, steps: 100)
   shortage = shortages.explain(edit board, visit, :impossible, steps: 100)
   expect shortage.reason == :too_few_qualified and not shortage.is_certain
+}
+
+test "a day may start at each multiple of start_every_minutes that leaves time for its interviews" {
+  (board, visit) = samples.board_and_latecomer(request_for([60], "09:05-10:45"))
+  judged = board.availability_of(visit)
+  expect judged.allowed_starts(judged.windows[0]).list() == [555, 570, 585]
 }

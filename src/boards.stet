@@ -2,7 +2,7 @@
 //
 // Confirmed bookings aren't on the board, so nothing here can move one. They only show as less free
 // time and less room in a week.
-import ./availability
+import ./availability { Availability }
 import ./bookings { Booking, Session }
 import ./pauses { Pauses }
 import ./requests { Candidate, Request, Stage }
@@ -31,6 +31,7 @@ pub data Staff {
 
 pub data Week { limit: Int, duties: List<Duty> = [] }
 
+// Returns how many more interviews the weekly limit allows. "Room" has no other meaning here.
 pub fn Week.room(self) -> Int { @limit - @duties.size }
 
 // A place on a panel. It's pinned if the search has just chosen it, and so mustn't displace it.
@@ -39,18 +40,9 @@ pub data Duty { visit: VisitId, slot: SlotId, when: When, is_pinned: Bool }
 // A candidate's day, and one interview in it. If a visit is pinned, its times mustn't change.
 pub data Visit {
   name: Text,
-  minutes: Int,                    // This leaves out any pauses.
-  long_periods: List<When>,        // These are just the periods that are as long as that.
-  windows: List<When>,             // Of those, these may have room for the pauses too.
-  is_room_in_doubt: Bool = false,  // The steps ran out before any was shown to have.
-  slots: List<SlotId>,
+  slots: List<SlotId> = [],
+  availability: Frozen<Availability>,  // This never changes, so copies of the board share it.
   is_pinned: Bool = false,
-
-  // The times of a booking from the request, if they suit the candidate but no new day could start
-  // then. Its interviewers may or may not still be able to come.
-  odd_times: Timetable? = none,
-  // It would have some, if there were no breaks or lunch.
-  has_odd_times_without_pauses: Bool = false,
 }
 
 pub type Timetable = List<(SlotId, When)>
@@ -96,12 +88,7 @@ pub fn Board.new(schedule: Schedule, steps: Int) -> Board {
     if booking is some(fixed) and fixed.confirmed {
       board.set_aside(fixed)
     } else {
-      visit = board.add_visit(request, candidate)
-      if request.bookings.get(candidate.name) is some(requested) {
-        board.allow_times(visit, requested)
-      }
-
-      if not board.pauses.are_off() { board.narrow_windows(visit, steps) }
+      visit = board.add_visit(request, candidate, steps)
       if booking is some(movable) and not board.put(visit, movable) {
         panic("checked bookings fit together")
       }
@@ -157,13 +144,8 @@ fn Board.set_aside(edit self, confirmed: Booking) {
   }
 }
 
-fn Board.add_visit(edit self, request: Request, candidate: Candidate) -> VisitId {
-  minutes = candidate.needs.sum(skill => Int(request.interview(skill).minutes))
-  windows = candidate.available
-    .filter(period => period.time.minutes() >= minutes)
-    .map(period => When { day: @day_ids[period.date], time: period.time })
-
-  @visits.push(Visit { name: candidate.name, minutes, long_periods: windows, windows, slots: [] })
+fn Board.add_visit(edit self, request: Request, candidate: Candidate, steps: Int) -> VisitId {
+  @visits.push(Visit { name: candidate.name, availability: Frozen.of(Availability.empty()) })
   visit = VisitId.at(@visits, @visits.size - 1)
   for name in candidate.needs {
     skill =
@@ -177,41 +159,20 @@ fn Board.add_visit(edit self, request: Request, candidate: Candidate) -> VisitId
     @visits[visit].slots.push(SlotId.at(@slots, @slots.size - 1))
   }
 
+  periods = candidate.available.map(each => When { day: @day_ids[each.date], time: each.time })
+  offered = request.bookings.get(candidate.name)
+  @visits[visit].availability = Frozen.of(Availability.new(self, visit, periods, offered, steps))
   visit
 }
 
-fn Board.allow_times(edit self, visit: VisitId, requested: Booking) {
-  if requested.sessions.first() is some(first) and first.time.start % @start_every != 0 {
-    @visits[visit].odd_times = @timetable(visit, requested, @pauses)
-    @visits[visit].has_odd_times_without_pauses =
-      @timetable(visit, requested, Pauses { breaks: none, lunch: none }) is not none
-  }
-}
-
-fn Board.narrow_windows(edit self, visit: VisitId, steps: Int) {
-  rooms = availability.rooms(self, @visits[visit], steps)
-  edit narrowed = @visits[visit]
-  narrowed.is_room_in_doubt = rooms.has(:undecided) and not rooms.has(:enough)
-  narrowed.windows.clear()
-  for at, room in rooms {
-    if room is not :too_little { narrowed.windows.push(narrowed.long_periods[at]) }
-  }
-}
-
-// Returns a booking's times, if they make a whole day, with its stages and pauses, for which the
-// candidate is available.
+// Returns a booking's times, if they make a whole day, with its stages and pauses. The candidate
+// may or may not be available then.
 pub fn Board.timetable(self, visit: VisitId, booking: Booking, rules: Pauses) -> Timetable? {
   sessions = booking.sessions
   if sessions.size != @visits[visit].slots.size { return none }
   if not rules.are_right_for(sessions.map(session => session.time)) { return none }
 
   day = try @day_ids.get(booking.date)
-  is_available = @visits[visit].windows.any(window => {
-    window.day == day and sessions.all(session => window.time.covers(session.time))
-  })
-
-  if not is_available { return none }
-
   var timetable: Timetable = []
   for slot in @visits[visit].slots {
     skill = @skill_of(slot)
@@ -227,6 +188,10 @@ pub fn Board.timetable(self, visit: VisitId, booking: Booking, rules: Pauses) ->
 pub fn Board.day_id(self, date: Date) -> DayId? { @day_ids.get(date) }
 pub fn Board.staff_id(self, name: Str) -> StaffId? { @staff_ids.get(name) }
 pub fn Board.skill_of(self, slot: SlotId) -> read Skill { @skills[@slots[slot].skill] }
+
+pub fn Board.availability_of(self, visit: VisitId) -> read Availability {
+  @visits[visit].availability
+}
 
 pub fn Board.week_of(self, staff: StaffId, day: DayId) -> read Week {
   @staff[staff].weeks[@days[day].week]
@@ -253,23 +218,10 @@ pub fn Board.visit_ids(self) -> List<VisitId> {
   List.filled_by(@visits.size, at => VisitId.at(@visits, at))
 }
 
-// Says whether a candidate's availability is known to allow no day, interviewers aside.
-pub fn Board.has_no_room(self, visit: VisitId) -> Bool {
-  @visits[visit].windows.is_empty() or not @has_allowed_start(visit)
-}
-
-// A new day's pauses aren't counted here.
-pub fn Board.has_allowed_start(self, visit: VisitId) -> Bool {
-  @visits[visit].odd_times is not none or @visits[visit].long_periods.any(window => {
-    window.time.start.round_up(@start_every) + @visits[visit].minutes <= window.time.end
-  })
-}
-
-// Says whether an interviewer's calendar and confirmed interviews leave room for an interview
+// Says whether an interviewer's calendar and confirmed interviews leave a gap for an interview
 // anywhere in a window.
 pub fn Board.has_time_for(self, staff: StaffId, slot: SlotId, window: When) -> Bool {
-  minutes = @skill_of(slot).minutes
-  @staff[staff].free[window.day].any(span => span.shared_minutes(window.time) >= minutes)
+  times.has_gap(@staff[staff].free[window.day], window.time, @skill_of(slot).minutes)
 }
 
 // One interviewer can't have both this duty and another at the same time, or with the same
@@ -325,6 +277,8 @@ pub fn Board.booking(self, visit: VisitId) -> Booking? {
 // Gives a visit this booking, if it works and displaces nobody, and says whether it did.
 pub fn Board.put(edit self, visit: VisitId, booking: Booking) -> Bool {
   timetable = @timetable(visit, booking, @pauses) else return false
+  if not @availability_of(visit).suits(timetable) { return false }
+
   mark = @mark()
   @clear(visit)
   for (slot, when) in timetable {

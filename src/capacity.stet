@@ -17,7 +17,7 @@ pub fn is_used_up(board: Board, visit: VisitId) -> Bool {
   var shares = Shares {}
   for slot in board.visits[visit].slots {
     for _ in 0..board.vacancies(slot) {
-      if not shares.make_room(board, slot) { return true }
+      if not shares.add_one(board, slot) { return true }
     }
   }
 
@@ -50,7 +50,7 @@ fn Shares.apply(edit self, board: Board, trade: Trade) {
 }
 
 // Looks for a chain of trades that gives an interview one more interviewer, and makes them.
-fn Shares.make_room(edit self, board: Board, needy: SlotId) -> Bool {
+fn Shares.add_one(edit self, board: Board, needy: SlotId) -> Bool {
   var dropped_by = Map<SlotId, Trade>(), waiting: List<SlotId> = [needy]
   var unasked = Map<(SkillId, DayId), List<StaffId>>()
   while waiting.pop() is some(slot) {
@@ -85,7 +85,7 @@ fn new_choices(
 ) -> List<Share> {
   var choices = List<Share>()
   skill = board.slots[slot].skill
-  for window in board.visits[board.slots[slot].visit].windows {
+  for window in board.availability_of(board.slots[slot].visit).windows {
     edit people = unasked.get_or_insert_by((skill, window.day), () => board.skills[skill].qualified)
     people.retain(staff => {
       has_time = board.has_time_for(staff, slot, window)

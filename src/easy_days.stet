@@ -5,13 +5,13 @@ import ./seating
 
 // Says whether it found one. The caller then commits that or undoes it.
 pub fn book(edit board: Board, visit: VisitId) -> Bool {
-  if board.visits[visit].odd_times is some(own) and adopt(edit board, own) { return true }
+  availability = board.visits[visit].availability
+  if availability.odd_times() is some(own) and adopt(edit board, own) { return true }
 
   slots = board.visits[visit].slots.sorted_by(slot => board.skill_of(slot).stage)
   lengths = slots.map(slot => Int(board.skill_of(slot).minutes))
-  for window in copy board.visits[visit].windows {
-    first = window.time.start.round_up(board.start_every)
-    for start in first..=window.time.end - board.visits[visit].minutes by board.start_every {
+  for window in availability.windows {
+    for start in availability.allowed_starts(window) {
       spans = board.pauses.times_from(start, lengths, close: window.time.end) else continue
       timetable =
         List.filled_by(slots.size, at => (slots[at], When { day: window.day, time: spans[at] }))

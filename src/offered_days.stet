@@ -53,7 +53,7 @@ pub fn OfferedDay.new(
   original: Booking,
   ledger: Ledger,
 ) -> OfferedDay? {
-  timetable = try board.timetable(visit, original, board.pauses)
+  timetable = try board.availability_of(visit).offered_times
   var seats = List<Seat>(), named = Set<Text>()
   for at, (slot, when) in timetable.sorted_by(((_, when)) => when.time.start) {
     panel = original.sessions[at].panel

@@ -33,7 +33,7 @@ pub fn book(edit board: Board, visit: VisitId, steps: Int) -> Verdict {
 
 // This also counts down the steps that it takes.
 pub fn book_within(edit board: Board, visit: VisitId, edit steps_left: Int) -> Verdict {
-  if board.has_no_room(visit)
+  if board.availability_of(visit).fit is :ruled_out(_)
       or capacity.has_too_few_qualified(board, visit)
       or capacity.is_used_up(board, visit) {
     return :impossible
@@ -128,17 +128,17 @@ data Block {
 }
 
 // Says whether each interview that's waiting can still go on a side that its stage allows.
-fn Block.has_room_for(self, board: Board, waiting: [SlotId]) -> Bool {
-  var room_before = if @pace is none { @time.start - @window.time.start } else { 0 }
-  var room_after = @window.time.end - @time.end
+fn Block.can_fit(self, board: Board, waiting: [SlotId]) -> Bool {
+  var minutes_before = if @pace is none { @time.start - @window.time.start } else { 0 }
+  var minutes_after = @window.time.end - @time.end
   for slot in waiting {
     skill = board.skill_of(slot)
     if @first_stage < skill.stage < @last_stage { return false }
-    if skill.stage < @last_stage { room_before -= skill.minutes }
-    if skill.stage > @first_stage { room_after -= skill.minutes }
+    if skill.stage < @last_stage { minutes_before -= skill.minutes }
+    if skill.stage > @first_stage { minutes_after -= skill.minutes }
   }
 
-  room_before >= 0 and room_after >= 0
+  minutes_before >= 0 and minutes_after >= 0
 }
 
 // Returns the pace of a day that starts with this block, unless it can't start or can't finish.
@@ -216,7 +216,7 @@ fn Search.reschedule_at(edit self, edit board: Board, visit: VisitId, price: Int
 
 // No new timetable has these times, so they need a try of their own, unless the day is at them now.
 fn other_odd_times(board: Board, visit: VisitId) -> Timetable? {
-  timetable = try board.visits[visit].odd_times
+  timetable = try board.availability_of(visit).odd_times()
   if timetable.all(((slot, when)) => board.slots[slot].when == when) { none } else { timetable }
 }
 
@@ -245,7 +245,7 @@ fn anchor_times(board: Board, anchor: SlotId) -> List<(When, Span)> {
   for gap in board.pauses.gaps() { step = step.gcd(gap else continue) }
 
   var choices = List<(When, Span)>()
-  for window in visit.windows {
+  for window in visit.availability.windows {
     for start in window.time.start.round_up(step)..=window.time.end - minutes by step {
       choices.push((window, Span { start, end: start + minutes }))
     }
@@ -289,7 +289,7 @@ fn Search.price_of_time(edit self, board: Board, slot: SlotId, when: When) -> In
 fn Search.grow(edit self, edit board: Board, block: Block) -> Bool {
   var waiting = copy board.visits[block.visit].slots  // This allocates once, unlike a filter.
   waiting.retain(slot => board.slots[slot].when is none)
-  if block.price_left > waiting.size or not block.has_room_for(board, waiting) { return false }
+  if block.price_left > waiting.size or not block.can_fit(board, waiting) { return false }
   as_start = block.pace_as_start(board, waiting)
   if waiting.is_empty() { return as_start is not none and @fill_vacancies(edit board) }
 

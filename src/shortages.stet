@@ -1,6 +1,7 @@
 // Explains why a candidate has no booking.
 import json { Json }
-import ./boards { Board, SlotId, StaffId, VisitId, When }
+import ./availability { Misfit }
+import ./boards { Board, DayId, SlotId, StaffId, VisitId }
 import ./capacity
 import ./search { Verdict }
 import ./times { Span }
@@ -41,13 +42,9 @@ pub fn explain(edit board: Board, visit: VisitId, verdict: Verdict, steps: Int) 
   require verdict is not :booked
 
   candidate = board.visits[visit].name
-  if board.has_no_room(visit) {
-    return Shortage {
-      candidate,
-      reason: why_no_room(board, visit),
-      scarce_skills: [],
-      is_certain: true,
-    }
+  fit = board.availability_of(visit).fit
+  if fit is :ruled_out(misfit) {
+    return Shortage { candidate, reason: reason_for(misfit), scarce_skills: [], is_certain: true }
   }
 
   start = board.mark()
@@ -71,9 +68,8 @@ pub fn explain(edit board: Board, visit: VisitId, verdict: Verdict, steps: Int) 
     }
   }
 
-  // With no interviewers to find, a candidate has a day if they have room for one.
-  is_each_to_blame = not board.visits[visit].is_room_in_doubt
-    and (scarce.size == 1 or scarce.all(slot => to_blame.has(slot)))
+  // With no interviewers to find, a candidate has a day if one fits their availability.
+  is_each_to_blame = fit is :fits and (scarce.size == 1 or scarce.all(slot => to_blame.has(slot)))
   reason: Reason = if capacity.has_too_few_qualified(board, visit) {
     :too_few_qualified
   } else {
@@ -90,14 +86,10 @@ pub fn explain(edit board: Board, visit: VisitId, verdict: Verdict, steps: Int) 
   }
 }
 
-fn why_no_room(board: Board, visit: VisitId) -> Reason {
-  if board.visits[visit].long_periods.is_empty() {
-    :availability_too_short
-  } else if board.has_allowed_start(visit) or board.visits[visit].has_odd_times_without_pauses {
-    :no_room_for_breaks
-  } else {
-    :no_allowed_start
-  }
+table reason_for(misfit: Misfit) -> Reason {
+  :too_short          => :availability_too_short
+  :no_allowed_start   => :no_allowed_start
+  :no_time_for_pauses => :no_room_for_breaks
 }
 
 fn scarce_skill(board: Board, slot: SlotId) -> ScarceSkill {
@@ -109,9 +101,9 @@ fn scarce_skill(board: Board, slot: SlotId) -> ScarceSkill {
 
 fn obstacle(board: Board, staff: StaffId, slot: SlotId) -> Obstacle {
   minutes = board.skill_of(slot).minutes
-  var windows = copy board.visits[board.slots[slot].visit].long_periods
+  var windows = copy board.availability_of(board.slots[slot].visit).long_periods
   calendar = board.staff[staff].free_in_calendar
-  windows.retain(window => has_room(calendar[window.day], window, minutes))
+  windows.retain(window => times.has_gap(calendar[window.day], window.time, minutes))
   if windows.is_empty() { return :not_free }
 
   windows.retain(window => board.has_time_for(staff, slot, window))
@@ -120,19 +112,17 @@ fn obstacle(board: Board, staff: StaffId, slot: SlotId) -> Obstacle {
   windows.retain(window => board.week_of(staff, window.day).room() > 0)
   if windows.is_empty() { return :weekly_limit }
 
-  windows.retain(window => has_gap(board, staff, window, minutes))
+  windows.retain(
+    window => times.has_gap(idle_spans(board, staff, window.day), window.time, minutes)
+  )
   if windows.is_empty() { :other_candidates } else { :rest_of_day }
 }
 
-fn has_gap(board: Board, staff: StaffId, window: When, minutes: Int) -> Bool {
-  var gaps = copy board.staff[staff].free[window.day]
-  for duty in board.week_of(staff, window.day).duties {
-    if duty.when.day == window.day { gaps = gaps.flat_map(gap => gap.without(duty.when.time)) }
+fn idle_spans(board: Board, staff: StaffId, day: DayId) -> List<Span> {
+  var spans = copy board.staff[staff].free[day]
+  for duty in board.week_of(staff, day).duties {
+    if duty.when.day == day { spans = spans.flat_map(span => span.without(duty.when.time)) }
   }
 
-  has_room(gaps, window, minutes)
-}
-
-fn has_room(gaps: [Span], window: When, minutes: Int) -> Bool {
-  gaps.any(gap => gap.shared_minutes(window.time) >= minutes)
+  spans
 }

@@ -45,6 +45,11 @@ pub fn Span.without(self, other: Span) -> List<Span> {
   parts
 }
 
+// Says whether any of the free spans has this many minutes inside a window.
+pub fn has_gap(free: [Span], window: Span, minutes: Int) -> Bool {
+  free.any(span => span.shared_minutes(window) >= minutes)
+}
+
 pub spec fn Span.has(self, minute: Int) -> Bool { @start <= minute < @end }
 
 pub Span is Shown {
