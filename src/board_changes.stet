@@ -1,4 +1,4 @@
-// Changes a board, and keeps the trail by which changes are undone.
+// Changes a board, and keeps the trail by which every change can be undone until the next commit.
 part of boards
 
 // What a change replaced.
@@ -6,6 +6,7 @@ type Undo =
   | time(SlotId, When?)
   | seats(SlotId, Int)
   | pinned(VisitId)
+  | held
   | seated(SlotId, StaffId)
   | unseated(SlotId, StaffId)
 
@@ -31,11 +32,21 @@ pub fn Board.pin_times(edit self, visit: VisitId) {
   if not replace(edit @visits[visit].is_pinned, true) { @trail.push(:pinned(visit)) }
 }
 
-// Pins a booked visit's times, and perhaps its duties, for a whole search. Undoing doesn't take
-// these pins out, so `release` has to.
-pub fn Board.hold(edit self, visit: VisitId, with_panels: Bool) {
+// Booked days that a search has to work around.
+pub data Held { whole_days: List<VisitId>, just_times: List<VisitId> = [] }
+
+// Pins those days until that's undone or committed. Either takes out every pin on the board, so
+// this has to be the first change since a commit.
+pub fn Board.hold(edit self, held: Held) {
+  require @trail.is_empty()
+
+  for visit in held.just_times { @visits[visit].is_pinned = true }
+  for visit in held.whole_days { @pin_whole_day(visit) }
+  @trail.push(:held)
+}
+
+fn Board.pin_whole_day(edit self, visit: VisitId) {
   @visits[visit].is_pinned = true
-  if not with_panels { return }
   for slot in @visits[visit].slots {
     week = @days[@when(slot).day].week
     for staff in @slots[slot].panel {
@@ -46,7 +57,7 @@ pub fn Board.hold(edit self, visit: VisitId, with_panels: Bool) {
   }
 }
 
-pub fn Board.release(edit self) {
+fn Board.unpin_all(edit self) {
   for edit visit in @visits { visit.is_pinned = false }
   for edit staff in @staff {
     for edit week in staff.weeks {
@@ -90,6 +101,7 @@ pub fn Board.undo_to(edit self, mark: Mark) {
       :time(slot, when) => @slots[slot].when = when
       :seats(slot, seats) => @slots[slot].seats = seats
       :pinned(visit) => @visits[visit].is_pinned = false
+      :held => @unpin_all()
       :seated(slot, staff) => @remove_duty(slot, staff)
       :unseated(slot, staff) => @add_duty(slot, staff, is_pinned: false)
     }
@@ -101,6 +113,7 @@ pub fn Board.commit(edit self) {
   while @trail.pop() is some(undo) {
     match undo {
       :pinned(visit) => @visits[visit].is_pinned = false
+      :held => @unpin_all()
       :seated(slot, staff) => {
         week = @days[@when(slot).day].week
         for edit duty in @staff[staff].weeks[week].duties { duty.is_pinned = false }

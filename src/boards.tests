@@ -49,3 +49,20 @@ test "clearing a day can be undone" {
   expect board.booking(kim) == requests.read(week).bookings["Kim"]
   expect board.monday_price("Ada", "Max", "13:00-14:00") == 1
 }
+
+test "a held day is pinned until that's undone or committed" {
+  var board = example_board()
+  kim = board.visit_of("Kim")
+  mark = board.mark()
+  if each(false, true) {
+    board.hold(Held { whole_days: [kim] })
+    expect board.monday_price("Ada", "Max", "13:00-14:00") is none
+  } else {
+    board.hold(Held { whole_days: [], just_times: [kim] })
+    expect board.monday_price("Ada", "Max", "13:00-14:00") == 1
+  }
+
+  expect board.visits[kim].is_pinned
+  if each(false, true) { board.undo_to(mark) } else { board.commit() }
+  expect not board.visits[kim].is_pinned and board.monday_price("Ada", "Max", "13:00-14:00") == 1
+}

@@ -2,7 +2,7 @@
 //
 // Everyone whom the old scheduler books has to stay booked, and that comes before any stand-in. So
 // the work is done on a copy of the board, which is only kept if they all have a day on it.
-import ./boards { Board, VisitId }
+import ./boards { Board, Held, VisitId }
 import ./schedules
 import ./search { Verdict }
 import ./stand_ins { StandIns }
@@ -46,7 +46,7 @@ fn rearranged(board: Board, placed: StandIns, wanted: StandIns, steps: Int) -> B
   }
 
   for visit in displaced {
-    if not book_around(edit next, wanted, visit, steps) { return none }
+    if not book_keeping_times(edit next, wanted, visit, steps) { return none }
   }
 
   next
@@ -69,20 +69,22 @@ pub fn book(edit board: Board, chosen: StandIns, visit: VisitId, steps: Int) -> 
   board.commit()
   var before = take fallback else return :booked
   is_disturbed = kept.days.any((each, _) => board.booking(each) != before.booking(each))
-  if is_disturbed and book_around(edit before, kept, visit, steps) { board = before }
+  if is_disturbed and book_keeping_times(edit before, kept, visit, steps) { board = before }
   :booked
 }
 
 // Tries to book one more candidate without touching the bookings that still work, or the times of
 // the days with stand-ins. It only changes those days' interviewers if it has to.
-fn book_around(edit board: Board, kept: StandIns, visit: VisitId, steps: Int) -> Bool {
-  for with_panels in [true, false] {
-    for each in kept.working { board.hold(each, with_panels: true) }
-    for each, _ in kept.days { board.hold(each, with_panels) }
-    verdict = search.book(edit board, visit, steps)
-    board.commit()
-    board.release()
-    if verdict is :booked { return true }
+fn book_keeping_times(edit board: Board, kept: StandIns, visit: VisitId, steps: Int) -> Bool {
+  (working, with_stand_ins) = (kept.working.keys(), kept.days.keys())
+  strictest_first = [
+    Held { whole_days: working + with_stand_ins },
+    Held { whole_days: working, just_times: with_stand_ins },
+  ]
+
+  for held in strictest_first {
+    var steps_left = steps
+    if search.book_around(edit board, held, visit, edit steps_left) { return true }
   }
 
   false

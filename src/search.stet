@@ -10,7 +10,7 @@
 // which break ties differently and may each displace one more duty than the last, and a few long
 // ones.
 import random
-import ./boards { Board, SlotId, StaffId, Timetable, VisitId, When }
+import ./boards { Board, Held, SlotId, StaffId, Timetable, VisitId, When }
 import ./capacity
 import ./easy_days
 import ./pauses { Pace }
@@ -31,8 +31,16 @@ pub fn book(edit board: Board, visit: VisitId, steps: Int) -> Verdict {
   book_within(edit board, visit, edit steps_left)
 }
 
-// This also counts down the steps that it takes.
-pub fn book_within(edit board: Board, visit: VisitId, edit steps_left: Int) -> Verdict {
+// Books a candidate without disturbing what's held, commits that, and says whether it could. It
+// counts down the steps that it takes.
+pub fn book_around(edit board: Board, held: Held, visit: VisitId, edit steps_left: Int) -> Bool {
+  board.hold(held)
+  verdict = book_within(edit board, visit, edit steps_left)
+  board.commit()
+  verdict is :booked
+}
+
+fn book_within(edit board: Board, visit: VisitId, edit steps_left: Int) -> Verdict {
   if board.availability_of(visit).fit is :ruled_out(_)
       or capacity.has_too_few_qualified(board, visit)
       or capacity.is_used_up(board, visit) {

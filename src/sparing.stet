@@ -4,7 +4,7 @@
 // It asks for the best seating first. If the other days can't make way for that, it finds a few of
 // its people who can't all be spared. Every seating that works does without one of them, so it goes
 // on to the best without each. No choice is revised unless it's part of such a conflict.
-import ./boards { Board, SlotId, StaffId, VisitId }
+import ./boards { Board, Held, SlotId, StaffId, VisitId }
 import ./offered_days { OfferedDay, Rank, Seat }
 import ./search
 import ./seating
@@ -137,17 +137,13 @@ fn Sparing.make_way(edit self, board: Board, picks: [Pick]) -> Board? {
   displaced = @seat(edit next, picks)
   @steps_left -= board.slots.size + board.staff.size * board.days.size  // This is for the copy.
 
+  held = Held { whole_days: @fixed.keys() + [@offered.visit] }
   for visit in displaced {
-    for each in @fixed { next.hold(each, with_panels: true) }
-    next.hold(@offered.visit, with_panels: true)
     var share = @steps_left / 2
     @steps_left -= share
-    verdict = search.book_within(edit next, visit, edit share)
+    is_booked = search.book_around(edit next, held, visit, edit share)
     @steps_left += share
-    if verdict is not :booked { return none }
-
-    next.commit()
-    next.release()
+    if not is_booked { return none }
   }
 
   next
