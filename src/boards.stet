@@ -100,6 +100,15 @@ pub fn Board.is_booked(self, visit: VisitId) -> Bool {
   @visits[visit].slots.all(slot => @slots[slot].when is not none)
 }
 
+pub fn Board.is_at(self, timetable: Timetable) -> Bool {
+  timetable.all(((slot, when)) => @slots[slot].when == when)
+}
+
+// Says whether a visit has the date and times of its booking in the request, whoever is seated.
+pub fn Board.has_offered_times(self, visit: VisitId) -> Bool {
+  @availability_of(visit).offered_times is some(timetable) and @is_at(timetable)
+}
+
 pub fn Board.visit_ids(self) -> List<VisitId> {
   List.filled_by(@visits.size, at => VisitId.at(@visits, at))
 }

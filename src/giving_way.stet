@@ -3,7 +3,6 @@
 // Everyone whom the old scheduler books has to stay booked, and that comes before any stand-in. So
 // the work is done on a copy of the board, which is only kept if they all have a day on it.
 import ./boards { Board, Held, VisitId }
-import ./schedules
 import ./search { Verdict }
 import ./stand_ins { StandIns }
 
@@ -56,9 +55,7 @@ fn rearranged(board: Board, placed: StandIns, wanted: StandIns, steps: Int) -> B
 // way.
 pub fn book(edit board: Board, chosen: StandIns, visit: VisitId, steps: Int) -> Verdict {
   var kept = copy chosen
-  kept.days.retain((each, day) => {
-    board.booking(each) is some(now) and schedules.keeps_times(day, now)
-  })
+  kept.days.retain((each, _) => board.has_offered_times(each))
 
   // The search that may move anyone comes first, so that a candidate who doesn't fit takes just
   // one.

@@ -21,7 +21,7 @@ pub fn Ledger.add(edit self, board: Board, day: Booking) {
   }
 }
 
-pub fn Ledger.can_take(self, board: Board, staff: StaffId, when: When) -> Bool {
+pub fn Ledger.leaves_free(self, board: Board, staff: StaffId, when: When) -> Bool {
   has_clash = @interviews.get((staff, board.days[when.day].week)) is some(week)
     and week.any(each => each.overlaps(when))
   board.is_free(staff, when) and not has_clash and @room(board, staff, when) > 0
@@ -74,7 +74,7 @@ pub fn OfferedDay.new(
 fn ranked_stand_ins(board: Board, slot: SlotId, when: When, ledger: Ledger) -> List<StaffId> {
   board.skill_of(slot).qualified
     .map(staff => {
-      (not ledger.can_take(board, staff, when), -ledger.room(board, staff, when), staff)
+      (not ledger.leaves_free(board, staff, when), -ledger.room(board, staff, when), staff)
     })
     .sorted_by(((is_taken, less_room, _)) => (is_taken, less_room))
     .map(((_, _, staff)) => staff)
@@ -82,14 +82,14 @@ fn ranked_stand_ins(board: Board, slot: SlotId, when: When, ledger: Ledger) -> L
 
 // Returns who has each seat: its holder if they can take it, and otherwise the best stand-in who
 // lets the later seats be filled. It's none if there aren't enough.
-pub fn OfferedDay.best_seating(self, can_take: fn(Seat, StaffId) -> Bool) -> List<StaffId>? {
+pub fn OfferedDay.best_seating(self, is_able: fn(Seat, StaffId) -> Bool) -> List<StaffId>? {
   var choices = List<List<StaffId>>(), staying = Set<StaffId>()
   for seat in @seats {
-    if seat.holder is some(holder) and seat.ranking.has(holder) and can_take(seat, holder) {
+    if seat.holder is some(holder) and seat.ranking.has(holder) and is_able(seat, holder) {
       staying.add(holder)
       choices.push([holder])
     } else {
-      choices.push(seat.ranking.filter(staff => can_take(seat, staff)))
+      choices.push(seat.ranking.filter(staff => is_able(seat, staff)))
     }
   }
 
@@ -117,7 +117,7 @@ pub fn OfferedDay.rank(self, people: [StaffId]) -> Rank {
 
 // Returns who has each seat on the board, if the day is at its offered times there.
 pub fn OfferedDay.seating_on(self, board: Board) -> List<StaffId>? {
-  if @seats.any(seat => board.slots[seat.slot].when != seat.when) { return none }
+  if not board.has_offered_times(@visit) { return none }
   @seats.chunks_by(seat => seat.slot).flat_map(panel => board.slots[panel[0].slot].panel)
 }
 

@@ -248,7 +248,7 @@ fn check_starts(request: Request, booked: Bookings) {
   }
 }
 
-pub fn keeps_times(requested: Booking, booking: Booking) -> Bool {
+fn keeps_times(requested: Booking, booking: Booking) -> Bool {
   claim result == guarantees.have_same_times(requested, booking)
 
   if requested.date != booking.date or requested.sessions.size != booking.sessions.size {

@@ -225,7 +225,7 @@ fn Search.reschedule_at(edit self, edit board: Board, visit: VisitId, price: Int
 // No new timetable has these times, so they need a try of their own, unless the day is at them now.
 fn other_odd_times(board: Board, visit: VisitId) -> Timetable? {
   timetable = try board.availability_of(visit).odd_times()
-  if timetable.all(((slot, when)) => board.slots[slot].when == when) { none } else { timetable }
+  if board.is_at(timetable) { none } else { timetable }
 }
 
 // Gives a visit a whole timetable, if it has this price.

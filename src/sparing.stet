@@ -17,22 +17,14 @@ data Proposal { banned: List<Pick>, picks: List<Pick>, rank: Rank }
 
 type Sparing {
   offered: OfferedDay,
-  fixed: Set<VisitId>,
   steps_left: Int,
   spared_alone: Set<Pick> = Set(),
   conflicts: List<List<Pick>> = [],
 }
 
 // Returns a board on which the day has its times, with a better seating than any that it has now.
-// The fixed visits may include its own.
-pub fn improved(
-  board: Board,
-  offered: OfferedDay,
-  fixed: Set<VisitId>,
-  edit steps_left: Int,
-) -> Board? {
-  var sparing = Sparing { offered, fixed, steps_left }
-  _ = sparing.fixed.swap_remove(offered.visit)
+pub fn improved(board: Board, offered: OfferedDay, edit steps_left: Int) -> Board? {
+  var sparing = Sparing { offered, steps_left }
   best = sparing.find_best(board)
   steps_left = sparing.steps_left
   best
@@ -62,13 +54,18 @@ fn Sparing.find_best(edit self, board: Board) -> Board? {
   none
 }
 
-fn Sparing.can_take(self, board: Board, seat: Seat, staff: StaffId) -> Bool {
-  board.can_take(staff, seat.when, beside: other => @fixed.has(other))
+// The other days that have their offered times are fixed, and the rest may give way.
+fn Sparing.is_fixed(self, board: Board, other: VisitId) -> Bool {
+  other != @offered.visit and board.has_offered_times(other)
+}
+
+fn Sparing.might_spare(self, board: Board, seat: Seat, staff: StaffId) -> Bool {
+  board.can_take(staff, seat.when, beside: other => @is_fixed(board, other))
 }
 
 fn Sparing.propose(self, board: Board, banned: List<Pick>) -> Proposal? {
   people = try @offered.best_seating((seat, staff) => {
-    @can_take(board, seat, staff) and not banned.has(Pick { slot: seat.slot, staff })
+    @might_spare(board, seat, staff) and not banned.has(Pick { slot: seat.slot, staff })
   })
 
   picks =
@@ -78,7 +75,7 @@ fn Sparing.propose(self, board: Board, banned: List<Pick>) -> Proposal? {
 
 // A holder who can't be spared for their own seat may be the only stand-in for another.
 fn Sparing.lost_seats(edit self, board: Board) -> List<Pick> {
-  able = @offered.seats.map(seat => seat.ranking.filter(staff => @can_take(board, seat, staff)))
+  able = @offered.seats.map(seat => seat.ranking.filter(staff => @might_spare(board, seat, staff)))
   if not seating.can_fill(able, without: []) { return [] }
 
   var lost = List<Pick>()
@@ -137,7 +134,7 @@ fn Sparing.make_way(edit self, board: Board, picks: [Pick]) -> Board? {
   displaced = @seat(edit next, picks)
   @steps_left -= board.slots.size + board.staff.size * board.days.size  // This is for the copy.
 
-  held = Held { whole_days: @fixed.keys() + [@offered.visit] }
+  held = Held { whole_days: next.visit_ids().filter(each => next.has_offered_times(each)) }
   for visit in displaced {
     var share = @steps_left / 2
     @steps_left -= share
@@ -159,7 +156,8 @@ fn Sparing.seat(self, edit board: Board, picks: [Pick]) -> List<VisitId> {
   for pick in picks {
     when = board.when(pick.slot)
     while board.price(pick.staff, visit, when) != 0 {
-      duties = board.week_of(pick.staff, when.day).duties.filter(duty => not @fixed.has(duty.visit))
+      duties =
+        board.week_of(pick.staff, when.day).duties.filter(duty => not @is_fixed(board, duty.visit))
       duty = duties.first_where(each => each.when.overlaps(when))
         else duties.last()
         else panic("the fixed days leave them time and room")

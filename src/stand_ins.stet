@@ -2,7 +2,6 @@
 import ./boards { Board, VisitId }
 import ./bookings { Booking, Bookings }
 import ./offered_days { Ledger, OfferedDay }
-import ./schedules
 import ./sparing
 
 pub data StandIns {
@@ -24,8 +23,8 @@ pub fn choose(board: Board, requested: Bookings) -> StandIns {
     if chosen.working.has(visit) { continue }
     original = requested.get(board.visits[visit].name) else continue
     offered = OfferedDay.new(board, visit, original, ledger) else continue
-    people =
-      offered.best_seating((seat, staff) => ledger.can_take(board, staff, seat.when)) else continue
+    people = offered.best_seating((seat, staff) => ledger.leaves_free(board, staff, seat.when))
+      else continue
     chosen.days[visit] = offered.with_seating(board, people)
     ledger.add(board, chosen.days[visit])
   }
@@ -42,28 +41,24 @@ pub fn restore(
   chosen: StandIns,
   edit steps_left: SideTable<VisitId, Int>,
 ) -> Bool {
-  var ledger = Ledger.new(), fixed = at_offered_times(board, requested), has_changed = false
+  var ledger = Ledger.new(), has_changed = false
   for visit in chosen.working {
     original = requested[board.visits[visit].name]
-    ledger.add(board, day_at_times_of(original, board, visit) else original)
+    ledger.add(board, day_at_offered_times(board, visit) else original)
   }
 
   for visit in board.visit_ids() {
     if chosen.working.has(visit) { continue }
     original = requested.get(board.visits[visit].name) else continue
     offered = OfferedDay.new(board, visit, original, ledger) else continue
-    if seat_the_idle(edit board, offered) {
-      _ = fixed.add(visit)
-      has_changed = true
-    }
+    if seat_the_idle(edit board, offered) { has_changed = true }
 
-    if sparing.improved(board, offered, fixed, edit steps_left[visit]) is some(next) {
+    if sparing.improved(board, offered, edit steps_left[visit]) is some(next) {
       board = next
-      fixed = at_offered_times(board, requested)
       has_changed = true
     }
 
-    if day_at_times_of(original, board, visit) is some(day) {
+    if day_at_offered_times(board, visit) is some(day) {
       ledger.add(board, day)
     } else if chosen.days.get(visit) is some(first_choice) {
       ledger.add(board, first_choice)
@@ -73,16 +68,8 @@ pub fn restore(
   has_changed
 }
 
-fn at_offered_times(board: Board, requested: Bookings) -> Set<VisitId> {
-  Set.of(board.visit_ids().filter(visit => {
-    requested.get(board.visits[visit].name) is some(original)
-      and day_at_times_of(original, board, visit) is not none
-  }))
-}
-
-fn day_at_times_of(original: Booking, board: Board, visit: VisitId) -> Booking? {
-  day = try board.booking(visit)
-  if schedules.keeps_times(original, day) { day } else { none }
+fn day_at_offered_times(board: Board, visit: VisitId) -> Booking? {
+  if board.has_offered_times(visit) { board.booking(visit) } else { none }
 }
 
 // Gives a day the best people who are idle, if that's better than what it has. This takes no steps,
