@@ -114,7 +114,8 @@ test "days with stand-ins keep their times whenever trying everything can, and n
     request = drawn.absences_request(seed)
     first_come = planner.first_come_schedule(request)
     var board = Board.new(first_come, steps: 2_000_000)
-    place(edit board, stand_ins.choose(board, request.bookings), steps: 2_000_000)
+    offers = Offers(board, request.bookings)
+    make_way_for(edit board, offers, stand_ins.choose_first(board, offers), steps: 2_000_000)
 
     given = model.days_with_stand_ins(first_come.baseline)
     keeping = model.who_keeps_their_times(first_come.baseline, given)

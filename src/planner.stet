@@ -6,12 +6,13 @@ import ./easy_days
 import ./giving_way
 import ./guarantees
 import ./legacy { Baseline }
+import ./offers { Offers }
 import ./reports { Report }
 import ./requests { Request }
 import ./schedules { Schedule, Violation }
 import ./search { Verdict }
 import ./shortages
-import ./stand_ins { StandIns }
+import ./stand_ins { FirstChoices }
 
 pub type PlanError =
   | confirmed_break_rule(Violation)
@@ -57,33 +58,45 @@ pub fn plan(request: Request, effort: Effort) -> Report {
 // Turns the old scheduler's days into the final ones. Returns those who are still left out, in
 // order of arrival.
 fn arrange(edit board: Board, requested: Bookings, steps: Int) -> Map<VisitId, Verdict> {
-  chosen = stand_ins.choose(board, requested)
-  giving_way.place(edit board, chosen, steps)
-  var left_out = book_the_rest(edit board, chosen, steps)
+  // Stand-ins are chosen before anything moves, so that new days have no say in who is best.
+  offers = Offers(board, requested)
+  first_choices = stand_ins.choose_first(board, offers)
 
-  // People may have been told of the request's bookings, so each goes back if it still can, or else
-  // with stand-ins. Any change may make room for another, or for someone who was left out.
+  // Those days get their times next, since they outrank anyone whom the old scheduler left out.
+  giving_way.make_way_for(edit board, offers, first_choices, steps)
+
+  // Then the search fits in whoever it can, which may move any unconfirmed day.
+  var left_out = book_the_rest(edit board, offers, first_choices, steps)
+
+  // Its moves may have freed people, so the final days are tidied. An offer just as it was made
+  // comes before one with stand-ins, and both come before one more candidate. Any change may make
+  // way for another, so after each, this starts again from the first.
   var steps_left = SideTable<VisitId, Int>.filled(board.visits, steps)
-  while put_back(edit board, requested)
-    or stand_ins.restore(edit board, requested, chosen, edit steps_left)
-    or book_easy_days(edit board, chosen, left_out) {}
+  while offers.reinstate_those_that_fit(edit board)
+    or stand_ins.improve_seatings(edit board, offers, first_choices, edit steps_left)
+    or book_easy_days(edit board, first_choices, left_out) {}
 
   left_out.retain((visit, _) => not board.is_booked(visit))
   left_out
 }
 
 // Anyone who has stand-ins, but couldn't be given their times, comes first.
-fn waiting(board: Board, chosen: StandIns) -> List<VisitId> {
+fn waiting(board: Board, first_choices: FirstChoices) -> List<VisitId> {
   board.visit_ids()
     .filter(visit => not board.is_booked(visit))
-    .sorted_by(visit => not chosen.days.has(visit))
+    .sorted_by(visit => not first_choices.has(visit))
 }
 
 // Returns those who are still left out, in order of arrival.
-fn book_the_rest(edit board: Board, chosen: StandIns, steps: Int) -> Map<VisitId, Verdict> {
+fn book_the_rest(
+  edit board: Board,
+  offers: Offers,
+  first_choices: FirstChoices,
+  steps: Int,
+) -> Map<VisitId, Verdict> {
   var left_out = List<(VisitId, Verdict)>()
-  for visit in waiting(board, chosen) {
-    verdict = giving_way.book(edit board, chosen, visit, steps)
+  for visit in waiting(board, first_choices) {
+    verdict = giving_way.book_one_more(edit board, offers, first_choices, visit, steps)
     if verdict is not :booked { left_out.push((visit, verdict)) }
   }
 
@@ -91,22 +104,15 @@ fn book_the_rest(edit board: Board, chosen: StandIns, steps: Int) -> Map<VisitId
 }
 
 // Says whether anyone was booked. No rearranging can help someone whose day was impossible.
-fn book_easy_days(edit board: Board, chosen: StandIns, left_out: Map<VisitId, Verdict>) -> Bool {
+fn book_easy_days(
+  edit board: Board,
+  first_choices: FirstChoices,
+  left_out: Map<VisitId, Verdict>,
+) -> Bool {
   var has_changed = false
-  for visit in waiting(board, chosen) {
+  for visit in waiting(board, first_choices) {
     if left_out[visit] is :undecided and easy_days.book(edit board, visit) { has_changed = true }
     board.commit()
-  }
-
-  has_changed
-}
-
-// Says whether any booking went back.
-fn put_back(edit board: Board, requested: Bookings) -> Bool {
-  var has_changed = false
-  for visit in board.visit_ids() {
-    original = requested.get(board.visits[visit].name) else continue
-    if board.booking(visit) != original and board.put(visit, original) { has_changed = true }
   }
 
   has_changed

@@ -331,12 +331,13 @@ test "if no booking needs a stand-in, the days are those that the search alone g
     if needs_stand_ins(first_come.baseline) { continue }
 
     var board = Board.new(first_come, steps: 2_000_000)
+    offers = Offers(board, request.bookings)
     for visit in board.visit_ids() {
       if not board.is_booked(visit) { _ = search.book(edit board, visit, steps: 2_000_000) }
       board.commit()
     }
 
-    while put_back(edit board, request.bookings) {}
+    while offers.reinstate_those_that_fit(edit board) {}
     booked = plan(request, effort: 2).bookings
     expect (draw, booked) == (draw, all_bookings(request, board))
     with_changes += Int(request.bookings.any((name, day) => booked.get(name) != day))

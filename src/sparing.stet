@@ -23,7 +23,11 @@ type Sparing {
 }
 
 // Returns a board on which the day has its times, with a better seating than any that it has now.
-pub fn improved(board: Board, offered: OfferedDay, edit steps_left: Int) -> Board? {
+pub fn board_with_better_seating(
+  board: Board,
+  offered: OfferedDay,
+  edit steps_left: Int,
+) -> Board? {
   var sparing = Sparing { offered, steps_left }
   best = sparing.find_best(board)
   steps_left = sparing.steps_left

@@ -1,3 +1,4 @@
+import ./bookings { Bookings }
 import ./drawn
 import ./legacy
 import ./model
@@ -7,7 +8,7 @@ import ./samples { candidate, day_on, interviewer }
 
 fn chosen_for(request: Request) -> Bookings {
   board = Board.new(planner.first_come_schedule(request), steps: 1_000_000)
-  days = choose(board, request.bookings).days
+  days = choose_first(board, Offers(board, request.bookings))
   Map.of_pairs(days.map((visit, day) => (board.visits[visit].name, day)))
 }
 
