@@ -55,7 +55,7 @@ test "if the steps run out, breaks aren't blamed, and the failure is left in dou
 
   var (board, visit) = samples.board_and_latecomer(request, steps: 100)
   shortage = shortages.explain(edit board, visit, :impossible, steps: 100)
-  expect shortage.reason == :too_few_qualified and not shortage.is_certain
+  expect shortage.reason == :too_few_qualified and shortage.certainty == :blame_in_doubt
 }
 
 test "a day may start at each multiple of start_every_minutes that leaves time for its interviews" {

@@ -3,8 +3,8 @@
 import ./boards { Board, DayId, SkillId, SlotId, StaffId, VisitId }
 
 // Every seat in a day needs a different interviewer.
-pub fn has_too_few_qualified(board: Board, visit: VisitId) -> Bool {
-  staffed = board.visits[visit].slots.filter(slot => board.slots[slot].seats > 0)
+pub fn has_too_few_qualified(board: Board, slots: [SlotId]) -> Bool {
+  staffed = slots.filter(slot => board.slots[slot].seats > 0)
   people = Set.of(staffed.flat_map(slot => board.skill_of(slot).qualified))
   people.size < staffed.sum(slot => i128(board.slots[slot].seats))
 }

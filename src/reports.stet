@@ -2,6 +2,7 @@
 import json { Json }
 import time
 import unicode
+import ./blame { Certainty }
 import ./bookings { Booking, Bookings, Session }
 import ./guarantees
 import ./legacy { Baseline, FreePeriods }
@@ -288,13 +289,18 @@ fn Report.unbooked_text(self) -> Text {
       text.add("  Their unconfirmed booking no longer works, and is withdrawn.\n")
     }
 
-    if not shortage.is_certain {
-      hope = if shortage.may_fit { "find a day" } else { "name fewer skills" }
+    if hope_from_effort(shortage.certainty) is some(hope) {
       text.add("  The search stopped early, so a higher --effort may {hope}.\n")
     }
   }
 
   text
+}
+
+table hope_from_effort(certainty: Certainty) -> Str? {
+  :certain        => none
+  :blame_in_doubt => "name fewer skills"
+  :day_in_doubt   => "find a day"
 }
 
 fn headline(shortage: Shortage) -> Text {

@@ -190,9 +190,8 @@ test "each kind of failure is put in words" {
   )
 
   var report = planner.plan(request, effort: 2)
-  report.unbooked[0].is_certain = false
-  report.unbooked[0].may_fit = true
-  report.unbooked[2].is_certain = false
+  report.unbooked[0].certainty = :day_in_doubt
+  report.unbooked[2].certainty = :blame_in_doubt
   expect report.unbooked_text() == """
     Kim: short of interviewers for coding
       coding, not free when the candidate is: Cy

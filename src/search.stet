@@ -42,7 +42,7 @@ pub fn book_around(edit board: Board, held: Held, visit: VisitId, edit steps_lef
 
 fn book_within(edit board: Board, visit: VisitId, edit steps_left: Int) -> Verdict {
   if board.availability_of(visit).fit is :ruled_out(_)
-      or capacity.has_too_few_qualified(board, visit)
+      or capacity.has_too_few_qualified(board, board.visits[visit].slots)
       or capacity.is_used_up(board, visit) {
     return :impossible
   }

@@ -1,6 +1,7 @@
 // Explains why a candidate has no booking.
 import json { Json }
 import ./availability { Misfit }
+import ./blame { Certainty }
 import ./boards { Board, DayId, SlotId, StaffId, VisitId }
 import ./capacity
 import ./search { Verdict }
@@ -10,11 +11,10 @@ pub data Shortage {
   candidate: Text,
   reason: Reason,
   scarce_skills: List<ScarceSkill>,
-  is_certain: Bool,       // No day fits, and each of those skills is to blame.
-  may_fit: Bool = false,  // The search didn't even show that no day fits.
+  certainty: Certainty,
 }
 
-pub Shortage is Json { skip may_fit }
+pub Shortage is Json { certainty as "is_certain" }
 
 pub type Reason =
   | availability_too_short
@@ -34,55 +34,27 @@ pub table Obstacle     | description: Str {
   rest_of_day          | "free, but not enough to make up the whole day"
 }
 
-// Asks what would happen if an interview needed no interviewers, for each in turn, starting with
-// the most common skill. If the candidate still couldn't be booked, that skill isn't to blame, and
-// it stays waived. The skills that are left can't be staffed together, even by moving other
-// bookings. One is only known to be to blame if waiving it does give a day.
+// The verdict is the search's. This leaves the board as it found it.
 pub fn explain(edit board: Board, visit: VisitId, verdict: Verdict, steps: Int) -> Shortage {
   require verdict is not :booked
 
   candidate = board.visits[visit].name
-  fit = board.availability_of(visit).fit
-  if fit is :ruled_out(misfit) {
-    return Shortage { candidate, reason: reason_for(misfit), scarce_skills: [], is_certain: true }
-  }
-
-  start = board.mark()
-  var scarce = board.visits[visit].slots.sorted_by(slot => board.skill_of(slot).qualified.size)
-  var is_blocked = verdict is :impossible, to_blame = List<SlotId>()
-  for slot in scarce.reversed() {
-    if scarce.size == 1 { break }
-    mark = board.mark()
-    board.waive(slot)
-    var without = search.book(edit board, visit, steps)
-    if without is :undecided and is_blocked {
-      without = search.book_in_one_try(edit board, visit, steps.ceil_div(4))
-    }
-
-    if without is :booked { to_blame.push(slot) }
-    if without is :booked or (without is :undecided and is_blocked) {
-      board.undo_to(mark)
-    } else {
-      scarce.retain(each => each != slot)
-      is_blocked = without is :impossible
+  if board.availability_of(visit).fit is :ruled_out(misfit) {
+    return Shortage {
+      candidate,
+      reason: reason_for(misfit),
+      scarce_skills: [],
+      certainty: :certain,
     }
   }
 
-  // With no interviewers to find, a candidate has a day if one fits their availability.
-  is_each_to_blame = fit is :fits and (scarce.size == 1 or scarce.all(slot => to_blame.has(slot)))
-  reason: Reason = if capacity.has_too_few_qualified(board, visit) {
-    :too_few_qualified
-  } else {
-    :no_panel_free
-  }
-
-  board.undo_to(start)
+  blamed = blame.find(edit board, visit, verdict, steps)
+  are_too_few = capacity.has_too_few_qualified(board, blamed.slots)
   Shortage {
     candidate,
-    reason,
-    scarce_skills: scarce.map(slot => scarce_skill(board, slot)),
-    is_certain: is_blocked and is_each_to_blame,
-    may_fit: not is_blocked,
+    reason: if are_too_few { :too_few_qualified } else { :no_panel_free },
+    scarce_skills: blamed.slots.map(slot => scarce_skill(board, slot)),
+    certainty: blamed.certainty,
   }
 }
 

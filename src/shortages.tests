@@ -30,7 +30,7 @@ fn Shortage.summary(self) -> Text {
     " {each.skill}({each.interviewers.map((name, obstacle) => "{name} {obstacle.name}").join(", ")})"
   })
 
-  "{@reason.name}{if @is_certain { "" } else { "?" }}{skills.join("")}"
+  "{@reason.name}{if @certainty is :certain { "" } else { "?" }}{skills.join("")}"
 }
 
 test "no skill is blamed when the candidate hasn't the time" {
@@ -101,7 +101,8 @@ test "a search that stopped early isn't certain" {
     steps: each(1, 12),
   )
 
-  expect shortage.summary() == "no_panel_free? design(Ada other_candidates)" and shortage.may_fit
+  expect shortage.summary() == "no_panel_free? design(Ada other_candidates)"
+  expect shortage.certainty == :day_in_doubt
 }
 
 test "a failure isn't certain if no day fits, but the skills to blame weren't shown" {
@@ -114,7 +115,7 @@ test "a failure isn't certain if no day fits, but the skills to blame weren't sh
   var (board, lee) = samples.board_and_latecomer(request(team, candidates))
   verdict = search.book(edit board, lee, steps: 1_000_000)
   hurried = explain(edit board, lee, verdict, steps: 1)
-  expect hurried.scarce_skills.size == 2 and not hurried.is_certain and not hurried.may_fit
+  expect hurried.scarce_skills.size == 2 and hurried.certainty == :blame_in_doubt
   expect explain(edit board, lee, verdict, steps: 1_000_000).summary()
     == "no_panel_free design(Ada other_candidates)"
 }
@@ -177,7 +178,7 @@ test "however soon each search stops, a failure that's certain names just skills
       verdict = search.book(edit board, visit, if turn % 5 == 0 { steps } else { 2_000_000 })
       shortage = explain(edit board, visit, verdict, steps)
       named = shortage.scarce_skills.map(each => each.skill)
-      if not shortage.is_certain {
+      if shortage.certainty is not :certain {
         in_doubt += 1
         continue
       }
@@ -353,8 +354,8 @@ fn expect_right_failures(
     person = asked.candidates.first_where(each => each.name == shortage.candidate)
       else panic("no such candidate")
     named = shortage.scarce_skills.map(each => each.skill)
-    expect (draw, shortage.reason, shortage.is_certain)
-      == (draw, expected_reason(booked, person, named), true)
+    expect (draw, shortage.reason, shortage.certainty)
+      == (draw, expected_reason(booked, person, named), :certain)
     reasons.increment(shortage.reason)
 
     for scarce in shortage.scarce_skills {
