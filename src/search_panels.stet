@@ -1,0 +1,138 @@
+// Fills the vacancies in days that have times, taking interviewers from other days if it has to.
+part of search
+
+const steps_before_check = 2000  // A seat's choices take this many before `might_fill` is asked.
+
+// An interviewer who could fill a vacancy, by giving up `price` duties.
+data Offer { staff: StaffId, price: Int, room: Int }
+
+fn Search.fill_vacancies(edit self, edit board: Board) -> Bool {
+  slot = @scarcest_vacancy(board) else return true
+  visit = board.slots[slot].visit
+  offers = @offers(board, slot)
+  idle = offers.count(offer => offer.price == 0)
+  if board.visits[visit].is_pinned { return @take_any(edit board, slot, offers) }
+
+  // This booking has lost an interviewer. First try the repairs that disturb nobody else.
+  if @take_any(edit board, slot, offers[..idle]) or @reschedule_at(edit board, visit, 0) {
+    return true
+  }
+
+  if edit @rng is some(rng) and rng.chance(0.5) {
+    @take_any(edit board, slot, offers[idle..]) or @reschedule(edit board, visit)
+  } else {
+    @reschedule(edit board, visit) or @take_any(edit board, slot, offers[idle..])
+  }
+}
+
+fn Search.scarcest_vacancy(edit self, board: Board) -> SlotId? {
+  @steps_left -= @touched.size
+  var scarcest: SlotId? = none, fewest = Int.max_value()
+  for visit in @touched {
+    for slot in board.visits[visit].slots {
+      qualified = board.skill_of(slot).qualified.size
+      if board.vacancies(slot) > 0 and qualified < fewest { (scarcest, fewest) = (slot, qualified) }
+    }
+  }
+
+  scarcest
+}
+
+// The cheapest come first, and among the idle, those with the most room left in their week.
+fn Search.offers(edit self, board: Board, slot: SlotId) -> List<Offer> {
+  when = board.when(slot)
+  var offers = List<Offer>()
+  for staff in board.skill_of(slot).qualified {
+    @steps_left -= 1
+    if board.slots[slot].panel.has(staff) { continue }
+    price = board.price(staff, board.slots[slot].visit, when) else continue
+    offers.push(Offer { staff, price, room: board.week_of(staff, when.day).room() })
+  }
+
+  @shuffle(edit offers)
+  offers.sort_by(offer => (offer.price, if offer.price == 0 { -offer.room } else { 0 }))
+  offers
+}
+
+fn Search.take_any(edit self, edit board: Board, slot: SlotId, offers: [Offer]) -> Bool {
+  check_below = @steps_left - steps_before_check
+  var has_checked = false
+  for offer in offers {
+    if not @can_afford(offer.price) { break }
+
+    // If an earlier seat took someone whom a later one needs, no choice here can help.
+    if 0 <= @steps_left < check_below and not has_checked {
+      if not @might_fill(board, board.slots[slot].visit) { break }
+      has_checked = true
+    }
+
+    if @recruit(edit board, slot, offer.staff) { return true }
+  }
+
+  false
+}
+
+// Says whether there's someone different for each of a visit's vacancies. The first try needs them
+// idle, but in any other a move may free them.
+fn Search.might_fill(edit self, board: Board, visit: VisitId) -> Bool {
+  is_first_try = @rng is none
+  slots = board.visits[visit].slots.filter(slot => board.vacancies(slot) > 0)
+  vacancies = slots.sum(slot => board.vacancies(slot))
+  var seats = List<List<StaffId>>()
+  for slot in slots {
+    var choices = List<StaffId>()
+    for staff in board.skill_of(slot).qualified {
+      if choices.size == vacancies { break }  // The other seats can't use up this many.
+      price = board.price(staff, visit, board.when(slot)) else continue
+      if not is_first_try or @can_afford(price) { choices.push(staff) }
+    }
+
+    seats.grow_by(board.vacancies(slot), choices)
+  }
+
+  seating.can_fill(seats, without: [])
+}
+
+// Frees an interviewer for an interview, a duty at a time, and seats them.
+fn Search.recruit(edit self, edit board: Board, slot: SlotId, staff: StaffId) -> Bool {
+  if @must_stop() { return false }
+  visit = board.slots[slot].visit
+  when = board.when(slot)
+  week = board.week_of(staff, when.day)
+  if week.duties.first_where(duty => duty.is_in_the_way(visit, when))?.slot is some(blocker) {
+    return @displace(edit board, staff, from: blocker, to: slot)
+  }
+
+  if week.room() > 0 { return @seat(edit board, slot, staff) }
+
+  var duties = week.duties.filter(duty => not duty.is_pinned)
+  @shuffle(edit duties)
+  for duty in duties {
+    if @displace(edit board, staff, from: duty.slot, to: slot) { return true }
+  }
+
+  false
+}
+
+fn Search.displace(edit self, edit board: Board, staff: StaffId, from: SlotId, to: SlotId) -> Bool {
+  mark = board.mark()
+  board.unseat(from, staff)
+  @touched.push(board.slots[from].visit)
+  @moves_left -= 1
+  if @recruit(edit board, to, staff) { return true }
+  @moves_left += 1
+  _ = @touched.pop()
+  board.undo_to(mark)
+  false
+}
+
+fn Search.seat(edit self, edit board: Board, slot: SlotId, staff: StaffId) -> Bool {
+  mark = board.mark()
+  board.pin_times(board.slots[slot].visit)
+  board.seat(slot, staff)
+  @depth += 1
+  if @fill_vacancies(edit board) { return true }
+  @depth -= 1
+  board.undo_to(mark)
+  false
+}
