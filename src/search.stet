@@ -50,20 +50,13 @@ fn book_within(edit board: Board, visit: VisitId, edit steps_left: Int) -> Verdi
 
   var prices = all_prices(board, visit), tries = 0
   while steps_left > 0 {
-    // The first try moves nobody. It's a long one, so that a day which simply fits isn't missed.
-    share = if tries == 0 {
-      steps_left.ceil_div(4)
+    var search = if tries == 0 {
+      Search.moving_nobody(visit, steps_left)
     } else {
-      min(shortest_try * luby(tries), steps_left)
+      Search.shuffled(visit, tries, steps_left)
     }
 
-    var search = Search {
-      rng: if tries > 0 { random.stream(Int(visit), tries) } else { none },
-      steps_left: share,
-      moves_left: tries,
-      touched: [visit],
-    }
-
+    share = search.steps_left
     is_booked = search.try_prices(edit board, visit, edit prices)
     steps_left -= share - search.steps_left
     if is_booked { return :booked }
@@ -79,7 +72,7 @@ fn book_within(edit board: Board, visit: VisitId, edit steps_left: Int) -> Verdi
 // starts again.
 pub fn book_in_one_try(edit board: Board, visit: VisitId, steps: Int) -> Verdict {
   var prices = all_prices(board, visit)
-  var search = Search { rng: none, steps_left: steps, moves_left: steps, touched: [visit] }
+  var search = Search.moving_anyone(visit, steps)
   if search.try_prices(edit board, visit, edit prices) { return :booked }
   if search.was_cut_short { :undecided } else { :impossible }
 }
@@ -98,12 +91,38 @@ fn luby(position: Int) -> Int {
 // One try. Each method that returns a Bool goes on to finish the whole schedule, and either returns
 // true or leaves the board as it found it.
 type Search {
-  rng: random.Rng?,
+  rng: random.Rng? = none,  // With none, ties are broken in the order that things are listed.
+  may_move_others: Bool = true,
   steps_left: Int,
   moves_left: Int,
   touched: List<VisitId>,  // Only these can have vacancies.
   depth: Int = 0,
   was_cut_short: Bool = false,
+}
+
+// The first try is a long one, so that a day which simply fits isn't missed.
+fn Search.moving_nobody(visit: VisitId, steps_left: Int) -> Search {
+  Search {
+    may_move_others: false,
+    steps_left: steps_left.ceil_div(4),
+    moves_left: 0,
+    touched: [visit],
+  }
+}
+
+// Each later try has its own order, and may displace one more duty than the last.
+fn Search.shuffled(visit: VisitId, tries: Int, steps_left: Int) -> Search {
+  Search {
+    rng: random.stream(Int(visit), tries),
+    steps_left: min(shortest_try * luby(tries), steps_left),
+    moves_left: tries,
+    touched: [visit],
+  }
+}
+
+// Every move takes a step, so this runs out of steps before it runs out of moves.
+fn Search.moving_anyone(visit: VisitId, steps: Int) -> Search {
+  Search { steps_left: steps, moves_left: steps, touched: [visit] }
 }
 
 fn Search.must_stop(edit self) -> Bool {

@@ -4,24 +4,24 @@ part of search
 const steps_before_check = 2000  // A seat's choices take this many before `might_fill` is asked.
 
 // An interviewer who could fill a vacancy, by giving up `price` duties.
-data Offer { staff: StaffId, price: Int, room: Int }
+data Prospect { staff: StaffId, price: Int, room: Int }
 
 fn Search.fill_vacancies(edit self, edit board: Board) -> Bool {
   slot = @scarcest_vacancy(board) else return true
   visit = board.slots[slot].visit
-  offers = @offers(board, slot)
-  idle = offers.count(offer => offer.price == 0)
-  if board.visits[visit].is_pinned { return @take_any(edit board, slot, offers) }
+  prospects = @prospects(board, slot)
+  idle = prospects.count(prospect => prospect.price == 0)
+  if board.visits[visit].is_pinned { return @take_any(edit board, slot, prospects) }
 
   // This booking has lost an interviewer. First try the repairs that disturb nobody else.
-  if @take_any(edit board, slot, offers[..idle]) or @reschedule_at(edit board, visit, 0) {
+  if @take_any(edit board, slot, prospects[..idle]) or @reschedule_at(edit board, visit, 0) {
     return true
   }
 
   if edit @rng is some(rng) and rng.chance(0.5) {
-    @take_any(edit board, slot, offers[idle..]) or @reschedule(edit board, visit)
+    @take_any(edit board, slot, prospects[idle..]) or @reschedule(edit board, visit)
   } else {
-    @reschedule(edit board, visit) or @take_any(edit board, slot, offers[idle..])
+    @reschedule(edit board, visit) or @take_any(edit board, slot, prospects[idle..])
   }
 }
 
@@ -39,43 +39,56 @@ fn Search.scarcest_vacancy(edit self, board: Board) -> SlotId? {
 }
 
 // The cheapest come first, and among the idle, those with the most room left in their week.
-fn Search.offers(edit self, board: Board, slot: SlotId) -> List<Offer> {
+fn Search.prospects(edit self, board: Board, slot: SlotId) -> List<Prospect> {
   when = board.when(slot)
-  var offers = List<Offer>()
+  var prospects = List<Prospect>()
   for staff in board.skill_of(slot).qualified {
     @steps_left -= 1
     if board.slots[slot].panel.has(staff) { continue }
     price = board.price(staff, board.slots[slot].visit, when) else continue
-    offers.push(Offer { staff, price, room: board.week_of(staff, when.day).room() })
+    prospects.push(Prospect { staff, price, room: board.week_of(staff, when.day).room() })
   }
 
-  @shuffle(edit offers)
-  offers.sort_by(offer => (offer.price, if offer.price == 0 { -offer.room } else { 0 }))
-  offers
+  @shuffle(edit prospects)
+  prospects.sort_by(
+    prospect => (prospect.price, if prospect.price == 0 { -prospect.room } else { 0 })
+  )
+  prospects
 }
 
-fn Search.take_any(edit self, edit board: Board, slot: SlotId, offers: [Offer]) -> Bool {
-  check_below = @steps_left - steps_before_check
-  var has_checked = false
-  for offer in offers {
-    if not @can_afford(offer.price) { break }
+// If an earlier seat took someone whom a later one needs, no choice here can help. Asking that is
+// only worth its time once the choices have proved slow, and the answer is the same for the rest.
+fn Search.take_any(edit self, edit board: Board, slot: SlotId, prospects: [Prospect]) -> Bool {
+  match @take_in_turn(edit board, slot, prospects, pause_below: @steps_left - steps_before_check) {
+    :filled => true
+    :failed => false
+    :paused(at) => @might_fill(board, board.slots[slot].visit)
+      and @take_in_turn(edit board, slot, prospects[at..], pause_below: 0) is :filled
+  }
+}
 
-    // If an earlier seat took someone whom a later one needs, no choice here can help.
-    if 0 <= @steps_left < check_below and not has_checked {
-      if not @might_fill(board, board.slots[slot].visit) { break }
-      has_checked = true
-    }
+type Attempt = filled | failed | paused(before: Int)
 
-    if @recruit(edit board, slot, offer.staff) { return true }
+// Pauses if it still has some steps left, but fewer than `pause_below`.
+fn Search.take_in_turn(
+  edit self,
+  edit board: Board,
+  slot: SlotId,
+  prospects: [Prospect],
+  pause_below: Int,
+) -> Attempt {
+  for at, prospect in prospects {
+    if not @can_afford(prospect.price) { break }
+    if 0 <= @steps_left < pause_below { return :paused(at) }
+    if @recruit(edit board, slot, prospect.staff) { return :filled }
   }
 
-  false
+  :failed
 }
 
-// Says whether there's someone different for each of a visit's vacancies. The first try needs them
-// idle, but in any other a move may free them.
+// Says whether there's someone different for each of a visit's vacancies. A try that moves nobody
+// needs them idle, but in any other a move may free them.
 fn Search.might_fill(edit self, board: Board, visit: VisitId) -> Bool {
-  is_first_try = @rng is none
   slots = board.visits[visit].slots.filter(slot => board.vacancies(slot) > 0)
   vacancies = slots.sum(slot => board.vacancies(slot))
   var seats = List<List<StaffId>>()
@@ -84,7 +97,7 @@ fn Search.might_fill(edit self, board: Board, visit: VisitId) -> Bool {
     for staff in board.skill_of(slot).qualified {
       if choices.size == vacancies { break }  // The other seats can't use up this many.
       price = board.price(staff, visit, board.when(slot)) else continue
-      if not is_first_try or @can_afford(price) { choices.push(staff) }
+      if @may_move_others or @can_afford(price) { choices.push(staff) }
     }
 
     seats.grow_by(board.vacancies(slot), choices)
