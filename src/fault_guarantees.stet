@@ -4,12 +4,20 @@ part of guarantees
 // The fault is really in that person's day, and nothing is wrong before it. If none is given, the
 // day has none that could be. A day is only asked to be back to back if it has to be.
 pub spec fn gives_first_fault(request: Request, booked: Bookings, violation: Violation) -> Bool {
-  may_pause = request.breaks is not none or request.lunch is not none
-  if violation.rule is :complete_day and may_pause { return false }
-  if violation.rule is :complete_day_with_pauses and not may_pause { return false }
+  match violation {
+    :incomplete_day(day) => day.may_pause == allows_pauses(request)
+      and is_fault_of(request, booked, day.candidate, day.fault)
+    :breach(breach) => is_fault_of(request, booked, breach.person, none)
+  }
+}
 
-  day = booked.get(violation.person) else return violation.fault is none
-  is_fault_to_name(request, violation.person, day.sessions, violation.fault)
+pub spec fn allows_pauses(request: Request) -> Bool {
+  request.breaks is not none or request.lunch is not none
+}
+
+spec fn is_fault_of(request: Request, booked: Bookings, person: Text, fault: Fault?) -> Bool {
+  day = booked.get(person) else return fault is none
+  is_fault_to_name(request, person, day.sessions, fault)
 }
 
 // An overlap is named if no session has a fault of its own, and the day has each interview once.
@@ -49,11 +57,10 @@ pub spec fn is_first_overlap(
   fault: Fault,
 ) -> Bool {
   any at, later in sessions {
-    fault.flaw == :overlaps(later.skill)
-      and not has_overlap(request, name, sessions[..at])
-      and any earlier in sessions[..at] {
-        earlier.skill == fault.skill and are_needed_at_once(request, name, earlier, later)
-      }
+    not has_overlap(request, name, sessions[..at]) and any earlier in sessions[..at] {
+      fault == :overlap(earlier.skill, later.skill)
+        and are_needed_at_once(request, name, earlier, later)
+    }
   }
 }
 
@@ -69,10 +76,11 @@ pub spec fn is_first_fault(
   sessions: [Session],
   fault: Fault,
 ) -> Bool {
+  :flawed_session(skill, flaw) = fault else return false
   any at, session in sessions {
-    session.skill == fault.skill
+    session.skill == skill
       and needs(request, name, session.skill)
-      and is_first_flaw(request, session, fault.flaw)
+      and is_first_flaw(request, session, flaw)
       and have_no_fault(request, name, sessions[..at])
   }
 }

@@ -1,24 +1,32 @@
-// Says what's wrong with a session, so that a recruiter knows what to mend.
+// Says what's wrong with a day, so that a recruiter knows what to mend.
 import ./bookings { Session }
 import ./guarantees
 import ./requests { Request }
 
-pub data Fault { skill: Text, flaw: Flaw }
+pub type Fault =
+  | flawed_session(skill: Text, flaw: Flaw)
+  | overlap(earlier_skill: Text, later_skill: Text)
 
+// What's wrong with one session by itself.
 pub type Flaw =
   | wrong_length(actual: Int, needed: Int)
   | wrong_panel_size(actual: Int, needed: Int)
   | unknown_member(name: Text)
   | unqualified_member(name: Text)
-  | overlaps(later_skill: Text)
 
-pub fn Flaw.complaint(self) -> Text {
+pub fn Fault.complaint(self) -> Text {
+  match self {
+    :flawed_session(skill, flaw) => "{skill} {flaw.complaint()}"
+    :overlap(earlier, later) => "{earlier} and {later} overlap"
+  }
+}
+
+fn Flaw.complaint(self) -> Text {
   match self {
     :wrong_length(actual, needed) => "lasts {actual} minutes, not {needed}"
     :wrong_panel_size(actual, needed) => "has a panel of {actual}, not {needed}"
     :unknown_member(name) => "has {name}, who isn't among the interviewers"
     :unqualified_member(name) => "has {name}, who isn't qualified for it"
-    :overlaps(later_skill) => "and {later_skill} overlap"
   }
 }
 
@@ -28,7 +36,7 @@ pub fn first_in_day(request: Request, name: Text, sessions: [Session]) -> Fault?
 
   for session in sessions {
     if is_needed(request, name, session) and first_flaw(request, session) is some(flaw) {
-      return Fault { skill: session.skill, flaw }
+      return :flawed_session(session.skill, flaw)
     }
   }
 
@@ -52,7 +60,7 @@ fn first_overlap(request: Request, name: Text, sessions: [Session]) -> Fault? {
       if earlier.time.overlaps(later.time)
           and is_needed(request, name, earlier)
           and is_needed(request, name, later) {
-        return Fault { skill: earlier.skill, flaw: :overlaps(later.skill) }
+        return :overlap(earlier.skill, later.skill)
       }
     }
   }

@@ -150,7 +150,7 @@ fn expect_no_needless_change(request: Request) -> Int {
   for name in changed {
     var put_back = copy booked
     put_back[name] = request.bookings[name]
-    expect Schedule.checked(legacy.baseline(request), put_back) fails Violation { .. }
+    expect Schedule.checked(legacy.baseline(request), put_back) fails Violation(_)
   }
 
   changed.size
@@ -297,7 +297,7 @@ test "the first stand-ins stay if they fit, unless a holder is back or a day tha
 
       var put_back = copy booked
       put_back[name] = day
-      expect Schedule.checked(baseline, put_back) fails Violation { .. }
+      expect Schedule.checked(baseline, put_back) fails Violation(_)
       changed += 1
     }
   }

@@ -11,30 +11,38 @@ import ./times { Date, Period, Span }
 pub type Schedule { pub readonly baseline: Baseline, pub readonly bookings: Bookings }
   claim guarantees.keeps_every_rule(@baseline, @bookings)
 
-pub table Rule             | complaint: Str {
-  complete_day             | "needs each interview once, in full, back to back and with a qualified panel"
-  complete_day_with_pauses | "needs each interview once, in full and with a qualified panel"
-  no_repeat                | "meets the same interviewer twice"
-  no_clash                 | "has an interviewer who is with another candidate at that time"
-  free_time                | "is booked at a time when someone isn't free"
-  confirmed_stays          | "has had a confirmed booking changed"
-  weekly_limit             | "is over their weekly limit"
-  still_booked             | "has lost the booking that the old scheduler gave them"
-  allowed_start            | "has a new day that doesn't start on a multiple of start_every_minutes"
-  stage_order              | "has an interview before one of a lower stage"
-  right_pauses             | "doesn't have just the breaks and lunch that their day should"
-}
+pub type Violation = incomplete_day(IncompleteDay) | breach(Breach)
 
-pub data Violation { rule: Rule, person: Text, fault: Fault? = none }
+// A day that doesn't have each interview once, in full and in turn. Its fault is given if it has
+// one that can be named.
+pub data IncompleteDay { candidate: Text, may_pause: Bool, fault: Fault? }
+
+// The other rules are only checked once every day is complete.
+pub data Breach { rule: Rule, person: Text }
+
+pub table Rule    | complaint: Str {
+  no_repeat       | "meets the same interviewer twice"
+  no_clash        | "has an interviewer who is with another candidate at that time"
+  free_time       | "is booked at a time when someone isn't free"
+  confirmed_stays | "has had a confirmed booking changed"
+  weekly_limit    | "is over their weekly limit"
+  still_booked    | "has lost the booking that the old scheduler gave them"
+  allowed_start   | "has a new day that doesn't start on a multiple of start_every_minutes"
+  stage_order     | "has an interview before one of a lower stage"
+  right_pauses    | "doesn't have just the breaks and lunch that their day should"
+}
 
 pub fn Violation.message(self) -> Text {
-  fault = @fault else return "{@person} {@rule.complaint}"
-  "{@person}'s {fault.skill} {fault.flaw.complaint()}"
+  match self {
+    :incomplete_day(day) => day.message()
+    :breach(breach) => "{breach.person} {breach.rule.complaint}"
+  }
 }
 
-// This holds of every violation but that of a day which isn't complete.
-spec fn Violation.just_names_its_rule(self) -> Bool {
-  @fault is none and @rule is not :complete_day and @rule is not :complete_day_with_pauses
+fn IncompleteDay.message(self) -> Text {
+  if @fault is some(fault) { return "{@candidate}'s {fault.complaint()}" }
+  manner = if @may_pause { "in full" } else { "in full, back to back" }
+  "{@candidate} needs each interview once, {manner} and with a qualified panel"
 }
 
 pub fn Schedule.checked(take baseline: Baseline, take booked: Bookings) -> Schedule {
@@ -49,6 +57,14 @@ pub fn Schedule.checked(take baseline: Baseline, take booked: Bookings) -> Sched
 
   check_days(baseline.request, booked)
   proof guarantees.complete_days_have_no_fault(baseline.request, booked)
+  check_other_rules(baseline, booked) catch breach { fail Violation.breach(breach) }
+  Schedule { baseline, bookings: booked }
+}
+
+fn check_other_rules(baseline: Baseline, booked: Bookings) {
+  proved require guarantees.days_are_complete(baseline.request, booked)
+  claim succeeds == guarantees.keeps_every_rule(baseline, booked)
+
   check_repeats(booked)
   check_clashes(booked)
   check_free_time(baseline, booked)
@@ -58,35 +74,34 @@ pub fn Schedule.checked(take baseline: Baseline, take booked: Bookings) -> Sched
   check_starts(baseline.request, booked)
   check_stages(baseline.request, booked)
   check_pauses(baseline.request, booked)
-  Schedule { baseline, bookings: booked }
 }
 
 fn check_days(request: Request, booked: Bookings) {
   claim succeeds == guarantees.days_are_complete(request, booked)
   claim if fails Violation(violation) { guarantees.gives_first_fault(request, booked, violation) }
 
+  may_pause = not request.pauses().are_off()
   for name, booking in booked {
     is_complete = request.candidates.any(candidate => {
-      candidate.name == name and meets_needs(request, candidate, booking.sessions)
+      candidate.name == name and meets_needs(request, candidate, booking.sessions, may_pause)
     })
 
     if not is_complete {
       fault = faults.first_in_day(request, name, booking.sessions)
-      rule: Rule = if request.pauses().are_off() {
-        :complete_day
-      } else {
-        :complete_day_with_pauses
-      }
-
-      fail Violation { rule, person: name, fault }
+      fail Violation.incomplete_day(IncompleteDay { candidate: name, may_pause, fault })
     }
   }
 }
 
-fn meets_needs(request: Request, candidate: Candidate, sessions: [Session]) -> Bool {
+fn meets_needs(
+  request: Request,
+  candidate: Candidate,
+  sessions: [Session],
+  may_pause: Bool,
+) -> Bool {
+  proved require may_pause == guarantees.allows_pauses(request)
   claim result == guarantees.is_day_for(request, candidate, sessions)
 
-  may_pause = request.breaks is not none or request.lunch is not none
   for at in 1..sessions.size {
     gap = sessions[at].time.start - sessions[at - 1].time.end
     if gap < 0 or (gap > 0 and not may_pause) { return false }
@@ -105,10 +120,9 @@ fn is_staffed(request: Request, session: Session) -> Bool {
 
 fn check_repeats(booked: Bookings) {
   claim succeeds == guarantees.nobody_is_met_twice(booked)
-  claim if fails Violation(violation) { violation.just_names_its_rule() }
 
   for name, booking in booked {
-    if has_repeat(booking.sessions) { fail Violation { rule: :no_repeat, person: name } }
+    if has_repeat(booking.sessions) { fail Breach { rule: :no_repeat, person: name } }
   }
 }
 
@@ -127,11 +141,10 @@ fn has_repeat(sessions: [Session]) -> Bool {
 
 fn check_clashes(booked: Bookings) {
   claim succeeds == guarantees.nobody_is_double_booked(booked)
-  claim if fails Violation(violation) { violation.just_names_its_rule() }
 
   for name, booking in booked {
     if booked.any((other_name, other) => clashes(booking, other) and other_name != name) {
-      fail Violation { rule: :no_clash, person: name }
+      fail Breach { rule: :no_clash, person: name }
     }
   }
 }
@@ -146,12 +159,11 @@ fn clashes(first: Booking, second: Booking) -> Bool {
 
 fn check_free_time(baseline: Baseline, booked: Bookings) {
   claim succeeds == guarantees.everyone_is_free(baseline, booked)
-  claim if fails Violation(violation) { violation.just_names_its_rule() }
 
   for candidate in baseline.request.candidates {
     booking = booked.get(candidate.name) else continue
     if not booking.confirmed and not suits_everyone(baseline.free, candidate, booking) {
-      fail Violation { rule: :free_time, person: candidate.name }
+      fail Breach { rule: :free_time, person: candidate.name }
     }
   }
 }
@@ -179,7 +191,6 @@ pub fn is_covered(periods: [Period], date: Date, span: Span) -> Bool {
 
 fn check_confirmed(request: Request, booked: Bookings) {
   claim succeeds == guarantees.confirmed_never_move(request, booked)
-  claim if fails Violation(violation) { violation.just_names_its_rule() }
 
   check_confirmed_are_in(request.bookings, booked)
   check_confirmed_are_in(booked, request.bookings)
@@ -188,19 +199,18 @@ fn check_confirmed(request: Request, booked: Bookings) {
 fn check_confirmed_are_in(these: Bookings, those: Bookings) {
   for name, booking in these {
     if booking.confirmed and those.get(name) != booking {
-      fail Violation { rule: :confirmed_stays, person: name }
+      fail Breach { rule: :confirmed_stays, person: name }
     }
   }
 }
 
 fn check_weekly_limits(request: Request, booked: Bookings) {
   claim succeeds == guarantees.weekly_limits_hold(request, booked)
-  claim if fails Violation(violation) { violation.just_names_its_rule() }
 
   days = booked.values()
   for interviewer in request.interviewers {
     if not is_within_limit(interviewer, days) {
-      fail Violation { rule: :weekly_limit, person: interviewer.name }
+      fail Breach { rule: :weekly_limit, person: interviewer.name }
     }
   }
 }
@@ -226,16 +236,14 @@ pub fn load(days: [Booking], name: Str, monday: time.Date) -> Int {
 
 fn check_still_booked(baseline: Baseline, booked: Bookings) {
   claim succeeds == guarantees.nobody_loses_out(baseline, booked)
-  claim if fails Violation(violation) { violation.just_names_its_rule() }
 
   for name, _ in baseline.first_come {
-    if not booked.has(name) { fail Violation { rule: :still_booked, person: name } }
+    if not booked.has(name) { fail Breach { rule: :still_booked, person: name } }
   }
 }
 
 fn check_starts(request: Request, booked: Bookings) {
   claim succeeds == guarantees.new_days_start_on_the_grid(request, booked)
-  claim if fails Violation(violation) { violation.just_names_its_rule() }
 
   for name, booking in booked {
     if request.bookings.get(name) is some(requested) and keeps_times(requested, booking) {
@@ -244,7 +252,7 @@ fn check_starts(request: Request, booked: Bookings) {
 
     is_allowed = booking.sessions.first() is some(first)
       and first.time.start % request.start_every_minutes == 0
-    if not is_allowed { fail Violation { rule: :allowed_start, person: name } }
+    if not is_allowed { fail Breach { rule: :allowed_start, person: name } }
   }
 }
 
@@ -265,11 +273,10 @@ fn keeps_times(requested: Booking, booking: Booking) -> Bool {
 
 fn check_stages(request: Request, booked: Bookings) {
   claim succeeds == guarantees.stages_are_in_order(request, booked)
-  claim if fails Violation(violation) { violation.just_names_its_rule() }
 
   for name, booking in booked {
     if not booking.confirmed and not is_in_stage_order(request, booking.sessions) {
-      fail Violation { rule: :stage_order, person: name }
+      fail Breach { rule: :stage_order, person: name }
     }
   }
 }
@@ -282,12 +289,11 @@ fn is_in_stage_order(request: Request, sessions: [Session]) -> Bool {
 
 fn check_pauses(request: Request, booked: Bookings) {
   claim succeeds == guarantees.pauses_are_right(request, booked)
-  claim if fails Violation(violation) { violation.just_names_its_rule() }
 
   rules = request.pauses()
   for name, booking in booked {
     if not booking.confirmed and not rules.are_right_for(booking.sessions.map(each => each.time)) {
-      fail Violation { rule: :right_pauses, person: name }
+      fail Breach { rule: :right_pauses, person: name }
     }
   }
 }

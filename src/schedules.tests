@@ -12,8 +12,21 @@ fn violation_after(change: fn(edit Bookings)) -> Violation? {
   none
 }
 
-fn broken_by(name: Str, booking: Booking) -> Rule? {
-  violation_after((edit booked) => booked[name] = booking)?.rule
+fn violation_by(name: Str, booking: Booking) -> Violation? {
+  violation_after((edit booked) => booked[name] = booking)
+}
+
+// Returns none only if no rule is broken.
+fn rule_in(violation: Violation?) -> Rule? {
+  found = try violation
+  :breach(breach) = found else panic("every day is complete")
+  breach.rule
+}
+
+fn broken_by(name: Str, booking: Booking) -> Rule? { rule_in(violation_by(name, booking)) }
+
+fn is_called_incomplete(name: Str, booking: Booking) -> Bool {
+  violation_by(name, booking) is some(:incomplete_day(day)) and not day.may_pause
 }
 
 test "an unconfirmed booking may move, and one interview may start as another ends" {
@@ -35,9 +48,9 @@ test "a day that isn't whole is refused" {
     "secrecy 14:00-14:30 Bo Di",
   )
 
-  expect broken_by("Kim", day_on(11, [coding, second])) == :complete_day
-  expect broken_by("Kim", day_on(11, [coding])) == :complete_day
-  expect broken_by("Zed", day_on(11, [coding])) == :complete_day
+  expect is_called_incomplete("Kim", day_on(11, [coding, second]))
+  expect is_called_incomplete("Kim", day_on(11, [coding]))
+  expect is_called_incomplete("Zed", day_on(11, [coding]))
 }
 
 test "meeting someone twice is refused" {
@@ -59,20 +72,21 @@ test "a time that someone can't make is refused" {
 test "going over a weekly limit is refused" {
   noor = day_on(14, ["coding 09:00-10:00 Bo", "security 10:00-10:45 Cy"])
   expect violation_after((edit booked) => booked["Noor"] = noor)
-    == Violation { rule: :weekly_limit, person: "Cy" }
+    == :breach(Breach { rule: :weekly_limit, person: "Cy" })
 }
 
 test "a confirmed booking can't be moved, dropped or made up" {
   moved = day_on(11, ["security 10:00-10:45 Cy", "values 10:45-11:15 Bo Di"])
   expect broken_by("Jo", Booking { ..moved, confirmed: each(false, true) }) == :confirmed_stays
-  expect violation_after((edit booked) => { _ = booked.swap_remove("Jo") })?.rule
+  expect rule_in(violation_after((edit booked) => { _ = booked.swap_remove("Jo") }))
     == :confirmed_stays
-  expect violation_after((edit booked) => booked["Kim"].confirmed = true)?.rule == :confirmed_stays
+  expect rule_in(violation_after((edit booked) => booked["Kim"].confirmed = true))
+    == :confirmed_stays
 }
 
 test "dropping someone whom the old scheduler booked is refused" {
   expect violation_after((edit booked) => { _ = booked.swap_remove("Kim") })
-    == Violation { rule: :still_booked, person: "Kim" }
+    == :breach(Breach { rule: :still_booked, person: "Kim" })
 }
 
 test "a new or moved day has to start on a multiple of start_every_minutes" {
@@ -83,7 +97,7 @@ test "a new or moved day has to start on a multiple of start_every_minutes" {
 
   var request = requests.read(week)
   _ = request.bookings.swap_remove("Kim")
-  expect check_with(request, "Kim", late) fails Violation { rule: :allowed_start, .. }
+  expect check_with(request, "Kim", late) fails :breach(Breach { rule: :allowed_start, .. })
   request.start_every_minutes = 5
   expect check_with(request, "Kim", late) succeeds
 }
@@ -100,18 +114,17 @@ test "a day from the request may keep an odd start, but only with all of its tim
 
   reordered = day_on(11, ["values 13:05-13:35 Bo Di", "coding 13:35-14:35 Ada"])
   for moved in [day_on(12, requested), reordered] {
-    expect check_with(request, "Kim", moved) fails Violation { rule: :allowed_start, .. }
+    expect check_with(request, "Kim", moved) fails :breach(Breach { rule: :allowed_start, .. })
   }
 }
 
 test "stages have to be in order, even in a day from the request, unless it's confirmed" {
   var request = requests.read(week)
   request.interviews["values"].stage = 0  // Jo's confirmed day ends with this.
-  expect check_with(request, "Kim", request.bookings["Kim"]) fails Violation {
+  expect check_with(request, "Kim", request.bookings["Kim"]) fails :breach(Breach {
     rule: :stage_order,
     person: "Kim",
-    ..,
-  }
+  })
 
   reordered = day_on(11, ["values 13:00-13:30 Bo Di", "coding 13:30-14:30 Ada"])
   expect check_with(request, "Kim", reordered) succeeds
@@ -122,17 +135,17 @@ test "an unconfirmed day needs just its own pauses, and its candidate has to be 
   request.breaks = Breaks { after_minutes: 60, minutes: 15 }  // Jo's confirmed day has none.
   rested = day_on(11, ["coding 13:00-14:00 Ada", "values 14:15-14:45 Bo Di"])
   expect check_with(request, "Kim", rested) succeeds
-  expect check_with(request, "Kim", request.bookings["Kim"]) fails Violation {
+  expect check_with(request, "Kim", request.bookings["Kim"]) fails :breach(Breach {
     rule: :right_pauses,
     ..,
-  }
+  })
 
   never_due = Request { ..request, breaks: Breaks { after_minutes: 90, minutes: 15 } }
-  expect check_with(never_due, "Kim", rested) fails Violation { rule: :right_pauses, .. }
+  expect check_with(never_due, "Kim", rested) fails :breach(Breach { rule: :right_pauses, .. })
 
   request.candidates[1] =
     samples.candidate("Kim", "coding values", ["11 13:00-14:05", "11 14:06-16:00"])
-  expect check_with(request, "Kim", rested) fails Violation { rule: :free_time, .. }
+  expect check_with(request, "Kim", rested) fails :breach(Breach { rule: :free_time, .. })
 }
 
 // Checks the old scheduler's bookings, with this one in place of the candidate's own.
