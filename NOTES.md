@@ -49,12 +49,3 @@ A day with stand-ins gets the best people whom the new and rebooked days can spa
 - `stage`, `breaks` and `lunch` may be left out, but like other fields may not be null.
 - A bad, missing or unknown field of an interview or a booking is reported with that interview's or candidate's name. Input that isn't JSON at all gets just a line and a column.
 - A refused confirmed day is blamed on its first fault. Its sessions are taken in order of start, and as listed in a tie, passing over any that the candidate doesn't need. In each, the length comes first, then the panel's size, and then each member as listed, who may be unknown or unqualified. With no such fault, if the day has each needed interview once, the first two of those that overlap are named, even if it has an extra one. Otherwise the message gives the rule that's broken.
-
-### Requests
-- If confirmed bookings themselves break a rule, say by putting someone over a weekly limit, the request is refused with the reason. Calendars are the exception.
-- A panel is one interview's staff, and everyone on it must have its skill.
-- A weekly limit counts interviews, from Monday to Sunday. A pause counts toward no limit.
-- All times are on one local clock, with no time zones, and no day runs past midnight.
-- In JSON, both kinds of doubt just have `is_certain` false.
-- A misspelled skill or interviewer in an unconfirmed booking isn't refused. The booking just no longer works.
-- A candidate may have an interviewer's name, and may then be booked with that interviewer.

@@ -10,6 +10,8 @@ import ./requests { CalendarDates, Request }
 
 const week: [u8] = embed "../examples/week.json"
 const week_report: [u8] = embed "../examples/week.txt"
+const monday: [u8] = embed "../examples/monday.json"
+const readme: [u8] = embed "../README.md"
 
 with Env = FakeEnv.new(),
   Fs, Disk = FakeDisk.new(),
@@ -39,6 +41,12 @@ pub fn only_complained(words: Str) -> Bool {
 test "the example's report" {
   expect run_on(week) == 0
   expect Stdout.out == week_report
+}
+
+test "README.md shows its first request, and that request's report, as they are" {
+  expect run_on(monday) == 0
+  expect readme.contains(concat(["```json\n", monday, "```"]))
+  expect readme.contains(concat(["```text\n", Stdout.out, "```"]))
 }
 
 test "the report as JSON" {

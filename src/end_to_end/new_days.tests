@@ -86,3 +86,8 @@ test "an unconfirmed booking with a misspelled skill is booked again, and not re
 
     """
 }
+
+test "a candidate may be booked with an interviewer of the same name" {
+  report = report_for(team_for([candidate("Ada", "coding", ["11 09:00-10:00"])]))
+  expect report.contains("  Ada: Mon 2027-01-11 (new)\n    09:00-10:00  coding  Ada\n")
+}
