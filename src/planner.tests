@@ -31,7 +31,7 @@ test "the planner books just the candidates that trying everything does" {
   expect expect_the_models_candidates(drawn.draws([:small], 3000)).gained > 400
 }
 
-test "where bookings are stale or at odd starts, the planner books those that trying everything does" {
+test "with stale bookings and odd starts, the planner books those that trying everything does" {
   set_time_limit(120s)
   tally = expect_the_models_candidates(drawn.draws([:stale], 2000))
   expect tally.odd_with_stand_ins > 0  // The check of starts has to let these through.
@@ -42,7 +42,7 @@ test "where days are shaped, the planner books just those that trying everything
   expect expect_the_models_candidates(drawn.draws([:shaped], 3000)).gained > 300
 }
 
-test "where interviewers have dropped out, the planner books just those that trying everything does" {
+test "with absent interviewers, the planner books just those that trying everything does" {
   set_time_limit(120s)
   _ = expect_the_models_candidates(drawn.draws([:absences], 2000))
 }
