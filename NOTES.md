@@ -27,7 +27,7 @@
 - The same request and effort always give the same report.
 
 ### Stand-ins
-A day with stand-ins gets the best people whom the new and rebooked days can spare, with everyone still booked. Days are served in arrival order, and the other offered days that keep their times are taken as they end up.
+An offered day that needs stand-ins keeps its times, or gets them back in the final schedule, if rearranging just the new and rebooked days frees some, with everyone still booked. It gets the best people whom those days can spare. Days are served in arrival order, and the other offered days that keep their times are taken as they end up.
 - **The best people** keep the most holders in their seats. Each seat is then served in order of time, and then as listed, with the best person who lets the later seats be filled. That's its holder, and after them the stand-in with the most room, or the first listed in a tie. A stand-in takes the same place in the panel.
 - **Room** is what's left by the confirmed days, the bookings that still work and the earlier days with stand-ins. Each counts as it ends up, but one that has lost its times still counts as it was offered or first given stand-ins. In the final schedule, that only affects who is preferred: anyone whom those days leave no time or room is chosen last.
 - **Nobody changes seats** to let someone else stand in, unless they can't take their own seat or the other days can't spare them for it.

@@ -94,7 +94,7 @@ A confirmed day needn't keep its stages in order, and may have pauses of any len
 ### Unconfirmed days and stand-ins
 An unconfirmed day has only been offered, so it may be changed to fit one more candidate in. The report then marks it `revised`.
 
-An offered day may stop working only because someone is no longer listed, qualified or free, or has no room left that week. The candidate then keeps their date and times, and a stand-in takes that person's seat. A stand-in is qualified, free, has room that week and has no other seat on that day. Standing in may cost someone their seat on a later day that needs stand-ins too. [NOTES.md](NOTES.md) says who is chosen.
+An offered day may stop working only because someone is no longer listed, qualified or free, or has no room left that week. The candidate then keeps their date and times, even at an odd start, and a stand-in takes that person's seat. That day is marked `revised` too. A stand-in is qualified, free, has room that week and has no other seat on that day. Standing in may cost someone their seat on a later day that needs stand-ins too. [NOTES.md](NOTES.md) says who is chosen.
 
 Days that the run adds or books again give way to stand-ins. But everyone whom the old scheduler books stays booked, so if one of them has nowhere else to go, the day that needed the stand-in is moved or withdrawn. A day that can't get stand-ins, or that has any other fault, is booked again or withdrawn too. Confirmed days get no stand-ins.
 
